@@ -1,0 +1,90 @@
+// The figures of a market table: how they were printed, and what they're worth.
+
+// Amounts are counted in sixteenths, so all arithmetic on them is exact. They stay under a billion
+// whole units, which leaves room to multiply one by the terms of a split.
+const max_sixteenths = 16 * 1_000_000_000 - 1
+
+pub type Sixteenths = Int where -max_sixteenths <= it <= max_sixteenths
+
+// Four places are enough, since a sixteenth is 0.0625.
+pub type Exact = Decimal(4)
+
+// Highs, lows and closes are printed as prices. A change may also have a sign, or be zero.
+pub type Notation = price | change
+
+const unchanged_marks: List<Text> = ["", "0", "unch", "unch.", "..", "...", "....", "…"]
+const minus_signs: List<Text> = ["-", "−", "–"]
+const fraction_glyphs: List<Text> = ["⅛", "¼", "⅜", "½", "⅝", "¾", "⅞"]
+
+// Returns what the text is worth, or none if a newspaper couldn't have printed it.
+pub fn parse(text: Str, notation: Notation) -> Sixteenths? {
+  figure = text.trim()
+  match notation {
+    :price => parse_amount(figure)
+    :change => parse_change(figure)
+  }
+}
+
+fn parse_change(text: Str) -> Sixteenths? {
+  if unchanged_marks.any(mark => text.equals_no_case_ascii(mark)) { return 0 }
+
+  for minus in minus_signs {
+    if text.strip_prefix(minus) is some(rest) { return -(try parse_amount(rest.trim())) }
+  }
+
+  parse_amount(text.trim_prefix("+").trim())
+}
+
+// Reads an amount above zero, such as "45", "3/8", "45 3/8" or "45⅜".
+fn parse_amount(text: Str) -> Sixteenths? {
+  if parse_fraction(text) is some(fraction) { return fraction }
+
+  digits_end = text.skip(0, digits)
+  whole = try parse_number(text[..digits_end])
+  rest = text[digits_end..].trim()
+  fraction = if rest.is_empty() { 0 } else { try parse_fraction(rest) }
+  Sixteenths.of(try (try whole.checked_mul(16)).checked_add(fraction))
+}
+
+// Fractions were printed in lowest terms, so "6/8" can only be a misreading.
+fn parse_fraction(text: Str) -> Sixteenths? {
+  if fraction_glyphs.find_where(glyph => glyph == text) is some(at) { return 2 * (at + 1) }
+
+  (above, below) = if text.has('/') { text.cut('/') } else { text.cut_text("\u{2044}") }
+  denominator = try parse_number(try below)
+  numerator = try parse_number(above)
+  if denominator is not (2 | 4 | 8 | 16) { return none }
+  if numerator >= denominator or numerator % 2 == 0 { return none }
+  numerator * (16 / denominator)
+}
+
+const digits = ascii_set("0123456789")
+
+fn parse_number(text: Str) -> Int? {
+  if text.starts_with("0") { return none }
+  Int.of(try text.parse_digits(10))
+}
+
+pub fn exact(amount: Sixteenths) -> Exact {
+  // A unit of the result is a ten-thousandth, so this says that nothing is rounded.
+  claim result.units * 16 == amount * 10_000
+
+  Exact.units(amount * 625)
+}
+
+// Writes an amount as a decimal, such as "45.375" or "-2".
+pub fn decimal(amount: Sixteenths) -> Text { exact(amount).text().without_trailing_zeros() }
+
+// Writes an amount as a newspaper would, such as "45 3/8" or "+1/16".
+pub fn printed(amount: Sixteenths, notation: Notation) -> Text {
+  if amount == 0 { return "0" }
+
+  sign = if amount < 0 { "-" } else if notation is :change { "+" } else { "" }
+  whole = amount.abs() / 16
+  part = amount.abs() % 16
+  if part == 0 { return "{sign}{whole}" }
+
+  common = part.gcd(16)
+  fraction = "{part / common}/{16 / common}"
+  if whole == 0 { "{sign}{fraction}" } else { "{sign}{whole} {fraction}" }
+}
