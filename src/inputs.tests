@@ -1,0 +1,45 @@
+const header = "date,share,high,low,close,change\n"
+
+test "rows are grouped by share and put in order of date, with their cells untouched" {
+  found = shares(
+    "\u{feff}Page, Share ,Date,Close,Change,High,Low\r\n"
+      + "7,Zinc,1962-05-29,4S ,+l/8,\"4,6\",44\r\n"
+      + "7,Acme,1962-05-28,2,,3,1\r\n"
+      + "7, Zinc,1962-05-28,45,0,46,44\r\n"
+  )
+
+  expect found.map(share => share.name) == ["Zinc", "Acme"]
+  expect found[0].rows.map(row => row.line) == [4, 2]
+  expect found[0].rows[1].cells == Cells { high: "4,6", low: "44", close: "4S ", change: "+l/8" }
+}
+
+fn refusal(read: fn() fails Mistake) -> Text {
+  read() catch e { return "{e.line}: {e.message}" }
+  "accepted"
+}
+
+fn table_refusal(text: Str) -> Text {
+  refusal(() => { _ = shares(text) })
+}
+
+test "a table that can't be placed is refused, with the line at fault" {
+  expect table_refusal(header) == "accepted"
+  expect table_refusal("") == "1: there's no date column"
+  expect table_refusal("date,share,high,low,close\n") == "1: there's no change column"
+  expect table_refusal(header + "1962-02-30,A,1,1,1,0")
+    == `2: the date should be a day such as 1962-05-28, but it's "1962-02-30"`
+  expect table_refusal(header + "1962-02-01,,1,1,1,0")
+    == `2: the share should be a name, but it's ""`
+  expect table_refusal(header + "1962-02-01,A,1,1,1").starts_with("2: ")
+  expect table_refusal(header + "1962-02-01,A,1,1,1,0\n1962-01-31,A,1,1,1,0\n1962-02-01,A,2,2,2,0")
+    == "4: A is already quoted for 1962-02-01, on line 2"
+}
+
+test "a confusion keeps its spaces, and has to cost something" {
+  expect confusions("scanned,printed,cost\n, , 2\n")
+    == [Confusion { scanned: "", printed: " ", cost: 2 }]
+
+  cost = each("0", "-1", "1.5", "", "1000001")
+  expect refusal(() => { _ = confusions("scanned,printed,cost\n3,5,{cost}\n") })
+    == "2: the cost should be a whole number from 1 to 1,000,000, but it's \"{cost}\""
+}
