@@ -13,6 +13,13 @@ pub type Doubt =
 // A day in review keeps the values that the cheapest repairs would give it.
 pub type Verdict = settled(Cells<Reading>) | review(Doubt, Frozen<Cells<List<Sixteenths>>>)
 
+pub type Status = ok | repaired | review
+
+pub fn Verdict.status(self) -> Status {
+  :settled(day) = self else return :review
+  if Column.all.all(column => day.get(column).cost == 0) { :ok } else { :repaired }
+}
+
 // Returns a verdict for each of a share's days, which are in order of date.
 pub fn judge(days: [Day], review_cost: ReviewCost) -> List<Verdict> {
   claim result.size == days.size

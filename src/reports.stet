@@ -1,0 +1,52 @@
+// Writes out what was found.
+import csv
+import ./columns { Column }
+import ./figures
+import ./links { Link }
+import ./repair { History }
+import ./verdicts { Status, Verdict }
+
+pub const prices_header = "line,date,share,status,high,low,close,change,change_from,"
+  + "transcribed_high,transcribed_low,transcribed_close,transcribed_change\n"
+
+// Returns a share's rows of prices.csv. It's for programs, so transcribed cells aren't altered.
+pub fn prices(history: History) -> Text {
+  var out = csv.Writer.for_programs(',', line_ending: :lf)
+  for at, row in history.share.rows {
+    verdict = history.verdicts[at]
+    for cell in ["{row.line}", "{row.date}", history.share.name] { out.write_cell(cell) }
+    out.write_cell(verdict.status().name)
+    for column in Column.all { out.write_cell(price_cell(verdict, column)) }
+    out.write_cell(change_from(history.links[at]))
+    for column in Column.all { out.write_cell(row.cells.get(column)) }
+    out.end_row()
+  }
+
+  out.take_text()
+}
+
+fn price_cell(verdict: Verdict, column: Column) -> Text {
+  match verdict {
+    :settled(day) => figures.decimal(day.get(column).value)
+    :review(_, _) => ""
+  }
+}
+
+// Says what the day's change was checked against.
+fn change_from(link: Link) -> Text {
+  match link {
+    :first => "unchecked: first day"
+    :follows => "previous close"
+  }
+}
+
+pub fn count(histories: [History], status: Status) -> Int {
+  histories.sum(history => history.verdicts.count(verdict => verdict.status() == status))
+}
+
+pub fn summary(histories: [History]) -> Text {
+  rows = histories.sum(history => history.verdicts.size)
+  "{rows.with_noun("row", "rows")} for {histories.size.with_noun("share", "shares")}: "
+    + "{count(histories, :ok)} as transcribed, {count(histories, :repaired)} repaired, "
+    + "{count(histories, :review)} for review"
+}
