@@ -6,6 +6,7 @@ import file_trees
 import io
 import system
 import ./inputs { Mistake }
+import ./passages
 import ./readings { SwapLimit }
 import ./repair { History, Rules }
 import ./reports
@@ -76,6 +77,16 @@ fn save(out: Path, transcription: Str, histories: [History]) {
       add(reports.prices_header)
       for history in histories { add(reports.prices(history)) }
     })
+
+    folder.add_file("repairs.csv", add => {
+      add(reports.repairs_header)
+      for history in histories { add(reports.repairs(history)) }
+    })
+
+    folder.add_file(
+      "review.txt",
+      add => for history in histories { add(passages.describe(history)) },
+    )
   })
 }
 

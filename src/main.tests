@@ -4,6 +4,7 @@ import server/scenarios {
   CommandResult, check_all_or_nothing, check_concurrent, read_file, run_command, write_file,
 }
 import ./inputs
+import ./passages
 import ./repair { Rules }
 import ./reports
 
@@ -54,6 +55,56 @@ test "a tie gets no prices, and the exit code says so" with scenarios {
     expect run_command(command).exit_code == 1
     expect saved_rows("prices.csv")[1]
       == "3,1962-05-29,Acme,review,,,,,previous close,21,20,20 3/8,+5/8"
+  })
+}
+
+test "each repaired cell is listed with its cost" with scenarios {
+  with_table(repairable, () => {
+    _ = run_command(command)
+    expect read_file("out/review.txt") == ""
+    expect read_file("out/repairs.csv") == """
+      line,date,share,column,transcribed,proposed,decimal,cost
+      3,1962-05-29,Acme,high,2l,21,21,2
+      "3","1962-05-29","Acme","close","'20 3/8","'20 5/8","20.625","1"
+
+      """
+  })
+}
+
+test "each passage for review is shown between its settled neighbors" with scenarios {
+  text = header + """
+    1962-05-21,Acme,21,20,20,0
+    1962-05-22,Acme,21,20,20,0
+    1962-05-23,Acme,2l,20,20,0
+    1962-05-24,Acme,21,20,2#,0
+    1962-05-25,Acme,21,20,20,0
+    1962-05-28,Acme,2l,20,20,0
+    1962-05-29,Acme,21,20,20 3/8,+5/8
+    1962-05-29,Zinc,8,9,8,0
+    """
+  with_table(text, () => {
+    _ = run_command(command)
+    expect saved_rows("repairs.csv") == ["7,1962-05-28,Acme,high,2l,21,21,2"]
+    expect read_file("out/review.txt") == """
+      Acme, 1962-05-23 to 1962-05-25
+         line  date        high  low  close  change
+            3  1962-05-22  21    20   20     0
+      >     4  1962-05-23  2l    20   20     0       next to an unexplained day; high may be 21
+      >     5  1962-05-24  21    20   2#     0       unexplained; close isn't a figure
+      >     6  1962-05-25  21    20   20     0       next to an unexplained day
+            7  1962-05-28  2l    20   20     0       repaired; high is 21
+
+      Acme, 1962-05-29
+         line  date        high  low  close   change
+            7  1962-05-28  2l    20   20      0       repaired; high is 21
+      >     8  1962-05-29  21    20   20 3/8  +5/8    equally cheap repairs; close may be 20 3/8 or 20 5/8; change may be +3/8 or +5/8
+
+      Zinc, 1962-05-29
+         line  date        high  low  close  change
+      >     9  1962-05-29  8     9    8      0       unexplained
+
+
+      """
   })
 }
 
@@ -111,6 +162,8 @@ test "a damaged table is repaired or refused, and doesn't hang" (position: u16, 
   rules = Rules { confusions: inputs.confusions(confusions_file), max_swaps: 2, review_cost: 7 }
   _ = tasks.isolated(limits: tasks.Limits { cpu: :total(1s), memory: 1 << 28 }, () => {
     shares = inputs.shares(input.utf8_lossy()) catch _ { return 0 }
-    repair.of_shares(shares, rules).sum(history => reports.prices(history).size)
+    repair.of_shares(shares, rules).sum(history => {
+      reports.prices(history).size + reports.repairs(history).size + passages.describe(history).size
+    })
   })
 }

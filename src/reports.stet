@@ -40,6 +40,34 @@ fn change_from(link: Link) -> Text {
   }
 }
 
+pub const repairs_header = "line,date,share,column,transcribed,proposed,decimal,cost\n"
+
+// Returns a share's rows of repairs.csv. It's for people, so cells that a spreadsheet would run as
+// a formula or turn into a date, such as 3/8, are marked with a '.
+pub fn repairs(history: History) -> Text {
+  formats: List<csv.ColumnFormat> = [:general, :general, :words, :general, :words, :words]
+  var out = csv.Writer.for_people(',', formats, line_ending: :lf)
+  for at, row in history.share.rows {
+    :settled(day) = history.verdicts[at] else continue
+    for column in Column.all {
+      reading = day.get(column)
+      if reading.cost == 0 { continue }
+      out.write_row([
+        "{row.line}",
+        "{row.date}",
+        history.share.name,
+        column.name,
+        row.cells.get(column),
+        figures.printed(reading.value, column.notation),
+        figures.decimal(reading.value),
+        "{reading.cost}",
+      ])
+    }
+  }
+
+  out.take_text()
+}
+
 pub fn count(histories: [History], status: Status) -> Int {
   histories.sum(history => history.verdicts.count(verdict => verdict.status() == status))
 }
