@@ -2,7 +2,8 @@
 import csv
 import time
 import ./columns { Cells }
-import ./readings { Confusion, Cost }
+import ./readings { Confusion }
+import ./splits { Rounding, Split }
 
 // One line of the transcription. Its cells are just as they were transcribed.
 pub data Row { line: Size, date: time.Date, cells: Cells<Text> }
@@ -44,16 +45,39 @@ fn in_date_order(take share: Share) -> Share {
 pub fn confusions(text: Str) -> List<Confusion> {
   var found = List<Confusion>()
   each_row(text, ["scanned", "printed", "cost"], row => {
-    cost =
-      Cost.of(cell(row, "cost").trim().to_int() else fail bad_cost(row)) else fail bad_cost(row)
+    cost = count_in(row, "cost")
     found.push(Confusion { scanned: cell(row, "scanned"), printed: cell(row, "printed"), cost })
   })
 
   found
 }
 
-fn bad_cost(row: csv.Reader) -> Mistake {
-  expected(row, "cost", "a whole number from 1 to 1,000,000")
+// Returns each share's splits, in order of date.
+pub fn splits_by_share(text: Str) -> Map<Text, List<Split>> {
+  var found = Map<Text, List<Split>>()
+  each_row(text, ["date", "share", "new", "old"], row => {
+    date = date_in(row)
+    edit declared = found.get_or_insert(share_in(row), [])
+    if declared.any(split => split.date == date) {
+      fail Mistake { line: row.line, message: "{share_in(row)} already has a split on {date}" }
+    }
+
+    declared.push(Split {
+      date,
+      new_shares: count_in(row, "new"),
+      old_shares: count_in(row, "old"),
+      rounding: rounding_in(row),
+    })
+  })
+
+  for _, edit declared in found { declared.sort_by(split => split.date) }
+  found
+}
+
+fn rounding_in(row: csv.Reader) -> Rounding {
+  text = (row.get("rounding") else "").trim()
+  Rounding.all.first_where(rounding => rounding.text == text)
+    else fail expected(row, "rounding", "blank, up 1/8, down 1/8, up 1/16 or down 1/16")
 }
 
 // Visits each row of a file that has these columns. It may have others, and any order.
@@ -81,11 +105,18 @@ fn share_in(row: csv.Reader) -> Str {
   name
 }
 
+fn count_in(row: csv.Reader, name: Str) -> Int {
+  claim if succeeds { 1 <= result <= 1_000_000 }
+
+  if cell(row, name).trim().to_int() is some(count) and 1 <= count <= 1_000_000 { return count }
+  fail expected(row, name, "a whole number from 1 to 1,000,000")
+}
+
 fn date_in(row: csv.Reader) -> time.Date {
   time.Date.parse(cell(row, "date").trim())
     else fail expected(row, "date", "a day such as 1962-05-28")
 }
 
 fn expected(row: csv.Reader, name: Str, what: Str) -> Mistake {
-  Mistake { line: row.line, message: "the {name} should be {what}, but it's \"{cell(row, name)}\"" }
+  Mistake { line: row.line, message: "{name} should be {what}, but it's \"{cell(row, name)}\"" }
 }

@@ -27,9 +27,8 @@ test "a table that can't be placed is refused, with the line at fault" {
   expect table_refusal("") == "1: there's no date column"
   expect table_refusal("date,share,high,low,close\n") == "1: there's no change column"
   expect table_refusal(header + "1962-02-30,A,1,1,1,0")
-    == `2: the date should be a day such as 1962-05-28, but it's "1962-02-30"`
-  expect table_refusal(header + "1962-02-01,,1,1,1,0")
-    == `2: the share should be a name, but it's ""`
+    == `2: date should be a day such as 1962-05-28, but it's "1962-02-30"`
+  expect table_refusal(header + "1962-02-01,,1,1,1,0") == `2: share should be a name, but it's ""`
   expect table_refusal(header + "1962-02-01,A,1,1,1").starts_with("2: ")
   expect table_refusal(header + "1962-02-01,A,1,1,1,0\n1962-01-31,A,1,1,1,0\n1962-02-01,A,2,2,2,0")
     == "4: A is already quoted for 1962-02-01, on line 2"
@@ -41,5 +40,21 @@ test "a confusion keeps its spaces, and has to cost something" {
 
   cost = each("0", "-1", "1.5", "", "1000001")
   expect refusal(() => { _ = confusions("scanned,printed,cost\n3,5,{cost}\n") })
-    == "2: the cost should be a whole number from 1 to 1,000,000, but it's \"{cost}\""
+    == "2: cost should be a whole number from 1 to 1,000,000, but it's \"{cost}\""
+}
+
+fn split_refusal(rows: Str) -> Text {
+  refusal(() => { _ = splits_by_share("date,share,new,old,rounding\n{rows}") })
+}
+
+test "splits are put in order of date, and have to make sense" {
+  found = splits_by_share("date,share,new,old\n1970-01-01,A,3,2\n1960-01-01,A,2,1\n")
+  expect found.get("A")?.map(split => split.new_shares) == [2, 3]
+
+  expect split_refusal("1960-01-01,A,2,1,up 1/8") == "accepted"
+  expect split_refusal("1960-01-01,A,2,0,")
+    == `2: old should be a whole number from 1 to 1,000,000, but it's "0"`
+  expect split_refusal("1960-01-01,A,2,1,up").starts_with("2: rounding should be blank, ")
+  expect split_refusal("1960-01-01,A,2,1,\n1960-01-01,A,2,1,")
+    == "3: A already has a split on 1960-01-01"
 }

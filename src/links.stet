@@ -1,16 +1,33 @@
 // How a share's line relates to its line in the issue before.
+import time
 import ./figures { Sixteenths }
+import ./splits { Split }
 
 pub type Link =
-  | first    // There's no earlier line.
-  | follows  // The change is from the previous line's close.
+  | first                      // There's no earlier line.
+  | follows                    // The change is from the previous line's close.
+  | after_splits(List<Split>)  // It's from that close as these splits adjust it, one after another.
 
-pub fn Link.is_checked(self) -> Bool { self is :follows }
+// Returns the link between a share's lines for two dates. Its splits are in order of date.
+pub fn between(previous: time.Date, date: time.Date, share_splits: [Split]) -> Link {
+  due = share_splits.filter(split => previous < split.date and split.date <= date)
+  if due.is_empty() { :follows } else { :after_splits(due) }
+}
+
+pub fn Link.is_checked(self) -> Bool { self is :follows | :after_splits(_) }
 
 // Returns the price that the day's change is measured from, or none if there's no such price.
 pub fn Link.base(self, previous_close: Sixteenths) -> Sixteenths? {
+  claim if self is :follows { result == previous_close }
+  claim if self is :after_splits(due) and due.size == 1 { result == due[0].adjust(previous_close) }
+
   match self {
     :follows => previous_close
+    :after_splits(due) => {
+      var base = previous_close
+      for split in due { base = try split.adjust(base) }
+      base
+    }
     :first => none
   }
 }

@@ -17,6 +17,7 @@ import ./solver { ReviewCost }
 data Options {
   transcription: cli.File,   // CSV of date, share, high, low, close, change
   confusions: cli.File,      // CSV of scanned, printed, cost
+  splits: cli.File?,         // CSV of date, share, new, old, and optionally rounding
   out: cli.File,             // a new folder for the results
   max_swaps: SwapLimit = 2,  // the most confusions in one cell
   // a repair has to cost less (default: 3 times the dearest cost, plus 1)
@@ -38,17 +39,31 @@ fn run(options: Options) -> u8 {
   table_path = options.transcription.path()
   transcription = read_text(table_path)
   shares = inputs.shares(transcription) catch e { fail refusal(table_path, e) }
-  confusions = load(options.confusions.path(), text => inputs.confusions(text))
-  review_cost = options.review_cost else repair.default_review_cost(confusions)
+  rules = load_rules(options)
 
-  histories =
-    repair.of_shares(shares, Rules { confusions, max_swaps: options.max_swaps, review_cost })
+  // One list of declarations may serve many tables, but a misspelled name shouldn't go unnoticed.
+  for name in repair.unquoted_shares(shares, rules) {
+    Log.line("stock-repair: warning: {name} is declared, but isn't in the table")
+  }
+
+  histories = repair.of_shares(shares, rules)
   save(out, transcription, histories) catch e {
     fail if e.code == "exists" { taken(out) } else { Failure.not_saved("couldn't save {out}: {e}") }
   }
 
   Console.print(reports.summary(histories))
   if reports.count(histories, :review) > 0 { 1 } else { 0 }
+}
+
+fn load_rules(options: Options) -> Rules {
+  confusions = load(options.confusions.path(), text => inputs.confusions(text))
+  review_cost = options.review_cost else repair.default_review_cost(confusions)
+  var rules = Rules { confusions, max_swaps: options.max_swaps, review_cost }
+  if options.splits is some(file) {
+    rules.splits = load(file.path(), text => inputs.splits_by_share(text))
+  }
+
+  rules
 }
 
 fn read_text(path: Path) -> Text {

@@ -108,6 +108,38 @@ test "each passage for review is shown between its settled neighbors" with scena
   })
 }
 
+test "a change is measured from the close as declared splits adjust it" with scenarios {
+  text = header + """
+    1962-05-24,Acme,46,45,45 3/8,0
+    1962-05-25,Acme,23,22,22 3/8,-1/8
+    1962-05-28,Acme,23,22,22 1/2,-1/8
+    1962-05-29,Acme,23,22,22 1/2,0
+    1962-05-24,Zinc,2,1,1 1/2,0
+    1962-05-25,Zinc,2,1,1 1/2,0
+    1962-05-28,Zinc,11,10,10,0
+    """
+  with_table(text, () => {
+    write_file(
+      "splits",
+      """
+        date,share,new,old,rounding
+        1962-05-25,Acme,2,1,up 1/8
+        1962-05-27,Zinc,3,2,
+        1962-05-26,Zinc,1,10,
+        1962-05-28,Acne,2,1,
+        """,
+    )
+    expect run_command("{command} --splits splits") == CommandResult {
+      stdout: "7 rows for 2 shares: 6 as transcribed, 1 repaired, 0 for review\n",
+      stderr: "stock-repair: warning: Acne is declared, but isn't in the table\n",
+    }
+
+    rows = saved_rows("prices.csv")
+    expect rows[1].contains(",repaired,23,22,22.625,-0.125,previous close split 2-for-1,")
+    expect rows[6].contains(",ok,11,10,10,0,previous close split 1-for-10 and 3-for-2,")
+  })
+}
+
 test "the options narrow what counts as a repair" with scenarios {
   with_table(repairable, () => {
     expect run_command("{command} {each("--max-swaps 0", "--review-cost 1")}").stdout
@@ -132,7 +164,7 @@ test "the transcription is kept byte for byte, and is never written over" with s
 test "a refused input is named, and nothing is saved" with scenarios {
   with_table(header + "28 May,Acme,1,1,1,0\n", () => {
     expect run_command(command)
-      == refused(`table, line 2: the date should be a day such as 1962-05-28, but it's "28 May"`)
+      == refused(`table, line 2: date should be a day such as 1962-05-28, but it's "28 May"`)
     write_file("table", [u8(0xff)])
     expect run_command(command) == refused("table: it isn't UTF-8")
     write_file("table", repairable)

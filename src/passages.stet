@@ -4,7 +4,9 @@ import unicode
 import ./columns { Column }
 import ./figures { Sixteenths }
 import ./inputs { Row }
+import ./links { Link }
 import ./repair { History }
+import ./reports
 import ./verdicts { Doubt, Verdict }
 
 table explanation(doubt: Doubt) -> Str {
@@ -32,7 +34,7 @@ fn passage(history: History, start: Int, end: Int) -> Text {
     row = rows[at]
     var line: List<Text> = [if start <= at < end { ">" } else { "" }, "{row.line}", "{row.date}"]
     for column in Column.all { line.push(row.cells.get(column)) }
-    line.push(remarks(row, history.verdicts[at]).join("; "))
+    line.push(remarks(row, history.links[at], history.verdicts[at]).join("; "))
     lines.push(line)
   }
 
@@ -41,7 +43,7 @@ fn passage(history: History, start: Int, end: Int) -> Text {
   "{name}, {rows[start].date}{last_date}\n{unicode.format_table(lines, [:left, :right])}\n"
 }
 
-fn remarks(row: Row, verdict: Verdict) -> List<Text> {
+fn remarks(row: Row, link: Link, verdict: Verdict) -> List<Text> {
   var found = List<Text>()
   match verdict {
     :settled(day) => {
@@ -58,6 +60,7 @@ fn remarks(row: Row, verdict: Verdict) -> List<Text> {
     }
   }
 
+  if link is not (:first | :follows) { found.push("change: {reports.change_from(link)}") }
   found
 }
 

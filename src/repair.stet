@@ -5,9 +5,15 @@ import ./inputs { Row, Share }
 import ./links { Link }
 import ./readings { Confusion, Reading, SwapLimit }
 import ./solver { Day, ReviewCost }
+import ./splits { Split }
 import ./verdicts { Verdict }
 
-pub data Rules { confusions: List<Confusion>, max_swaps: SwapLimit, review_cost: ReviewCost }
+pub data Rules {
+  confusions: List<Confusion>,
+  max_swaps: SwapLimit,
+  review_cost: ReviewCost,
+  splits: Map<Text, List<Split>> = Map(),
+}
 
 // `links` and `verdicts` have an item for each of the share's rows.
 pub data History { share: Share, links: List<Link>, verdicts: List<Verdict> }
@@ -17,10 +23,16 @@ pub fn default_review_cost(confusions: [Confusion]) -> ReviewCost {
   3 * (confusions.map(confusion => confusion.cost).max() else 0) + 1
 }
 
+// Returns the shares that the rules name and the table doesn't.
+pub fn unquoted_shares(shares: [Share], rules: Rules) -> List<Text> {
+  quoted = Set.of(shares.map(share => share.name))
+  rules.splits.keys().filter(name => not quoted.has(name))
+}
+
 pub fn of_shares(take shares: List<Share>, rules: Rules) -> List<History> {
   var known = KnownCells {}, histories = List<History>()
   for share in take shares {
-    row_links = List.filled_by(share.rows.size, at => if at == 0 { Link.first } else { :follows })
+    row_links = links_of(share, rules)
     days = List.filled_by(share.rows.size, at => known.day(share.rows[at], row_links[at], rules))
     histories.push(History {
       share,
@@ -30,6 +42,17 @@ pub fn of_shares(take shares: List<Share>, rules: Rules) -> List<History> {
   }
 
   histories
+}
+
+fn links_of(share: Share, rules: Rules) -> List<Link> {
+  List.filled_by(share.rows.size, at => {
+    if at == 0 { return Link.first }
+    links.between(
+      share.rows[at - 1].date,
+      share.rows[at].date,
+      rules.splits.get(share.name) else [],
+    )
+  })
 }
 
 // The same few texts come up again and again, so each one's readings are worked out once.

@@ -33,10 +33,14 @@ fn price_cell(verdict: Verdict, column: Column) -> Text {
 }
 
 // Says what the day's change was checked against.
-fn change_from(link: Link) -> Text {
+pub fn change_from(link: Link) -> Text {
   match link {
     :first => "unchecked: first day"
     :follows => "previous close"
+    :after_splits(due) => {
+      ratios = due.map(split => "{split.new_shares}-for-{split.old_shares}")
+      "previous close split {ratios.join(" and ")}"
+    }
   }
 }
 

@@ -1,4 +1,6 @@
 import random
+import time
+import ./splits { Split }
 
 // One way to read a day, and what it costs. A day that's set aside has no figures.
 data Pick { figures: Cells<Sixteenths>?, cost: Int }
@@ -38,6 +40,7 @@ fn may_follow(previous: Pick, link: Link, pick: Pick) -> Bool {
   match link {
     :first => true
     :follows => today.close == before.close + today.change
+    :after_splits(_) => today.close == (before.close + 1) / 2 + today.change  // It's `halving`.
   }
 }
 
@@ -77,8 +80,20 @@ fn random_cell(edit rng: random.Rng, lowest: Int) -> Frozen<List<Reading>> {
   Frozen.of(choices.sorted_by(choice => choice.cost))
 }
 
+// Two different closes can have the same base after this split.
+const halving = Split {
+  date: time.Date.from_day_number(0),
+  new_shares: 2,
+  old_shares: 1,
+  rounding: :up_sixteenth,
+}
+
 fn random_link(edit rng: random.Rng) -> Link {
-  if rng.below(6) == 0 { :first } else { :follows }
+  match rng.below(7) {
+    0 => :first
+    1 => :after_splits([halving])
+    else => :follows
+  }
 }
 
 test "the findings are those of listing every sequence" (seed: u64) {

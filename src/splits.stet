@@ -1,0 +1,42 @@
+// Stock splits, and what they do to the previous close.
+import time
+import ./figures { Sixteenths }
+
+pub type Term = Int where 1 <= it <= 1_000_000
+
+// How the paper rounded an adjusted close. `step` is in sixteenths.
+pub table Rounding | text: Str   | step: Int {
+  exact            | ""          | 1
+  up_eighth        | "up 1/8"    | 2
+  down_eighth      | "down 1/8"  | 2
+  up_sixteenth     | "up 1/16"   | 1
+  down_sixteenth   | "down 1/16" | 1
+}
+
+// `date` is the first day on which prices are for the new shares.
+pub data Split { date: time.Date, new_shares: Term, old_shares: Term, rounding: Rounding }
+
+// Returns a price for the old shares as one for the new, or none if that isn't a printable amount.
+pub fn Split.adjust(self, price: Sixteenths) -> Sixteenths? {
+  // A holding is worth the same afterward, apart from a rounding of less than one step.
+  claim if result is some(adjusted) {
+    gain = adjusted * @new_shares - price * @old_shares
+    match @rounding {
+      :exact => gain == 0
+      :up_eighth => adjusted % 2 == 0 and 0 <= gain < 2 * @new_shares
+      :down_eighth => adjusted % 2 == 0 and 0 <= -gain < 2 * @new_shares
+      :up_sixteenth => 0 <= gain < @new_shares
+      :down_sixteenth => 0 <= -gain < @new_shares
+    }
+  }
+
+  holding = price * @old_shares
+  per_step = @new_shares * @rounding.step
+  steps = match @rounding {
+    :exact => if holding % per_step == 0 { holding / per_step } else { return none }
+    :up_eighth | :up_sixteenth => holding.ceil_div(per_step)
+    :down_eighth | :down_sixteenth => holding.floor_div(per_step)
+  }
+
+  Sixteenths.of(steps * @rounding.step)
+}
