@@ -1,6 +1,7 @@
 // Reads the CSV files that an archivist supplies.
 import csv
 import time
+import ./calendar { Gap, Reason }
 import ./columns { Cells }
 import ./readings { Confusion }
 import ./splits { Rounding, Split }
@@ -78,6 +79,22 @@ fn rounding_in(row: csv.Reader) -> Rounding {
   text = (row.get("rounding") else "").trim()
   Rounding.all.first_where(rounding => rounding.text == text)
     else fail expected(row, "rounding", "blank, up 1/8, down 1/8, up 1/16 or down 1/16")
+}
+
+pub fn gaps(text: Str) -> List<Gap> {
+  var found = List<Gap>()
+  each_row(text, ["date", "reason"], row => {
+    reason = Reason.all.first_where(reason => reason.text == cell(row, "reason").trim())
+      else fail expected(row, "reason", "missing or no trading")
+    share = (row.get("share") else "").trim()
+    found.push(Gap {
+      date: date_in(row),
+      share: if share.is_empty() { none } else { share },
+      reason,
+    })
+  })
+
+  found
 }
 
 // Visits each row of a file that has these columns. It may have others, and any order.

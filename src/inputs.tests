@@ -58,3 +58,11 @@ test "splits are put in order of date, and have to make sense" {
   expect split_refusal("1960-01-01,A,2,1,\n1960-01-01,A,2,1,")
     == "3: A already has a split on 1960-01-01"
 }
+
+test "a gap is for every share unless it names one" {
+  found = gaps("date,share,reason\n1962-05-30,,no trading\n1962-05-31,A,missing\n")
+  expect found.map(gap => (gap.share else "all", gap.reason))
+    == [("all", :no_trading), ("A", :missing)]
+  expect refusal(() => { _ = gaps("date,reason\n1962-05-30,lost\n") })
+    == `2: reason should be missing or no trading, but it's "lost"`
+}

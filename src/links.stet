@@ -4,12 +4,15 @@ import ./figures { Sixteenths }
 import ./splits { Split }
 
 pub type Link =
-  | first                      // There's no earlier line.
-  | follows                    // The change is from the previous line's close.
+  | first  // There's no earlier line.
+  | follows  // The change is from the previous line's close.
   | after_splits(List<Split>)  // It's from that close as these splits adjust it, one after another.
+  | after_missing(time.Date)  // It's from a close that's declared lost.
+  | after_undeclared_gap(time.Date)  // Nobody knows which close it's from.
 
-// Returns the link between a share's lines for two dates. Its splits are in order of date.
-pub fn between(previous: time.Date, date: time.Date, share_splits: [Split]) -> Link {
+// Returns the link between a share's lines for two dates, if it had no trades in between. Its
+// splits are in order of date.
+pub fn direct(previous: time.Date, date: time.Date, share_splits: [Split]) -> Link {
   due = share_splits.filter(split => previous < split.date and split.date <= date)
   if due.is_empty() { :follows } else { :after_splits(due) }
 }
@@ -28,6 +31,6 @@ pub fn Link.base(self, previous_close: Sixteenths) -> Sixteenths? {
       for split in due { base = try split.adjust(base) }
       base
     }
-    :first => none
+    :first | :after_missing(_) | :after_undeclared_gap(_) => none
   }
 }

@@ -18,6 +18,7 @@ data Options {
   transcription: cli.File,   // CSV of date, share, high, low, close, change
   confusions: cli.File,      // CSV of scanned, printed, cost
   splits: cli.File?,         // CSV of date, share, new, old, and optionally rounding
+  gaps: cli.File?,           // CSV of date, reason (missing or no trading), and optionally share
   out: cli.File,             // a new folder for the results
   max_swaps: SwapLimit = 2,  // the most confusions in one cell
   // a repair has to cost less (default: 3 times the dearest cost, plus 1)
@@ -25,7 +26,10 @@ data Options {
 }
 
 Options is cli.Cli {
-  transcription as "TABLE", confusions as "--confusions FILE", out as "--out FOLDER"
+  transcription as "TABLE",
+  confusions as "--confusions FILE",
+  gaps as "--gaps FILE",
+  out as "--out FOLDER"
 }
 
 // The ways that a run can fail. Each one holds the message for the user.
@@ -62,6 +66,8 @@ fn load_rules(options: Options) -> Rules {
   if options.splits is some(file) {
     rules.splits = load(file.path(), text => inputs.splits_by_share(text))
   }
+
+  if options.gaps is some(file) { rules.gaps = load(file.path(), text => inputs.gaps(text)) }
 
   rules
 }

@@ -140,6 +140,45 @@ test "a change is measured from the close as declared splits adjust it" with sce
   })
 }
 
+// If there was no trading on the 30th, the change on the 31st is really +5/8.
+const around_a_gap = header
+  + "1962-05-29,Acme,21,20,20,0\n"
+  + "1962-05-31,Acme,21,20,20 5/8,+3/8\n"
+  + "1962-06-01,Acme,21,20,20 5/8,0\n"
+
+test "a change isn't checked across a missing issue, but is across a holiday" with scenarios {
+  (reason, expected) = each(
+    ("missing", ",ok,21,20,20.625,0.375,unchecked: 1962-05-30 is missing,"),
+    ("no trading", ",repaired,21,20,20.625,0.625,previous close,"),
+  )
+  with_table(around_a_gap, () => {
+    write_file("gaps", "date,reason\n1962-05-30,{reason}\n")
+    expect run_command("{command} --gaps gaps").exit_code == 0
+    expect saved_rows("prices.csv")[1].contains(expected)
+  })
+}
+
+test "an undeclared gap is never repaired away" with scenarios {
+  with_table(around_a_gap, () => {
+    expect run_command(command).exit_code == 1
+    expect read_file("out/review.txt") == """
+      Acme, 1962-05-29 to 1962-05-31
+         line  date        high  low  close   change
+      >     2  1962-05-29  21    20   20      0       doesn't agree across an undeclared gap
+      >     3  1962-05-31  21    20   20 5/8  +3/8    doesn't agree across an undeclared gap; change unchecked: nothing is declared for 1962-05-30
+            4  1962-06-01  21    20   20 5/8  0
+
+
+      """
+  })
+}
+
+test "figures that agree across an undeclared gap need no review" with scenarios {
+  with_table(around_a_gap.replace("+3/8", "+5/8"), () => {
+    expect run_command(command).exit_code == 0
+  })
+}
+
 test "the options narrow what counts as a repair" with scenarios {
   with_table(repairable, () => {
     expect run_command("{command} {each("--max-swaps 0", "--review-cost 1")}").stdout

@@ -13,6 +13,7 @@ table explanation(doubt: Doubt) -> Str {
   :unexplained        => "unexplained"
   :tie                => "equally cheap repairs"
   :beside_unexplained => "next to an unexplained day"
+  :beside_gap         => "doesn't agree across an undeclared gap"
 }
 
 // Returns a share's part of review.txt. A passage is a run of rows that are all in review.
@@ -60,7 +61,12 @@ fn remarks(row: Row, link: Link, verdict: Verdict) -> List<Text> {
     }
   }
 
-  if link is not (:first | :follows) { found.push("change: {reports.change_from(link)}") }
+  match link {
+    :first | :follows => {}
+    :after_splits(_) => found.push("change is from the {reports.change_from(link)}")
+    :after_missing(_) | :after_undeclared_gap(_) => found.push("change {reports.change_from(link)}")
+  }
+
   found
 }
 

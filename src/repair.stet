@@ -1,4 +1,6 @@
 // Takes each share's transcribed rows through to their verdicts.
+import time
+import ./calendar { Calendar, Gap }
 import ./columns
 import ./figures { Notation }
 import ./inputs { Row, Share }
@@ -13,6 +15,7 @@ pub data Rules {
   max_swaps: SwapLimit,
   review_cost: ReviewCost,
   splits: Map<Text, List<Split>> = Map(),
+  gaps: List<Gap> = [],
 }
 
 // `links` and `verdicts` have an item for each of the share's rows.
@@ -26,13 +29,20 @@ pub fn default_review_cost(confusions: [Confusion]) -> ReviewCost {
 // Returns the shares that the rules name and the table doesn't.
 pub fn unquoted_shares(shares: [Share], rules: Rules) -> List<Text> {
   quoted = Set.of(shares.map(share => share.name))
-  rules.splits.keys().filter(name => not quoted.has(name))
+  named = Set.of(rules.splits.keys() + rules.gaps.filter_map(gap => gap.share))
+  named.keys().filter(name => not quoted.has(name))
 }
 
 pub fn of_shares(take shares: List<Share>, rules: Rules) -> List<History> {
+  var issues = Set<time.Date>()
+  for share in shares {
+    for row in share.rows { issues.add(row.date) }
+  }
+
+  trading_days = Calendar(issues, rules.gaps)
   var known = KnownCells {}, histories = List<History>()
   for share in take shares {
-    row_links = links_of(share, rules)
+    row_links = List.filled_by(share.rows.size, at => link_to(share, at, trading_days, rules))
     days = List.filled_by(share.rows.size, at => known.day(share.rows[at], row_links[at], rules))
     histories.push(History {
       share,
@@ -44,15 +54,30 @@ pub fn of_shares(take shares: List<Share>, rules: Rules) -> List<History> {
   histories
 }
 
-fn links_of(share: Share, rules: Rules) -> List<Link> {
-  List.filled_by(share.rows.size, at => {
-    if at == 0 { return Link.first }
-    links.between(
-      share.rows[at - 1].date,
-      share.rows[at].date,
-      rules.splits.get(share.name) else [],
-    )
-  })
+fn link_to(share: Share, at: Size, trading_days: Calendar, rules: Rules) -> Link {
+  if at == 0 { return :first }
+
+  previous = share.rows[at - 1]
+  row = share.rows[at]
+  direct = links.direct(previous.date, row.date, rules.splits.get(share.name) else [])
+  match trading_days.between(share.name, previous.date, row.date) {
+    :nothing => direct
+    :missing(day) => :after_missing(day)
+    // It's taken for a holiday only if that needs no repair, or a lost day could be "repaired"
+    // away.
+    :undeclared(day) => if agree_as_transcribed(previous, direct, row) {
+      direct
+    } else {
+      :after_undeclared_gap(day)
+    }
+  }
+}
+
+fn agree_as_transcribed(previous: Row, link: Link, row: Row) -> Bool {
+  previous_close = figures.parse(previous.cells.close, :price) else return false
+  close = figures.parse(row.cells.close, :price) else return false
+  change = figures.parse(row.cells.change, :change) else return false
+  link.base(previous_close) is some(base) and close == base + change
 }
 
 // The same few texts come up again and again, so each one's readings are worked out once.

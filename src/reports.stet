@@ -36,6 +36,8 @@ fn price_cell(verdict: Verdict, column: Column) -> Text {
 pub fn change_from(link: Link) -> Text {
   match link {
     :first => "unchecked: first day"
+    :after_missing(day) => "unchecked: {day} is missing"
+    :after_undeclared_gap(day) => "unchecked: nothing is declared for {day}"
     :follows => "previous close"
     :after_splits(due) => {
       ratios = due.map(split => "{split.new_shares}-for-{split.old_shares}")

@@ -38,7 +38,7 @@ fn may_follow(previous: Pick, link: Link, pick: Pick) -> Bool {
   before = previous.figures else return true
   today = pick.figures else return true
   match link {
-    :first => true
+    :first | :after_missing(_) | :after_undeclared_gap(_) => true
     :follows => today.close == before.close + today.change
     :after_splits(_) => today.close == (before.close + 1) / 2 + today.change  // It's `halving`.
   }
@@ -90,7 +90,7 @@ const halving = Split {
 
 fn random_link(edit rng: random.Rng) -> Link {
   match rng.below(7) {
-    0 => :first
+    0 => :after_missing(halving.date)
     1 => :after_splits([halving])
     else => :follows
   }

@@ -1,0 +1,42 @@
+// The 7th, 14th and 21st of May 1962 were Mondays.
+fn may(day: Int) -> Date { Date.of(1962, 5, day) else panic("that's a day in May") }
+
+fn gap(day: Int, share: Text?, reason: Reason) -> Gap { Gap { date: may(day), share, reason } }
+
+test "a weekend is no gap, but a weekday is" {
+  calendar = Calendar(Set(), [])
+  expect calendar.between("A", may(7), may(8)) == :nothing
+  expect calendar.between("A", may(11), may(14)) == :nothing
+  expect calendar.between("A", may(11), may(16)) == :undeclared(may(14))
+}
+
+test "a Saturday counts if there's an issue for it, or for the one before or after" {
+  expect Calendar(Set.of([may(each(5, 12, 19))]), []).between("A", may(11), may(14))
+    == :undeclared(may(12))
+  expect Calendar(Set.of([may(26)]), []).between("A", may(11), may(14)) == :nothing
+}
+
+test "a declaration covers its own day, for its own share or for all" {
+  calendar = Calendar(Set(), [
+    gap(22, none, :missing),
+    gap(8, none, :missing),
+    gap(10, "A", :missing),
+    gap(15, none, :no_trading),
+    gap(16, "A", :no_trading),
+  ])
+
+  expect calendar.between("B", may(7), may(9)) == :missing(may(8))
+  expect calendar.between("B", may(7), may(8)) == :nothing
+  expect calendar.between("B", may(8), may(9)) == :nothing
+  expect calendar.between("A", may(9), may(11)) == :missing(may(10))
+  expect calendar.between("B", may(9), may(11)) == :undeclared(may(10))
+  expect calendar.between("A", may(14), may(17)) == :nothing
+  expect calendar.between("B", may(14), may(17)) == :undeclared(may(16))
+  expect calendar.between("B", may(14), may(23)) == :missing(may(22))
+}
+
+test "the first and last dates there are can be neighbors" {
+  first = Date.from_day_number(-719_528)
+  last = Date.from_day_number(2_932_896)
+  expect Calendar(Set(), []).between("A", first, last) is :undeclared(_)
+}
