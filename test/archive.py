@@ -1,0 +1,122 @@
+#!/usr/bin/env python3
+"""Misreads decades of invented prices, has $PROGRAM repair them, and checks all that it gives back.
+
+The optional argument is the number of shares, each of which is quoted for 30 years.
+"""
+import csv
+import datetime
+import filecmp
+import os
+import random
+import subprocess
+import sys
+from collections import Counter
+from fractions import Fraction
+
+COLUMNS = ["high", "low", "close", "change"]
+CONFUSIONS = [  # scanned, printed, cost
+    ("l", "1", 1), ("O", "0", 1), ("S", "5", 1), ("B", "8", 1), ("", " ", 1), ("", "-", 2),
+    ("3", "5", 2), ("5", "3", 2), ("1", "7", 2), ("7", "1", 2), ("3", "8", 3), ("8", "3", 3),
+    ("5", "6", 3), ("6", "5", 3), ("4", "8", 3), ("8", "4", 3), ("+", "-", 3), ("-", "+", 3),
+]
+rng = random.Random(1962)
+
+
+def printed(sixteenths, column):
+    if sixteenths == 0:
+        return "..."
+    whole, part = divmod(abs(sixteenths), 16)
+    sign = "" if column != "change" else "+" if sixteenths > 0 else "-"
+    return sign + " ".join(str(term) for term in (whole, Fraction(part, 16)) if term)
+
+
+def misread(text):
+    """One cell in 50 suffers a listed confusion, and one in 1,000 a digit that's simply wrong."""
+    chance = rng.random()
+    if chance < 0.02:
+        choices = [(scanned, real) for scanned, real, _ in CONFUSIONS if real in text]
+        if choices:
+            scanned, real = rng.choice(choices)
+            return text.replace(real, scanned, 1)
+    elif chance < 0.021:
+        at = rng.randrange(len(text))
+        return text[:at] + rng.choice("0123456789") + text[at + 1:]
+    return text
+
+
+def write_csv(name, header, rows):
+    with open(name, "w", newline="") as file:
+        writer = csv.writer(file)
+        writer.writerow(header)
+        writer.writerows(rows)
+
+
+def quotes(name, dates, lost, splits):
+    """Yields a share's true lines, in sixteenths, and adds its splits to `splits`."""
+    close = 2 * rng.randrange(80, 600)
+    for date in dates:
+        tick = 1 if date.year >= 1997 else 2
+        if close > 1600 and close % (2 * tick) == 0:
+            splits.append((date, name, 2, 1))
+            close //= 2
+        change = tick * rng.randint(-8 if close > 80 else 0, 9)
+        close += change
+        if date not in lost:
+            yield date, (close + tick * rng.randrange(6), close - tick * rng.randrange(6), close, change)
+
+
+share_count = int(sys.argv[1]) if len(sys.argv) > 1 else 20
+days = [datetime.date(1970, 1, 1) + datetime.timedelta(n) for n in range(30 * 365)]
+weekdays = [day for day in days if day.weekday() < 5]
+holidays = set(rng.sample(weekdays, 270))
+dates = [day for day in weekdays if day not in holidays]
+lost = set(rng.sample(dates, 60))
+
+splits, truth = [], {}
+for number in range(share_count):
+    name = f"Share {number}"
+    truth.update(((str(date), name), cells) for date, cells in quotes(name, dates, lost, splits))
+
+write_csv("table.csv", ["date", "share"] + COLUMNS, (
+    [*key, *(misread(printed(value, column)) for value, column in zip(truth[key], COLUMNS))]
+    for key in sorted(truth)
+))
+write_csv("confusions.csv", ["scanned", "printed", "cost"], CONFUSIONS)
+write_csv("splits.csv", ["date", "share", "new", "old"], splits)
+write_csv("gaps.csv", ["date", "reason"],
+          [(day, "missing") for day in lost] + [(day, "no trading") for day in holidays])
+
+run = subprocess.run([os.environ["PROGRAM"], "table.csv", "--confusions", "confusions.csv",
+                      "--splits", "splits.csv", "--gaps", "gaps.csv", "--out", "out"])
+assert run.returncode == 1, run.returncode
+assert filecmp.cmp("table.csv", "out/transcription.csv", shallow=False)
+
+day_before = {str(date): str(before) for before, date in zip(dates, dates[1:])}
+split_days = {(str(date), name) for date, name, _, _ in splits}
+counts, closes = Counter(), {}
+with open("out/prices.csv", newline="") as file:
+    for row in csv.DictReader(file):
+        key = (row["date"], row["share"])
+        real = truth.pop(key)
+        counts[row["status"]] += 1
+        if row["status"] == "review":
+            assert not any(row[column] for column in COLUMNS), row
+            continue
+
+        high, low, close, change = (Fraction(row[column]) * 16 for column in COLUMNS)
+        assert low <= close <= high, row
+        previous = closes.get((day_before.get(row["date"]), row["share"]))
+        if previous is not None:
+            assert close == previous / (2 if key in split_days else 1) + change, row
+        closes[key] = close
+        counts["wrong close"] += close != real[2]
+        counts["wrong change"] += change != real[3]
+        counts["wrong range"] += (high, low) != real[:2]
+
+assert not truth, "some rows are missing from prices.csv"
+rows = counts["ok"] + counts["repaired"] + counts["review"]
+print(dict(counts))
+
+# A consistent repair can still be wrong, but that has to be rare, and so does giving up.
+assert counts["wrong close"] < rows / 10_000
+assert counts["review"] < rows / 25
