@@ -28,6 +28,7 @@ data Options {
 Options is cli.Cli {
   transcription as "TABLE",
   confusions as "--confusions FILE",
+  splits as "--splits FILE",
   gaps as "--gaps FILE",
   out as "--out FOLDER"
 }
