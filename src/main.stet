@@ -12,6 +12,16 @@ import ./repair { History, Rules }
 import ./reports
 import ./solver { ReviewCost }
 
+// No file that's already there is changed or removed: the only write is of a folder that's new.
+claim never uses files except [
+  io.read,
+  io.exists,
+  file_trees.save_tree_with,
+  file_trees.TreeWriter.add_file,
+]
+
+claim before file_trees.save_tree_with(_, options, _) { not options.replace_target }
+
 // Repairs misread prices in a transcribed market table. Exits with 0 if every row is settled, 1 if
 // some need review, 2 if an input is refused, and 3 if the results can't be saved.
 data Options {

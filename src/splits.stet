@@ -30,6 +30,12 @@ pub fn Split.adjust(self, price: Sixteenths) -> Sixteenths? {
     }
   }
 
+  // It's refused only if it falls between sixteenths with no rounding, or is close to a billion.
+  claim if result is none {
+    (@rounding is :exact and price * @old_shares % @new_shares != 0)
+      or price.abs() * @old_shares > 16 * 999_999_999 * @new_shares
+  }
+
   holding = price * @old_shares
   per_step = @new_shares * @rounding.step
   steps = match @rounding {

@@ -30,7 +30,7 @@ pub fn judge(days: [Day], review_cost: ReviewCost) -> List<Verdict> {
 
   claim every at in 1..days.size {
     if result[at - 1] is :settled(before) and result[at] is :settled(day) {
-      if days[at].link.is_checked() {
+      if days[at].link is :follows | :after_splits(_) {
         days[at].link.base(before.close.value) is some(base)
           and day.close.value == base + day.change.value
       }
