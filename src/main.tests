@@ -140,6 +140,42 @@ test "a change is measured from the close as declared splits adjust it" with sce
   })
 }
 
+const sample_confusions: [u8] = embed "../sample/confusions.csv"
+const few_confusions = "scanned,printed,cost\nl,1,1\n3,5,2\n5,3,2\n8,4,3\n4,8,3\n"
+
+// Runs the command with a split of Acme on 1962-05-23. `terms` is "new,old,rounding".
+fn run_with_split(terms: Str, confusions: [u8] = few_confusions, flags: Str = "") -> CommandResult {
+  write_file("confusions", confusions)
+  write_file("splits", "date,share,new,old,rounding\n1962-05-23,Acme,{terms}\n")
+  run_command("{command} --splits splits {flags}")
+}
+
+// These are true transcriptions, from a paper that rounded the adjusted close up to an eighth.
+const three_for_two = header + """
+  1962-05-21,Acme,25 5/8,25,25 1/2,-3/8
+  1962-05-22,Acme,26 1/2,25 5/8,26 1/8,+5/8
+  1962-05-23,Acme,17 3/8,16 3/4,16 7/8,-5/8
+  1962-05-24,Acme,16 5/8,16 1/8,16 3/8,-1/2
+  """
+const two_for_one = header + """
+  1962-05-21,Acme,45 1/4,44 3/4,45,+1/4
+  1962-05-22,Acme,45 1/2,45,45 1/8,+1/8
+  1962-05-23,Acme,23,22 1/2,22 7/8,+1/4
+  1962-05-24,Acme,23 1/4,22 3/4,23,+1/8
+  """
+
+test "a rounding that isn't declared is never repaired away" with scenarios {
+  (text, terms) = each((three_for_two, "3,2,"), (two_for_one, "2,1,"))
+  with_table(text, () => {
+    expect run_with_split(terms, each(sample_confusions, few_confusions.bytes)) == CommandResult {
+      exit_code: 1,
+      stdout: "4 rows for 1 share: 2 as transcribed, 0 repaired, 2 for review\n",
+    }
+
+    expect saved_rows("repairs.csv").is_empty()
+  })
+}
+
 // If there was no trading on the 30th, the change on the 31st is really +5/8.
 const around_a_gap = header
   + "1962-05-29,Acme,21,20,20,0\n"
