@@ -1,5 +1,7 @@
+import random
 import ./calendar { Gap }
 import ./columns { Cells, Column }
+import ./splits { Rounding }
 
 type Step = Int where -3 <= it <= 3
 type Event = ordinary | reverse_split | lost_issue | holiday
@@ -14,6 +16,10 @@ fn every_digit_confused() -> List<Confusion> {
   }
 
   confusions
+}
+
+fn transcribed(values: Cells<Int>) -> Cells<Text> {
+  columns.cells_by(column => figures.printed(values.get(column), column.notation))
 }
 
 test "a true transcription is left alone, whatever happens to the share" (
@@ -40,8 +46,7 @@ test "a true transcription is left alone, whatever happens to the share" (
 
     close += change
     values = Cells<Int> { high: close + 1, low: close, close, change }
-    cells = columns.cells_by(column => figures.printed(values.get(column), column.notation))
-    rows.push(Row { line: at, date, cells })
+    rows.push(Row { line: at, date, cells: transcribed(values) })
     expected.push(values)
   }
 
@@ -52,4 +57,87 @@ test "a true transcription is left alone, whatever happens to the share" (
       cost: 0,
     }))
   })
+}
+
+// How a paper really adjusts a close, and the rounding that would declare it, if there's one.
+table Habit       | step: Int | rounding: Rounding? {
+  up_eighth       | 2         | :up_eighth
+  down_eighth     | 2         | :down_eighth
+  up_sixteenth    | 1         | :up_sixteenth
+  down_sixteenth  | 1         | :down_sixteenth
+  nearest_eighth  | 2         | none
+  nearest_quarter | 4         | none
+}
+
+fn Habit.adjust(self, close: Int, split: Split) -> Int {
+  per_step = split.new_shares * @step
+  extra = match self {
+    :up_eighth | :up_sixteenth => per_step - 1
+    :down_eighth | :down_sixteenth => 0
+    :nearest_eighth | :nearest_quarter => per_step / 2
+  }
+
+  (close * split.old_shares + extra) / per_step * @step
+}
+
+fn random_split(edit rng: random.Rng, day_number: Int, rounding: Rounding) -> Split {
+  Split {
+    date: time.Date.from_day_number(day_number),
+    new_shares: 1 + rng.below(4),
+    old_shares: 1 + rng.below(3),
+    rounding,
+  }
+}
+
+// The change is small, and keeps the low above zero.
+fn random_figures(edit rng: random.Rng, base: Int) -> Cells<Int> {
+  close = max(base - 8, 9) + rng.below(17)
+  Cells { high: close + rng.below(9), low: close - rng.below(9), close, change: close - base }
+}
+
+test "a true transcription is never repaired, however the paper rounded its splits" (seed: u64) {
+  var rng = random.new(seed)
+  var rules = Rules { confusions: every_digit_confused(), max_swaps: 1, review_cost: 4 }
+  var rows = List<Row>(), expected = List<verdicts.Status>(), close = 100 + rng.below(900)
+  habit = Habit.all[rng.below(Habit.all.size)]
+
+  // There's a line every other day, so that two splits and a gap can lie between two lines.
+  for at in 0..8 {
+    reason = if rng.below(6) == 0 { calendar.Reason.missing } else { :no_trading }
+    rules.gaps.push(Gap { date: time.Date.from_day_number(2 * at), share: none, reason })
+
+    // The paper's change is from `base`, and the declarations lead to `declared_base`.
+    var base = close, declared_base: Int? = close
+    for day_number in 2 * at..=2 * at + 1 {
+      if rng.below(4) != 0 { continue }
+      rounding = if rng.below(2) == 0 { habit.rounding } else { none }
+      split = random_split(edit rng, day_number, rounding else :exact)
+      rules.splits.get_or_insert("A", []).push(split)
+
+      base = habit.adjust(base, split)
+      before = declared_base else continue
+      holding = before * split.old_shares
+      declared_base = if rounding is not none {
+        habit.adjust(before, split)
+      } else if holding % split.new_shares == 0 {
+        holding / split.new_shares
+      } else {
+        none
+      }
+    }
+
+    values = random_figures(edit rng, base)
+    close = values.close
+    date = time.Date.from_day_number(2 * at + 1)
+    rows.push(Row { line: at, date, cells: transcribed(values) })
+    expected.push(:ok)
+    if at > 0 and reason is :no_trading and declared_base != base {
+      expected[at - 1] = :review
+      expected[at] = :review
+    }
+  }
+
+  history = of_shares([Share { name: "A", rows }], rules)[0]
+  expect history.verdicts.all(verdict => verdict.status() != :repaired)
+  expect history.verdicts.map(verdict => verdict.status()) == expected
 }
