@@ -2,14 +2,7 @@
 
 ## Open questions
 
-- **How dear may a repair be?** With enough swaps almost any figures can be made to agree. So a day
-  may be set aside for review at a price, and a repair is proposed only if it's cheaper than that.
-  The default price is a guess, which should be tried on real pages.
-- **What does a split do to a price that doesn't divide?** The spec gives no rounding, so there's
-  none unless the split declares it. Without one, such a day counts as not agreeing.
-- **Are missing issues declared, or noticed?** Both. A declared one isn't checked across. An
-  undeclared gap may be a holiday or a loss. It's taken for a holiday if the figures on its two sides
-  agree as transcribed, and otherwise both days go to review.
+None.
 
 ## Rules that must always hold
 
@@ -22,6 +15,9 @@
 5. If two repairs are equally cheap, or none fits, I'm asked. The program doesn't guess.
 6. A decimal price is exactly the printed fraction.
 7. A declared split or a missing issue is never "repaired" as if it were a misreading.
+8. A true transcription with its splits declared never has a row repaired, whether I give the paper's
+   rounding or leave it blank.
+9. Two neighboring days that are given prices, with no gap between them, agree exactly across a split.
 
 ## Other rules
 
@@ -31,14 +27,20 @@
 - Spaces around a cell are ignored, and a run of spaces counts as one.
 - Confusions in a cell don't overlap, and one isn't applied to another's result. Two spellings of the
   same value aren't a tie.
+- A repair is proposed only if it's cheaper than setting the day aside for review. By default that
+  costs 3 times the dearest confusion, plus 1.
 - A cell's cheapest reading doesn't count toward the review cost, so `4S` for 45 is never too dear.
-- A day that's set aside takes the day before and the day after into review, unless a gap parts them.
-  A tie takes only the days on which the repairs differ.
+- A day that's set aside takes the day before and the day after into review, unless the change
+  between them is unchecked. A tie takes only the days on which the repairs differ.
 - A gap is a day between two of a share's lines that is a weekday, or is a weekend day for which the
   table has prices that week, the week before or the week after.
+- A declared missing issue isn't checked across. An undeclared gap is taken for a holiday if the
+  figures on its two sides agree as transcribed, and otherwise both days go to review.
 - If a day is declared both `missing` and `no trading`, it's missing. A declaration has no effect on a
   share that has a line for that day.
 - Several splits between two lines are applied in order of date, and each is rounded by itself.
+  If one with no declared rounding leaves the close between sixteenths, the figures don't agree, even
+  if a later split would bring it back.
 - Share names have to match exactly. A declaration for a share that isn't in the table gets a warning.
 - A bad date, a blank share, a row with the wrong number of cells, or two lines or two splits for one
   share and date refuses the whole run, and the message gives the line.

@@ -28,12 +28,25 @@ are trading days, written as 1962-05-28.
 |-|-|-|
 | the table | `date`, `share`, `high`, `low`, `close`, `change` | Figures look like `45 3/8`, `45⅜` or `-1/16`. |
 | `--confusions` | `scanned`, `printed`, `cost` | The scanner may give `scanned` for `printed`. This goes one way only. Either may be several characters, or none. A cost is a whole number from 1, and is lower for a likelier slip. |
-| `--splits`, optional | `date`, `share`, `new`, `old`, optionally `rounding` | From that date, there are `new` shares for every `old`. `rounding` is how the paper adjusted the previous close: blank for exactly, `up 1/8`, `down 1/8`, `up 1/16` or `down 1/16`. |
+| `--splits`, optional | `date`, `share`, `new`, `old`, optionally `rounding` | From that date, there are `new` shares for every `old`. `rounding` is how the paper adjusted the previous close: `up 1/8`, `down 1/8`, `up 1/16`, `down 1/16`, or blank if you don't know. |
 | `--gaps`, optional | `date`, `reason`, optionally `share` | `missing` is a lost issue or line, so the next change isn't checked. `no trading` is a holiday or an idle day, so it is. |
 
 A cell may have up to 2 confusions (`--max-swaps`). A repair is proposed only if it costs less than
 setting a day aside for review (`--review-cost`, by default 3 times the dearest confusion, plus 1).
 Raise that to get more repairs, and more far-fetched ones.
+
+### A split with no declared rounding
+
+If any split between two lines has a blank `rounding`, the previous close, adjusted for the splits,
+plus the change has to equal the close exactly, as transcribed. Otherwise both days go to review, and
+nothing is repaired to fit the split. The second day's `change_from` is then `unchecked: the split has
+no declared rounding`. If an issue between the two lines is missing, or they disagree across an
+undeclared gap, that's handled as any other gap is.
+
+The limit of this rule is that it can't tell a rounding from a misreading. A misreading in one of those
+three figures goes to review, even one as plain as `l6` for 16. One that happens to make them agree
+exactly raises no doubt about the split, and other figures may be repaired to fit it. So declare the
+rounding if you know it.
 
 ## What it writes
 

@@ -7,6 +7,7 @@ pub type Link =
   | first  // There's no earlier line.
   | follows  // The change is from the previous line's close.
   | after_splits(List<Split>)  // It's from that close as these splits adjust it, one after another.
+  | after_undeclared_rounding  // It's from that close after splits, rounded nobody knows how.
   | after_missing(time.Date)  // It's from a close that's declared lost.
   | after_undeclared_gap(time.Date)  // Nobody knows which close it's from.
 
@@ -18,6 +19,10 @@ pub fn direct(previous: time.Date, date: time.Date, share_splits: [Split]) -> Li
 }
 
 pub fn Link.is_checked(self) -> Bool { self is :follows | :after_splits(_) }
+
+pub fn Link.lacks_a_rounding(self) -> Bool {
+  self is :after_splits(due) and due.any(split => split.rounding is :undeclared)
+}
 
 // Returns the price that the day's change is measured from, or none if there's no such price.
 pub fn Link.base(self, previous_close: Sixteenths) -> Sixteenths? {
@@ -31,6 +36,6 @@ pub fn Link.base(self, previous_close: Sixteenths) -> Sixteenths? {
       for split in due { base = try split.adjust(base) }
       base
     }
-    :first | :after_missing(_) | :after_undeclared_gap(_) => none
+    :first | :after_undeclared_rounding | :after_missing(_) | :after_undeclared_gap(_) => none
   }
 }

@@ -176,6 +176,71 @@ test "a rounding that isn't declared is never repaired away" with scenarios {
   })
 }
 
+test "the results say that the split has no declared rounding" with scenarios {
+  with_table(three_for_two, () => {
+    _ = run_with_split("3,2,")
+    expect saved_rows("prices.csv")[2]
+      .starts_with("4,1962-05-23,Acme,review,,,,,unchecked: the split has no declared rounding,")
+    expect read_file("out/review.txt") == """
+      Acme, 1962-05-22 to 1962-05-23
+         line  date        high    low     close   change
+            2  1962-05-21  25 5/8  25      25 1/2  -3/8
+      >     3  1962-05-22  26 1/2  25 5/8  26 1/8  +5/8    doesn't agree across a split with no declared rounding
+      >     4  1962-05-23  17 3/8  16 3/4  16 7/8  -5/8    doesn't agree across a split with no declared rounding; change unchecked: the split has no declared rounding
+            5  1962-05-24  16 5/8  16 1/8  16 3/8  -1/2
+
+
+      """
+  })
+}
+
+test "a declared rounding settles true figures, and repairs misread ones" with scenarios {
+  (change, counts) =
+    each(("-5/8", "4 as transcribed, 0 repaired"), ("-3/8", "3 as transcribed, 1 repaired"))
+  with_table(three_for_two.replace("-5/8", change), () => {
+    expect run_with_split("3,2,up 1/8")
+      == CommandResult { stdout: "4 rows for 1 share: {counts}, 0 for review\n" }
+    expect saved_rows("prices.csv")[2].contains(",16.875,-0.625,previous close split 3-for-2,")
+  })
+}
+
+// The close before the split adjusts to exactly 17 1/2.
+const evenly_split = three_for_two.replace("26 1/8,+5/8", "26 1/4,+3/4")
+
+test "figures that agree exactly across a split need no rounding" with scenarios {
+  with_table(evenly_split.replace("17 3/8", "l7 3/8"), () => {
+    expect run_with_split("3,2,") == CommandResult {
+      stdout: "4 rows for 1 share: 3 as transcribed, 1 repaired, 0 for review\n",
+    }
+  })
+}
+
+test "without a rounding, misreadings are repaired only beyond the split's two days"
+    with scenarios {
+  text = evenly_split.replace("-5/8", "-3/8").replace("16 3/8", "16 5/8")
+  with_table(text + "\n1962-05-25,Acme,16 3/4,16 1/4,16 1/2,+1/8", () => {
+    expect run_with_split("3,2,") == CommandResult {
+      exit_code: 1,
+      stdout: "5 rows for 1 share: 2 as transcribed, 1 repaired, 2 for review\n",
+    }
+
+    expect saved_rows("prices.csv")[3].contains(",repaired,16.625,16.125,16.375,-0.5,")
+  })
+}
+
+test "a gap at a split is still treated as a gap" with scenarios {
+  (flags, exit_code, counts, reason) = each(
+    ("--gaps gaps", 0, "4 as transcribed, 0 repaired, 0", "1962-05-23 is missing"),
+    ("", 1, "2 as transcribed, 0 repaired, 2", "nothing is declared for 1962-05-23"),
+  )
+  with_table(three_for_two.replace("05-24", "05-25").replace("05-23", "05-24"), () => {
+    write_file("gaps", "date,reason,share\n1962-05-23,missing,\n")
+    expect run_with_split("3,2,", flags: flags)
+      == CommandResult { exit_code, stdout: "4 rows for 1 share: {counts} for review\n" }
+    expect saved_rows("prices.csv")[2].contains(",unchecked: {reason},")
+  })
+}
+
 // If there was no trading on the 30th, the change on the 31st is really +5/8.
 const around_a_gap = header
   + "1962-05-29,Acme,21,20,20,0\n"

@@ -14,6 +14,7 @@ table explanation(doubt: Doubt) -> Str {
   :tie                => "equally cheap repairs"
   :beside_unexplained => "next to an unexplained day"
   :beside_gap         => "doesn't agree across an undeclared gap"
+  :beside_split       => "doesn't agree across a split with no declared rounding"
 }
 
 // Returns a share's part of review.txt. A passage is a run of rows that are all in review.
@@ -64,7 +65,8 @@ fn remarks(row: Row, link: Link, verdict: Verdict) -> List<Text> {
   match link {
     :first | :follows => {}
     :after_splits(_) => found.push("change is from the {reports.change_from(link)}")
-    :after_missing(_) | :after_undeclared_gap(_) => found.push("change {reports.change_from(link)}")
+    :after_undeclared_rounding | :after_missing(_) | :after_undeclared_gap(_) =>
+      found.push("change {reports.change_from(link)}")
   }
 
   found

@@ -61,7 +61,12 @@ fn link_to(share: Share, at: Size, trading_days: Calendar, rules: Rules) -> Link
   row = share.rows[at]
   direct = links.direct(previous.date, row.date, rules.splits.get(share.name) else [])
   match trading_days.between(share.name, previous.date, row.date) {
-    :nothing => direct
+    // The paper's rounding can't be told from a misreading, so nothing is repaired to fit it.
+    :nothing => if direct.lacks_a_rounding() and not agree_as_transcribed(previous, direct, row) {
+      :after_undeclared_rounding
+    } else {
+      direct
+    }
     :missing(day) => :after_missing(day)
     // It's taken for a holiday only if that needs no repair, or a lost day could be "repaired"
     // away.

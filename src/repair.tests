@@ -33,7 +33,7 @@ test "a true transcription is left alone, whatever happens to the share" (
       :ordinary => {}
       :reverse_split => {
         rules.splits.get_or_insert("A", [])
-          .push(Split { date, new_shares: 1, old_shares: 2, rounding: :exact })
+          .push(Split { date, new_shares: 1, old_shares: 2, rounding: :undeclared })
         close *= 2
       }
       :lost_issue => {
@@ -111,7 +111,7 @@ test "a true transcription is never repaired, however the paper rounded its spli
     for day_number in 2 * at..=2 * at + 1 {
       if rng.below(4) != 0 { continue }
       rounding = if rng.below(2) == 0 { habit.rounding } else { none }
-      split = random_split(edit rng, day_number, rounding else :exact)
+      split = random_split(edit rng, day_number, rounding else :undeclared)
       rules.splits.get_or_insert("A", []).push(split)
 
       base = habit.adjust(base, split)

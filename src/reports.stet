@@ -38,6 +38,7 @@ pub fn change_from(link: Link) -> Text {
     :first => "unchecked: first day"
     :after_missing(day) => "unchecked: {day} is missing"
     :after_undeclared_gap(day) => "unchecked: nothing is declared for {day}"
+    :after_undeclared_rounding => "unchecked: the split has no declared rounding"
     :follows => "previous close"
     :after_splits(due) => {
       ratios = due.map(split => "{split.new_shares}-for-{split.old_shares}")

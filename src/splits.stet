@@ -4,9 +4,10 @@ import ./figures { Sixteenths }
 
 pub type Term = Int where 1 <= it <= 1_000_000
 
-// How the paper rounded an adjusted close. `step` is in sixteenths.
+// How the paper rounded an adjusted close. `step` is in sixteenths. If it's undeclared, the paper
+// may have rounded in any way, so only an exact adjustment can be worked out.
 pub table Rounding | text: Str   | step: Int {
-  exact            | ""          | 1
+  undeclared       | ""          | 1
   up_eighth        | "up 1/8"    | 2
   down_eighth      | "down 1/8"  | 2
   up_sixteenth     | "up 1/16"   | 1
@@ -22,7 +23,7 @@ pub fn Split.adjust(self, price: Sixteenths) -> Sixteenths? {
   claim if result is some(adjusted) {
     gain = adjusted * @new_shares - price * @old_shares
     match @rounding {
-      :exact => gain == 0
+      :undeclared => gain == 0
       :up_eighth => adjusted % 2 == 0 and 0 <= gain < 2 * @new_shares
       :down_eighth => adjusted % 2 == 0 and 0 <= -gain < 2 * @new_shares
       :up_sixteenth => 0 <= gain < @new_shares
@@ -32,14 +33,14 @@ pub fn Split.adjust(self, price: Sixteenths) -> Sixteenths? {
 
   // It's refused only if it falls between sixteenths with no rounding, or is close to a billion.
   claim if result is none {
-    (@rounding is :exact and price * @old_shares % @new_shares != 0)
+    (@rounding is :undeclared and price * @old_shares % @new_shares != 0)
       or price.abs() * @old_shares > 16 * 999_999_999 * @new_shares
   }
 
   holding = price * @old_shares
   per_step = @new_shares * @rounding.step
   steps = match @rounding {
-    :exact => if holding % per_step == 0 { holding / per_step } else { return none }
+    :undeclared => if holding % per_step == 0 { holding / per_step } else { return none }
     :up_eighth | :up_sixteenth => holding.ceil_div(per_step)
     :down_eighth | :down_sixteenth => holding.floor_div(per_step)
   }

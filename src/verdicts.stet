@@ -10,6 +10,7 @@ pub type Doubt =
   | tie                 // Several repairs are equally cheap.
   | beside_unexplained  // It can't be checked against its neighbor, and may be the one at fault.
   | beside_gap          // Either a figure is misread, or a day's trading is lost.
+  | beside_split        // Either a figure is misread, or the paper rounded the adjusted close.
 
 // A day in review keeps the values that the cheapest repairs would give it.
 pub type Verdict = settled(Cells<Reading>) | review(Doubt, Frozen<Cells<List<Sixteenths>>>)
@@ -69,9 +70,9 @@ fn doubt_about(days: [Day], findings: [Finding], at: Size) -> Doubt? {
   if findings[at].is_set_aside { return :unexplained }
   if Column.all.any(column => findings[at].values.get(column).size != 1) { return :tie }
 
-  if days[at..min(at + 2, days.size)].any(day => day.link is :after_undeclared_gap(_)) {
-    return :beside_gap
-  }
+  this_and_next = days[at..min(at + 2, days.size)]
+  if this_and_next.any(day => day.link is :after_undeclared_gap(_)) { return :beside_gap }
+  if this_and_next.any(day => day.link is :after_undeclared_rounding) { return :beside_split }
 
   follows_one = at > 0 and days[at].link.is_checked() and findings[at - 1].is_set_aside
   precedes_one =
