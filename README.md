@@ -69,6 +69,9 @@ as lower, and an unchecked change contradict nothing, so they can't be caught.
 - Turning sixteenths into a decimal rounds nothing. Reading and writing the digits is only tested.
 - A split keeps a holding's worth, apart from its declared rounding. Choosing the splits that apply to
   a day is only tested.
+- A change is checked across a split with no declared rounding only if the figures were found to agree
+  as transcribed. If it's unchecked for lack of a rounding, neither day gets prices. Finding whether
+  they agree is only tested.
 - A day gets prices only if the search reports one cheapest reading for it, and no equally cheap way
   to set it aside. The search itself is only tested.
 
@@ -80,6 +83,7 @@ as lower, and an unchecked change contradict nothing, so they can't be caught.
 **Only tested**
 - The search finds the cheapest sequences and all their ties. It's compared with listing every sequence.
 - A cell's readings are just those that the confusions allow. They're compared with listing every spelling.
-- A true transcription is left alone, gaps are recognized, and the saved files say what was found.
+- A true transcription is never repaired, whether or not its splits have a declared rounding.
+- Gaps are recognized, and the saved files say what was found.
 - A crash or a failing disk leaves all of the results or none.
 - test/archive.py misreads 30 years of invented prices, and checks the output against the truth.

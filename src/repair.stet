@@ -55,6 +55,11 @@ pub fn of_shares(take shares: List<Share>, rules: Rules) -> List<History> {
 }
 
 fn link_to(share: Share, at: Size, trading_days: Calendar, rules: Rules) -> Link {
+  // The search is only held to a split without a rounding if the transcription already fits it.
+  claim if result is :after_splits(due) and due.any(split => split.rounding is :undeclared) {
+    agree_as_transcribed(share.rows[at - 1], result, share.rows[at])
+  }
+
   if at == 0 { return :first }
 
   previous = share.rows[at - 1]

@@ -38,6 +38,13 @@ pub fn judge(days: [Day], review_cost: ReviewCost) -> List<Verdict> {
     }
   }
 
+  // Two days that can't be checked across a split both go without prices.
+  claim every at in 1..days.size {
+    if days[at].link is :after_undeclared_rounding {
+      result[at - 1] is :review(_, _) and result[at] is :review(_, _)
+    }
+  }
+
   findings = solver.solve(days, review_cost)
   verdicts = List.filled_by(days.size, at => verdict_on(days, findings, at))
 
