@@ -141,3 +141,38 @@ test "a true transcription is never repaired, however the paper rounded its spli
   expect history.verdicts.all(verdict => verdict.status() != :repaired)
   expect history.verdicts.map(verdict => verdict.status()) == expected
 }
+
+test "misreadings near a split without a rounding are judged as near an undeclared gap" (
+  seed: u64,
+) {
+  var rng = random.new(seed)
+  split = random_split(edit rng, 21, :undeclared)
+  habit = Habit.all[rng.below(Habit.all.size)]
+
+  // There's a line once a week, and the split is on the fourth.
+  var rows = List<Row>(), close = 100 + rng.below(900)
+  for at in 0..7 {
+    date = time.Date.from_day_number(7 * at)
+    if date == split.date { close = habit.adjust(close, split) }
+    values = random_figures(edit rng, close)
+    close = values.close
+    printed = transcribed(values)
+    cells = columns.cells_by(column => printed.get(column).replace("{rng.below(20)}", "5"))
+    rows.push(Row { line: at, date, cells })
+  }
+
+  shares = [Share { name: "A", rows }]
+  var rules = Rules { confusions: every_digit_confused(), max_swaps: 1, review_cost: 4 }
+  rules.splits["A"] = [split]
+  rules.gaps = List.filled_by(42, day_number => {
+    Gap { date: time.Date.from_day_number(day_number), share: none, reason: :no_trading }
+  })
+
+  near_split = of_shares(shares, rules)[0].verdicts
+  rules.gaps.remove_range(14, 21)
+  near_gap = of_shares(shares, rules)[0].verdicts
+  expect near_split == near_gap.map(verdict => match verdict {
+    :review(:beside_gap, values) => Verdict.review(:beside_split, values)
+    else => verdict
+  })
+}

@@ -6,6 +6,7 @@ The optional argument is the number of shares, each of which is quoted for 30 ye
 import csv
 import datetime
 import filecmp
+import math
 import os
 import random
 import subprocess
@@ -51,14 +52,20 @@ def write_csv(name, header, rows):
         writer.writerows(rows)
 
 
+def halved(close, rounding):
+    step = {"": None, "up 1/16": 1, "up 1/8": 2}[rounding]
+    return step * math.ceil(Fraction(close, 2 * step)) if step else Fraction(close, 2)
+
+
 def quotes(name, dates, lost, splits):
     """Yields a share's true lines, in sixteenths, and adds its splits to `splits`."""
     close = 2 * rng.randrange(80, 600)
     for date in dates:
         tick = 1 if date.year >= 1997 else 2
-        if close > 1600 and close % (2 * tick) == 0:
-            splits.append((date, name, 2, 1))
-            close //= 2
+        if close > 1600:
+            rounding = f"up {Fraction(tick, 16)}"
+            splits.append((date, name, 2, 1, rng.choice([rounding, ""])))
+            close = halved(close, rounding)
         change = tick * rng.randint(-8 if close > 80 else 0, 9)
         close += change
         if date not in lost:
@@ -82,7 +89,7 @@ write_csv("table.csv", ["date", "share"] + COLUMNS, (
     for key in sorted(truth)
 ))
 write_csv("confusions.csv", ["scanned", "printed", "cost"], CONFUSIONS)
-write_csv("splits.csv", ["date", "share", "new", "old"], splits)
+write_csv("splits.csv", ["date", "share", "new", "old", "rounding"], splits)
 write_csv("gaps.csv", ["date", "reason"],
           [(day, "missing") for day in lost] + [(day, "no trading") for day in holidays])
 
@@ -92,7 +99,7 @@ assert run.returncode == 1, run.returncode
 assert filecmp.cmp("table.csv", "out/transcription.csv", shallow=False)
 
 day_before = {str(date): str(before) for before, date in zip(dates, dates[1:])}
-split_days = {(str(date), name) for date, name, _, _ in splits}
+roundings = {(str(date), name): rounding for date, name, _, _, rounding in splits}
 counts, closes = Counter(), {}
 with open("out/prices.csv", newline="") as file:
     for row in csv.DictReader(file):
@@ -107,7 +114,8 @@ with open("out/prices.csv", newline="") as file:
         assert low <= close <= high, row
         previous = closes.get((day_before.get(row["date"]), row["share"]))
         if previous is not None:
-            assert close == previous / (2 if key in split_days else 1) + change, row
+            base = halved(previous, roundings[key]) if key in roundings else previous
+            assert close == base + change, row
         closes[key] = close
         counts["wrong close"] += close != real[2]
         counts["wrong change"] += change != real[3]
