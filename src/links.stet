@@ -14,8 +14,30 @@ pub type Link =
 // Returns the link between a share's lines for two dates, if it had no trades in between. Its
 // splits are in order of date.
 pub fn direct(previous: time.Date, date: time.Date, share_splits: [Split]) -> Link {
+  claim is_direct(result, previous, date, share_splits)
+
+  // No split is applied on the wrong day, or left out on its own.
+  claim every split in share_splits {
+    (result is :after_splits(due) and due.has(split)) == (previous < split.date <= date)
+  }
+
   due = share_splits.filter(split => previous < split.date and split.date <= date)
   if due.is_empty() { :follows } else { :after_splits(due) }
+}
+
+// The link is checked, across just the splits after the first date and up to the second, in order.
+pub spec fn is_direct(
+  link: Link,
+  previous: time.Date,
+  date: time.Date,
+  share_splits: [Split],
+) -> Bool {
+  due = share_splits.filter(split => previous < split.date and split.date <= date)
+  match link {
+    :follows => due.is_empty()
+    :after_splits(listed) => listed == due and not due.is_empty()
+    else => false
+  }
 }
 
 pub fn Link.is_checked(self) -> Bool { self is :follows | :after_splits(_) }
@@ -28,14 +50,27 @@ pub fn Link.lacks_a_rounding(self) -> Bool {
 pub fn Link.base(self, previous_close: Sixteenths) -> Sixteenths? {
   claim if self is :follows { result == previous_close }
   claim if self is :after_splits(due) and due.size == 1 { result == due[0].adjust(previous_close) }
+  claim if self is :after_splits(due) { result == adjusted_in_turn(previous_close, due) }
+  claim if self is not (:follows | :after_splits(_)) { result is none }
 
   match self {
     :follows => previous_close
     :after_splits(due) => {
       var base = previous_close
-      for split in due { base = try split.adjust(base) }
+      for at, split in due {
+        invariant adjusted_in_turn(base, due[at..]) == adjusted_in_turn(previous_close, due)
+
+        base = try split.adjust(base)
+      }
+
       base
     }
     :first | :after_undeclared_rounding | :after_missing(_) | :after_undeclared_gap(_) => none
   }
+}
+
+// Each split adjusts and rounds what the one before it gave.
+pub spec fn adjusted_in_turn(close: Sixteenths, due: [Split]) -> Sixteenths? {
+  first = due.first() else return close
+  adjusted_in_turn(try first.adjust(close), due[1..])
 }
