@@ -15,18 +15,74 @@ pub type Interval =
   | missing(Date)
   | undeclared(Date)  // A day on which there may have been trades.
 
-type Declared { missing: List<Date> = [], no_trading: Set<Date> = Set() }  // `missing` is in order.
+pub spec fn is_declared(gaps: [Gap], share: Str, day: Date, reason: Reason) -> Bool {
+  has_gap(gaps, none, day, reason) or has_gap(gaps, share, day, reason)
+}
 
-pub type Calendar { issues: Set<Date>, for_all: Declared, by_share: Map<Text, Declared> }
+spec fn has_gap(gaps: [Gap], share: Str?, day: Date, reason: Reason) -> Bool {
+  any gap in gaps {
+    gap.date == day and gap.share == share and gap.reason == reason
+  }
+}
+
+// It's a weekday, or the table has prices for that day of this week, the last or the next. And it
+// isn't declared a day with no trading.
+pub spec fn may_have_traded(issues: Set<Date>, gaps: [Gap], share: Str, day: Date) -> Bool {
+  is_open = day.weekday() <= 5
+    or issues.has(day)
+    or (day.plus_days(-7) is some(last_week) and issues.has(last_week))
+    or (day.plus_days(7) is some(next_week) and issues.has(next_week))
+  is_open and not is_declared(gaps, share, day, :no_trading)
+}
+
+// An issue, or the share's line in one, is declared missing between the two dates.
+pub spec fn Calendar.has_missing(self, share: Str, previous: Date, date: Date) -> Bool {
+  any day: Date {
+    previous < day < date and is_declared(@gaps, share, day, :missing)
+  }
+}
+
+// The share may have traded between the two dates.
+pub spec fn Calendar.has_open_day(self, share: Str, previous: Date, date: Date) -> Bool {
+  any day: Date {
+    previous < day < date and may_have_traded(@issues, @gaps, share, day)
+  }
+}
+
+type Declared { missing: List<Date> = [], no_trading: Set<Date> = Set() }
+
+// These are just the days that are declared for this share, or for all shares if that's none.
+spec fn lists(declared: Declared?, gaps: [Gap], share: Str?) -> Bool {
+  days = declared else return every gap in gaps { gap.share != share }
+  days.missing.is_sorted() and every day: Date {
+    days.missing.has(day) == has_gap(gaps, share, day, :missing)
+      and days.no_trading.has(day) == has_gap(gaps, share, day, :no_trading)
+  }
+}
+
+pub type Calendar {
+  pub readonly issues: Set<Date>,
+  pub readonly gaps: ProofOnly<List<Gap>>,
+  for_all: Declared,
+  by_share: Map<Text, Declared>,
+}
+  claim lists(@for_all, @gaps, none)
+  claim every share: Text { lists(@by_share.get(share), @gaps, share) }
 
 // `issues` has each date that the table has a line for.
 pub fn Calendar.new(take issues: Set<Date>, gaps: [Gap]) -> Calendar {
-  var calendar = Calendar { issues, for_all: Declared {}, by_share: Map() }
-  for gap in gaps.sorted_by(gap => gap.date) {
+  claim identical(result.issues, old issues) and result.gaps == gaps
+
+  var for_all = Declared {}, by_share = Map<Text, Declared>()
+  in_order = gaps.sorted_by(gap => gap.date)
+  for at, gap in in_order {
+    invariant lists(for_all, in_order[..at], none)
+    invariant every share: Text { lists(by_share.get(share), in_order[..at], share) }
+
     edit declared = if gap.share is some(name) {
-      calendar.by_share.get_or_insert(name, Declared {})
+      by_share.get_or_insert(name, Declared {})
     } else {
-      calendar.for_all
+      for_all
     }
 
     match gap.reason {
@@ -35,25 +91,96 @@ pub fn Calendar.new(take issues: Set<Date>, gaps: [Gap]) -> Calendar {
     }
   }
 
-  calendar
+  Calendar { issues, gaps: proof_only(gaps), for_all, by_share }
 }
 
 pub fn Calendar.between(self, share: Str, previous: Date, date: Date) -> Interval {
-  own = @by_share.get(share)
-  missing = [@for_all.missing_after(previous), own?.missing_after(previous)].filter_map(day => day)
-  if missing.min() is some(day) and day < date { return :missing(day) }
+  claim (result is :missing(_)) == @has_missing(share, previous, date)
+  claim if result is not :missing(_) {
+    (result is :undeclared(_)) == @has_open_day(share, previous, date)
+  }
+
+  // The day that's named is one of those.
+  claim if result is :missing(day) {
+    previous < day < date and is_declared(@gaps, share, day, :missing)
+  }
+
+  claim if result is :undeclared(day) {
+    previous < day < date and may_have_traded(@issues, @gaps, share, day)
+  }
+
+  if @missing_after(share, previous) is some(day) and day < date { return :missing(day) }
 
   for number in previous.day_number() + 1..date.day_number() {
+    invariant every earlier: Date {
+      if previous.day_number() < earlier.day_number() < number {
+        not may_have_traded(@issues, @gaps, share, earlier)
+      }
+    }
+
     day = Date.from_day_number(number)
-    is_declared = @for_all.no_trading.has(day) or (own?.no_trading.has(day) else false)
-    if @expects_issue(day) and not is_declared { return :undeclared(day) }
+    prove day.day_number() == number by { time.date_round_trip_from_day(number) }
+    prove every other: Date {
+      if other.day_number() == number { other == day }
+    } by {
+      time.epoch_day_round_trip(other)
+    }
+
+    prove previous < day < date by {
+      numbered_in_order(previous, day)
+      numbered_in_order(day, date)
+    }
+
+    if @is_open(share, day) { return :undeclared(day) }
+  }
+
+  prove every day: Date {
+    if previous < day < date { not may_have_traded(@issues, @gaps, share, day) }
+  } by {
+    numbered_in_order(previous, day)
+    numbered_in_order(day, date)
   }
 
   :nothing
 }
 
+proof fn numbered_in_order(a: Date, b: Date) {
+  claim (a < b) == (a.day_number() < b.day_number())
+
+  time.epoch_day_is_monotonic(a, b)
+}
+
+// Returns the share's first missing day after this one.
+fn Calendar.missing_after(self, share: Str, previous: Date) -> Date? {
+  claim if result is some(day) { previous < day and is_declared(@gaps, share, day, :missing) }
+  claim every day: Date {
+    if previous < day and is_declared(@gaps, share, day, :missing) {
+      result is some(first) and first <= day
+    }
+  }
+
+  prove lists(@by_share.get(share), @gaps, share)
+  common = @for_all.missing_after(previous)
+  own = @by_share.get(share)?.missing_after(previous) else return common
+  if common is some(day) and day < own { day } else { own }
+}
+
 fn Declared.missing_after(self, previous: Date) -> Date? {
+  proved require @missing.is_sorted()
+  claim if result is some(day) { previous < day and @missing.has(day) }
+  claim every day in @missing {
+    if previous < day { result is some(first) and first <= day }
+  }
+
   @missing.get(@missing.partition_point(day => day <= previous))
+}
+
+fn Calendar.is_open(self, share: Str, day: Date) -> Bool {
+  claim result == may_have_traded(@issues, @gaps, share, day)
+
+  prove lists(@by_share.get(share), @gaps, share)
+  if not @expects_issue(day) or @for_all.no_trading.has(day) { return false }
+  not (@by_share.get(share)?.no_trading.has(day) else false)
 }
 
 // Many exchanges once opened on Saturdays, so the weeks on each side say whether this one did.

@@ -35,6 +35,12 @@ test "a declaration covers its own day, for its own share or for all" {
   expect calendar.between("B", may(14), may(23)) == :missing(may(22))
 }
 
+test "a day that's declared both ways is missing, even at a weekend" {
+  shares: List<Text?> = [none, "A"]
+  calendar = Calendar(Set(), [gap(12, each(shares), :no_trading), gap(12, each(shares), :missing)])
+  expect calendar.between("A", may(11), may(14)) == :missing(may(12))
+}
+
 test "the first and last dates there are can be neighbors" {
   first = Date.from_day_number(-719_528)
   last = Date.from_day_number(2_932_896)
