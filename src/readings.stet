@@ -27,6 +27,45 @@ pub spec fn is_ranked(choices: [Reading]) -> Bool {
   }
 }
 
+// Some text that was scanned rightly, and then a confusion.
+pub data Swap { kept: Text, confusion: Confusion }
+
+pub spec fn as_scanned(swaps: [Swap]) -> [u8] {
+  swaps.flat_map(swap => swap.kept.bytes + swap.confusion.scanned.bytes)
+}
+
+pub spec fn as_printed(swaps: [Swap]) -> [u8] {
+  swaps.flat_map(swap => swap.kept.bytes + swap.confusion.printed.bytes)
+}
+
+// What a cell may have said. After its swaps, `rest` was scanned rightly.
+pub spec data Spelling { swaps: List<Swap>, rest: List<u8> }
+
+// A text that's worth the reading's value is scanned as `cell`, by confusions from the table whose
+// costs add up to the reading's.
+pub spec fn is_explained(
+  reading: Reading,
+  cell: Str,
+  notation: Notation,
+  confusions: [Confusion],
+  max_swaps: Int,
+) -> Bool {
+  opaque
+  any text: Text {
+    figures.parse(text, notation) == reading.value and any spelling: Spelling {
+      text.bytes == as_printed(spelling.swaps) + spelling.rest
+        and spells(spelling, cell, confusions, reading.cost)
+        and spelling.swaps.size <= max_swaps
+    }
+  }
+}
+
+pub spec fn spells(spelling: Spelling, cell: Str, confusions: [Confusion], cost: Int) -> Bool {
+  cell.bytes == as_scanned(spelling.swaps) + spelling.rest
+    and cost == spelling.swaps.sum(swap => swap.confusion.cost)
+    and every swap in spelling.swaps { confusions.has(swap.confusion) }
+}
+
 // Spaces around a cell are ignored, and a run of them counts as one.
 pub fn tidied(cell: Str) -> Text { cell.words().list().join(" ") }
 
@@ -43,6 +82,9 @@ pub fn of_cell(
   max_swaps: SwapLimit,
 ) -> List<Reading> {
   claim is_ranked(result)
+  claim every reading in result {
+    is_explained(reading, tidied(cell), notation, confusions, max_swaps)
+  }
 
   // What was transcribed is always a reading, and is the only free one.
   claim if as_transcribed(cell, notation) is some(value) { result.has(Reading { value, cost: 0 }) }
@@ -50,18 +92,37 @@ pub fn of_cell(
     (reading.cost == 0) == (as_transcribed(cell, notation) == reading.value)
   }
 
-  var search = Search { notation, confusions, cheapest: Map() }
-  search.respell("", tidied(cell), 0, max_swaps)
+  text = tidied(cell)
+  var search = Search { cell: text, notation, confusions, max_swaps, cheapest: Map() }
+  search.respell("", text, 0, max_swaps, proof_only([]))
   search.cheapest
     .map((value, cost) => Reading { value, cost })
     .sorted_by(reading => (reading.cost, reading.value))
 }
 
-type Search { notation: Notation, confusions: [Confusion], cheapest: Map<Sixteenths, Int> }
+type Search {
+  cell: Str,
+  notation: Notation,
+  confusions: [Confusion],
+  max_swaps: SwapLimit,
+  cheapest: Map<Sixteenths, Int>,
+}
+  claim every value, cost in @cheapest {
+    is_explained(Reading { value, cost }, @cell, @notation, @confusions, @max_swaps)
+  }
 
 // Tries every way to spell `rest` after `done`. What a swap puts in is never swapped again.
-fn Search.respell(edit self, done: Str, rest: Str, cost: Int, swaps_left: Int) {
-  proved require cost >= 0
+fn Search.respell(
+  edit self,
+  done: Str,
+  rest: Str,
+  cost: Int,
+  swaps_left: Int,
+  swaps: ProofOnly<List<Swap>>,
+) {
+  proved require cost >= 0 and swaps_left >= 0 and swaps.size + swaps_left == @max_swaps
+  proved require done.bytes == as_printed(swaps)
+  proved require spells(Spelling { swaps, rest: rest.bytes }, @cell, @confusions, cost)
 
   // No value is lost or gets dearer, and this spelling's is found.
   claim is_no_dearer(old @cheapest, @cheapest)
@@ -97,7 +158,15 @@ fn Search.respell(edit self, done: Str, rest: Str, cost: Int, swaps_left: Int) {
       invariant is_no_dearer(unswapped, @cheapest) and adds_only_above(unswapped, @cheapest, cost)
 
       after = rest[at..].strip_prefix(confusion.scanned) else continue
-      @respell("{done}{kept}{confusion.printed}", after, cost + confusion.cost, swaps_left - 1)
+      spec longer = swaps + [Swap { kept, confusion }]
+      prove rest.bytes == kept.bytes + confusion.scanned.bytes + after.bytes
+      @respell(
+        "{done}{kept}{confusion.printed}",
+        after,
+        cost + confusion.cost,
+        swaps_left - 1,
+        proof_only(longer),
+      )
     }
   }
 }
