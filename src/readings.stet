@@ -1,6 +1,8 @@
 // Works out what a transcribed cell may really have said.
 import ./figures { Notation, Sixteenths }
 
+part proofs/readings
+
 // No confusion is free, so a cell's own text is always its one cheapest reading.
 pub type Cost = Int where 1 <= it <= 1_000_000
 
@@ -38,11 +40,30 @@ pub spec fn as_printed(swaps: [Swap]) -> [u8] {
   swaps.flat_map(swap => swap.kept.bytes + swap.confusion.printed.bytes)
 }
 
-// What a cell may have said. After its swaps, `rest` was scanned rightly.
-pub spec data Spelling { swaps: List<Swap>, rest: List<u8> }
+// A text that a cell may have said. After its swaps, `rest` was scanned rightly.
+pub spec data Spelling { text: List<u8>, swaps: List<Swap>, rest: List<u8> }
 
-// A text that's worth the reading's value is scanned as `cell`, by confusions from the table whose
-// costs add up to the reading's.
+pub spec fn Spelling.cost(self) -> Int { @swaps.sum(swap => swap.confusion.cost) }
+
+pub spec fn Spelling.value(self, notation: Notation) -> Sixteenths? {
+  if is_utf8(@text) and @text.size <= 1 << 48 { figures.parse(@text, notation) } else { none }
+}
+
+// What follows `done` in the text is scanned as `cell`, by a few confusions from the table.
+pub spec fn Spelling.explains(
+  self,
+  done: [u8],
+  cell: [u8],
+  confusions: [Confusion],
+  max_swaps: Int,
+) -> Bool {
+  @text == done + as_printed(@swaps) + @rest
+    and cell == as_scanned(@swaps) + @rest
+    and @swaps.size <= max_swaps
+    and every swap in @swaps { confusions.has(swap.confusion) }
+}
+
+// The cell has a spelling with just this value and cost.
 pub spec fn is_explained(
   reading: Reading,
   cell: Str,
@@ -51,19 +72,11 @@ pub spec fn is_explained(
   max_swaps: Int,
 ) -> Bool {
   opaque
-  any text: Text {
-    figures.parse(text, notation) == reading.value and any spelling: Spelling {
-      text.bytes == as_printed(spelling.swaps) + spelling.rest
-        and spells(spelling, cell, confusions, reading.cost)
-        and spelling.swaps.size <= max_swaps
-    }
+  any spelling: Spelling {
+    spelling.explains([], cell, confusions, max_swaps)
+      and spelling.value(notation) == reading.value
+      and spelling.cost() == reading.cost
   }
-}
-
-pub spec fn spells(spelling: Spelling, cell: Str, confusions: [Confusion], cost: Int) -> Bool {
-  cell.bytes == as_scanned(spelling.swaps) + spelling.rest
-    and cost == spelling.swaps.sum(swap => swap.confusion.cost)
-    and every swap in spelling.swaps { confusions.has(swap.confusion) }
 }
 
 // Spaces around a cell are ignored, and a run of them counts as one.
@@ -84,6 +97,15 @@ pub fn of_cell(
   claim is_ranked(result)
   claim every reading in result {
     is_explained(reading, tidied(cell), notation, confusions, max_swaps)
+  }
+
+  // No spelling that's short enough to be a figure is missed, or given too high a cost.
+  claim every spelling: Spelling {
+    if spelling.explains([], tidied(cell), confusions, max_swaps)
+        and spelling.text.size <= 48
+        and spelling.value(notation) is some(value) {
+      any reading in result { reading.value == value and reading.cost <= spelling.cost() }
+    }
   }
 
   // What was transcribed is always a reading, and is the only free one.
@@ -121,8 +143,22 @@ fn Search.respell(
   swaps: ProofOnly<List<Swap>>,
 ) {
   proved require cost >= 0 and swaps_left >= 0 and swaps.size + swaps_left == @max_swaps
-  proved require done.bytes == as_printed(swaps)
-  proved require spells(Spelling { swaps, rest: rest.bytes }, @cell, @confusions, cost)
+  spec so_far = Spelling { text: done.bytes + rest.bytes, swaps, rest: rest.bytes }
+  proved require so_far.explains([], @cell, @confusions, @max_swaps) and cost == so_far.cost()
+
+  spec branch = Branch {
+    done,
+    rest,
+    cost,
+    swaps_left,
+    notation: old @notation,
+    confusions: old @confusions,
+  }
+
+  claim @notation == old @notation and @confusions == old @confusions
+  claim every spelling: Spelling {
+    if branch.has(spelling) { branch.is_found(spelling, @cheapest) }
+  }
 
   // No value is lost or gets dearer, and this spelling's is found.
   claim is_no_dearer(old @cheapest, @cheapest)
@@ -153,11 +189,24 @@ fn Search.respell(
   for at in 0..min(rest.size, max_spelling_bytes) + 1 {
     invariant is_no_dearer(unswapped, @cheapest) and adds_only_above(unswapped, @cheapest, cost)
 
+    invariant branch.is_searched_before(at, [], @cheapest)
+
+    proof first_swaps_at(branch, at)
     kept = rest.slice(0, at) else continue  // It's inside a character.
-    for confusion in @confusions {
+    for tried, confusion in @confusions {
+      invariant branch.is_searched_before(at, @confusions[..tried], @cheapest)
       invariant is_no_dearer(unswapped, @cheapest) and adds_only_above(unswapped, @cheapest, cost)
 
       after = rest[at..].strip_prefix(confusion.scanned) else continue
+      spec next = Branch {
+        ..branch,
+        done: done.bytes + kept.bytes + confusion.printed.bytes,
+        rest: after,
+        cost: cost + confusion.cost,
+        swaps_left: swaps_left - 1,
+      }
+
+      proof branches_off(branch, at, confusion, next)
       spec longer = swaps + [Swap { kept, confusion }]
       prove rest.bytes == kept.bytes + confusion.scanned.bytes + after.bytes
       @respell(
@@ -168,21 +217,5 @@ fn Search.respell(
         proof_only(longer),
       )
     }
-  }
-}
-
-spec fn is_no_dearer(before: Map<Sixteenths, Int>, after: Map<Sixteenths, Int>) -> Bool {
-  every value: Sixteenths {
-    if before.get(value) is some(was) { after.get(value) is some(now) and now <= was }
-  }
-}
-
-spec fn adds_only_above(
-  before: Map<Sixteenths, Int>,
-  after: Map<Sixteenths, Int>,
-  cost: Int,
-) -> Bool {
-  every value: Sixteenths {
-    if after.get(value) is some(now) { before.get(value) == now or now > cost }
   }
 }
