@@ -36,16 +36,22 @@ pub spec fn may_have_traded(issues: Set<Date>, gaps: [Gap], share: Str, day: Dat
 }
 
 // An issue, or the share's line in one, is declared missing between the two dates.
-pub spec fn Calendar.has_missing(self, share: Str, previous: Date, date: Date) -> Bool {
+pub spec fn has_missing(gaps: [Gap], share: Str, previous: Date, date: Date) -> Bool {
   any day: Date {
-    previous < day < date and is_declared(@gaps, share, day, :missing)
+    previous < day < date and is_declared(gaps, share, day, :missing)
   }
 }
 
 // The share may have traded between the two dates.
-pub spec fn Calendar.has_open_day(self, share: Str, previous: Date, date: Date) -> Bool {
+pub spec fn has_open_day(
+  issues: Set<Date>,
+  gaps: [Gap],
+  share: Str,
+  previous: Date,
+  date: Date,
+) -> Bool {
   any day: Date {
-    previous < day < date and may_have_traded(@issues, @gaps, share, day)
+    previous < day < date and may_have_traded(issues, gaps, share, day)
   }
 }
 
@@ -95,9 +101,9 @@ pub fn Calendar.new(take issues: Set<Date>, gaps: [Gap]) -> Calendar {
 }
 
 pub fn Calendar.between(self, share: Str, previous: Date, date: Date) -> Interval {
-  claim (result is :missing(_)) == @has_missing(share, previous, date)
+  claim (result is :missing(_)) == has_missing(@gaps, share, previous, date)
   claim if result is not :missing(_) {
-    (result is :undeclared(_)) == @has_open_day(share, previous, date)
+    (result is :undeclared(_)) == has_open_day(@issues, @gaps, share, previous, date)
   }
 
   // The day that's named is one of those.

@@ -90,3 +90,10 @@ test "the readings are those of every spelling" (
   expected.sort_by(reading => (reading.cost, reading.value))
   expect of_cell(cell, notation, confusions, max_swaps) == expected
 }
+
+test "spaces don't change what a cell says" {
+  gap = each("", " ", "  ", "\t", " \r\n", "\u{b}", "\u{c}", "\u{a0}")
+  cell = each("_45_3/8_", "-_1_⅜", "+_3_/_8", "4_5", "_unch_", "._.", "_").replace("_", gap)
+  notation = each(Notation.all)
+  expect as_transcribed(cell, notation) == figures.parse(cell, notation)
+}

@@ -54,7 +54,47 @@ pub fn of_shares(take shares: List<Share>, rules: Rules) -> List<History> {
   histories
 }
 
+// The change is checked, across just the splits between the two lines, unless one of three things
+// parts them.
+pub spec fn is_link_to(
+  link: Link,
+  share: Share,
+  at: Int,
+  issues: Set<time.Date>,
+  rules: Rules,
+) -> Bool {
+  opaque
+  row = share.rows.get(at) else return false
+  previous = share.rows.get(at - 1) else return link is :first
+  share_splits = rules.splits.get(share.name) else []
+  due = share_splits.filter(split => previous.date < split.date and split.date <= row.date)
+  agrees = agree_across(previous, due, row)
+
+  if calendar.has_missing(rules.gaps, share.name, previous.date, row.date) {
+    link is :after_missing(_)
+  } else if not agrees
+      and calendar.has_open_day(issues, rules.gaps, share.name, previous.date, row.date) {
+    link is :after_undeclared_gap(_)
+  } else if not agrees and due.any(split => split.rounding is :undeclared) {
+    link is :after_undeclared_rounding
+  } else {
+    links.is_direct(link, previous.date, row.date, share_splits)
+  }
+}
+
+// As transcribed, the previous close, adjusted for these splits, plus the change is the close.
+pub spec fn agree_across(previous: Row, due: [Split], row: Row) -> Bool {
+  readings.as_transcribed(previous.cells.close, :price) is some(previous_close)
+    and readings.as_transcribed(row.cells.close, :price) is some(close)
+    and readings.as_transcribed(row.cells.change, :change) is some(change)
+    and links.adjusted_in_turn(previous_close, due) is some(base)
+    and base + change == close
+}
+
 fn link_to(share: Share, at: Size, trading_days: Calendar, rules: Rules) -> Link {
+  proved require at < share.rows.size and trading_days.gaps == rules.gaps
+  claim is_link_to(result, share, at, trading_days.issues, rules)
+
   // The search is only held to a split without a rounding if the transcription already fits it.
   claim if result is :after_splits(due) and due.any(split => split.rounding is :undeclared) {
     agree_as_transcribed(share.rows[at - 1], result, share.rows[at])
@@ -84,9 +124,12 @@ fn link_to(share: Share, at: Size, trading_days: Calendar, rules: Rules) -> Link
 }
 
 fn agree_as_transcribed(previous: Row, link: Link, row: Row) -> Bool {
-  previous_close = figures.parse(previous.cells.close, :price) else return false
-  close = figures.parse(row.cells.close, :price) else return false
-  change = figures.parse(row.cells.change, :change) else return false
+  claim if link is :follows { result == agree_across(previous, [], row) }
+  claim if link is :after_splits(due) { result == agree_across(previous, due, row) }
+
+  previous_close = readings.as_transcribed(previous.cells.close, :price) else return false
+  close = readings.as_transcribed(row.cells.close, :price) else return false
+  change = readings.as_transcribed(row.cells.change, :change) else return false
   link.base(previous_close) is some(base) and close == base + change
 }
 
