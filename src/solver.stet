@@ -22,12 +22,21 @@ pub data Finding { values: Cells<List<Sixteenths>>, is_set_aside: Bool }
 // How a sequence leaves a day: with this close, or with none if it sets the day aside.
 type Ending = Sixteenths?
 
-// The least total for each way of leaving a day.
-type Totals { by_close: List<(Sixteenths, Int)>, set_aside: Int, least: Int }
+// The least total for each way of leaving a day, unless it's more than `set_aside`.
+type Totals { by_ending: List<(Ending, Int)>, set_aside: Int, least: Int }
+
+// A way to read a day: from how the day before was left, to this day's close.
+data Step { previous: Ending, close: Sixteenths }
+
+// The values from `from` to `to`, including both.
+data Span { from: Int, to: Int }
+
+const any_value = Span { from: Int.min_value(), to: Int.max_value() }
+const no_value = Span { from: 1, to: 0 }
 
 pub fn solve(days: [Day], review_cost: ReviewCost) -> List<Finding> {
   // `totals[at]` is for the days before `at`.
-  var totals: List<Totals> = [Totals { by_close: [], set_aside: 0, least: 0 }]
+  var totals: List<Totals> = [Totals { by_ending: [(none, 0)], set_aside: 0, least: 0 }]
   for at, day in days { totals.push(advance(totals[at], day, review_cost)) }
 
   var findings = List<Finding>(), endings = totals[days.size].cheapest_endings()
@@ -46,21 +55,35 @@ fn advance(before: Totals, day: Day, review_cost: ReviewCost) -> Totals {
   unavoidable = Column.all.sum(column => day.cells.get(column).first()?.cost else 0)
   set_aside = before.least + unavoidable + review_cost
 
-  var after = Totals { by_close: [], set_aside, least: set_aside }
+  var by_ending = List<(Ending, Int)>(), least = set_aside
+  by_ending.push((none, set_aside))
   for close in day.cells.close.value {
-    prices = day.cost_of_prices(close) else continue
-    var total = Int.max_value()
-    each_arrival(before, day, close.value, (_, _, so_far) => {
-      total = min(total, so_far + prices)
-    })
-
     // Any day can follow one that's set aside, so a dearer ending can never catch up.
+    total = least_total(before, day, close, set_aside + 1)
     if total > set_aside { continue }
-    after.by_close.push((close.value, total))
-    after.least = min(after.least, total)
+    by_ending.push((close.value, total))
+    least = min(least, total)
   }
 
-  after
+  Totals { by_ending, set_aside, least }
+}
+
+// Returns the least total for a close, or `too_dear` if it can't be reached for less than that.
+fn least_total(before: Totals, day: Day, close: Reading, too_dear: Int) -> Int {
+  // The high and the low don't depend on the day before.
+  alone = Step { previous: none, close: close.value }
+  high = day.cheapest_in(alone, :high) else return too_dear
+  low = day.cheapest_in(alone, :low) else return too_dear
+  prices = high.cost + low.cost + close.cost
+
+  var least = too_dear
+  for (previous, so_far) in before.by_ending {
+    if so_far + prices >= least { continue }
+    change = day.cheapest_in(Step { previous, close: close.value }, :change) else continue
+    least = min(least, so_far + prices + change.cost)
+  }
+
+  least
 }
 
 // Given how the cheapest sequences leave a day, returns what they do with it, and how they leave
@@ -72,80 +95,91 @@ fn retrace(
   endings: Set<Ending>,
 ) -> (Finding, Set<Ending>) {
   is_set_aside = endings.has(none)
+  steps = cheapest_steps(before, day, after, endings)
+
   var earlier = if is_set_aside { before.cheapest_endings() } else { Set<Ending>() }
-  var values = columns.cells_by(_ => List<Sixteenths>())
-
-  for (value, total) in after.by_close {
-    if not endings.has(value) { continue }
-    close = day.cells.close.first_where(reading => reading.value == value)
-      else panic("a total is for one of the day's closes")
-    prices = day.cost_of_prices(close) else panic("a total is for a close that has a range")
-
-    values.close.push(value)
-    values.high.append(cheapest_values(day.cells.high.value, high => high >= value))
-    values.low.append(cheapest_values(day.cells.low.value, low => low <= value))
-    each_arrival(before, day, value, (ending, change, so_far) => {
-      if so_far + prices == total {
-        earlier.add(ending)
-        values.change.push(change)
-      }
-    })
-  }
+  for step in steps { earlier.add(step.previous) }
 
   (
-    Finding { values: columns.cells_by(column => distinct(values.get(column))), is_set_aside },
+    Finding { values: columns.cells_by(column => day.values_for(steps, column)), is_set_aside },
     earlier,
   )
 }
 
-// Visits each way of reaching a close that could be the cheapest. `visit` gets the ending of the
-// day before, this day's change, and the total with that change.
-fn each_arrival(before: Totals, day: Day, close: Sixteenths, visit: fn(Ending, Sixteenths, Int)) {
-  changes = day.cells.change.value
-  each_cheapest(changes, change => visit(none, change.value, before.set_aside + change.cost))
+// Returns each step that reaches one of the endings for its least total.
+fn cheapest_steps(before: Totals, day: Day, after: Totals, endings: Set<Ending>) -> List<Step> {
+  var steps = List<Step>()
+  for (ending, total) in after.by_ending {
+    close = ending else continue
+    if not endings.has(close) { continue }
+    for (previous, so_far) in before.by_ending {
+      if so_far > total { continue }
+      step = Step { previous, close }
+      if day.cheapest_for(step) is some(cells) and so_far + cost_of(cells) == total {
+        steps.push(step)
+      }
+    }
+  }
 
-  for (previous, total) in before.by_close {
-    if not day.link.is_checked() {
-      each_cheapest(changes, change => visit(previous, change.value, total + change.cost))
-    } else if day.link.base(previous) is some(base) {
-      change = changes.first_where(reading => base + reading.value == close) else continue
-      visit(previous, change.value, total + change.cost)
+  steps
+}
+
+// Returns the values that a cell may have in a step. Within a step, no cell limits another.
+inline fn Day.span(self, step: Step, column: Column) -> Span {
+  match column {
+    :high => Span { ..any_value, from: step.close }
+    :low => Span { ..any_value, to: step.close }
+    :close => Span { from: step.close, to: step.close }
+    :change => {
+      previous = step.previous else return any_value
+      if not @link.is_checked() { return any_value }
+      base = @link.base(previous) else return no_value
+      Span { from: step.close - base, to: step.close - base }
     }
   }
 }
 
-fn each_cheapest(choices: [Reading], visit: fn(Reading)) {
-  for choice in choices {
-    if choice.cost > choices[0].cost { return }
-    visit(choice)
-  }
+fn Span.has(self, value: Int) -> Bool { @from <= value <= @to }
+
+// Returns one of the cheapest ways to read the day in this step, if there's any way.
+fn Day.cheapest_for(self, step: Step) -> Cells<Reading>? {
+  change = try @cheapest_in(step, :change)  // This is the likeliest to have none.
+  high = try @cheapest_in(step, :high)
+  low = try @cheapest_in(step, :low)
+  Cells { high, low, close: try @cheapest_in(step, :close), change }
 }
 
-// Returns the cost of a close, with the cheapest high and low that it lies between.
-fn Day.cost_of_prices(self, close: Reading) -> Int? {
-  high = try @cells.high.first_where(reading => reading.value >= close.value)
-  low = try @cells.low.first_where(reading => reading.value <= close.value)
-  close.cost + high.cost + low.cost
+inline fn Day.cheapest_in(self, step: Step, column: Column) -> Reading? {
+  span = @span(step, column)
+  @cells.get(column).first_where(reading => span.has(reading.value))
 }
 
-fn cheapest_values(choices: [Reading], fits: fn(Sixteenths) -> Bool) -> List<Sixteenths> {
+fn cost_of(cells: Cells<Reading>) -> Int {
+  cells.high.cost + cells.low.cost + cells.close.cost + cells.change.cost
+}
+
+// Returns each value that's the cheapest for a cell in one of the steps, in rising order.
+fn Day.values_for(self, steps: [Step], column: Column) -> List<Sixteenths> {
   var values = List<Sixteenths>()
-  each_cheapest(choices.filter(choice => fits(choice.value)), choice => values.push(choice.value))
+  for step in steps {
+    span = @span(step, column)
+    cheapest = @cheapest_in(step, column) else panic("a step is only taken if it can be read")
+    for reading in @cells.get(column).value {
+      if reading.cost > cheapest.cost { break }
+      if span.has(reading.value) { values.push(reading.value) }
+    }
+  }
+
+  values.sort()
+  values.dedup()
   values
 }
 
 fn Totals.cheapest_endings(self) -> Set<Ending> {
   var endings = Set<Ending>()
-  if @set_aside == @least { endings.add(none) }
-  for (close, total) in @by_close {
-    if total == @least { endings.add(close) }
+  for (ending, total) in @by_ending {
+    if total == @least { endings.add(ending) }
   }
 
   endings
-}
-
-fn distinct(values: [Sixteenths]) -> List<Sixteenths> {
-  var sorted = values.sorted()
-  sorted.dedup()
-  sorted
 }
