@@ -122,6 +122,26 @@ pub fn of_cell(
     .sorted_by(reading => (reading.cost, reading.value))
 }
 
+// These are what `of_cell` gives for the cell.
+pub spec fn are_of_cell(
+  choices: [Reading],
+  cell: Str,
+  notation: Notation,
+  confusions: [Confusion],
+  max_swaps: SwapLimit,
+) -> Bool {
+  opaque
+
+  claim if result { is_ranked(choices) }
+  claim if result and as_transcribed(cell, notation) is some(value) {
+    choices.has(Reading { value, cost: 0 })
+      and every other in choices { other.cost > 0 or other == Reading { value, cost: 0 } }
+  }
+
+  of_cell(cell, notation, confusions, max_swaps) returns _
+    and choices == of_cell(cell, notation, confusions, max_swaps)
+}
+
 type Search {
   cell: Str,
   notation: Notation,

@@ -1,7 +1,7 @@
 // Takes each share's transcribed rows through to their verdicts.
 import time
 import ./calendar { Calendar, Gap }
-import ./columns
+import ./columns { Column }
 import ./figures { Notation }
 import ./inputs { Row, Share }
 import ./links { Link }
@@ -40,10 +40,11 @@ pub fn of_shares(take shares: List<Share>, rules: Rules) -> List<History> {
   }
 
   trading_days = Calendar(issues, rules.gaps)
-  var known = KnownCells {}, histories = List<History>()
+  var known = KnownCells { confusions: rules.confusions, max_swaps: rules.max_swaps }
+  var histories = List<History>()
   for share in take shares {
     row_links = List.filled_by(share.rows.size, at => link_to(share, at, trading_days, rules))
-    days = List.filled_by(share.rows.size, at => known.day(share.rows[at], row_links[at], rules))
+    days = List.filled_by(share.rows.size, at => known.day(share.rows[at], row_links[at]))
     histories.push(History {
       share,
       links: row_links,
@@ -134,15 +135,41 @@ fn agree_as_transcribed(previous: Row, link: Link, row: Row) -> Bool {
 }
 
 // The same few texts come up again and again, so each one's readings are worked out once.
-type KnownCells { by_text: Map<(Notation, Text), Frozen<List<Reading>>> = Map() }
+type KnownCells {
+  confusions: [Confusion],
+  max_swaps: SwapLimit,
+  by_text: Map<(Notation, Text), Frozen<List<Reading>>> = Map(),
+}
+  claim every key, known in @by_text {
+    readings.are_of_cell(known.value, key.1, key.0, @confusions, @max_swaps)
+  }
 
-fn KnownCells.day(edit self, row: Row, link: Link, rules: Rules) -> Day {
-  cells = columns.cells_by(column => {
-    text = row.cells.get(column)
-    copy @by_text.get_or_insert_by((column.notation, copy text), () => {
-      Frozen.of(readings.of_cell(text, column.notation, rules.confusions, rules.max_swaps))
-    })
+fn KnownCells.day(edit self, row: Row, link: Link) -> Day {
+  claim result.link == link and is_day_for(result, row, @confusions, @max_swaps)
+
+  Day {
+    link,
+    cells: columns.cells_by(column => @readings_of(row.cells.get(column), column.notation)),
+  }
+}
+
+// Each of the day's cells has the readings of that cell in the row.
+spec fn is_day_for(day: Day, row: Row, confusions: [Confusion], max_swaps: SwapLimit) -> Bool {
+  every column: Column {
+    readings.are_of_cell(
+      day.cells.get(column).value,
+      row.cells.get(column),
+      column.notation,
+      confusions,
+      max_swaps,
+    )
+  }
+}
+
+fn KnownCells.readings_of(edit self, text: Str, notation: Notation) -> Frozen<List<Reading>> {
+  claim readings.are_of_cell(result.value, text, notation, @confusions, @max_swaps)
+
+  copy @by_text.get_or_insert_by((notation, copy text), () => {
+    Frozen.of(readings.of_cell(text, notation, @confusions, @max_swaps))
   })
-
-  Day { link, cells }
 }
