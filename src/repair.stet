@@ -6,6 +6,7 @@ import ./figures { Notation }
 import ./inputs { Row, Share }
 import ./links { Link }
 import ./readings { Confusion, Reading, SwapLimit }
+import ./sequences
 import ./solver { Day, ReviewCost }
 import ./splits { Split }
 import ./verdicts { Verdict }
@@ -43,16 +44,23 @@ pub fn of_shares(take shares: List<Share>, rules: Rules) -> List<History> {
   var known = KnownCells { confusions: rules.confusions, max_swaps: rules.max_swaps }
   var histories = List<History>()
   for share in take shares {
-    row_links = List.filled_by(share.rows.size, at => link_to(share, at, trading_days, rules))
-    days = List.filled_by(share.rows.size, at => known.day(share.rows[at], row_links[at]))
-    histories.push(History {
-      share,
-      links: row_links,
-      verdicts: verdicts.judge(days, rules.review_cost),
-    })
+    histories.push(of_share(share, trading_days, rules, edit known))
   }
 
   histories
+}
+
+fn of_share(
+  take share: Share,
+  trading_days: Calendar,
+  rules: Rules,
+  edit known: KnownCells,
+) -> History {
+  proved require trading_days.gaps == rules.gaps
+
+  row_links = List.filled_by(share.rows.size, at => link_to(share, at, trading_days, rules))
+  days = List.filled_by(share.rows.size, at => known.day(share.rows[at], row_links[at]))
+  History { share, links: row_links, verdicts: verdicts.judge(days, rules.review_cost) }
 }
 
 // The change is checked, across just the splits between the two lines, unless one of three things
@@ -146,6 +154,7 @@ type KnownCells {
 
 fn KnownCells.day(edit self, row: Row, link: Link) -> Day {
   claim result.link == link and is_day_for(result, row, @confusions, @max_swaps)
+  claim sequences.is_ranked(result)
 
   Day {
     link,

@@ -8,6 +8,9 @@ import ./columns { Cells, Column }
 import ./figures { Sixteenths }
 import ./links { Link }
 import ./readings { Reading }
+import ./sequences { Choice, Sequence, Series }
+
+part proofs/forward
 
 // What it costs to set a day aside, on top of its cells' cheapest readings.
 pub type ReviewCost = Int where 1 <= it <= 1_000_000_000
@@ -24,6 +27,12 @@ type Ending = Sixteenths?
 
 // The least total for each way of leaving a day, unless it's more than `set_aside`.
 type Totals { by_ending: List<(Ending, Int)>, set_aside: Int, least: Int }
+  claim @by_ending.size > 0 and @by_ending[0].0 is none and @by_ending[0].1 == @set_aside
+  claim every entry in @by_ending { @least <= entry.1 <= @set_aside }
+  claim any entry in @by_ending { entry.1 == @least }
+  claim every later in 0..@by_ending.size {
+    every earlier in 0..later { @by_ending[earlier].0 != @by_ending[later].0 }
+  }
 
 // A way to read a day: from how the day before was left, to this day's close.
 data Step { previous: Ending, close: Sixteenths }
@@ -35,10 +44,9 @@ const any_value = Span { from: Int.min_value(), to: Int.max_value() }
 const no_value = Span { from: 1, to: 0 }
 
 pub fn solve(days: [Day], review_cost: ReviewCost) -> List<Finding> {
-  // `totals[at]` is for the days before `at`.
-  var totals: List<Totals> = [Totals { by_ending: [(none, 0)], set_aside: 0, least: 0 }]
-  for at, day in days { totals.push(advance(totals[at], day, review_cost)) }
+  proved require every day in days { sequences.is_ranked(day) }
 
+  totals = least_totals(days, review_cost)
   var findings = List<Finding>(), endings = totals[days.size].cheapest_endings()
   for at, day in reverse days {
     (finding, earlier) = retrace(totals[at], day, totals[at + 1], endings)
@@ -50,14 +58,61 @@ pub fn solve(days: [Day], review_cost: ReviewCost) -> List<Finding> {
   findings
 }
 
+// Item `at` of the result is for the days before `at`.
+fn least_totals(days: [Day], review_cost: ReviewCost) -> List<Totals> {
+  proved require every day in days { sequences.is_ranked(day) }
+  spec series = Series { days, review_cost }
+  claim result.size == days.size + 1 and result[days.size].are_least(series, days.size)
+  claim every at in 0..days.size { stage_at(series, result, at).is_at(series, at) }
+
+  var totals: List<Totals> = [Totals { by_ending: [(none, 0)], set_aside: 0, least: 0 }]
+  proof before_any_day(totals[0], series)
+  for at, day in days {
+    invariant totals.size == at + 1 and totals[at].are_least(series, at)
+    invariant every done in 0..at { stage_at(series, totals, done).is_at(series, done) }
+
+    totals.push(advance(totals[at], day, review_cost))
+    proof step_forward(stage_at(series, totals, at), series, at)
+  }
+
+  totals
+}
+
 fn advance(before: Totals, day: Day, review_cost: ReviewCost) -> Totals {
+  proved require sequences.is_ranked(day)
+  claim Stage { before, day, review_cost, after: result }.is_right()
+
   // A cell such as "4S" has to be repaired in any sequence, so setting it aside saves nothing.
   unavoidable = Column.all.sum(column => day.cells.get(column).first()?.cost else 0)
   set_aside = before.least + unavoidable + review_cost
 
   var by_ending = List<(Ending, Int)>(), least = set_aside
   by_ending.push((none, set_aside))
-  for close in day.cells.close.value {
+  closes = day.cells.close.value
+  prove readings.is_ranked(day.cells.get(:close).value)
+  for at, close in closes {
+    invariant by_ending.size > 0 and by_ending[0].0 is none and by_ending[0].1 == set_aside
+    invariant every entry in by_ending { least <= entry.1 <= set_aside }
+    invariant any entry in by_ending { entry.1 == least }
+    invariant every later in 0..by_ending.size {
+      every earlier in 0..later { by_ending[earlier].0 != by_ending[later].0 }
+    }
+
+    invariant every entry in by_ending {
+      every later in at..closes.size { entry.0 != closes[later].value }
+    }
+
+    invariant every entry in by_ending {
+      if entry.0 is some(value) {
+        is_floor(before, day, value, entry.1) and is_reached(before, day, value, entry.1)
+      }
+    }
+
+    invariant every done in closes[..at] {
+      is_floor(before, day, done.value, set_aside + 1)
+        or any entry in by_ending { entry.0 == done.value }
+    }
+
     // Any day can follow one that's set aside, so a dearer ending can never catch up.
     total = least_total(before, day, close, set_aside + 1)
     if total > set_aside { continue }
@@ -65,11 +120,33 @@ fn advance(before: Totals, day: Day, review_cost: ReviewCost) -> Totals {
     least = min(least, total)
   }
 
-  Totals { by_ending, set_aside, least }
+  after = Totals { by_ending, set_aside, least }
+  proof right_for_each_close(Stage { before, day, review_cost, after })
+  after
 }
 
 // Returns the least total for a close, or `too_dear` if it can't be reached for less than that.
 fn least_total(before: Totals, day: Day, close: Reading, too_dear: Int) -> Int {
+  proved require sequences.is_ranked(day) and day.cells.close.value.has(close)
+  claim result <= too_dear and is_floor(before, day, close.value, result)
+  claim result == too_dear or is_reached(before, day, close.value, result)
+
+  prove readings.is_ranked(day.cells.get(:close).value)
+    and readings.is_ranked(day.cells.get(:change).value)
+  prove every move: Move {
+    if move.is_allowed(day) and move.choice is some(cells) and cells.close.value == close.value {
+      day.admits(Step { previous: none, close: close.value }, :high, cells.high)
+        and day.admits(Step { previous: none, close: close.value }, :low, cells.low)
+        and day.admits(Step { previous: move.previous, close: close.value }, :change, cells.change)
+        and cells.close == close
+        and cells.change.cost >= 0
+    }
+  } by {
+    if move.choice is some(cells) {
+      spans_are_the_rules(day, Step { previous: move.previous, close: close.value }, cells)
+    }
+  }
+
   // The high and the low don't depend on the day before.
   alone = Step { previous: none, close: close.value }
   high = day.cheapest_in(alone, :high) else return too_dear
@@ -77,9 +154,25 @@ fn least_total(before: Totals, day: Day, close: Reading, too_dear: Int) -> Int {
   prices = high.cost + low.cost + close.cost
 
   var least = too_dear
-  for (previous, so_far) in before.by_ending {
+  for at, (previous, so_far) in before.by_ending {
+    invariant least <= too_dear
+      and (least == too_dear or is_reached(before, day, close.value, least))
+    invariant every entry in before.by_ending[..at] {
+      every change in day.cells.change.value {
+        if day.admits(Step { previous: entry.0, close: close.value }, :change, change) {
+          least <= entry.1 + prices + change.cost
+        }
+      }
+    }
+
     if so_far + prices >= least { continue }
     change = day.cheapest_in(Step { previous, close: close.value }, :change) else continue
+    proof reached_by(
+      before,
+      day,
+      Step { previous, close: close.value },
+      Cells { high, low, close, change },
+    )
     least = min(least, so_far + prices + change.cost)
   }
 
@@ -150,6 +243,13 @@ fn Day.cheapest_for(self, step: Step) -> Cells<Reading>? {
 }
 
 inline fn Day.cheapest_in(self, step: Step, column: Column) -> Reading? {
+  claim if result is some(cheapest) { @admits(step, column, cheapest) }
+  claim every reading: Reading {
+    if sequences.is_ranked(self) and @admits(step, column, reading) {
+      result is some(cheapest) and cheapest.cost <= reading.cost
+    }
+  }
+
   span = @span(step, column)
   @cells.get(column).first_where(reading => span.has(reading.value))
 }

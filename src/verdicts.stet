@@ -3,6 +3,7 @@ import ./columns { Cells, Column }
 import ./figures { Sixteenths }
 import ./links { Link }
 import ./readings { Reading }
+import ./sequences
 import ./solver { Day, Finding, ReviewCost }
 
 pub type Doubt =
@@ -24,6 +25,7 @@ pub fn Verdict.status(self) -> Status {
 
 // Returns a verdict for each of a share's days, which are in order of date.
 pub fn judge(days: [Day], review_cost: ReviewCost) -> List<Verdict> {
+  proved require every day in days { sequences.is_ranked(day) }
   claim result.size == days.size
   claim every verdict in result {
     if verdict is :settled(day) { day.low.value <= day.close.value <= day.high.value }

@@ -1,0 +1,80 @@
+// What "the cheapest consistent sequence" means. Only claims use this, so it's never run.
+import ./columns { Cells, Column }
+import ./figures { Sixteenths }
+import ./readings { Reading }
+import ./solver { Day }
+
+// What a sequence does with a day: it takes a reading for each cell, or none to set the day aside.
+pub type Choice = Cells<Reading>?
+
+pub spec data Sequence { choices: List<Choice> }
+
+// One share's days, and what it costs to set one of them aside.
+pub spec data Series { days: List<Day>, review_cost: Int }
+
+pub spec fn is_ranked(day: Day) -> Bool {
+  every column: Column { readings.is_ranked(day.cells.get(column).value) }
+}
+
+// `previous` is the close of the day before, if that day was read.
+pub spec fn is_allowed(day: Day, previous: Sixteenths?, choice: Choice) -> Bool {
+  opaque
+  cells = choice else return true
+  is_own = every column: Column { day.cells.get(column).value.has(cells.get(column)) }
+  adds_up = if previous is some(close) and day.link is :follows | :after_splits(_) {
+    day.link.base(close) is some(base) and base + cells.change.value == cells.close.value
+  } else {
+    true
+  }
+
+  is_own and adds_up and cells.low.value <= cells.close.value <= cells.high.value
+}
+
+pub spec fn cost(day: Day, choice: Choice, review_cost: Int) -> Int {
+  opaque
+  cells = choice
+    else return review_cost
+      + least_cost(day.cells.high.value)
+      + least_cost(day.cells.low.value)
+      + least_cost(day.cells.close.value)
+      + least_cost(day.cells.change.value)
+  cells.high.cost + cells.low.cost + cells.close.cost + cells.change.cost
+}
+
+pub spec fn least_cost(ranked: [Reading]) -> Int { ranked.first()?.cost else 0 }
+
+// Returns the sequence for just the first few days.
+pub spec fn Sequence.first(self, count: Int) -> Sequence {
+  Sequence { choices: @choices[..max(0, min(count, @choices.size))] }
+}
+
+pub spec fn Sequence.close_before(self, at: Int) -> Sixteenths? {
+  if 0 < at <= @choices.size and @choices[at - 1] is some(cells) { cells.close.value } else { none }
+}
+
+// The sequence has an allowed choice for each of the first `count` days.
+pub spec fn Series.allows(self, sequence: Sequence, count: Int) -> Bool {
+  opaque
+
+  claim if result { sequence.choices.size == count <= @days.size }
+
+  sequence.choices.size == count <= @days.size and every at in 0..count {
+    is_allowed(@days[at], sequence.close_before(at), sequence.choices[at])
+  }
+}
+
+pub spec fn Series.total(self, sequence: Sequence) -> Int {
+  opaque
+  range_list(0, min(sequence.choices.size, @days.size))
+    .sum(at => cost(@days[at], sequence.choices[at], @review_cost))
+}
+
+pub spec fn Series.is_cheapest(self, sequence: Sequence) -> Bool {
+  opaque
+
+  claim if result { @allows(sequence, @days.size) }
+
+  @allows(sequence, @days.size) and every other: Sequence {
+    if @allows(other, @days.size) { @total(sequence) <= @total(other) }
+  }
+}
