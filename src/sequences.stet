@@ -78,3 +78,15 @@ pub spec fn Series.is_cheapest(self, sequence: Sequence) -> Bool {
     if @allows(other, @days.size) { @total(sequence) <= @total(other) }
   }
 }
+
+pub spec fn value_in(choice: Choice, column: Column) -> Sixteenths? { choice?.get(column).value }
+
+// Some cheapest sequence gives the cell this value or, if that's none, sets its day aside.
+pub spec fn Series.may_give(self, at: Int, column: Column, value: Sixteenths?) -> Bool {
+  opaque
+  any sequence: Sequence {
+    @is_cheapest(sequence)
+      and 0 <= at < sequence.choices.size
+      and value_in(sequence.choices[at], column) == value
+  }
+}

@@ -10,7 +10,7 @@ import ./links { Link }
 import ./readings { Reading }
 import ./sequences { Choice, Sequence, Series }
 
-part proofs/forward
+part proofs/forward, proofs/backward
 
 // What it costs to set a day aside, on top of its cells' cheapest readings.
 pub type ReviewCost = Int where 1 <= it <= 1_000_000_000
@@ -21,6 +21,23 @@ pub data Day { link: Link, cells: Cells<Frozen<List<Reading>>> }
 // What the cheapest sequences do with one day. `values` has each value that any of them gives a
 // cell, in rising order, and `is_set_aside` says whether any of them sets the day aside.
 pub data Finding { values: Cells<List<Sixteenths>>, is_set_aside: Bool }
+
+pub spec fn Finding.has(self, column: Column, value: Sixteenths?) -> Bool {
+  if value is some(figure) { @values.get(column).has(figure) } else { @is_set_aside }
+}
+
+// The finding has all that the cheapest sequences do with this day, once each, and nothing else.
+pub spec fn Finding.is_exact(self, series: Series, at: Int) -> Bool {
+  opaque
+  every column: Column {
+    is_rising(@values.get(column))
+      and every value: Sixteenths? { @has(column, value) == series.may_give(at, column, value) }
+  }
+}
+
+pub spec fn is_rising(values: [Sixteenths]) -> Bool {
+  every at in 1..values.size { values[at - 1] < values[at] }
+}
 
 // How a sequence leaves a day: with this close, or with none if it sets the day aside.
 type Ending = Sixteenths?
@@ -45,11 +62,31 @@ const no_value = Span { from: 1, to: 0 }
 
 pub fn solve(days: [Day], review_cost: ReviewCost) -> List<Finding> {
   proved require every day in days { sequences.is_ranked(day) }
+  spec series = Series { days, review_cost }
+  claim any sequence: Sequence { series.is_cheapest(sequence) }
+  claim result.size == days.size and every at, finding in result { finding.is_exact(series, at) }
 
   totals = least_totals(days, review_cost)
   var findings = List<Finding>(), endings = totals[days.size].cheapest_endings()
+  proof after_every_day(endings, totals[days.size], series)
   for at, day in reverse days {
-    (finding, earlier) = retrace(totals[at], day, totals[at + 1], endings)
+    invariant findings.size == days.size - at
+      and are_cheapest_endings(endings, totals[at], series, at)
+    invariant every back, found in findings { found.is_exact(series, days.size - 1 - back) }
+
+    spec stage = stage_at(series, totals, at)
+    prove stage.is_at(series, at)
+    (finding, earlier) = retrace(totals[at], day, totals[at + 1], endings, proof_only(review_cost))
+    proof step_back(stage, series, at, endings, earlier)
+    prove every column: Column {
+      every value: Sixteenths? {
+        finding.has(column, value) == series.may_give(at, column, value)
+      }
+    } by {
+      found_by_the_cheapest(stage, series, at, endings, finding, column)
+    }
+
+    prove finding.is_exact(series, at)
     findings.push(finding)
     endings = earlier
   }
@@ -186,26 +223,75 @@ fn retrace(
   day: Day,
   after: Totals,
   endings: Set<Ending>,
+  review_cost: ProofOnly<ReviewCost>,
 ) -> (Finding, Set<Ending>) {
+  spec stage = Stage { before, day, review_cost, after }
+  proved require sequences.is_ranked(day) and stage.is_right()
+  claim every column: Column {
+    stage.gives(endings, result.0, column) and is_rising(result.0.values.get(column))
+  }
+
+  claim stage.starts_from(endings, result.1)
+
   is_set_aside = endings.has(none)
   steps = cheapest_steps(before, day, after, endings)
 
   var earlier = if is_set_aside { before.cheapest_endings() } else { Set<Ending>() }
-  for step in steps { earlier.add(step.previous) }
+  for at, step in steps {
+    invariant every previous: Ending {
+      earlier.has(previous)
+        == ((is_set_aside and before.of(previous) == before.least)
+          or any done in steps[..at] { done.previous == previous })
+    }
 
-  (
-    Finding { values: columns.cells_by(column => day.values_for(steps, column)), is_set_aside },
-    earlier,
-  )
+    earlier.add(step.previous)
+  }
+
+  proof earlier_endings(stage, endings, steps, earlier)
+
+  values = columns.cells_by(column => day.values_for(steps, column))
+  finding = Finding { values, is_set_aside }
+  prove every column: Column { stage.gives(endings, finding, column) } by {
+    found_values(stage, endings, steps, finding, column)
+  }
+
+  (finding, earlier)
 }
 
 // Returns each step that reaches one of the endings for its least total.
 fn cheapest_steps(before: Totals, day: Day, after: Totals, endings: Set<Ending>) -> List<Step> {
+  proved require sequences.is_ranked(day)
+  claim are_kept_steps(before, day, after, endings, result)
+
   var steps = List<Step>()
-  for (ending, total) in after.by_ending {
+  for at, (ending, total) in after.by_ending {
+    invariant every step in steps {
+      is_tight(before, day, after, step) and endings.has(step.close)
+    }
+
+    invariant every step: Step {
+      if is_tight(before, day, after, step)
+          and endings.has(step.close)
+          and after.by_ending[..at].any(entry => entry.0 == step.close) {
+        steps.has(step)
+      }
+    }
+
     close = ending else continue
     if not endings.has(close) { continue }
-    for (previous, so_far) in before.by_ending {
+    spec found = steps
+    for tried, (previous, so_far) in before.by_ending {
+      invariant every step in steps {
+        is_tight(before, day, after, step) and endings.has(step.close)
+      }
+
+      invariant every step in found { steps.has(step) }
+      invariant every entry in before.by_ending[..tried] {
+        if is_tight(before, day, after, Step { previous: entry.0, close }) {
+          steps.has(Step { previous: entry.0, close })
+        }
+      }
+
       if so_far > total { continue }
       step = Step { previous, close }
       if day.cheapest_for(step) is some(cells) and so_far + cost_of(cells) == total {
@@ -236,6 +322,8 @@ fn Span.has(self, value: Int) -> Bool { @from <= value <= @to }
 
 // Returns one of the cheapest ways to read the day in this step, if there's any way.
 fn Day.cheapest_for(self, step: Step) -> Cells<Reading>? {
+  claim if sequences.is_ranked(self) and result is some(cells) { sum_of(cells) >= 0 }
+
   change = try @cheapest_in(step, :change)  // This is the likeliest to have none.
   high = try @cheapest_in(step, :high)
   low = try @cheapest_in(step, :low)
@@ -260,13 +348,30 @@ fn cost_of(cells: Cells<Reading>) -> Int {
 
 // Returns each value that's the cheapest for a cell in one of the steps, in rising order.
 fn Day.values_for(self, steps: [Step], column: Column) -> List<Sixteenths> {
+  proved require sequences.is_ranked(self)
+  claim @has_values_for(steps, column, result) and is_rising(result)
+
   var values = List<Sixteenths>()
-  for step in steps {
+  for at, step in steps {
+    invariant @has_values_for(steps[..at], column, values)
+
+    spec found = values
     span = @span(step, column)
     cheapest = @cheapest_in(step, column) else panic("a step is only taken if it can be read")
-    for reading in @cells.get(column).value {
+    for tried, reading in @cells.get(column).value {
+      invariant every value: Sixteenths {
+        values.has(value)
+          == (found.has(value) or any one in @cells.get(column).value[..tried] {
+            one.value == value and @is_cheapest_in(step, column, one)
+          })
+      }
+
       if reading.cost > cheapest.cost { break }
       if span.has(reading.value) { values.push(reading.value) }
+    }
+
+    prove every value: Sixteenths {
+      values.has(value) == (found.has(value) or @may_give(step, column, value))
     }
   }
 
@@ -276,8 +381,14 @@ fn Day.values_for(self, steps: [Step], column: Column) -> List<Sixteenths> {
 }
 
 fn Totals.cheapest_endings(self) -> Set<Ending> {
+  claim every ending: Ending { result.has(ending) == (@of(ending) == @least) }
+
   var endings = Set<Ending>()
-  for (ending, total) in @by_ending {
+  for at, (ending, total) in @by_ending {
+    invariant every other: Ending {
+      endings.has(other) == any entry in @by_ending[..at] { entry.0 == other and entry.1 == @least }
+    }
+
     if total == @least { endings.add(ending) }
   }
 

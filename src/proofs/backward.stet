@@ -1,0 +1,390 @@
+// Why the pass backward finds what every cheapest sequence does, and nothing else.
+part of solver
+
+spec fn Day.is_cheapest_in(self, step: Step, column: Column, reading: Reading) -> Bool {
+  @admits(step, column, reading)
+    and @cheapest_in(step, column) is some(cheapest)
+    and reading.cost == cheapest.cost
+}
+
+spec fn Day.may_give(self, step: Step, column: Column, value: Sixteenths) -> Bool {
+  any reading in @cells.get(column).value {
+    reading.value == value and @is_cheapest_in(step, column, reading)
+  }
+}
+
+// The step reaches its close for the least total.
+spec fn is_tight(before: Totals, day: Day, after: Totals, step: Step) -> Bool {
+  before.has(step.previous)
+    and after.has(step.close)
+    and day.cheapest_for(step) is some(cells)
+    and before.of(step.previous) + sum_of(cells) == after.of(step.close)
+}
+
+// A move that reads the day is best just if its step is tight, and each cell is cheapest in that.
+proof fn best_reading(stage: Stage, previous: Ending, cells: Cells<Reading>) {
+  require stage.is_right(), sequences.is_ranked(stage.day)
+
+  spec step = Step { previous, close: cells.close.value }
+  claim stage.is_best(Move { previous, choice: cells })
+    == (is_tight(stage.before, stage.day, stage.after, step)
+      and stage.day.is_cheapest_in(step, :high, cells.high)
+      and stage.day.is_cheapest_in(step, :low, cells.low)
+      and stage.day.is_cheapest_in(step, :close, cells.close)
+      and stage.day.is_cheapest_in(step, :change, cells.change))
+
+  spans_are_the_rules(stage.day, step, cells)
+  if stage.day.cheapest_for(step) is some(cheapest) and stage.before.has(previous) {
+    spans_are_the_rules(stage.day, step, cheapest)
+    spec move = Move { previous, choice: cheapest }
+    prove move.is_allowed(stage.day) and stage.after.of(move.ending()) <= stage.total(move)
+  }
+}
+
+// A move that sets the day aside is best just if the day before was left as cheaply as it can be.
+proof fn best_setting_aside(stage: Stage, previous: Ending) {
+  require stage.is_right()
+  claim stage.is_best(Move { previous, choice: none })
+    == (stage.before.of(previous) == stage.before.least)
+
+  prove stage.after.has(none)
+  prove any move: Move { stage.is_best(move) and move.ending() is none }
+
+  if stage.before.by_ending.first_where(entry => entry.1 == stage.before.least) is some(cheapest) {
+    spec move = Move { previous: cheapest.0, choice: none }
+    prove move.is_allowed(stage.day)
+      and stage.before.has(move.previous)
+      and stage.after.of(move.ending()) <= stage.total(move)
+  }
+}
+
+// The move is best, and leads to one of these endings.
+spec fn Stage.keeps(self, endings: Set<Ending>, move: Move) -> Bool {
+  @is_best(move) and endings.has(move.ending())
+}
+
+// `earlier` has just the endings that the kept moves start from.
+spec fn Stage.starts_from(self, endings: Set<Ending>, earlier: Set<Ending>) -> Bool {
+  opaque
+  (every move: Move {
+    if @keeps(endings, move) { earlier.has(move.previous) }
+  })
+    and every previous: Ending {
+      if earlier.has(previous) {
+        any move: Move { @keeps(endings, move) and move.previous == previous }
+      }
+    }
+}
+
+// The finding has just what the kept moves do with a cell.
+spec fn Stage.gives(self, endings: Set<Ending>, finding: Finding, column: Column) -> Bool {
+  opaque
+  (every move: Move {
+    if @keeps(endings, move) { finding.has(column, sequences.value_in(move.choice, column)) }
+  })
+    and every value: Sixteenths? {
+      if finding.has(column, value) {
+        any move: Move {
+          @keeps(endings, move) and sequences.value_in(move.choice, column) == value
+        }
+      }
+    }
+}
+
+spec fn are_kept_steps(
+  before: Totals,
+  day: Day,
+  after: Totals,
+  endings: Set<Ending>,
+  steps: [Step],
+) -> Bool {
+  every step: Step {
+    steps.has(step) == (is_tight(before, day, after, step) and endings.has(step.close))
+  }
+}
+
+proof fn earlier_endings(stage: Stage, endings: Set<Ending>, steps: [Step], earlier: Set<Ending>) {
+  require stage.is_right(), sequences.is_ranked(stage.day)
+  require are_kept_steps(stage.before, stage.day, stage.after, endings, steps)
+  require every previous: Ending {
+    earlier.has(previous)
+      == ((endings.has(none) and stage.before.of(previous) == stage.before.least)
+        or any step in steps { step.previous == previous })
+  }
+
+  claim stage.starts_from(endings, earlier)
+
+  prove every move: Move {
+    if stage.keeps(endings, move) { earlier.has(move.previous) }
+  } by {
+    if move.choice is some(cells) {
+      best_reading(stage, move.previous, cells)
+      prove steps.has(Step { previous: move.previous, close: cells.close.value })
+    } else {
+      best_setting_aside(stage, move.previous)
+    }
+  }
+
+  prove every previous: Ending {
+    if earlier.has(previous) {
+      any move: Move { stage.keeps(endings, move) and move.previous == previous }
+    }
+  } by {
+    if steps.first_where(kept => kept.previous == previous) is some(step) {
+      prove steps.has(step) and is_tight(stage.before, stage.day, stage.after, step)
+      if stage.day.cheapest_for(step) is some(cells) {
+        best_reading(stage, previous, cells)
+        prove stage.keeps(endings, Move { previous, choice: cells })
+      }
+    } else {
+      best_setting_aside(stage, previous)
+      prove stage.keeps(endings, Move { previous, choice: none })
+    }
+  }
+}
+
+// One cell of a tight step can be swapped for another that's just as cheap.
+proof fn swap_cell(
+  stage: Stage,
+  endings: Set<Ending>,
+  step: Step,
+  column: Column,
+  reading: Reading,
+) {
+  require stage.is_right(), sequences.is_ranked(stage.day), endings.has(step.close)
+  require is_tight(stage.before, stage.day, stage.after, step),
+    stage.day.is_cheapest_in(step, column, reading)
+  claim any move: Move {
+    stage.keeps(endings, move) and sequences.value_in(move.choice, column) == reading.value
+  }
+
+  if stage.day.cheapest_for(step) is some(cells) {
+    spec swapped = match column {
+      :high => Cells { ..cells, high: reading }
+      :low => Cells { ..cells, low: reading }
+      :close => Cells { ..cells, close: reading }
+      :change => Cells { ..cells, change: reading }
+    }
+
+    best_reading(stage, step.previous, swapped)
+    prove stage.keeps(endings, Move { previous: step.previous, choice: swapped })
+  }
+}
+
+proof fn found_values(
+  stage: Stage,
+  endings: Set<Ending>,
+  steps: [Step],
+  finding: Finding,
+  column: Column,
+) {
+  require stage.is_right(),
+    sequences.is_ranked(stage.day),
+    finding.is_set_aside == endings.has(none)
+  require are_kept_steps(stage.before, stage.day, stage.after, endings, steps)
+  require stage.day.has_values_for(steps, column, finding.values.get(column))
+  claim stage.gives(endings, finding, column)
+
+  prove every move: Move {
+    if stage.keeps(endings, move) { finding.has(column, sequences.value_in(move.choice, column)) }
+  } by {
+    if move.choice is some(cells) {
+      best_reading(stage, move.previous, cells)
+      spec step = Step { previous: move.previous, close: cells.close.value }
+      prove steps.has(step) and stage.day.is_cheapest_in(step, column, cells.get(column))
+      prove stage.day.may_give(step, column, cells.get(column).value)
+    }
+  }
+
+  prove every value: Sixteenths? {
+    if finding.has(column, value) {
+      any move: Move {
+        stage.keeps(endings, move) and sequences.value_in(move.choice, column) == value
+      }
+    }
+  } by {
+    if value is some(figure) {
+      if steps.first_where(kept => stage.day.may_give(kept, column, figure)) is some(step)
+          and stage.day.cells.get(column).value.first_where(
+            one => one.value == figure and stage.day.is_cheapest_in(step, column, one)
+          ) is some(reading) {
+        prove steps.has(step)
+        swap_cell(stage, endings, step, column, reading)
+      }
+    } else {
+      prove stage.after.has(none)
+      prove any move: Move { stage.is_best(move) and move.ending() is none }
+    }
+  }
+}
+
+spec fn Day.has_values_for(self, steps: [Step], column: Column, values: [Sixteenths]) -> Bool {
+  opaque
+  every value: Sixteenths {
+    values.has(value) == any step in steps { @may_give(step, column, value) }
+  }
+}
+
+spec fn begins_a_cheapest(series: Series, start: Sequence) -> Bool {
+  opaque
+  any whole: Sequence {
+    series.is_cheapest(whole) and whole.first(start.choices.size) == start
+  }
+}
+
+// A sequence for the first `count` days begins a cheapest one just if it meets the totals, and has
+// one of these endings.
+spec fn are_cheapest_endings(
+  endings: Set<Ending>,
+  totals: Totals,
+  series: Series,
+  count: Int,
+) -> Bool {
+  opaque
+  every start: Sequence {
+    if start.choices.size == count {
+      begins_a_cheapest(series, start)
+        == (totals.is_met_by(start, series, count) and endings.has(start.close_before(count)))
+    }
+  }
+}
+
+proof fn after_every_day(endings: Set<Ending>, totals: Totals, series: Series) {
+  spec count = series.days.size
+
+  require totals.are_least(series, count)
+  require every ending: Ending { endings.has(ending) == (totals.of(ending) == totals.least) }
+
+  claim are_cheapest_endings(endings, totals, series, count)
+  claim any sequence: Sequence { series.is_cheapest(sequence) }
+
+  prove any sequence: Sequence {
+    series.allows(sequence, count) and series.total(sequence) == totals.least
+  } by {
+    if totals.by_ending.first_where(entry => entry.1 == totals.least) is some(cheapest) {
+      prove totals.has(cheapest.0) and totals.of(cheapest.0) == totals.least
+    }
+  }
+
+  prove every sequence: Sequence {
+    if series.allows(sequence, count) {
+      totals.least <= totals.of(sequence.close_before(count)) <= series.total(sequence)
+    }
+  }
+
+  prove every sequence: Sequence {
+    series.is_cheapest(sequence)
+      == (series.allows(sequence, count) and series.total(sequence) == totals.least)
+  }
+
+  prove every sequence: Sequence {
+    if sequence.choices.size == count { sequence.first(count) == sequence }
+  }
+
+  prove every sequence: Sequence {
+    if sequence.choices.size == count {
+      begins_a_cheapest(series, sequence) == series.is_cheapest(sequence)
+    }
+  }
+}
+
+proof fn cheapest_is_kept(
+  stage: Stage,
+  series: Series,
+  at: Int,
+  endings: Set<Ending>,
+  whole: Sequence,
+) {
+  require stage.is_at(series, at),
+    are_cheapest_endings(endings, stage.after, series, at + 1),
+    series.is_cheapest(whole)
+  claim stage.before.is_met_by(whole.first(at), series, at)
+    and stage.keeps(endings, move_at(whole, at))
+  claim whole.first(at).close_before(at) == whole.close_before(at)
+
+  spec start = whole.first(at + 1)
+  prove start.choices.size == at + 1 and begins_a_cheapest(series, start)
+  prove start.first(at) == whole.first(at) and move_at(start, at) == move_at(whole, at)
+  shorten(stage, series, at, start)
+}
+
+proof fn step_back(
+  stage: Stage,
+  series: Series,
+  at: Int,
+  endings: Set<Ending>,
+  earlier: Set<Ending>,
+) {
+  require stage.is_at(series, at),
+    are_cheapest_endings(endings, stage.after, series, at + 1),
+    stage.starts_from(endings, earlier)
+  claim are_cheapest_endings(earlier, stage.before, series, at)
+
+  prove every whole: Sequence {
+    if series.is_cheapest(whole) {
+      stage.before.is_met_by(whole.first(at), series, at)
+        and earlier.has(whole.first(at).close_before(at))
+    }
+  } by {
+    cheapest_is_kept(stage, series, at, endings, whole)
+  }
+
+  prove every start: Sequence {
+    if stage.before.is_met_by(start, series, at) and earlier.has(start.close_before(at)) {
+      begins_a_cheapest(series, start)
+    }
+  } by {
+    prove any move: Move {
+      stage.keeps(endings, move) and move.previous == start.close_before(at)
+    }
+
+    prove every move: Move {
+      if stage.keeps(endings, move) and move.previous == start.close_before(at) {
+        begins_a_cheapest(series, start)
+      }
+    } by {
+      extend(stage, series, at, start, move)
+      prove begins_a_cheapest(series, extended(start, move.choice))
+      prove every whole: Sequence {
+        if whole.first(at + 1) == extended(start, move.choice) { whole.first(at) == start }
+      }
+    }
+  }
+}
+
+proof fn found_by_the_cheapest(
+  stage: Stage,
+  series: Series,
+  at: Int,
+  endings: Set<Ending>,
+  finding: Finding,
+  column: Column,
+) {
+  require stage.is_at(series, at),
+    are_cheapest_endings(endings, stage.after, series, at + 1),
+    stage.gives(endings, finding, column)
+  claim every value: Sixteenths? {
+    finding.has(column, value) == series.may_give(at, column, value)
+  }
+
+  prove every whole: Sequence {
+    if series.is_cheapest(whole) {
+      finding.has(column, sequences.value_in(whole.choices[at], column))
+    }
+  } by {
+    cheapest_is_kept(stage, series, at, endings, whole)
+  }
+
+  prove every move: Move {
+    if stage.keeps(endings, move) {
+      series.may_give(at, column, sequences.value_in(move.choice, column))
+    }
+  } by {
+    lead_up_to(stage, series, at, move)
+    prove any start: Sequence {
+      start.choices.size == at + 1
+        and begins_a_cheapest(series, start)
+        and start.choices[at] == move.choice
+    }
+  }
+}
