@@ -48,6 +48,10 @@ pub spec fn Sequence.first(self, count: Int) -> Sequence {
   Sequence { choices: @choices[..max(0, min(count, @choices.size))] }
 }
 
+pub spec fn Sequence.reads(self, at: Int, cells: Cells<Reading>) -> Bool {
+  0 <= at < @choices.size and @choices[at] == cells
+}
+
 pub spec fn Sequence.close_before(self, at: Int) -> Sixteenths? {
   if 0 < at <= @choices.size and @choices[at - 1] is some(cells) { cells.close.value } else { none }
 }
@@ -88,5 +92,19 @@ pub spec fn Series.may_give(self, at: Int, column: Column, value: Sixteenths?) -
     @is_cheapest(sequence)
       and 0 <= at < sequence.choices.size
       and value_in(sequence.choices[at], column) == value
+  }
+}
+
+pub spec fn Series.may_set_aside(self, at: Int) -> Bool { @may_give(at, :close, none) }
+
+// Two cheapest sequences give one of the day's cells different values.
+pub spec fn Series.is_tied(self, at: Int) -> Bool {
+  opaque
+  any column: Column {
+    any one: Sixteenths {
+      any other: Sixteenths {
+        one != other and @may_give(at, column, one) and @may_give(at, column, other)
+      }
+    }
   }
 }

@@ -3,8 +3,10 @@ import ./columns { Cells, Column }
 import ./figures { Sixteenths }
 import ./links { Link }
 import ./readings { Reading }
-import ./sequences
+import ./sequences { Sequence, Series }
 import ./solver { Day, Finding, ReviewCost }
+
+part proofs/verdicts
 
 pub type Doubt =
   | unexplained         // No repair is cheaper than setting the day aside.
@@ -23,10 +25,51 @@ pub fn Verdict.status(self) -> Status {
   if Column.all.all(column => day.get(column).cost == 0) { :ok } else { :repaired }
 }
 
+// Says whether there's this reason to doubt a day.
+pub spec fn Doubt.applies(self, series: Series, at: Int) -> Bool {
+  link = series.days.get(at)?.link else :first
+  next_link = series.days.get(at + 1)?.link else :first
+  match self {
+    :unexplained => series.may_set_aside(at)
+    :tie => series.is_tied(at)
+    :beside_unexplained => (link is :follows | :after_splits(_) and series.may_set_aside(at - 1))
+      or (next_link is :follows | :after_splits(_) and series.may_set_aside(at + 1))
+    :beside_gap => link is :after_undeclared_gap(_) or next_link is :after_undeclared_gap(_)
+    :beside_split => link is :after_undeclared_rounding or next_link is :after_undeclared_rounding
+  }
+}
+
+// A day gets prices just if there's no reason to doubt it, and every cheapest sequence gives it
+// those. A day in review has a true reason, and each value that some cheapest sequence gives it.
+pub spec fn Verdict.is_right(self, series: Series, at: Int) -> Bool {
+  opaque
+  match self {
+    :settled(cells) => (every doubt: Doubt { not doubt.applies(series, at) })
+      and every sequence: Sequence {
+        if series.is_cheapest(sequence) { sequence.reads(at, cells) }
+      }
+    :review(doubt, values) => doubt.applies(series, at) and every column: Column {
+      every value: Sixteenths {
+        values.value.get(column).has(value) == series.may_give(at, column, value)
+      }
+    }
+  }
+}
+
 // Returns a verdict for each of a share's days, which are in order of date.
 pub fn judge(days: [Day], review_cost: ReviewCost) -> List<Verdict> {
   proved require every day in days { sequences.is_ranked(day) }
+  spec series = Series { days, review_cost }
   claim result.size == days.size
+  claim every at, verdict in result { verdict.is_right(series, at) }
+
+  // No figure is invented, or taken from another cell.
+  claim every at, verdict in result {
+    if verdict is :settled(day) {
+      every column: Column { days[at].cells.get(column).has(day.get(column)) }
+    }
+  }
+
   claim every verdict in result {
     if verdict is :settled(day) { day.low.value <= day.close.value <= day.high.value }
   }
@@ -40,18 +83,31 @@ pub fn judge(days: [Day], review_cost: ReviewCost) -> List<Verdict> {
     }
   }
 
-  // Two days that can't be checked across a split both go without prices.
+  // Two days that can't be checked across a split or an undeclared gap both go without prices.
   claim every at in 1..days.size {
-    if days[at].link is :after_undeclared_rounding {
+    if days[at].link is :after_undeclared_rounding | :after_undeclared_gap(_) {
+      result[at - 1] is :review(_, _) and result[at] is :review(_, _)
+    }
+  }
+
+  // So does a day whose change, or whose next day's, would be checked against an unexplained day.
+  claim every at in 1..days.size {
+    if days[at].link is :follows | :after_splits(_)
+        and (result[at - 1] is :review(:unexplained, _) or result[at] is :review(:unexplained, _)) {
       result[at - 1] is :review(_, _) and result[at] is :review(_, _)
     }
   }
 
   findings = solver.solve(days, review_cost)
   verdicts = List.filled_by(days.size, at => verdict_on(days, findings, at))
+  prove every at, verdict in verdicts { verdict.is_right(series, at) } by {
+    from_findings(series, findings, at, verdict)
+  }
 
-  // The search isn't proved, so its answer is checked before anyone sees it.
-  if not is_consistent(days.map(day => day.link), verdicts) { panic("a repair is inconsistent") }
+  prove every at in 0..days.size { keeps_the_rules(series, verdicts, at) } by {
+    right_verdicts_agree(series, verdicts, at)
+  }
+
   verdicts
 }
 
@@ -64,6 +120,8 @@ fn verdict_on(days: [Day], findings: [Finding], at: Size) -> Verdict {
       and every column: Column { findings[at].values.get(column) == [day.get(column).value] }
   }
 
+  claim follows_findings(result, days, findings, at)
+
   values = findings[at].values
   if doubt_about(days, findings, at) is some(doubt) { return :review(doubt, Frozen.of(values)) }
 
@@ -75,6 +133,11 @@ fn verdict_on(days: [Day], findings: [Finding], at: Size) -> Verdict {
 
 fn doubt_about(days: [Day], findings: [Finding], at: Size) -> Doubt? {
   require findings.size == days.size, at < days.size
+  claim if result is some(doubt) {
+    is_found(doubt, days, findings, at)
+  } else {
+    every doubt: Doubt { not is_found(doubt, days, findings, at) }
+  }
 
   if findings[at].is_set_aside { return :unexplained }
   if Column.all.any(column => findings[at].values.get(column).size != 1) { return :tie }
@@ -87,20 +150,4 @@ fn doubt_about(days: [Day], findings: [Finding], at: Size) -> Doubt? {
   precedes_one =
     at + 1 < days.size and days[at + 1].link.is_checked() and findings[at + 1].is_set_aside
   if follows_one or precedes_one { :beside_unexplained } else { none }
-}
-
-fn is_consistent(day_links: [Link], verdicts: [Verdict]) -> Bool {
-  require day_links.size == verdicts.size
-
-  for at, verdict in verdicts {
-    :settled(day) = verdict else continue
-    if not (day.low.value <= day.close.value <= day.high.value) { return false }
-    if at > 0 and day_links[at].is_checked() and verdicts[at - 1] is :settled(before) {
-      if day_links[at].base(before.close.value) != day.close.value - day.change.value {
-        return false
-      }
-    }
-  }
-
-  true
 }

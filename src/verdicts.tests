@@ -67,8 +67,43 @@ fn settled(high: Sixteenths, low: Sixteenths, close: Sixteenths, change: Sixteen
   :settled(columns.cells_by(column => Reading { value: values.get(column), cost: 0 }))
 }
 
-test "the last check refuses a close that's out of range or doesn't follow" {
+fn is_consistent(day_links: [Link], verdicts: [Verdict]) -> Bool {
+  require day_links.size == verdicts.size
+
+  for at, verdict in verdicts {
+    :settled(day) = verdict else continue
+    if not (day.low.value <= day.close.value <= day.high.value) { return false }
+    if at > 0 and day_links[at].is_checked() and verdicts[at - 1] is :settled(before) {
+      if day_links[at].base(before.close.value) != day.close.value - day.change.value {
+        return false
+      }
+    }
+  }
+
+  true
+}
+
+test "that check refuses a close that's out of range or doesn't follow" {
   expect is_consistent([:first, :follows], [settled(9, 1, 5, 0), settled(9, 1, 6, 1)])
   expect not is_consistent([:first, :follows], [settled(9, 1, 5, 0), settled(9, 1, 6, 2)])
   expect not is_consistent([:first], [each(settled(4, 1, 5, 0), settled(9, 6, 5, 0))])
+}
+
+table Figure | text: Str {
+  whole      | "20"
+  three      | "20 3/8"
+  five       | "20 5/8"
+}
+
+table Change | text: Str {
+  unchanged  | "0"
+  quarter    | "+1/4"
+  rise       | "+3/8"
+  fall       | "-5/8"
+}
+
+test "whatever is settled is consistent" (rows: [(Figure, Figure, Change); 5]) {
+  lines = rows.map(((high, close, change)) => "{high.text},20,{close.text},{change.text}")
+  days = days_of(lines.map(line => line[..]))
+  expect is_consistent(days.map(day => day.link), judge(days, 4))
 }

@@ -1,0 +1,181 @@
+// Why verdicts that follow the search's findings are right, and agree with each other.
+part of verdicts
+
+spec fn is_found(doubt: Doubt, days: [Day], findings: [Finding], at: Int) -> Bool {
+  finding = findings.get(at) else return false
+  link = days.get(at)?.link else :first
+  next_link = days.get(at + 1)?.link else :first
+  match doubt {
+    :unexplained => finding.is_set_aside
+    :tie => not finding.is_set_aside
+      and (finding.values.high.size != 1
+        or finding.values.low.size != 1
+        or finding.values.close.size != 1
+        or finding.values.change.size != 1)
+    :beside_unexplained => (link.is_checked() and (findings.get(at - 1)?.is_set_aside else false))
+      or (next_link.is_checked() and (findings.get(at + 1)?.is_set_aside else false))
+    :beside_gap => link is :after_undeclared_gap(_) or next_link is :after_undeclared_gap(_)
+    :beside_split => link is :after_undeclared_rounding or next_link is :after_undeclared_rounding
+  }
+}
+
+spec fn follows_findings(verdict: Verdict, days: [Day], findings: [Finding], at: Int) -> Bool {
+  opaque
+  0 <= at < days.size and days.size == findings.size and match verdict {
+    :review(doubt, values) =>
+      is_found(doubt, days, findings, at) and values.value == findings[at].values
+    :settled(cells) => (every doubt: Doubt { not is_found(doubt, days, findings, at) })
+      and every column: Column {
+        findings[at].values.get(column) == [cells.get(column).value]
+          and days[at].cells.get(column).has(cells.get(column))
+      }
+  }
+}
+
+proof fn ties_are_found(series: Series, finding: Finding, at: Int) {
+  require 0 <= at < series.days.size, finding.is_exact(series, at), not finding.is_set_aside
+  require any sequence: Sequence { series.is_cheapest(sequence) }
+  claim series.is_tied(at) == any column: Column { finding.values.get(column).size != 1 }
+
+  prove every column: Column {
+    if finding.values.get(column).size != 1 { series.is_tied(at) }
+  } by {
+    spec values = finding.values.get(column)
+    prove every sequence: Sequence {
+      if series.is_cheapest(sequence) { values.size > 0 }
+    } by {
+      spec value = sequences.value_in(sequence.choices[at], column)
+      prove series.may_give(at, column, value) and finding.has(column, value)
+    }
+
+    prove values.size > 1 and values[0] < values[1]
+    prove finding.has(column, values[0]) and finding.has(column, values[1])
+    prove series.may_give(at, column, values[0]) and series.may_give(at, column, values[1])
+  }
+}
+
+proof fn doubts_are_found(series: Series, findings: [Finding], at: Int, doubt: Doubt) {
+  require 0 <= at < series.days.size, findings.size == series.days.size
+  require every day, finding in findings { finding.is_exact(series, day) }
+  require any sequence: Sequence { series.is_cheapest(sequence) }
+  claim if doubt is not :tie or not findings[at].is_set_aside {
+    is_found(doubt, series.days, findings, at) == doubt.applies(series, at)
+  }
+
+  prove every day, finding in findings { finding.has(:close, none) == series.may_set_aside(day) }
+  prove not series.may_set_aside(-1) and not series.may_set_aside(findings.size)
+
+  if not findings[at].is_set_aside {
+    ties_are_found(series, findings[at], at)
+    spec values = findings[at].values
+    prove series.is_tied(at)
+      == (values.get(:high).size != 1
+        or values.get(:low).size != 1
+        or values.get(:close).size != 1
+        or values.get(:change).size != 1)
+  }
+}
+
+proof fn from_findings(series: Series, findings: [Finding], at: Int, verdict: Verdict) {
+  require follows_findings(verdict, series.days, findings, at)
+  require every day in series.days { sequences.is_ranked(day) }
+  require every day, finding in findings { finding.is_exact(series, day) }
+  require any sequence: Sequence { series.is_cheapest(sequence) }
+  claim verdict.is_right(series, at)
+
+  prove 0 <= at < series.days.size and series.days.size == findings.size
+
+  spec finding = findings[at]
+  match verdict {
+    :review(doubt, _) => {
+      doubts_are_found(series, findings, at, doubt)
+      prove every column: Column {
+        every value: Sixteenths {
+          finding.has(column, value) == series.may_give(at, column, value)
+        }
+      }
+    }
+    :settled(cells) => {
+      prove not is_found(:unexplained, series.days, findings, at)
+      prove every doubt: Doubt { not doubt.applies(series, at) } by {
+        doubts_are_found(series, findings, at, doubt)
+      }
+
+      prove every sequence: Sequence {
+        if series.is_cheapest(sequence) { sequence.reads(at, cells) }
+      } by {
+        one_reading(series, finding, at, sequence, :high, cells.get(:high))
+        one_reading(series, finding, at, sequence, :low, cells.get(:low))
+        one_reading(series, finding, at, sequence, :close, cells.get(:close))
+        one_reading(series, finding, at, sequence, :change, cells.get(:change))
+      }
+    }
+  }
+}
+
+// If just one value was found for a cell, each cheapest sequence has the reading with that value.
+proof fn one_reading(
+  series: Series,
+  finding: Finding,
+  at: Int,
+  sequence: Sequence,
+  column: Column,
+  reading: Reading,
+) {
+  require 0 <= at < series.days.size,
+    sequences.is_ranked(series.days[at]),
+    series.is_cheapest(sequence)
+  require finding.is_exact(series, at), not finding.is_set_aside
+  require finding.values.get(column) == [reading.value],
+    series.days[at].cells.get(column).has(reading)
+  claim sequence.choices[at] is some(cells) and cells.get(column) == reading
+
+  spec value = sequences.value_in(sequence.choices[at], column)
+  prove series.may_give(at, column, value) and finding.has(column, value)
+  prove sequences.is_allowed(series.days[at], sequence.close_before(at), sequence.choices[at])
+}
+
+spec fn keeps_the_rules(series: Series, verdicts: [Verdict], at: Int) -> Bool {
+  day = series.days.get(at) else return false
+  verdict = verdicts.get(at) else return false
+  if verdict is :settled(cells) and not sequences.is_allowed(day, none, cells) { return false }
+
+  before = verdicts.get(at - 1) else return true
+  if before is :settled(previous)
+      and verdict is :settled(cells)
+      and not sequences.is_allowed(day, previous.close.value, cells) {
+    return false
+  }
+
+  is_doubted = day.link is :after_undeclared_rounding | :after_undeclared_gap(_)
+    or (day.link.is_checked()
+      and (before is :review(:unexplained, _) or verdict is :review(:unexplained, _)))
+  if is_doubted { before is :review(_, _) and verdict is :review(_, _) } else { true }
+}
+
+proof fn right_verdicts_agree(series: Series, verdicts: [Verdict], at: Int) {
+  require 0 <= at < verdicts.size, verdicts.size == series.days.size
+  require every day, verdict in verdicts { verdict.is_right(series, day) }
+  require any sequence: Sequence { series.is_cheapest(sequence) }
+  claim keeps_the_rules(series, verdicts, at)
+
+  if verdicts[at] is :settled(_) {
+    prove not Doubt.beside_gap.applies(series, at)
+      and not Doubt.beside_split.applies(series, at)
+      and not Doubt.beside_unexplained.applies(series, at)
+  }
+
+  if at > 0 and verdicts[at - 1] is :settled(_) {
+    prove not Doubt.beside_gap.applies(series, at - 1)
+      and not Doubt.beside_split.applies(series, at - 1)
+      and not Doubt.beside_unexplained.applies(series, at - 1)
+  }
+
+  // Settled days are all part of any one cheapest sequence, which is consistent.
+  prove every sequence: Sequence {
+    if series.is_cheapest(sequence) { keeps_the_rules(series, verdicts, at) }
+  } by {
+    prove sequences.is_allowed(series.days[at], sequence.close_before(at), sequence.choices[at])
+    prove sequences.is_allowed(series.days[at], none, sequence.choices[at])
+  }
+}
