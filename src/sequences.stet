@@ -108,3 +108,18 @@ pub spec fn Series.is_tied(self, at: Int) -> Bool {
     }
   }
 }
+
+// The sequence is consistent, and takes each cell's one reading that costs nothing.
+pub spec fn Series.is_free(self, sequence: Sequence) -> Bool {
+  opaque
+  @allows(sequence, @days.size) and every at, day in @days { is_free(day, sequence.choices[at]) }
+}
+
+pub spec fn is_free(day: Day, choice: Choice) -> Bool {
+  opaque
+  choice is some(cells) and every column: Column {
+    cells.get(column).cost == 0 and every other in day.cells.get(column).value {
+      other.cost > 0 or other == cells.get(column)
+    }
+  }
+}

@@ -56,12 +56,23 @@ pub spec fn Verdict.is_right(self, series: Series, at: Int) -> Bool {
   }
 }
 
+pub spec fn Verdict.is_left_alone(self) -> Bool {
+  @status() is :ok or self is :review(:beside_gap | :beside_split, _)
+}
+
 // Returns a verdict for each of a share's days, which are in order of date.
 pub fn judge(days: [Day], review_cost: ReviewCost) -> List<Verdict> {
   proved require every day in days { sequences.is_ranked(day) }
   spec series = Series { days, review_cost }
   claim result.size == days.size
   claim every at, verdict in result { verdict.is_right(series, at) }
+
+  // A run that already agrees is left alone, apart from the days beside a gap or a split in doubt.
+  claim every sequence: Sequence {
+    if series.is_free(sequence) {
+      every verdict in result { verdict.is_left_alone() }
+    }
+  }
 
   // No figure is invented, or taken from another cell.
   claim every at, verdict in result {
@@ -106,6 +117,16 @@ pub fn judge(days: [Day], review_cost: ReviewCost) -> List<Verdict> {
 
   prove every at in 0..days.size { keeps_the_rules(series, verdicts, at) } by {
     right_verdicts_agree(series, verdicts, at)
+  }
+
+  prove every sequence: Sequence {
+    if series.is_free(sequence) {
+      every verdict in verdicts { verdict.is_left_alone() }
+    }
+  } by {
+    prove every at, verdict in verdicts { verdict.is_left_alone() } by {
+      free_is_left_alone(series, sequence, at, verdict)
+    }
   }
 
   verdicts

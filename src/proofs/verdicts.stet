@@ -179,3 +179,63 @@ proof fn right_verdicts_agree(series: Series, verdicts: [Verdict], at: Int) {
     prove sequences.is_allowed(series.days[at], none, sequence.choices[at])
   }
 }
+
+proof fn others_cost_more(
+  day: Day,
+  free: sequences.Choice,
+  previous: Sixteenths?,
+  other: sequences.Choice,
+  review_cost: Int,
+) {
+  require sequences.is_free(day, free), sequences.is_allowed(day, previous, other), review_cost > 0
+  claim sequences.cost(day, free, review_cost) == 0
+  claim other == free or sequences.cost(day, other, review_cost) > 0
+
+  prove every column: Column { sequences.least_cost(day.cells.get(column).value) >= 0 }
+}
+
+proof fn free_is_the_one_cheapest(series: Series, free: Sequence, other: Sequence) {
+  require series.is_free(free), series.is_cheapest(other), series.review_cost > 0
+  claim every at in 0..series.days.size { other.choices[at] == free.choices[at] }
+
+  prove every at, day in series.days {
+    sequences.cost(day, free.choices[at], series.review_cost) == 0
+      and (other.choices[at] == free.choices[at]
+        or sequences.cost(day, other.choices[at], series.review_cost) > 0)
+  } by {
+    others_cost_more(
+      day,
+      free.choices[at],
+      other.close_before(at),
+      other.choices[at],
+      series.review_cost,
+    )
+  }
+
+  prove series.total(other) <= series.total(free) and series.total(free) == 0
+  prove every at in 0..series.days.size {
+    sequences.cost(series.days[at], other.choices[at], series.review_cost) <= series.total(other)
+  }
+}
+
+proof fn free_is_left_alone(series: Series, free: Sequence, at: Int, verdict: Verdict) {
+  require series.is_free(free),
+    series.review_cost > 0,
+    0 <= at < series.days.size,
+    verdict.is_right(series, at)
+  require any sequence: Sequence { series.is_cheapest(sequence) }
+  claim verdict.is_left_alone()
+
+  prove every other: Sequence {
+    if series.is_cheapest(other) { other == free }
+  } by {
+    free_is_the_one_cheapest(series, free, other)
+  }
+
+  prove series.is_cheapest(free) and sequences.is_free(series.days[at], free.choices[at])
+  prove every choice in free.choices { choice is not none }
+  prove not series.may_set_aside(at - 1)
+    and not series.may_set_aside(at)
+    and not series.may_set_aside(at + 1)
+  prove not series.is_tied(at)
+}
