@@ -6,10 +6,12 @@ import ./figures { Notation }
 import ./inputs { Row, Share }
 import ./links { Link }
 import ./readings { Confusion, Reading, SwapLimit }
-import ./sequences
+import ./sequences { Sequence, Series }
 import ./solver { Day, ReviewCost }
 import ./splits { Split }
 import ./verdicts { Verdict }
+
+part proofs/repair
 
 pub data Rules {
   confusions: List<Confusion>,
@@ -19,8 +21,93 @@ pub data Rules {
   gaps: List<Gap> = [],
 }
 
-// `links` and `verdicts` have an item for each of the share's rows.
-pub data History { share: Share, links: List<Link>, verdicts: List<Verdict> }
+// All that the reports are written from.
+pub type History {
+  pub readonly share: Share,
+  pub readonly links: List<Link>,
+  pub readonly verdicts: List<Verdict>,
+  days: ProofOnly<List<Day>>,
+}
+  claim @links.size == @share.rows.size
+    and @verdicts.size == @share.rows.size
+    and @days.size == @share.rows.size
+  // Each close lies between its low and high.
+  claim every verdict in @verdicts {
+    if verdict is :settled(day) { day.low.value <= day.close.value <= day.high.value }
+  }
+  // In a run, each close is the one before, adjusted for splits, plus the change.
+  claim every at in 1..@verdicts.size {
+    if @verdicts[at - 1] is :settled(before)
+        and @verdicts[at] is :settled(day)
+        and @links[at] is :follows | :after_splits(_) {
+      @links[at].base(before.close.value) is some(base)
+        and day.close.value == base + day.change.value
+    }
+  }
+
+// Each row has the right link, and the right verdict for those links and its own cells' readings.
+spec fn History.is_right(self, issues: Set<time.Date>, rules: Rules) -> Bool {
+  opaque
+  series = Series { days: @days, review_cost: rules.review_cost }
+  (any sequence: Sequence { series.is_cheapest(sequence) }) and every at, row in @share.rows {
+    is_link_to(@links[at], @share, at, issues, rules)
+      and @days[at].link == @links[at]
+      and is_day_for(@days[at], row, rules.confusions, rules.max_swaps)
+      and @verdicts[at].is_right(series, at)
+  }
+}
+
+// This holds of any true transcription. Its figures needn't agree across a gap, declared or not, or
+// across a split with no declared rounding.
+spec fn could_be_true(share: Share, issues: Set<time.Date>, rules: Rules) -> Bool {
+  opaque
+  share.rows.all(row => is_sound(row)) and every at in 1..share.rows.size {
+    previous = share.rows[at - 1]
+    row = share.rows[at]
+    due = splits_between(share.name, previous, row, rules)
+    agree_across(previous, due, row)
+      or due.any(split => split.rounding is :undeclared)
+      or has_gap(share.name, previous, row, issues, rules)
+  }
+}
+
+// As transcribed, each cell is a figure, and the close lies between the low and the high.
+spec fn is_sound(row: Row) -> Bool {
+  readings.as_transcribed(row.cells.high, :price) is some(high)
+    and readings.as_transcribed(row.cells.low, :price) is some(low)
+    and readings.as_transcribed(row.cells.close, :price) is some(close)
+    and readings.as_transcribed(row.cells.change, :change) is not none
+    and low <= close <= high
+}
+
+spec fn splits_between(name: Str, previous: Row, row: Row, rules: Rules) -> [Split] {
+  (rules.splits.get(name) else []).filter(
+    split => previous.date < split.date and split.date <= row.date
+  )
+}
+
+spec fn has_gap(name: Str, previous: Row, row: Row, issues: Set<time.Date>, rules: Rules) -> Bool {
+  calendar.has_missing(rules.gaps, name, previous.date, row.date)
+    or calendar.has_open_day(issues, rules.gaps, name, previous.date, row.date)
+}
+
+// Neighbors that both have prices agree exactly, unless a gap parts them. This is in terms of the
+// dates and the declarations, and takes no link on trust.
+spec fn History.adds_up(self, issues: Set<time.Date>, rules: Rules) -> Bool {
+  opaque
+  every at in 1..@share.rows.size { @adds_up_at(at, issues, rules) }
+}
+
+spec fn History.adds_up_at(self, at: Int, issues: Set<time.Date>, rules: Rules) -> Bool {
+  previous = @share.rows.get(at - 1) else return true
+  row = @share.rows.get(at) else return true
+  if has_gap(@share.name, previous, row, issues, rules) { return true }
+  :settled(before) = @verdicts[at - 1] else return true
+  :settled(day) = @verdicts[at] else return true
+  links.adjusted_in_turn(before.close.value, splits_between(@share.name, previous, row, rules))
+      is some(base)
+    and day.close.value == base + day.change.value
+}
 
 // Lets a repair cost as much as three of the dearest confusion.
 pub fn default_review_cost(confusions: [Confusion]) -> ReviewCost {
@@ -35,19 +122,60 @@ pub fn unquoted_shares(shares: [Share], rules: Rules) -> List<Text> {
 }
 
 pub fn of_shares(take shares: List<Share>, rules: Rules) -> List<History> {
+  spec issues = issue_dates(old shares)
+
+  // No row is lost or changed.
+  claim result.size == (old shares).size
+    and every at, history in result { history.share == (old shares)[at] }
+  claim every history in result {
+    history.is_right(issues, rules) and history.adds_up(issues, rules)
+  }
+
+  // A true transcription never has a row repaired.
+  claim every history in result {
+    if could_be_true(history.share, issues, rules) {
+      every verdict in history.verdicts { verdict.is_left_alone() }
+    }
+  }
+
+  trading_days = Calendar(issue_dates(shares), rules.gaps)
+  var known = KnownCells { confusions: rules.confusions, max_swaps: rules.max_swaps }
+  var histories = List<History>()
+  for at, share in take shares {
+    invariant known.confusions == rules.confusions and known.max_swaps == rules.max_swaps
+    invariant histories.size == at
+      and every done, history in histories { history.share == (old shares)[done] }
+    invariant every history in histories { history.is_right(issues, rules) }
+
+    histories.push(of_share(share, trading_days, rules, edit known))
+  }
+
+  prove every history in histories { history.adds_up(issues, rules) } by {
+    links_add_up(history, issues, rules)
+  }
+
+  prove every history in histories {
+    if could_be_true(history.share, issues, rules) {
+      every verdict in history.verdicts { verdict.is_left_alone() }
+    }
+  } by {
+    truth_is_left_alone(history, issues, rules)
+  }
+
+  histories
+}
+
+fn issue_dates(shares: [Share]) -> Set<time.Date> {
+  claim every date: time.Date {
+    result.has(date) == shares.any(share => share.rows.any(row => row.date == date))
+  }
+
   var issues = Set<time.Date>()
   for share in shares {
     for row in share.rows { issues.add(row.date) }
   }
 
-  trading_days = Calendar(issues, rules.gaps)
-  var known = KnownCells { confusions: rules.confusions, max_swaps: rules.max_swaps }
-  var histories = List<History>()
-  for share in take shares {
-    histories.push(of_share(share, trading_days, rules, edit known))
-  }
-
-  histories
+  issues
 }
 
 fn of_share(
@@ -57,10 +185,18 @@ fn of_share(
   edit known: KnownCells,
 ) -> History {
   proved require trading_days.gaps == rules.gaps
+  proved require known.confusions == rules.confusions and known.max_swaps == rules.max_swaps
+  claim known.confusions == rules.confusions and known.max_swaps == rules.max_swaps
+  claim result.share == old share and result.is_right(trading_days.issues, rules)
 
   row_links = List.filled_by(share.rows.size, at => link_to(share, at, trading_days, rules))
   days = List.filled_by(share.rows.size, at => known.day(share.rows[at], row_links[at]))
-  History { share, links: row_links, verdicts: verdicts.judge(days, rules.review_cost) }
+  History {
+    share,
+    links: row_links,
+    verdicts: verdicts.judge(days, rules.review_cost),
+    days: proof_only(days),
+  }
 }
 
 // The change is checked, across just the splits between the two lines, unless one of three things

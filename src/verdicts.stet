@@ -65,6 +65,7 @@ pub fn judge(days: [Day], review_cost: ReviewCost) -> List<Verdict> {
   proved require every day in days { sequences.is_ranked(day) }
   spec series = Series { days, review_cost }
   claim result.size == days.size
+  claim any sequence: Sequence { series.is_cheapest(sequence) }
   claim every at, verdict in result { verdict.is_right(series, at) }
 
   // A run that already agrees is left alone, apart from the days beside a gap or a split in doubt.

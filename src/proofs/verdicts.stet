@@ -218,7 +218,7 @@ proof fn free_is_the_one_cheapest(series: Series, free: Sequence, other: Sequenc
   }
 }
 
-proof fn free_is_left_alone(series: Series, free: Sequence, at: Int, verdict: Verdict) {
+pub proof fn free_is_left_alone(series: Series, free: Sequence, at: Int, verdict: Verdict) {
   require series.is_free(free),
     series.review_cost > 0,
     0 <= at < series.days.size,
