@@ -19,13 +19,36 @@ table explanation(doubt: Doubt) -> Str {
 
 // Returns a share's part of review.txt. A passage is a run of rows that are all in review.
 pub fn describe(history: History) -> Text {
-  var text = "", start = 0
-  for run in history.verdicts.chunks_by(verdict => verdict is :review(_, _)) {
-    if run[0] is :review(_, _) { text.add(passage(history, start, start + run.size)) }
-    start += run.size
+  runs_in_review(history.verdicts).map(((start, end)) => passage(history, start, end)).join("")
+}
+
+// Returns where each passage starts and ends.
+fn runs_in_review(verdicts: [Verdict]) -> List<(Int, Int)> {
+  // Every row that's in review is in a passage, and no other row is.
+  claim every at, verdict in verdicts {
+    (verdict is :review(_, _)) == any run in result { run.0 <= at < run.1 }
   }
 
-  text
+  // Passages aren't empty, and a settled row parts each from the next.
+  claim every run in result { 0 <= run.0 < run.1 <= verdicts.size }
+  claim every next in 1..result.size { result[next - 1].1 < result[next].0 }
+
+  var runs = List<(Int, Int)>(), start = 0
+  for at, verdict in verdicts {
+    invariant 0 <= start <= at and every run in runs { 0 <= run.0 < run.1 < start }
+    invariant every next in 1..runs.size { runs[next - 1].1 < runs[next].0 }
+    invariant every done in 0..at {
+      (verdicts[done] is :review(_, _))
+        == (done >= start or any run in runs { run.0 <= done < run.1 })
+    }
+
+    if verdict is :review(_, _) { continue }
+    if start < at { runs.push((start, at)) }
+    start = at + 1
+  }
+
+  if start < verdicts.size { runs.push((start, verdicts.size)) }
+  runs
 }
 
 // Shows the rows in start..end, with the settled row on each side.

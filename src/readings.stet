@@ -87,6 +87,10 @@ pub fn as_transcribed(cell: Str, notation: Notation) -> Sixteenths? {
   figures.parse(tidied(cell), notation)
 }
 
+pub spec fn says(cell: Str, notation: Notation, value: Sixteenths) -> Bool {
+  as_transcribed(cell, notation) returns _ and as_transcribed(cell, notation) == value
+}
+
 // Returns each value that the cell can have after at most `max_swaps` confusions, cheapest first.
 pub fn of_cell(
   cell: Str,
@@ -133,6 +137,10 @@ pub spec fn are_of_cell(
   opaque
 
   claim if result { is_ranked(choices) }
+  claim if result {
+    every reading in choices { (reading.cost == 0) == says(cell, notation, reading.value) }
+  }
+
   claim if result and as_transcribed(cell, notation) is some(value) {
     choices.has(Reading { value, cost: 0 })
       and every other in choices { other.cost > 0 or other == Reading { value, cost: 0 } }

@@ -31,6 +31,15 @@ pub type History {
   claim @links.size == @share.rows.size
     and @verdicts.size == @share.rows.size
     and @days.size == @share.rows.size
+  // A settled figure has a cost just if it isn't what was transcribed.
+  claim every at, verdict in @verdicts {
+    if verdict is :settled(day) {
+      every column: Column {
+        day.get(column).cost >= 0
+          and (day.get(column).cost > 0) == is_changed(@share.rows[at], column, day.get(column))
+      }
+    }
+  }
   // Each close lies between its low and high.
   claim every verdict in @verdicts {
     if verdict is :settled(day) { day.low.value <= day.close.value <= day.high.value }
@@ -44,6 +53,10 @@ pub type History {
         and day.close.value == base + day.change.value
     }
   }
+
+pub spec fn is_changed(row: Row, column: Column, reading: Reading) -> Bool {
+  not readings.says(row.cells.get(column), column.notation, reading.value)
+}
 
 // Each row has the right link, and the right verdict for those links and its own cells' readings.
 spec fn History.is_right(self, issues: Set<time.Date>, rules: Rules) -> Bool {

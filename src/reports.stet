@@ -3,6 +3,7 @@ import csv
 import ./columns { Column }
 import ./figures
 import ./links { Link }
+import ./readings { Reading }
 import ./repair { History }
 import ./verdicts { Status, Verdict }
 
@@ -54,25 +55,81 @@ pub const repairs_header = "line,date,share,column,transcribed,proposed,decimal,
 pub fn repairs(history: History) -> Text {
   formats: List<csv.ColumnFormat> = [:general, :general, :words, :general, :words, :words]
   var out = csv.Writer.for_people(',', formats, line_ending: :lf)
-  for at, row in history.share.rows {
-    :settled(day) = history.verdicts[at] else continue
-    for column in Column.all {
-      reading = day.get(column)
-      if reading.cost == 0 { continue }
-      out.write_row([
-        "{row.line}",
-        "{row.date}",
-        history.share.name,
-        column.name,
-        row.cells.get(column),
-        figures.printed(reading.value, column.notation),
-        figures.decimal(reading.value),
-        "{reading.cost}",
-      ])
-    }
+  for (at, column, reading) in repaired_cells(history) {
+    row = history.share.rows[at]
+    out.write_row([
+      "{row.line}",
+      "{row.date}",
+      history.share.name,
+      column.name,
+      row.cells.get(column),
+      figures.printed(reading.value, column.notation),
+      figures.decimal(reading.value),
+      "{reading.cost}",
+    ])
   }
 
   out.take_text()
+}
+
+// Returns the row, column and new reading of each cell that was repaired.
+fn repaired_cells(history: History) -> List<(Int, Column, Reading)> {
+  // Only settled figures that differ from the transcription are listed.
+  claim every (at, column, reading) in result {
+    history.verdicts.get(at) is some(:settled(day))
+      and day.get(column) == reading
+      and repair.is_changed(history.share.rows[at], column, reading)
+  }
+
+  // No figure is changed without being listed.
+  claim every at, row in history.share.rows {
+    every column: Column {
+      if history.verdicts[at] is :settled(day) and repair.is_changed(row, column, day.get(column)) {
+        result.has((at, column, day.get(column)))
+      }
+    }
+  }
+
+  var found = List<(Int, Column, Reading)>()
+  for at, verdict in history.verdicts {
+    invariant every done in 0..at {
+      every column: Column {
+        if history.verdicts[done] is :settled(day) and day.get(column).cost > 0 {
+          found.has((done, column, day.get(column)))
+        }
+      }
+    }
+
+    :settled(day) = verdict else continue
+    spec earlier = found
+    for tried, column in Column.all {
+      invariant every cell in earlier { found.has(cell) }
+      invariant every done in Column.all[..tried] {
+        if day.get(done).cost > 0 { found.has((at, done, day.get(done))) }
+      }
+
+      if day.get(column).cost > 0 { found.push((at, column, day.get(column))) }
+    }
+  }
+
+  found
+}
+
+// A row that's called `ok` has every figure as it was transcribed, and a `repaired` one doesn't.
+pub proof fn status_is_true(history: History, at: Size) {
+  require at < history.verdicts.size
+
+  spec verdict = history.verdicts[at]
+  spec row = history.share.rows[at]
+
+  claim verdict.status() == match verdict {
+    :settled(day) => if Column.all.any(column => repair.is_changed(row, column, day.get(column))) {
+      Status.repaired
+    } else {
+      :ok
+    }
+    :review(_, _) => :review
+  }
 }
 
 pub fn count(histories: [History], status: Status) -> Int {
