@@ -16,6 +16,10 @@ pub data Mistake { line: Size, message: Text }
 
 // Returns the shares in the order that they first appear.
 pub fn shares(text: Str) -> List<Share> {
+  claim if succeeds {
+    every share in result { is_in_date_order(share) }
+  }
+
   var by_name = Map<Text, Share>()
   each_row(text, ["date", "share", "high", "low", "close", "change"], row => {
     name = share_in(row)
@@ -29,7 +33,15 @@ pub fn shares(text: Str) -> List<Share> {
   found
 }
 
+pub spec fn is_in_date_order(share: Share) -> Bool {
+  every at in 1..share.rows.size { share.rows[at - 1].date < share.rows[at].date }
+}
+
 fn in_date_order(take share: Share) -> Share {
+  claim if succeeds {
+    is_in_date_order(result) and is_permutation(result.rows, (old share).rows)
+  }
+
   share.rows.sort_by(row => row.date)
   for at in 1..share.rows.size {
     earlier = share.rows[at - 1]
@@ -55,6 +67,12 @@ pub fn confusions(text: Str) -> List<Confusion> {
 
 // Returns each share's splits, in order of date.
 pub fn splits_by_share(text: Str) -> Map<Text, List<Split>> {
+  claim if succeeds {
+    every _, declared in result {
+      every at in 1..declared.size { declared[at - 1].date <= declared[at].date }
+    }
+  }
+
   var found = Map<Text, List<Split>>()
   each_row(text, ["date", "share", "new", "old"], row => {
     date = date_in(row)

@@ -47,6 +47,21 @@ Options is cli.Cli {
 type Failure = refused(Text) | not_saved(Text)
 
 fn run(options: Options) -> u8 {
+  // What's saved is the table as it was read, and the repair of that same table by the user's
+  // rules.
+  claim before save(_, kept, saved) {
+    (any io.read(path, _) returned bytes {
+      path == options.transcription.path() and bytes == kept.bytes
+    })
+      and last inputs.shares(text) returned parsed
+      and text == kept
+      and last load_rules returned loaded
+      and last repair.of_shares(given, used) returned repaired
+      and identical(given, parsed)
+      and identical(used, loaded)
+      and identical(repaired, saved)
+  }
+
   out = options.out.path()
   is_taken = io.exists(out) catch e { fail Failure.not_saved("{e.unquoted()}") }
   if is_taken { fail taken(out) }  // Saving would refuse it too, but only after all the work.
