@@ -1,8 +1,12 @@
 // These tests run the real main on a simulated machine.
+import csv
+import random
 import tasks
 import server/scenarios {
   CommandResult, check_all_or_nothing, check_concurrent, read_file, run_command, write_file,
 }
+import ./columns { Column }
+import ./figures
 import ./inputs
 import ./passages
 import ./repair { Rules }
@@ -284,6 +288,123 @@ test "the options narrow what counts as a repair" with scenarios {
   with_table(repairable, () => {
     expect run_command("{command} {each("--max-swaps 0", "--review-cost 1")}").stdout
       == "3 rows for 1 share: 0 as transcribed, 0 repaired, 3 for review\n"
+  })
+}
+
+test "by default a cell may have two confusions, but not three" with scenarios {
+  (high, status) = each(("ll1", "repaired"), ("lll", "review"))
+  with_table(header + "1962-05-28,Acme,{high},20,20,0\n", () => {
+    _ = run_command(command)
+    expect saved_rows("prices.csv")[0].starts_with("2,1962-05-28,Acme,{status},")
+  })
+}
+
+test "by default a repair may cost three times the dearest confusion, and no more" with scenarios {
+  // Every digit of the high has to become a 9, which costs 9 or 10 in all.
+  (high, status) = each(("3321", "repaired"), ("3322", "review"))
+  with_table(header + "1962-05-28,Acme,{high},9999,9999,0\n", () => {
+    write_file("confusions", "scanned,printed,cost\n1,9,1\n3,9,3\n2,9,2\n")
+    _ = run_command("{command} --max-swaps 4")
+    expect saved_rows("prices.csv")[0].starts_with("2,1962-05-28,Acme,{status},")
+  })
+}
+
+// Two shares' lines, in any order. Some are left out, and some cells are misread or blotted.
+fn random_lines(edit rng: random.Rng) -> List<List<Text>> {
+  var lines = List<List<Text>>()
+  for share in ["Acme", "Zinc"] {
+    var close = 16 * 31
+    for day in [14, 15, 16, 17, 18, 21, 22, 23, 24, 25] {
+      change = 2 * (rng.below(11) - 5)
+      close += change
+      var line: List<Text> = ["1962-05-{day}", share]
+      for at, value in [close + rng.below(4), close - rng.below(4), close, change] {
+        text = figures.printed(value, Column.all[at].notation)
+        line.push(match rng.below(50) {
+          0 => "#"
+          1..=5 => text.replace("3", "5")
+          6..=10 => text.replace("5", "3")
+          11..=15 => text.replace("1", "l")
+          else => text
+        })
+      }
+
+      if rng.below(15) != 0 { lines.push(line) }
+    }
+  }
+
+  rng.shuffle(edit lines)
+  lines
+}
+
+// Reads a figure such as "-1 3/8", without the program's help. Sixteenths are exact as floats.
+fn worth(figure: Str) -> F64? {
+  var total = 0.0
+  for term in figure.trim_prefix("-").words() {
+    (above, below) = term.cut('/')
+    total += (try above.to_float()) / (try (below else "1").to_float())
+  }
+
+  if figure.starts_with("-") { -total } else { total }
+}
+
+fn saved_cells(name: Str) -> List<List<Text>> {
+  rows = csv.rows(saved_rows(name).join("\n"), ',') catch _ { panic("{name} isn't CSV") }
+  rows.map(row => row.map(cell => copy cell.trim_prefix("'")))
+}
+
+test "the saved files agree with the table, and with each other" (seed: u64) with scenarios {
+  var rng = random.new(seed)
+  lines = random_lines(edit rng)
+  with_table(header + lines.map(line => line.join(",")).join("\n"), () => {
+    outcome = run_command(command)
+    prices = saved_cells("prices.csv")
+
+    // Each line is there once, with its own number and cells.
+    expect prices.map(row => (row[..3] + row[9..]).join(",")).sorted()
+      == List.filled_by(lines.size, at => "{at + 2},{lines[at].join(",")}").sorted()
+
+    var changed = List<Text>(), in_review = List<Text>()
+    for row in prices {
+      (status, decimals, cells) = (row[3], row[4..8], row[9..])
+      if status == "review" {
+        expect decimals.all(decimal => decimal.is_empty())
+        in_review.push("> {row[0]} {row[1]} {cells.join(" ")} ")
+        continue
+      }
+
+      differing = [0, 1, 2, 3].filter(at => worth(cells[at]) != decimals[at].to_float())
+      expect status == if differing.is_empty() { "ok" } else { "repaired" }
+      for at in differing {
+        changed.push("{row[..3].join(",")},{Column.all[at].name},{cells[at]},{decimals[at]}")
+      }
+    }
+
+    repairs = saved_cells("repairs.csv")
+    expect repairs.map(row => "{row[..5].join(",")},{row[6]}") == changed
+    expect repairs.all(row => worth(row[5]) == row[6].to_float())
+
+    review = read_file("out/review.txt") else panic("review.txt wasn't saved")
+    marked = review.lines().filter(line => line.starts_with(">"))
+    expect marked.size == in_review.size
+    for at, line in marked {
+      expect line.words().list().join(" ").starts_with(in_review[at])
+    }
+
+    repaired = prices.count(row => row[3] == "repaired")
+    expect outcome == CommandResult {
+      exit_code: if in_review.is_empty() { 0 } else { 1 },
+      stdout: "{lines.size} rows for 2 shares: {lines.size - repaired - in_review.size} as transcribed, "
+        + "{repaired} repaired, {in_review.size} for review\n",
+    }
+  })
+}
+
+test "a line break in a cell or a name can't add a line to review.txt" with scenarios {
+  with_table(header + "1962-05-28,\"A\n> B\",\"2\n> #\",20,20,0\n", () => {
+    expect run_command(command).exit_code == 1
+    review = read_file("out/review.txt") else panic("review.txt wasn't saved")
+    expect review.lines().count(line => line.starts_with(">")) == 1
   })
 }
 

@@ -6,6 +6,7 @@ The optional argument is the number of shares, each of which is quoted for 30 ye
 import csv
 import datetime
 import filecmp
+import functools
 import math
 import os
 import random
@@ -29,6 +30,21 @@ def printed(sixteenths, column):
     whole, part = divmod(abs(sixteenths), 16)
     sign = "" if column != "change" else "+" if sixteenths > 0 else "-"
     return sign + " ".join(str(term) for term in (whole, Fraction(part, 16)) if term)
+
+
+@functools.cache
+def worth(text):
+    """Returns None if the paper wouldn't have printed the text, as with 6/8 or 4S."""
+    if text in ("...", "0"):
+        return 0
+    digits = text.removeprefix("-" if text.startswith("-") else "+")
+    try:
+        amount = sum(Fraction(term) for term in digits.split())
+    except (ValueError, ZeroDivisionError):
+        return None
+    if printed(int(amount * 16), "close") != digits:
+        return None
+    return -amount if text.startswith("-") else amount
 
 
 def misread(text):
@@ -100,7 +116,7 @@ assert filecmp.cmp("table.csv", "out/transcription.csv", shallow=False)
 
 day_before = {str(date): str(before) for before, date in zip(dates, dates[1:])}
 roundings = {(str(date), name): rounding for date, name, _, _, rounding in splits}
-counts, closes = Counter(), {}
+counts, closes, changed, in_review = Counter(), {}, [], []
 with open("out/prices.csv", newline="") as file:
     for row in csv.DictReader(file):
         key = (row["date"], row["share"])
@@ -108,7 +124,13 @@ with open("out/prices.csv", newline="") as file:
         counts[row["status"]] += 1
         if row["status"] == "review":
             assert not any(row[column] for column in COLUMNS), row
+            in_review.append([row["line"], row["date"]])
             continue
+
+        differing = [column for column in COLUMNS
+                     if worth(row["transcribed_" + column]) != Fraction(row[column])]
+        assert row["status"] == ("repaired" if differing else "ok"), row
+        changed += [(row["line"], column, row[column]) for column in differing]
 
         high, low, close, change = (Fraction(row[column]) * 16 for column in COLUMNS)
         assert low <= close <= high, row
@@ -122,6 +144,11 @@ with open("out/prices.csv", newline="") as file:
         counts["wrong range"] += (high, low) != real[:2]
 
 assert not truth, "some rows are missing from prices.csv"
+with open("out/repairs.csv", newline="") as file:
+    assert [(row["line"], row["column"], row["decimal"]) for row in csv.DictReader(file)] == changed
+with open("out/review.txt") as file:
+    assert [line.split()[1:3] for line in file if line.startswith(">")] == in_review
+
 rows = counts["ok"] + counts["repaired"] + counts["review"]
 print(dict(counts))
 
