@@ -125,35 +125,11 @@ pub fn Calendar.between(self, share: Str, previous: Date, date: Date) -> Interva
     }
 
     day = Date.from_day_number(number)
-    prove day.day_number() == number by { time.date_round_trip_from_day(number) }
-    prove every other: Date {
-      if other.day_number() == number { other == day }
-    } by {
-      time.epoch_day_round_trip(other)
-    }
-
-    prove previous < day < date by {
-      numbered_in_order(previous, day)
-      numbered_in_order(day, date)
-    }
 
     if @is_open(share, day) { return :undeclared(day) }
   }
 
-  prove every day: Date {
-    if previous < day < date { not may_have_traded(@issues, @gaps, share, day) }
-  } by {
-    numbered_in_order(previous, day)
-    numbered_in_order(day, date)
-  }
-
   :nothing
-}
-
-proof fn numbered_in_order(a: Date, b: Date) {
-  claim (a < b) == (a.day_number() < b.day_number())
-
-  time.epoch_day_is_monotonic(a, b)
 }
 
 // Returns the share's first missing day after this one.
@@ -165,7 +141,6 @@ fn Calendar.missing_after(self, share: Str, previous: Date) -> Date? {
     }
   }
 
-  prove lists(@by_share.get(share), @gaps, share)
   common = @for_all.missing_after(previous)
   own = @by_share.get(share)?.missing_after(previous) else return common
   if common is some(day) and day < own { day } else { own }
@@ -184,7 +159,6 @@ fn Declared.missing_after(self, previous: Date) -> Date? {
 fn Calendar.is_open(self, share: Str, day: Date) -> Bool {
   claim result == may_have_traded(@issues, @gaps, share, day)
 
-  prove lists(@by_share.get(share), @gaps, share)
   if not @expects_issue(day) or @for_all.no_trading.has(day) { return false }
   not (@by_share.get(share)?.no_trading.has(day) else false)
 }

@@ -35,12 +35,13 @@ fn runs_in_review(verdicts: [Verdict]) -> List<(Int, Int)> {
 
   var runs = List<(Int, Int)>(), start = 0
   for at, verdict in verdicts {
-    invariant 0 <= start <= at and every run in runs { 0 <= run.0 < run.1 < start }
-    invariant every next in 1..runs.size { runs[next - 1].1 < runs[next].0 }
+    // The rows from `start` on are a passage that hasn't ended yet.
     invariant every done in 0..at {
       (verdicts[done] is :review(_, _))
         == (done >= start or any run in runs { run.0 <= done < run.1 })
     }
+
+    invariant 0 <= start <= at and every run in runs { 0 <= run.0 < run.1 < start }
 
     if verdict is :review(_, _) { continue }
     if start < at { runs.push((start, at)) }

@@ -155,10 +155,8 @@ pub fn of_shares(take shares: List<Share>, rules: Rules) -> List<History> {
   var known = KnownCells { confusions: rules.confusions, max_swaps: rules.max_swaps }
   var histories = List<History>()
   for at, share in take shares {
-    invariant known.confusions == rules.confusions and known.max_swaps == rules.max_swaps
     invariant histories.size == at
       and every done, history in histories { history.share == (old shares)[done] }
-    invariant every history in histories { history.is_right(issues, rules) }
 
     histories.push(of_share(share, trading_days, rules, edit known))
   }

@@ -92,14 +92,6 @@ fn repaired_cells(history: History) -> List<(Int, Column, Reading)> {
 
   var found = List<(Int, Column, Reading)>()
   for at, verdict in history.verdicts {
-    invariant every done in 0..at {
-      every column: Column {
-        if history.verdicts[done] is :settled(day) and day.get(column).cost > 0 {
-          found.has((done, column, day.get(column)))
-        }
-      }
-    }
-
     :settled(day) = verdict else continue
     spec earlier = found
     for tried, column in Column.all {

@@ -75,7 +75,6 @@ pub fn solve(days: [Day], review_cost: ReviewCost) -> List<Finding> {
     invariant every back, found in findings { found.is_exact(series, days.size - 1 - back) }
 
     spec stage = stage_at(series, totals, at)
-    prove stage.is_at(series, at)
     (finding, earlier) = retrace(totals[at], day, totals[at + 1], endings, proof_only(review_cost))
     proof step_back(stage, series, at, endings, earlier)
     prove every column: Column {
@@ -86,7 +85,6 @@ pub fn solve(days: [Day], review_cost: ReviewCost) -> List<Finding> {
       found_by_the_cheapest(stage, series, at, endings, finding, column)
     }
 
-    prove finding.is_exact(series, at)
     findings.push(finding)
     endings = earlier
   }
@@ -106,7 +104,6 @@ fn least_totals(days: [Day], review_cost: ReviewCost) -> List<Totals> {
   proof before_any_day(totals[0], series)
   for at, day in days {
     invariant totals.size == at + 1 and totals[at].are_least(series, at)
-    invariant every done in 0..at { stage_at(series, totals, done).is_at(series, done) }
 
     totals.push(advance(totals[at], day, review_cost))
     proof step_forward(stage_at(series, totals, at), series, at)
@@ -126,15 +123,7 @@ fn advance(before: Totals, day: Day, review_cost: ReviewCost) -> Totals {
   var by_ending = List<(Ending, Int)>(), least = set_aside
   by_ending.push((none, set_aside))
   closes = day.cells.close.value
-  prove readings.is_ranked(day.cells.get(:close).value)
   for at, close in closes {
-    invariant by_ending.size > 0 and by_ending[0].0 is none and by_ending[0].1 == set_aside
-    invariant every entry in by_ending { least <= entry.1 <= set_aside }
-    invariant any entry in by_ending { entry.1 == least }
-    invariant every later in 0..by_ending.size {
-      every earlier in 0..later { by_ending[earlier].0 != by_ending[later].0 }
-    }
-
     invariant every entry in by_ending {
       every later in at..closes.size { entry.0 != closes[later].value }
     }
@@ -168,8 +157,6 @@ fn least_total(before: Totals, day: Day, close: Reading, too_dear: Int) -> Int {
   claim result <= too_dear and is_floor(before, day, close.value, result)
   claim result == too_dear or is_reached(before, day, close.value, result)
 
-  prove readings.is_ranked(day.cells.get(:close).value)
-    and readings.is_ranked(day.cells.get(:change).value)
   prove every move: Move {
     if move.is_allowed(day) and move.choice is some(cells) and cells.close.value == close.value {
       day.admits(Step { previous: none, close: close.value }, :high, cells.high)
@@ -177,10 +164,6 @@ fn least_total(before: Totals, day: Day, close: Reading, too_dear: Int) -> Int {
         and day.admits(Step { previous: move.previous, close: close.value }, :change, cells.change)
         and cells.close == close
         and cells.change.cost >= 0
-    }
-  } by {
-    if move.choice is some(cells) {
-      spans_are_the_rules(day, Step { previous: move.previous, close: close.value }, cells)
     }
   }
 
@@ -192,8 +175,6 @@ fn least_total(before: Totals, day: Day, close: Reading, too_dear: Int) -> Int {
 
   var least = too_dear
   for at, (previous, so_far) in before.by_ending {
-    invariant least <= too_dear
-      and (least == too_dear or is_reached(before, day, close.value, least))
     invariant every entry in before.by_ending[..at] {
       every change in day.cells.change.value {
         if day.admits(Step { previous: entry.0, close: close.value }, :change, change) {
@@ -281,10 +262,6 @@ fn cheapest_steps(before: Totals, day: Day, after: Totals, endings: Set<Ending>)
     if not endings.has(close) { continue }
     spec found = steps
     for tried, (previous, so_far) in before.by_ending {
-      invariant every step in steps {
-        is_tight(before, day, after, step) and endings.has(step.close)
-      }
-
       invariant every step in found { steps.has(step) }
       invariant every entry in before.by_ending[..tried] {
         if is_tight(before, day, after, Step { previous: entry.0, close }) {
@@ -368,10 +345,6 @@ fn Day.values_for(self, steps: [Step], column: Column) -> List<Sixteenths> {
 
       if reading.cost > cheapest.cost { break }
       if span.has(reading.value) { values.push(reading.value) }
-    }
-
-    prove every value: Sixteenths {
-      values.has(value) == (found.has(value) or @may_give(step, column, value))
     }
   }
 

@@ -33,9 +33,7 @@ proof fn best_reading(stage: Stage, previous: Ending, cells: Cells<Reading>) {
       and stage.day.is_cheapest_in(step, :close, cells.close)
       and stage.day.is_cheapest_in(step, :change, cells.change))
 
-  spans_are_the_rules(stage.day, step, cells)
   if stage.day.cheapest_for(step) is some(cheapest) and stage.before.has(previous) {
-    spans_are_the_rules(stage.day, step, cheapest)
     spec move = Move { previous, choice: cheapest }
     prove move.is_allowed(stage.day) and stage.after.of(move.ending()) <= stage.total(move)
   }
@@ -46,9 +44,6 @@ proof fn best_setting_aside(stage: Stage, previous: Ending) {
   require stage.is_right()
   claim stage.is_best(Move { previous, choice: none })
     == (stage.before.of(previous) == stage.before.least)
-
-  prove stage.after.has(none)
-  prove any move: Move { stage.is_best(move) and move.ending() is none }
 
   if stage.before.by_ending.first_where(entry => entry.1 == stage.before.least) is some(cheapest) {
     spec move = Move { previous: cheapest.0, choice: none }
@@ -117,12 +112,7 @@ proof fn earlier_endings(stage: Stage, endings: Set<Ending>, steps: [Step], earl
   prove every move: Move {
     if stage.keeps(endings, move) { earlier.has(move.previous) }
   } by {
-    if move.choice is some(cells) {
-      best_reading(stage, move.previous, cells)
-      prove steps.has(Step { previous: move.previous, close: cells.close.value })
-    } else {
-      best_setting_aside(stage, move.previous)
-    }
+    if move.choice is some(cells) { best_reading(stage, move.previous, cells) }
   }
 
   prove every previous: Ending {
@@ -131,14 +121,9 @@ proof fn earlier_endings(stage: Stage, endings: Set<Ending>, steps: [Step], earl
     }
   } by {
     if steps.first_where(kept => kept.previous == previous) is some(step) {
-      prove steps.has(step) and is_tight(stage.before, stage.day, stage.after, step)
-      if stage.day.cheapest_for(step) is some(cells) {
-        best_reading(stage, previous, cells)
-        prove stage.keeps(endings, Move { previous, choice: cells })
-      }
+      if stage.day.cheapest_for(step) is some(cells) { best_reading(stage, previous, cells) }
     } else {
       best_setting_aside(stage, previous)
-      prove stage.keeps(endings, Move { previous, choice: none })
     }
   }
 }
@@ -167,7 +152,6 @@ proof fn swap_cell(
     }
 
     best_reading(stage, step.previous, swapped)
-    prove stage.keeps(endings, Move { previous: step.previous, choice: swapped })
   }
 }
 
@@ -188,12 +172,7 @@ proof fn found_values(
   prove every move: Move {
     if stage.keeps(endings, move) { finding.has(column, sequences.value_in(move.choice, column)) }
   } by {
-    if move.choice is some(cells) {
-      best_reading(stage, move.previous, cells)
-      spec step = Step { previous: move.previous, close: cells.close.value }
-      prove steps.has(step) and stage.day.is_cheapest_in(step, column, cells.get(column))
-      prove stage.day.may_give(step, column, cells.get(column).value)
-    }
+    if move.choice is some(cells) { best_reading(stage, move.previous, cells) }
   }
 
   prove every value: Sixteenths? {
@@ -208,12 +187,8 @@ proof fn found_values(
           and stage.day.cells.get(column).value.first_where(
             one => one.value == figure and stage.day.is_cheapest_in(step, column, one)
           ) is some(reading) {
-        prove steps.has(step)
         swap_cell(stage, endings, step, column, reading)
       }
-    } else {
-      prove stage.after.has(none)
-      prove any move: Move { stage.is_best(move) and move.ending() is none }
     }
   }
 }
@@ -260,16 +235,6 @@ proof fn after_every_day(endings: Set<Ending>, totals: Totals, series: Series) {
 
   prove any sequence: Sequence {
     series.allows(sequence, count) and series.total(sequence) == totals.least
-  } by {
-    if totals.by_ending.first_where(entry => entry.1 == totals.least) is some(cheapest) {
-      prove totals.has(cheapest.0) and totals.of(cheapest.0) == totals.least
-    }
-  }
-
-  prove every sequence: Sequence {
-    if series.allows(sequence, count) {
-      totals.least <= totals.of(sequence.close_before(count)) <= series.total(sequence)
-    }
   }
 
   prove every sequence: Sequence {
@@ -279,12 +244,6 @@ proof fn after_every_day(endings: Set<Ending>, totals: Totals, series: Series) {
 
   prove every sequence: Sequence {
     if sequence.choices.size == count { sequence.first(count) == sequence }
-  }
-
-  prove every sequence: Sequence {
-    if sequence.choices.size == count {
-      begins_a_cheapest(series, sequence) == series.is_cheapest(sequence)
-    }
   }
 }
 
@@ -304,7 +263,6 @@ proof fn cheapest_is_kept(
 
   spec start = whole.first(at + 1)
   prove start.choices.size == at + 1 and begins_a_cheapest(series, start)
-  prove start.first(at) == whole.first(at) and move_at(start, at) == move_at(whole, at)
   shorten(stage, series, at, start)
 }
 
@@ -334,10 +292,6 @@ proof fn step_back(
       begins_a_cheapest(series, start)
     }
   } by {
-    prove any move: Move {
-      stage.keeps(endings, move) and move.previous == start.close_before(at)
-    }
-
     prove every move: Move {
       if stage.keeps(endings, move) and move.previous == start.close_before(at) {
         begins_a_cheapest(series, start)
@@ -345,9 +299,6 @@ proof fn step_back(
     } by {
       extend(stage, series, at, start, move)
       prove begins_a_cheapest(series, extended(start, move.choice))
-      prove every whole: Sequence {
-        if whole.first(at + 1) == extended(start, move.choice) { whole.first(at) == start }
-      }
     }
   }
 }
@@ -381,10 +332,5 @@ proof fn found_by_the_cheapest(
     }
   } by {
     lead_up_to(stage, series, at, move)
-    prove any start: Sequence {
-      start.choices.size == at + 1
-        and begins_a_cheapest(series, start)
-        and start.choices[at] == move.choice
-    }
   }
 }

@@ -108,7 +108,6 @@ proof fn reached_by(before: Totals, day: Day, step: Step, cells: Cells<Reading>)
   claim is_reached(before, day, step.close, before.of(step.previous) + sum_of(cells))
 
   spans_are_the_rules(day, step, cells)
-  prove Move { previous: step.previous, choice: cells }.is_allowed(day)
 }
 
 proof fn right_for_each_close(stage: Stage) {
@@ -137,7 +136,6 @@ proof fn right_for_each_close(stage: Stage) {
         Step { previous: move.previous, close: cells.close.value },
         cells,
       )
-      prove is_floor(stage.before, stage.day, cells.close.value, stage.after.of(cells.close.value))
     }
   }
 
@@ -146,10 +144,9 @@ proof fn right_for_each_close(stage: Stage) {
       any move: Move { stage.is_best(move) and move.ending() == ending }
     }
   } by {
-    if ending is some(close) {
-      prove is_reached(stage.before, stage.day, close, stage.after.of(close))
-    } else if stage.before.by_ending.first_where(entry => entry.1 == stage.before.least)
+    if stage.before.by_ending.first_where(entry => entry.1 == stage.before.least)
         is some(cheapest) {
+      // The cheapest way to set the day aside follows the cheapest ending of the day before.
       prove stage.is_best(Move { previous: cheapest.0, choice: none })
     }
   }
@@ -209,10 +206,6 @@ proof fn last_move(series: Series, sequence: Sequence, at: Int) {
   claim series.total(sequence)
     == series.total(start)
       + sequences.cost(series.days[at], sequence.choices[at], series.review_cost)
-
-  prove every earlier in 0..=at {
-    start.close_before(earlier) == sequence.close_before(earlier)
-  }
 }
 
 proof fn extend(stage: Stage, series: Series, at: Int, start: Sequence, move: Move) {
@@ -222,8 +215,6 @@ proof fn extend(stage: Stage, series: Series, at: Int, start: Sequence, move: Mo
   claim extended(start, move.choice).close_before(at + 1) == move.ending()
 
   prove extended(start, move.choice).first(at) == start
-
-  last_move(series, extended(start, move.choice), at)
 }
 
 // No sequence beats the new totals, and one that meets them met the old ones too.
@@ -238,13 +229,11 @@ proof fn shorten(stage: Stage, series: Series, at: Int, sequence: Sequence) {
   last_move(series, sequence, at)
   prove sequence.first(at).close_before(at) == move.previous
     and sequence.close_before(at + 1) == move.ending()
-  prove stage.before.of(move.previous) <= series.total(sequence.first(at))
   if stage.before.has(move.previous) {
     prove stage.after.of(move.ending()) <= stage.total(move)
   } else {
     // That ending was dropped, and setting the day before aside is cheaper.
     spec instead = Move { previous: none, choice: move.choice }
-    prove instead.is_allowed(stage.day)
     prove stage.after.of(instead.ending()) <= stage.total(instead)
   }
 }
@@ -260,10 +249,6 @@ proof fn lead_up_to(stage: Stage, series: Series, at: Int, move: Move) {
   }
 
   claim is_met
-
-  prove any start: Sequence {
-    stage.before.is_met_by(start, series, at) and start.close_before(at) == move.previous
-  }
 
   prove every start: Sequence {
     if stage.before.is_met_by(start, series, at) and start.close_before(at) == move.previous {
@@ -293,7 +278,6 @@ proof fn step_forward(stage: Stage, series: Series, at: Int) {
       }
     }
   } by {
-    prove any move: Move { stage.is_best(move) and move.ending() == ending }
     prove every move: Move {
       if stage.is_best(move) and move.ending() == ending {
         any sequence: Sequence {

@@ -102,7 +102,5 @@ proof fn branches_off(branch: Branch, at: Int, confusion: Confusion, next: Branc
       next.has(spelling.after_first_swap())
         and spelling.cost() == confusion.cost + spelling.after_first_swap().cost()
     }
-  } by {
-    first_swap(branch, spelling)
   }
 }

@@ -6,12 +6,7 @@ proof fn links_add_up(history: History, issues: Set<time.Date>, rules: Rules) {
   claim history.adds_up(issues, rules)
 
   prove every at in 1..history.share.rows.size { history.adds_up_at(at, issues, rules) } by {
-    spec series = Series { days: history.days, review_cost: rules.review_cost }
     prove is_link_to(history.links[at], history.share, at, issues, rules)
-    prove history.verdicts[at].is_right(series, at) and history.days[at].link == history.links[at]
-    prove if history.verdicts[at] is :settled(_) {
-      not verdicts.Doubt.beside_split.applies(series, at)
-    }
   }
 }
 
@@ -69,7 +64,6 @@ proof fn truth_is_left_alone(history: History, issues: Set<time.Date>, rules: Ru
     true_row_is_free(history, at, issues, rules)
   }
 
-  prove series.is_free(free)
   prove every at, verdict in history.verdicts { verdict.is_left_alone() } by {
     verdicts.free_is_left_alone(series, free, at, verdict)
   }

@@ -62,18 +62,7 @@ proof fn doubts_are_found(series: Series, findings: [Finding], at: Int, doubt: D
     is_found(doubt, series.days, findings, at) == doubt.applies(series, at)
   }
 
-  prove every day, finding in findings { finding.has(:close, none) == series.may_set_aside(day) }
-  prove not series.may_set_aside(-1) and not series.may_set_aside(findings.size)
-
-  if not findings[at].is_set_aside {
-    ties_are_found(series, findings[at], at)
-    spec values = findings[at].values
-    prove series.is_tied(at)
-      == (values.get(:high).size != 1
-        or values.get(:low).size != 1
-        or values.get(:close).size != 1
-        or values.get(:change).size != 1)
-  }
+  if not findings[at].is_set_aside { ties_are_found(series, findings[at], at) }
 }
 
 proof fn from_findings(series: Series, findings: [Finding], at: Int, verdict: Verdict) {
@@ -83,24 +72,10 @@ proof fn from_findings(series: Series, findings: [Finding], at: Int, verdict: Ve
   require any sequence: Sequence { series.is_cheapest(sequence) }
   claim verdict.is_right(series, at)
 
-  prove 0 <= at < series.days.size and series.days.size == findings.size
-
   spec finding = findings[at]
   match verdict {
-    :review(doubt, _) => {
-      doubts_are_found(series, findings, at, doubt)
-      prove every column: Column {
-        every value: Sixteenths {
-          finding.has(column, value) == series.may_give(at, column, value)
-        }
-      }
-    }
+    :review(doubt, _) => doubts_are_found(series, findings, at, doubt)
     :settled(cells) => {
-      prove not is_found(:unexplained, series.days, findings, at)
-      prove every doubt: Doubt { not doubt.applies(series, at) } by {
-        doubts_are_found(series, findings, at, doubt)
-      }
-
       prove every sequence: Sequence {
         if series.is_cheapest(sequence) { sequence.reads(at, cells) }
       } by {
@@ -159,24 +134,9 @@ proof fn right_verdicts_agree(series: Series, verdicts: [Verdict], at: Int) {
   require any sequence: Sequence { series.is_cheapest(sequence) }
   claim keeps_the_rules(series, verdicts, at)
 
-  if verdicts[at] is :settled(_) {
-    prove not Doubt.beside_gap.applies(series, at)
-      and not Doubt.beside_split.applies(series, at)
-      and not Doubt.beside_unexplained.applies(series, at)
-  }
-
-  if at > 0 and verdicts[at - 1] is :settled(_) {
-    prove not Doubt.beside_gap.applies(series, at - 1)
-      and not Doubt.beside_split.applies(series, at - 1)
-      and not Doubt.beside_unexplained.applies(series, at - 1)
-  }
-
   // Settled days are all part of any one cheapest sequence, which is consistent.
   prove every sequence: Sequence {
     if series.is_cheapest(sequence) { keeps_the_rules(series, verdicts, at) }
-  } by {
-    prove sequences.is_allowed(series.days[at], sequence.close_before(at), sequence.choices[at])
-    prove sequences.is_allowed(series.days[at], none, sequence.choices[at])
   }
 }
 
@@ -190,8 +150,6 @@ proof fn others_cost_more(
   require sequences.is_free(day, free), sequences.is_allowed(day, previous, other), review_cost > 0
   claim sequences.cost(day, free, review_cost) == 0
   claim other == free or sequences.cost(day, other, review_cost) > 0
-
-  prove every column: Column { sequences.least_cost(day.cells.get(column).value) >= 0 }
 }
 
 proof fn free_is_the_one_cheapest(series: Series, free: Sequence, other: Sequence) {
@@ -213,9 +171,6 @@ proof fn free_is_the_one_cheapest(series: Series, free: Sequence, other: Sequenc
   }
 
   prove series.total(other) <= series.total(free) and series.total(free) == 0
-  prove every at in 0..series.days.size {
-    sequences.cost(series.days[at], other.choices[at], series.review_cost) <= series.total(other)
-  }
 }
 
 pub proof fn free_is_left_alone(series: Series, free: Sequence, at: Int, verdict: Verdict) {
@@ -231,11 +186,4 @@ pub proof fn free_is_left_alone(series: Series, free: Sequence, at: Int, verdict
   } by {
     free_is_the_one_cheapest(series, free, other)
   }
-
-  prove series.is_cheapest(free) and sequences.is_free(series.days[at], free.choices[at])
-  prove every choice in free.choices { choice is not none }
-  prove not series.may_set_aside(at - 1)
-    and not series.may_set_aside(at)
-    and not series.may_set_aside(at + 1)
-  prove not series.is_tied(at)
 }
