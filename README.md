@@ -64,26 +64,39 @@ as lower, and an unchecked change contradict nothing, so they can't be caught.
 
 ## How sure it is
 
-**Proved**
-- The only thing that the program writes to disk is a new folder, so it can't replace your files.
-- Turning sixteenths into a decimal rounds nothing. Reading and writing the digits is only tested.
-- A split keeps a holding's worth, apart from its declared rounding. Choosing the splits that apply to
-  a day is only tested.
-- A change is checked across a split with no declared rounding only if the figures were found to agree
-  as transcribed. If it's unchecked for lack of a rounding, neither day gets prices. Finding whether
-  they agree is only tested.
-- A day gets prices only if the search reports one cheapest reading for it, and no equally cheap way
-  to set it aside. The search itself is only tested.
+**Proved,** for every table, from the rows and declarations that were read to each row's verdict
+- Each close that you're given lies between its low and high.
+- If two neighboring days have prices, and no gap parts them, the second close is the first, adjusted
+  for each split between them in order of date, plus the change. A split keeps a holding's worth, apart
+  from its declared rounding.
+- Each figure that you're given comes from its own cell, by at most `--max-swaps` of your confusions.
+  No such spelling is overlooked, unless it's longer than 48 bytes.
+- A day's prices are the ones that every cheapest consistent sequence gives it. A sequence may set a
+  day aside, for the review cost. src/sequences.stet has the exact definition.
+- A day goes to review just if the cheapest sequences differ on it, or one of them sets it aside, or one
+  sets aside a neighbor that it's checked against, or it's beside an undeclared gap or a blank rounding
+  across which the figures don't agree as transcribed.
+- A change is left unchecked just on a share's first day, after a declared missing issue, or across
+  such a gap or rounding.
+- A true transcription with its splits declared is never repaired, whether or not they have a rounding.
+  Only the days beside such a gap or rounding go to review. A lost weekend issue has to be declared if
+  the table has no prices for that day of that week or the weeks on each side, or it isn't seen as a gap.
+- No row that was read is lost. A row with prices is `ok` just if every figure is as transcribed. The
+  cells chosen for repairs.csv are just the changed ones in rows with prices, and the passages
+  chosen for review.txt hold just the rows in review.
+- Turning sixteenths into a decimal rounds nothing.
+- The only thing that the program writes to disk is a new folder, so it can't replace your files. What's
+  handed over to be saved there is the table as it was read, and the repair of that table.
 
-**Checked on every run,** before anything is saved, with a proof that the check can't be skipped
-- Each settled close lies between its low and high.
-- If two neighboring days are settled, and no gap parts them, the second close is the first, adjusted
-  for splits, plus the change.
+These proofs are about runs that finish. That a run doesn't crash or hang is only tested. None of them
+relies on a check at run time.
 
 **Only tested**
-- The search finds the cheapest sequences and all their ties. It's compared with listing every sequence.
-- A cell's readings are just those that the confusions allow. They're compared with listing every spelling.
-- A true transcription is never repaired, whether or not its splits have a declared rounding.
-- Gaps are recognized, and the saved files say what was found.
+- Reading the CSV files and the options, and the options' defaults.
+- What a text such as `45 3/8` is worth, the spaces in it, and writing a figure's digits. The proofs
+  take that worth as given.
+- Writing out the four files, the summary and the exit code. On drawn tables, the reports are compared
+  with the table and with each other.
 - A crash or a failing disk leaves all of the results or none.
-- test/archive.py misreads 30 years of invented prices, and checks the output against the truth.
+- That the cheapest repair is usually the true one. test/archive.py misreads 30 years of invented
+  prices, and checks the output against the truth.
