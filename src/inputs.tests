@@ -66,3 +66,20 @@ test "a gap is for every share unless it names one" {
   expect refusal(() => { _ = gaps("date,reason\n1962-05-30,lost\n") })
     == `2: reason should be missing or no trading, but it's "lost"`
 }
+
+test "each rounding is read as what it says" {
+  (text, rounding) = each(
+    ("", Rounding.undeclared),
+    ("up 1/8", Rounding.up_eighth),
+    ("down 1/8", Rounding.down_eighth),
+    ("up 1/16", Rounding.up_sixteenth),
+    ("down 1/16", Rounding.down_sixteenth),
+  )
+  found = splits_by_share("date,share,new,old,rounding\n1960-01-01, A ,3,2, {text} \n")
+  expect found.get("A")?.map(split => split.rounding) == [rounding]
+}
+
+test "spaces around a gap's cells don't change which share it's for" {
+  found = gaps("date,share,reason\n 1962-05-30 , , missing\n1962-05-31, A ,missing\n")
+  expect found.map(gap => gap.share else "all") == ["all", "A"]
+}

@@ -309,6 +309,29 @@ test "by default a repair may cost three times the dearest confusion, and no mor
   })
 }
 
+test "a repair's cost is that of all its confusions" with scenarios {
+  with_table(header + "1962-05-28,Acme,l3,14,14,0\n", () => {
+    _ = run_command(command)
+    expect saved_rows("repairs.csv") == ["2,1962-05-28,Acme,high,l3,15,15,3"]
+  })
+}
+
+test "a gap for a share that isn't in the table gets a warning" with scenarios {
+  with_table(repairable, () => {
+    write_file("gaps", "date,reason,share\n1962-05-31,missing,Acne\n")
+    expect run_command("{command} --gaps gaps").stderr
+      == "stock-repair: warning: Acne is declared, but isn't in the table\n"
+  })
+}
+
+test "a passage says that a change is from a split close" with scenarios {
+  with_table(three_for_two.replace("17 3/8", "#"), () => {
+    _ = run_with_split("3,2,up 1/8")
+    review = read_file("out/review.txt") else panic("review.txt wasn't saved")
+    expect review.contains("high isn't a figure; change is from the previous close split 3-for-2\n")
+  })
+}
+
 // Two shares' lines, in any order. Some are left out, and some cells are misread or blotted.
 fn random_lines(edit rng: random.Rng) -> List<List<Text>> {
   var lines = List<List<Text>>()
