@@ -291,6 +291,18 @@ test "the options narrow what counts as a repair" with scenarios {
   })
 }
 
+test "an option that's given twice is refused, so no file goes unread" with scenarios {
+  option = each("--confusions", "--splits", "--gaps")
+  with_table(around_a_gap, () => {
+    write_file("lost", "date,reason\n1962-05-30,missing\n")
+    write_file("splits", "date,share,new,old\n")
+    write_file("other", "date,share,new,old,reason,scanned,printed,cost\n")
+    expect run_command("{command} --splits splits --gaps lost {option} other")
+      == refused("{option} was given twice (see --help)")
+    expect read_file("out/prices.csv") is none
+  })
+}
+
 test "by default a cell may have two confusions, but not three" with scenarios {
   (high, status) = each(("ll1", "repaired"), ("lll", "review"))
   with_table(header + "1962-05-28,Acme,{high},20,20,0\n", () => {
