@@ -44,3 +44,4 @@ None.
 - Share names have to match exactly. A declaration for a share that isn't in the table gets a warning.
 - A bad date, a blank share, a row with the wrong number of cells, or two lines or two splits for one
   share and date refuses the whole run, and the message gives the line.
+- An option that's given twice refuses the run, so each kind of declaration goes in one file.
