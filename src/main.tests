@@ -472,6 +472,19 @@ test "a refused input is named, and nothing is saved" with scenarios {
   })
 }
 
+test "ditto marks can't hide a line of the table" with scenarios {
+  text = """
+    date,share,high,low,close,change,page
+    1962-05-28,Acme,21,20,20,0,14
+    1962-05-28,Brass,21,20,20,0,"
+    1962-05-28,Zinc,21,20,20,0,"
+    """
+  with_table(text, () => {
+    expect run_command(command)
+      == refused(`table, line 3: a " joins this line to the next; write a ditto mark out in full`)
+  })
+}
+
 test "whatever fails, the results are all there or not at all" with scenarios {
   with_table(repairable, () => check_all_or_nothing(command))
 }
