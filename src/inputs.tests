@@ -34,6 +34,41 @@ test "a table that can't be placed is refused, with the line at fault" {
     == "4: A is already quoted for 1962-02-01, on line 2"
 }
 
+type FileKind = prices | confusions | splits | gaps
+
+fn rows_read(kind: FileKind, text: Str) -> Int {
+  match kind {
+    :prices => shares(text).sum(share => share.rows.size)
+    :confusions => confusions(text).size
+    :splits => splits_by_share(text).values().sum(declared => declared.size)
+    :gaps => gaps(text).size
+  }
+}
+
+// This has the columns of every kind of file.
+const three_rows = """
+  date,share,high,low,close,change,scanned,printed,cost,new,old,reason,page
+  1962-05-28,Acme,23,21,22,0,S,5,1,3,2,missing,14
+  1962-05-29,Acme,23,21,22,0,S,5,1,3,2,missing,14
+  1962-05-30,Acme,23,21,22,0,S,5,1,3,2,missing,14
+  """
+
+test "wherever two stray quotes fall, a file is refused or has a row for each line" {
+  kind = each(FileKind.all)
+  lines = three_rows.lines().map(line => line.split(',').map(text => copy text))
+  width = lines[0].size
+  for last in 0..lines.size * width {
+    for first in 0..=last {
+      var marked = copy lines
+      marked[first / width][first % width].insert(0, "\"")
+      marked[last / width][last % width].add("\"")
+      text = marked.map(line => line.join(",")).join("\n")
+      count = rows_read(kind, text) catch _ { continue }
+      expect count == 3
+    }
+  }
+}
+
 test "a confusion keeps its spaces, and has to cost something" {
   expect confusions("scanned,printed,cost\n, , 2\n")
     == [Confusion { scanned: "", printed: " ", cost: 2 }]
