@@ -45,3 +45,5 @@ None.
 - A bad date, a blank share, a row with the wrong number of cells, or two lines or two splits for one
   share and date refuses the whole run, and the message gives the line.
 - An option that's given twice refuses the run, so each kind of declaration goes in one file.
+- A quoted cell may have several lines. But if such a row's cells also hold enough commas for another
+  row, the run is refused, since that's how two ditto marks (`"`) hide the lines between them.

@@ -119,6 +119,7 @@ pub fn gaps(text: Str) -> List<Gap> {
 fn each_row(text: Str, names: [Str], visit: fn(csv.Reader) fails Mistake) {
   {
     var reader = csv.named_reader(text, ',')
+    refuse_joined_lines(reader.names, reader.line)
     reader.rename_columns(name => name.trim().lower_ascii())
     for name in names {
       if not reader.names.has(name) {
@@ -126,9 +127,23 @@ fn each_row(text: Str, names: [Str], visit: fn(csv.Reader) fails Mistake) {
       }
     }
 
-    while reader.next() { visit(reader) }
+    while reader.next() {
+      refuse_joined_lines(reader.row, reader.line)
+      visit(reader)
+    }
   } catch csv.ParseError(e) {
     fail Mistake { line: e.line, message: "{e.kind.message()}" }
+  }
+}
+
+// To CSV, two ditto marks are the quotes around one cell, and the lines between them are its text.
+// Unlike a note of several lines, that leaves a whole row's commas inside the cells.
+fn refuse_joined_lines(cells: [Text], line: Size) {
+  if cells.any(text => text.has('\n')) and cells.sum(text => text.count(",")) >= cells.size - 1 {
+    fail Mistake {
+      line,
+      message: `a " joins this line to the next; write a ditto mark out in full`,
+    }
   }
 }
 

@@ -69,6 +69,13 @@ test "wherever two stray quotes fall, a file is refused or has a row for each li
   }
 }
 
+test "a note may have commas, or several lines, unless it could be a hidden row" {
+  start = "date,share,high,low,close,change,note\n1962-05-28,Acme,21,20,20,0,"
+  expect table_refusal(start + "\"a, b, c, d, e, f, g\"") == "accepted"
+  expect table_refusal(start + "\"a, b, c,\nd, e, f\"") == "accepted"
+  expect table_refusal(start + "\"a, b, c,\nd, e, f, g\"").starts_with(`2: a " joins this line`)
+}
+
 test "a confusion keeps its spaces, and has to cost something" {
   expect confusions("scanned,printed,cost\n, , 2\n")
     == [Confusion { scanned: "", printed: " ", cost: 2 }]
