@@ -34,6 +34,10 @@ test "a table that can't be placed is refused, with the line at fault" {
     == "4: A is already quoted for 1962-02-01, on line 2"
 }
 
+test "a missing column is reported on the header's line" {
+  expect table_refusal("\n\ndate,share,high,low,close\n") == "3: there's no change column"
+}
+
 type FileKind = prices | confusions | splits | gaps
 
 fn rows_read(kind: FileKind, text: Str) -> Int {
