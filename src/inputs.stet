@@ -123,7 +123,7 @@ fn each_row(text: Str, names: [Str], visit: fn(csv.Reader) fails Mistake) {
     reader.rename_columns(name => name.trim().lower_ascii())
     for name in names {
       if not reader.names.has(name) {
-        fail Mistake { line: 1, message: "there's no {name} column" }
+        fail Mistake { line: reader.line, message: "there's no {name} column" }
       }
     }
 
