@@ -443,6 +443,24 @@ test "a line break in a cell or a name can't add a line to review.txt" with scen
   })
 }
 
+test "a paragraph that was scanned into a cell is cut short in review.txt only" with scenarios {
+  paragraph = "Steels led the market lower in heavy trading yesterday. ".repeat(20)
+  padded = "21".pad_start(60)
+  text = header + "1962-05-28,Acme,{paragraph},20,20,0\n1962-05-29,Acme,{padded},20,20,0\n"
+  with_table(text, () => {
+    _ = run_command(command)
+    expect saved_rows("prices.csv")[0].contains(paragraph)
+    expect read_file("out/review.txt") == """
+      Acme, 1962-05-28 to 1962-05-29
+         line  date        high                                               low  close  change
+      >     2  1962-05-28  Steels led the market lower in heavy trading yes…  20   20     0       unexplained; high isn't a figure
+      >     3  1962-05-29  21                                                 20   20     0       next to an unexplained day
+
+
+      """
+  })
+}
+
 test "the transcription is kept byte for byte, and is never written over" with scenarios {
   odd = "\u{feff}note,date,share,high,low,close,change\r\n\"a\r\nb\",1962-05-28,Acme, 2l ,20,20,\r\n\r\n"
   with_table(odd, () => {
