@@ -461,6 +461,19 @@ test "a paragraph that was scanned into a cell is cut short in review.txt only" 
   })
 }
 
+test "the reports grow in step with the table, wherever a long cell is" with scenarios {
+  var cells: List<Text> = ["Acme", "21", "20", "20", "0"]
+  cells[each(0..5)].add(each("x", "3", " ").repeat(2_000))
+  blotted = List.filled_by(100, at => "{1801 + at}-05-28,Acme,#,20,20,0\n")
+  text = header + blotted.join("") + "1901-05-28,{cells.join(",")}\n"
+  with_table(text, () => {
+    expect run_command(command).exit_code == 1
+    for name in ["prices.csv", "repairs.csv", "review.txt"] {
+      expect saved_rows(name).sum(line => line.size) < 10 * text.size
+    }
+  })
+}
+
 test "the transcription is kept byte for byte, and is never written over" with scenarios {
   odd = "\u{feff}note,date,share,high,low,close,change\r\n\"a\r\nb\",1962-05-28,Acme, 2l ,20,20,\r\n\r\n"
   with_table(odd, () => {
