@@ -47,3 +47,4 @@ None.
 - An option that's given twice refuses the run, so each kind of declaration goes in one file.
 - A quoted cell may have several lines. But if such a row's cells also hold enough commas for another
   row, the run is refused, since that's how two ditto marks (`"`) hide the lines between them.
+- review.txt shows at most 48 bytes of a cell, and then `…`. prices.csv has all of it.

@@ -5,6 +5,7 @@ import ./columns { Column }
 import ./figures { Sixteenths }
 import ./inputs { Row }
 import ./links { Link }
+import ./readings
 import ./repair { History }
 import ./reports
 import ./verdicts { Doubt, Verdict }
@@ -59,7 +60,7 @@ fn passage(history: History, start: Int, end: Int) -> Text {
   for at in max(start - 1, 0)..min(end + 1, rows.size) {
     row = rows[at]
     var line: List<Text> = [if start <= at < end { ">" } else { "" }, "{row.line}", "{row.date}"]
-    for column in Column.all { line.push(row.cells.get(column)) }
+    for column in Column.all { line.push(shortened(row.cells.get(column))) }
     line.push(remarks(row, history.links[at], history.verdicts[at]).join("; "))
     lines.push(line)
   }
@@ -67,6 +68,16 @@ fn passage(history: History, start: Int, end: Int) -> Text {
   name = printf.replace_control_chars(history.share.name)
   last_date = if end - start > 1 { " to {rows[end - 1].date}" } else { "" }
   "{name}, {rows[start].date}{last_date}\n{unicode.format_table(lines, [:left, :right])}\n"
+}
+
+const max_cell_bytes = 48
+
+// Every line of a passage is padded to its longest cell.
+fn shortened(cell: Str) -> Text {
+  if cell.size <= max_cell_bytes { return cell }
+
+  text = readings.tidied(cell)
+  if text.size <= max_cell_bytes { text } else { "{text.first_bytes(max_cell_bytes)}…" }
 }
 
 fn remarks(row: Row, link: Link, verdict: Verdict) -> List<Text> {
