@@ -86,6 +86,10 @@ fn run(options: Options) -> u8 {
 }
 
 fn load_rules(options: Options) -> Rules {
+  // The user's limits are used as they were given.
+  claim if succeeds { result.max_swaps == options.max_swaps }
+  claim if succeeds and options.review_cost is some(cost) { result.review_cost == cost }
+
   confusions = load(options.confusions.path(), text => inputs.confusions(text))
   review_cost = options.review_cost else repair.default_review_cost(confusions)
   var rules = Rules { confusions, max_swaps: options.max_swaps, review_cost }

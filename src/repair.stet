@@ -211,7 +211,7 @@ fn of_share(
 }
 
 // The change is checked, across just the splits between the two lines, unless one of three things
-// parts them.
+// parts them. A day that's named is one of those that do.
 pub spec fn is_link_to(
   link: Link,
   share: Share,
@@ -227,10 +227,14 @@ pub spec fn is_link_to(
   agrees = agree_across(previous, due, row)
 
   if calendar.has_missing(rules.gaps, share.name, previous.date, row.date) {
-    link is :after_missing(_)
+    link is :after_missing(day)
+      and previous.date < day < row.date
+      and calendar.is_declared(rules.gaps, share.name, day, :missing)
   } else if not agrees
       and calendar.has_open_day(issues, rules.gaps, share.name, previous.date, row.date) {
-    link is :after_undeclared_gap(_)
+    link is :after_undeclared_gap(day)
+      and previous.date < day < row.date
+      and calendar.may_have_traded(issues, rules.gaps, share.name, day)
   } else if not agrees and due.any(split => split.rounding is :undeclared) {
     link is :after_undeclared_rounding
   } else {
