@@ -2,7 +2,21 @@
 
 ## Open questions
 
-None.
+1. **Should a lost weekend issue be noticed in more cases?** Today, an undeclared one is a gap only if
+   the table has prices for that day within a week. Otherwise true figures can be "repaired" across
+   it, in spite of rules 7 and 8: after a close of `20` on Friday 1950-05-05, Monday's true
+   `20 5/8, +3/8` gets the change +5/8. The alternative is that you say which years had Saturday
+   trading, since a table with no Saturdays can't show it.
+2. **Should an undeclared gap ever decide a repair?** Today it's taken for a holiday if its two sides
+   agree, even when a misreading is what makes them agree. A true figure nearby can then be
+   "repaired". The alternative is never to check across such a gap, which sends more rows to review.
+3. **Should one unreadable cell discard its whole day?** Today it does, so a blotted high also takes
+   away the evidence of that day's close and change, and a misread close two days off can come out
+   `ok`. The alternative is to set aside only the cell.
+4. **Does the paper adjust its change on ex-dividend days?** Today there's no way to declare that, so
+   such a day goes to review or is "repaired". The alternative is a file of dividends, like the splits.
+5. **Can a blank change be one that the scanner lost?** Today it means no change, and a close may be
+   repaired to fit it. The alternative is to leave a blank change unchecked.
 
 ## Rules that must always hold
 

@@ -16,13 +16,14 @@ Build it with `stet release -o out/stock-repair`, and try the sample:
     >    14  1962-06-05  24 3/4  24   24 3/8  +5/8    equally cheap repairs; close may be 24 3/8 or 24 5/8; change may be +3/8 or +5/8
 
 It exits with 0 if every row is settled, 1 if some need review, 2 if an input is refused, and 3 if
-the results can't be saved. Thirty years of 1,600 shares (12 million rows) took about half a minute
-and 4.4 GB of memory.
+the results can't be saved. If they're saved but the summary can't be printed, it exits with 101, or
+141 for a closed pipe. Thirty years of 1,600 shares (12 million rows) took about half a minute and
+4.4 GB of memory.
 
 ## What it reads
 
-All are CSV in UTF-8, with a header. Other columns are ignored, and rows may be in any order. Dates
-are trading days, written as 1962-05-28.
+All are CSV in UTF-8, with a header that repeats no name. Other columns are ignored, and rows may be
+in any order. Dates are trading days, written as 1962-05-28. A `"` is a CSV quote, never a ditto mark.
 
 | File | Columns | |
 |-|-|-|
@@ -33,7 +34,8 @@ are trading days, written as 1962-05-28.
 
 A cell may have up to 2 confusions (`--max-swaps`). A repair is proposed only if it costs less than
 setting a day aside for review (`--review-cost`, by default 3 times the dearest confusion, plus 1).
-Raise that to get more repairs, and more far-fetched ones.
+Raise that to get more repairs, and more far-fetched ones. The cheapest way to make a figure of a cell
+that isn't one, such as 45 for `4S`, doesn't count toward it.
 
 ### A split with no declared rounding
 
@@ -60,7 +62,9 @@ rounding if you know it.
 - **transcription.csv** is the table, byte for byte.
 
 `ok` means consistent, which isn't always right. A high that's misread as higher, a low that's misread
-as lower, and an unchecked change contradict nothing, so they can't be caught.
+as lower, and an unchecked change contradict nothing, so they can't be caught. A misreading that
+happens to agree across an undeclared gap makes it look like a holiday, and other figures may be
+repaired to fit it. So declare the gaps that you know of.
 
 ## How sure it is
 
@@ -79,8 +83,10 @@ as lower, and an unchecked change contradict nothing, so they can't be caught.
 - A change is left unchecked just on a share's first day, after a declared missing issue, or across
   such a gap or rounding.
 - A true transcription with its splits declared is never repaired, whether or not they have a rounding.
-  Only the days beside such a gap or rounding go to review. A lost weekend issue has to be declared if
-  the table has no prices for that day of that week or the weeks on each side, or it isn't seen as a gap.
+  Only the days beside such a gap or rounding go to review. This takes it that the page was right, and
+  in the notation that NOTES.md gives: a misprint, a change that allows for a dividend, or a `6/16`
+  can't be told from a misreading. A lost weekend issue has to be declared if the table has no prices
+  for that day of that week or the weeks on each side, or it isn't seen as a gap.
 - No row that was read is lost. A row with prices is `ok` just if every figure is as transcribed. The
   cells chosen for repairs.csv are just the changed ones in rows with prices, and the passages
   chosen for review.txt hold just the rows in review.
@@ -92,7 +98,8 @@ These proofs are about runs that finish. That a run doesn't crash or hang is onl
 relies on a check at run time.
 
 **Only tested**
-- Reading the CSV files and the options, and the options' defaults.
+- Reading the CSV files and the options, the options' defaults, and handing the confusions, splits and
+  gaps that were read to the repair.
 - What a text such as `45 3/8` is worth, the spaces in it, and writing a figure's digits. The proofs
   take that worth as given.
 - Writing out the four files, the summary and the exit code. On drawn tables, the reports are compared
