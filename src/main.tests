@@ -284,6 +284,82 @@ test "figures that agree across an undeclared gap need no review" with scenarios
   })
 }
 
+// The scanner dropped +1/4 on the 23rd, and all else is true.
+const lost_change = header + """
+  1962-05-21,Acme,20 1/4,19 3/4,20,+1/4
+  1962-05-22,Acme,20 3/4,20,20 3/8,+3/8
+  1962-05-23,Acme,21,20 1/4,20 5/8,
+  1962-05-24,Acme,21 1/4,20 1/2,21 1/8,+1/2
+  """
+
+fn run_with_threes_and_fives(flags: Str = "") -> CommandResult {
+  write_file("confusions", "scanned,printed,cost\nl,1,1\n3,5,2\n5,3,2\n")
+  run_command("{command} {flags}")
+}
+
+test "no close is repaired to fit a change that the scanner lost" with scenarios {
+  with_table(lost_change.replace("20 5/8,", "20 5/8,{each("", "  ", "\t")}"), () => {
+    expect run_with_threes_and_fives() == CommandResult {
+      exit_code: 1,
+      stdout: "4 rows for 1 share: 2 as transcribed, 0 repaired, 2 for review\n",
+    }
+  })
+}
+
+test "a close is repaired to fit a printed mark for no change" with scenarios {
+  with_table(lost_change.replace("20 5/8,", "20 5/8,{each("...", "0", "unch")}"), () => {
+    expect run_with_threes_and_fives() == CommandResult {
+      stdout: "4 rows for 1 share: 3 as transcribed, 1 repaired, 0 for review\n",
+    }
+  })
+}
+
+test "a blank change between equal closes is checked as no change" with scenarios {
+  text = header + """
+    1962-05-21,Acme,20 1/4,19 3/4,20,+1/4
+    1962-05-22,Acme,20 3/4,20,20 3/8,+5/8
+    1962-05-23,Acme,20 3/4,20,20 3/8,
+    """
+  with_table(text, () => {
+    expect run_with_threes_and_fives() == CommandResult {
+      stdout: "3 rows for 1 share: 2 as transcribed, 1 repaired, 0 for review\n",
+    }
+
+    expect saved_rows("prices.csv")[2].contains(",ok,20.75,20,20.375,0,previous close,")
+  })
+}
+
+test "a blank change that's unchecked for another reason keeps that reason" with scenarios {
+  text = header + """
+    1962-05-21,Acme,41,40,40 1/8,
+    1962-05-22,Acme,20 1/2,20,20 1/8,
+    1962-05-24,Acme,21 1/4,20 1/2,21,
+    1962-05-25,Acme,22,21,22,+1
+    1962-05-28,Acme,22 1/2,22,22 1/4,+1/4
+    1962-05-29,Acme,22 1/2,22,22 1/4,
+    """
+  with_table(text + "  \n", () => {
+    write_file(
+      "splits",
+      "date,share,new,old,rounding\n1962-05-22,Acme,2,1,up 1/8\n1962-05-29,Acme,21,20,up 1/8\n",
+    )
+    write_file("gaps", "date,reason,share\n1962-05-23,missing,\n")
+    expect run_with_threes_and_fives("--splits splits --gaps gaps") == CommandResult {
+      exit_code: 1,
+      stdout: "6 rows for 1 share: 4 as transcribed, 0 repaired, 2 for review\n",
+    }
+
+    expect saved_cells("prices.csv").map(row => row[8]) == [
+      "unchecked: first day",
+      "previous close split 2-for-1",
+      "unchecked: 1962-05-23 is missing",
+      "previous close",
+      "previous close",
+      "unchecked: the change is blank",
+    ]
+  })
+}
+
 test "the options narrow what counts as a repair" with scenarios {
   with_table(repairable, () => {
     expect run_command("{command} {each("--max-swaps 0", "--review-cost 1")}").stdout
