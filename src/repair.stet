@@ -70,8 +70,8 @@ spec fn History.is_right(self, issues: Set<time.Date>, rules: Rules) -> Bool {
   }
 }
 
-// This holds of any true transcription. Its figures needn't agree across a gap, declared or not, or
-// across a split with no declared rounding.
+// This holds of any true transcription, even one that has lost some of its changes. Its figures
+// needn't agree across a gap, declared or not, a split with no declared rounding or a blank change.
 spec fn could_be_true(share: Share, issues: Set<time.Date>, rules: Rules) -> Bool {
   opaque
   share.rows.all(row => is_sound(row)) and every at in 1..share.rows.size {
@@ -81,6 +81,7 @@ spec fn could_be_true(share: Share, issues: Set<time.Date>, rules: Rules) -> Boo
     agree_across(previous, due, row)
       or due.any(split => split.rounding is :undeclared)
       or has_gap(share.name, previous, row, issues, rules)
+      or lacks_a_change(row)
   }
 }
 
@@ -91,6 +92,11 @@ spec fn is_sound(row: Row) -> Bool {
     and readings.as_transcribed(row.cells.close, :price) is some(close)
     and readings.as_transcribed(row.cells.change, :change) is not none
     and low <= close <= high
+}
+
+// The change's cell is empty, or has only spaces.
+spec fn lacks_a_change(row: Row) -> Bool {
+  every byte in row.cells.change.bytes { byte.is_space() }
 }
 
 spec fn splits_between(name: Str, previous: Row, row: Row, rules: Rules) -> [Split] {
@@ -144,7 +150,7 @@ pub fn of_shares(take shares: List<Share>, rules: Rules) -> List<History> {
     history.is_right(issues, rules) and history.adds_up(issues, rules)
   }
 
-  // A true transcription never has a row repaired.
+  // A true transcription never has a row repaired, whichever of its changes are blank.
   claim every history in result {
     if could_be_true(history.share, issues, rules) {
       every verdict in history.verdicts { verdict.is_left_alone() }

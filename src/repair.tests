@@ -176,3 +176,41 @@ test "misreadings near a split without a rounding are judged as near an undeclar
     else => verdict
   })
 }
+
+test "whichever changes are blanked, the prices that are given are the page's" (seed: u64) {
+  var rng = random.new(seed)
+  var rules = Rules { confusions: every_digit_confused(), max_swaps: 1, review_cost: 4 }
+  rules.confusions.push(Confusion { scanned: "", printed: "1/8", cost: 1 })  // This fits a blank.
+  var rows = List<Row>(), expected = List<Cells<Int>?>(), close = 100 + rng.below(900)
+  for at in 0..10 {
+    reason = if rng.below(6) == 0 { calendar.Reason.missing } else { :no_trading }
+    rules.gaps.push(Gap { date: time.Date.from_day_number(2 * at), share: none, reason })
+    if rng.below(4) == 0 {
+      split = random_split(edit rng, 2 * at + 1, :up_eighth)
+      rules.splits.get_or_insert("A", []).push(split)
+      close = Habit.up_eighth.adjust(close, split)
+    }
+
+    page = random_figures(edit rng, close)
+    close = page.close
+    is_blanked = page.change == 0 or rng.below(4) == 0
+    var cells = transcribed(page)
+    if is_blanked { cells.change = " ".repeat(rng.below(3)) }
+    rows.push(Row { line: at, date: time.Date.from_day_number(2 * at + 1), cells })
+
+    expected.push(Cells { ..page, change: if is_blanked { 0 } else { page.change } })
+    if is_blanked and page.change != 0 and at > 0 and reason is :no_trading {
+      expected[at - 1] = none
+      expected[at] = none
+    }
+  }
+
+  history = of_shares([Share { name: "A", rows }], rules)[0]
+  expect history.verdicts.all(verdict => verdict.status() != :repaired)
+  expect history.verdicts.map(verdict => prices_in(verdict)) == expected
+}
+
+fn prices_in(verdict: Verdict) -> Cells<Int>? {
+  :settled(day) = verdict else return none
+  columns.cells_by(column => Int(day.get(column).value))
+}
