@@ -15,8 +15,6 @@
    `ok`. The alternative is to set aside only the cell.
 4. **Does the paper adjust its change on ex-dividend days?** Today there's no way to declare that, so
    such a day goes to review or is "repaired". The alternative is a file of dividends, like the splits.
-5. **Can a blank change be one that the scanner lost?** Today it means no change, and a close may be
-   repaired to fit it. The alternative is to leave a blank change unchecked.
 
 ## Rules that must always hold
 
@@ -32,12 +30,14 @@
 8. A true transcription with its splits declared never has a row repaired, whether I give the paper's
    rounding or leave it blank.
 9. Two neighboring days that are given prices, with no gap between them, agree exactly across a split.
+10. If a true transcription, with its splits and gaps declared, has any of its changes blanked, no row
+    is repaired, and every high, low and close that I'm given is the page's.
 
 ## Other rules
 
 - A fraction is in halves, quarters, eighths or sixteenths, in lowest terms, so `6/8` is a misreading.
   A price is above zero and under a billion, and has no leading zero.
-- A change with no sign is a rise. Blank, `0`, `unch`, `unch.`, `…` and two to four dots mean no change.
+- A change with no sign is a rise. `0`, `unch`, `unch.`, `…` and two to four dots mean no change.
 - Spaces around a cell are ignored, and a run of spaces counts as one.
 - Confusions in a cell don't overlap, and one isn't applied to another's result. Two spellings of the
   same value aren't a tie.

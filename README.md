@@ -50,6 +50,19 @@ three figures goes to review, even one as plain as `l6` for 16. One that happens
 exactly raises no doubt about the split, and other figures may be repaired to fit it. So declare the
 rounding if you know it.
 
+### A blank change
+
+A change that's empty or only spaces means no change if the close equals the previous close, adjusted
+for splits, both as transcribed. Otherwise the scanner may have lost it, so both days go to review, and
+nothing is repaired to fit the blank. The second day's `change_from` is then `unchecked: the change is
+blank`, unless a gap or a split's rounding already leaves it unchecked.
+
+The limit of this rule is that it can't tell a lost change from a misread close. Beside a true blank, a
+misread close goes to review, even one as plain as `l6` for 16. A misreading that happens to make the
+two closes equal hides a lost change, and other figures may be repaired to fit it. So may they if the
+scanner left a speck or dots in the cell, since that isn't blank. On a share's first day, or after a
+missing issue, a blank is given as 0 even if the change was lost.
+
 ## What it writes
 
 `--out` has to be a new folder. It appears whole or not at all.
@@ -78,12 +91,13 @@ repaired to fit it. So declare the gaps that you know of.
 - A day's prices are the ones that every cheapest consistent sequence gives it. A sequence may set a
   day aside, for the review cost. src/sequences.stet has the exact definition.
 - A day goes to review just if the cheapest sequences differ on it, or one of them sets it aside, or one
-  sets aside a neighbor that it's checked against, or it's beside an undeclared gap or a blank rounding
-  across which the figures don't agree as transcribed.
+  sets aside a neighbor that it's checked against, or it's beside an undeclared gap, a blank rounding or
+  a blank change across which the figures don't agree as transcribed.
 - A change is left unchecked just on a share's first day, after a declared missing issue, or across
-  such a gap or rounding.
-- A true transcription with its splits declared is never repaired, whether or not they have a rounding.
-  Only the days beside such a gap or rounding go to review. This takes it that the page was right, and
+  such a gap, rounding or blank.
+- A true transcription with its splits declared is never repaired, whether or not they have a rounding,
+  and whichever of its changes are blanked. Only the days beside such a gap, rounding or blank go to
+  review, and the others get their figures as transcribed. This takes it that the page was right, and
   in the notation that NOTES.md gives: a misprint, a change that allows for a dividend, or a `6/16`
   can't be told from a misreading. A lost weekend issue has to be declared if the table has no prices
   for that day of that week or the weeks on each side, or it isn't seen as a gap.

@@ -10,6 +10,7 @@ pub type Link =
   | after_undeclared_rounding  // It's from that close after splits, rounded nobody knows how.
   | after_missing(time.Date)  // It's from a close that's declared lost.
   | after_undeclared_gap(time.Date)  // Nobody knows which close it's from.
+  | blank_change  // Its cell is blank though the close seems to have moved, so it may be lost.
 
 // Returns the link between a share's lines for two dates, if it had no trades in between. Its
 // splits are in order of date.
@@ -65,7 +66,11 @@ pub fn Link.base(self, previous_close: Sixteenths) -> Sixteenths? {
 
       base
     }
-    :first | :after_undeclared_rounding | :after_missing(_) | :after_undeclared_gap(_) => none
+    :first
+      | :after_undeclared_rounding
+      | :after_missing(_)
+      | :after_undeclared_gap(_)
+      | :blank_change => none
   }
 }
 

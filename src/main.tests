@@ -306,6 +306,24 @@ test "no close is repaired to fit a change that the scanner lost" with scenarios
   })
 }
 
+test "the results say that the change is blank" with scenarios {
+  with_table(lost_change, () => {
+    _ = run_with_threes_and_fives()
+    expect saved_rows("prices.csv")[2]
+      == "4,1962-05-23,Acme,review,,,,,unchecked: the change is blank,21,20 1/4,20 5/8,"
+    expect read_file("out/review.txt") == """
+      Acme, 1962-05-22 to 1962-05-23
+         line  date        high    low     close   change
+            2  1962-05-21  20 1/4  19 3/4  20      +1/4
+      >     3  1962-05-22  20 3/4  20      20 3/8  +3/8    doesn't agree across a blank change
+      >     4  1962-05-23  21      20 1/4  20 5/8          doesn't agree across a blank change; change unchecked: the change is blank
+            5  1962-05-24  21 1/4  20 1/2  21 1/8  +1/2
+
+
+      """
+  })
+}
+
 test "a close is repaired to fit a printed mark for no change" with scenarios {
   with_table(lost_change.replace("20 5/8,", "20 5/8,{each("...", "0", "unch")}"), () => {
     expect run_with_threes_and_fives() == CommandResult {
@@ -357,6 +375,17 @@ test "a blank change that's unchecked for another reason keeps that reason" with
       "previous close",
       "unchecked: the change is blank",
     ]
+  })
+}
+
+test "a blank change at an undeclared gap or rounding is described as that" with scenarios {
+  (date, reason) = each(
+    ("1962-05-23", "the split has no declared rounding"),
+    ("1962-05-24", "nothing is declared for 1962-05-23"),
+  )
+  with_table(header + "1962-05-22,Acme,41,40,40,0\n{date},Acme,21,20,21,\n", () => {
+    expect run_with_split("2,1,").exit_code == 1
+    expect saved_cells("prices.csv")[1][8] == "unchecked: {reason}"
   })
 }
 

@@ -16,6 +16,7 @@ table explanation(doubt: Doubt) -> Str {
   :beside_unexplained => "next to an unexplained day"
   :beside_gap         => "doesn't agree across an undeclared gap"
   :beside_split       => "doesn't agree across a split with no declared rounding"
+  :beside_blank       => "doesn't agree across a blank change"
 }
 
 // Returns a share's part of review.txt. A passage is a run of rows that are all in review.
@@ -100,7 +101,7 @@ fn remarks(row: Row, link: Link, verdict: Verdict) -> List<Text> {
   match link {
     :first | :follows => {}
     :after_splits(_) => found.push("change is from the {reports.change_from(link)}")
-    :after_undeclared_rounding | :after_missing(_) | :after_undeclared_gap(_) =>
+    :after_undeclared_rounding | :after_missing(_) | :after_undeclared_gap(_) | :blank_change =>
       found.push("change {reports.change_from(link)}")
   }
 

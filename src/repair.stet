@@ -216,7 +216,7 @@ fn of_share(
   }
 }
 
-// The change is checked, across just the splits between the two lines, unless one of three things
+// The change is checked, across just the splits between the two lines, unless one of four things
 // parts them. A day that's named is one of those that do.
 pub spec fn is_link_to(
   link: Link,
@@ -243,6 +243,8 @@ pub spec fn is_link_to(
       and calendar.may_have_traded(issues, rules.gaps, share.name, day)
   } else if not agrees and due.any(split => split.rounding is :undeclared) {
     link is :after_undeclared_rounding
+  } else if not agrees and lacks_a_change(row) {
+    link is :blank_change
   } else {
     links.is_direct(link, previous.date, row.date, share_splits)
   }
@@ -271,22 +273,17 @@ fn link_to(share: Share, at: Size, trading_days: Calendar, rules: Rules) -> Link
   previous = share.rows[at - 1]
   row = share.rows[at]
   direct = links.direct(previous.date, row.date, rules.splits.get(share.name) else [])
-  match trading_days.between(share.name, previous.date, row.date) {
-    // The paper's rounding can't be told from a misreading, so nothing is repaired to fit it.
-    :nothing => if direct.lacks_a_rounding() and not agree_as_transcribed(previous, direct, row) {
-      :after_undeclared_rounding
-    } else {
-      direct
-    }
-    :missing(day) => :after_missing(day)
-    // It's taken for a holiday only if that needs no repair, or a lost day could be "repaired"
-    // away.
-    :undeclared(day) => if agree_as_transcribed(previous, direct, row) {
-      direct
-    } else {
-      :after_undeclared_gap(day)
-    }
+  in_doubt: Link = match trading_days.between(share.name, previous.date, row.date) {
+    :missing(day) => return :after_missing(day)
+    :undeclared(day) => :after_undeclared_gap(day)
+    :nothing if direct.lacks_a_rounding() => :after_undeclared_rounding
+    :nothing if row.cells.change.trim().is_empty() => :blank_change
+    :nothing => return direct
   }
+
+  // A lost day, the paper's rounding and a lost change can't be told from a misreading, so they're
+  // only checked across if that needs no repair.
+  if agree_as_transcribed(previous, direct, row) { direct } else { in_doubt }
 }
 
 fn agree_as_transcribed(previous: Row, link: Link, row: Row) -> Bool {

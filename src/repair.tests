@@ -214,3 +214,37 @@ fn prices_in(verdict: Verdict) -> Cells<Int>? {
   :settled(day) = verdict else return none
   columns.cells_by(column => Int(day.get(column).value))
 }
+
+test "misreadings near a blank change are judged as near an undeclared gap" (seed: u64) {
+  var rng = random.new(seed)
+
+  // There's a line once a week, and the fourth has no change. Half the time, that's true.
+  var rows = List<Row>(), close = 100 + rng.below(900)
+  for at in 0..7 {
+    values = if at == 3 and rng.below(2) == 0 {
+      Cells<Int> { high: close + 1, low: close - 1, close, change: 0 }
+    } else {
+      random_figures(edit rng, close)
+    }
+
+    close = values.close
+    printed = transcribed(values)
+    cells = columns.cells_by(column => printed.get(column).replace("{rng.below(20)}", "5"))
+    rows.push(Row { line: at, date: time.Date.from_day_number(7 * at), cells })
+  }
+
+  rows[3].cells.change = ""
+  shares = [Share { name: "A", rows }]
+  var rules = Rules { confusions: every_digit_confused(), max_swaps: 1, review_cost: 4 }
+  rules.gaps = List.filled_by(42, day_number => {
+    Gap { date: time.Date.from_day_number(day_number), share: none, reason: :no_trading }
+  })
+
+  near_blank = of_shares(shares, rules)[0].verdicts
+  rules.gaps.remove_range(14, 21)
+  near_gap = of_shares(shares, rules)[0].verdicts
+  expect near_blank == near_gap.map(verdict => match verdict {
+    :review(:beside_gap, values) => Verdict.review(:beside_blank, values)
+    else => verdict
+  })
+}

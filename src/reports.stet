@@ -40,6 +40,7 @@ pub fn change_from(link: Link) -> Text {
     :after_missing(day) => "unchecked: {day} is missing"
     :after_undeclared_gap(day) => "unchecked: nothing is declared for {day}"
     :after_undeclared_rounding => "unchecked: the split has no declared rounding"
+    :blank_change => "unchecked: the change is blank"
     :follows => "previous close"
     :after_splits(due) => {
       ratios = due.map(split => "{split.new_shares}-for-{split.old_shares}")

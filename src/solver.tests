@@ -38,7 +38,11 @@ fn may_follow(previous: Pick, link: Link, pick: Pick) -> Bool {
   before = previous.figures else return true
   today = pick.figures else return true
   match link {
-    :first | :after_undeclared_rounding | :after_missing(_) | :after_undeclared_gap(_) => true
+    :first
+      | :after_undeclared_rounding
+      | :after_missing(_)
+      | :after_undeclared_gap(_)
+      | :blank_change => true
     :follows => today.close == before.close + today.change
     :after_splits(_) => today.close == (before.close + 1) / 2 + today.change  // It's `halving`.
   }
