@@ -389,6 +389,47 @@ test "a blank change at an undeclared gap or rounding is described as that" with
   })
 }
 
+// These are all true. Monday's change is from the close on Saturday the 6th, whose issue is lost.
+const lost_saturday = header + """
+  1950-05-04,Acme,20,19 1/2,19 3/4,-1/4
+  1950-05-05,Acme,20 1/4,19 3/4,20,+1/4
+  1950-05-08,Acme,20 3/4,20 1/4,20 5/8,+3/8
+  1950-05-09,Acme,21 1/4,20 1/2,21 1/8,+1/2
+  """
+
+fn with_brill_on(date: Str) -> Text { "{lost_saturday}\n{date},Brill,9 1/4,9,9,-1/4\n" }
+
+test "a lost Saturday is a gap if any share has a Saturday within 364 days" with scenarios {
+  with_table(with_brill_on(each("1950-04-22", "1951-05-05", "1949-05-07")), () => {
+    expect run_with_threes_and_fives() == CommandResult {
+      exit_code: 1,
+      stdout: "5 rows for 2 shares: 3 as transcribed, 0 repaired, 2 for review\n",
+    }
+
+    expect saved_cells("prices.csv")[2][8] == "unchecked: nothing is declared for 1950-05-06"
+  })
+}
+
+test "a Saturday is no gap if the nearest one is further off" with scenarios {
+  with_table(with_brill_on(each("1949-04-30", "1951-05-12")), () => {
+    expect run_with_threes_and_fives() == CommandResult {
+      stdout: "5 rows for 2 shares: 4 as transcribed, 1 repaired, 0 for review\n",
+    }
+  })
+}
+
+test "a Saturday can be declared like any other gap" with scenarios {
+  (reason, counts) = each(
+    ("no trading", "4 as transcribed, 1 repaired"),
+    ("missing", "5 as transcribed, 0 repaired"),
+  )
+  with_table(with_brill_on("1950-04-22"), () => {
+    write_file("gaps", "date,reason,share\n1950-05-06,{reason},\n")
+    expect run_with_threes_and_fives("--gaps gaps")
+      == CommandResult { stdout: "5 rows for 2 shares: {counts}, 0 for review\n" }
+  })
+}
+
 test "the options narrow what counts as a repair" with scenarios {
   with_table(repairable, () => {
     expect run_command("{command} {each("--max-swaps 0", "--review-cost 1")}").stdout
