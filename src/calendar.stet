@@ -25,13 +25,13 @@ spec fn has_gap(gaps: [Gap], share: Str?, day: Date, reason: Reason) -> Bool {
   }
 }
 
-// It's a weekday, or the table has prices for that day of this week, the last or the next. And it
-// isn't declared a day with no trading.
+// It's a weekday, or the table has a line on that day of the week within 364 days. And it isn't
+// declared a day with no trading.
 pub spec fn may_have_traded(issues: Set<Date>, gaps: [Gap], share: Str, day: Date) -> Bool {
-  is_open = day.weekday() <= 5
-    or issues.has(day)
-    or (day.plus_days(-7) is some(last_week) and issues.has(last_week))
-    or (day.plus_days(7) is some(next_week) and issues.has(next_week))
+  is_open = day.weekday() <= 5 or any issue in issues {
+    issue.weekday() == day.weekday() and (issue.day_number() - day.day_number()).abs() <= 364
+  }
+
   is_open and not is_declared(gaps, share, day, :no_trading)
 }
 

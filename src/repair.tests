@@ -248,3 +248,29 @@ test "misreadings near a blank change are judged as near an undeclared gap" (see
     else => verdict
   })
 }
+
+test "a lost weekend issue is never repaired away, if that day has a line within a year" (
+  seed: u64,
+) {
+  var rng = random.new(seed)
+  friday = 1 + 7 * (rng.below(4000) - 2000)  // Day 1 was a Friday.
+  lost_day = friday + 1 + rng.below(2)
+  other_day = lost_day + 7 * (rng.below(105) - 52)
+
+  before = random_figures(edit rng, 100 + rng.below(900))
+  lost = random_figures(edit rng, before.close)
+  after = random_figures(edit rng, lost.close)
+  shares = [
+    Share { name: "A", rows: [row_on(friday, before), row_on(friday + 3, after)] },
+    Share { name: "B", rows: [row_on(other_day, before)] },
+  ]
+
+  rules = Rules { confusions: every_digit_confused(), max_swaps: 1, review_cost: 4 }
+  expected = if lost.change == 0 { verdicts.Status.ok } else { :review }
+  expect of_shares(shares, rules)[0].verdicts.map(verdict => verdict.status())
+    == [expected, expected]
+}
+
+fn row_on(day_number: Int, values: Cells<Int>) -> Row {
+  Row { line: 0, date: time.Date.from_day_number(day_number), cells: transcribed(values) }
+}
