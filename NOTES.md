@@ -2,18 +2,13 @@
 
 ## Open questions
 
-1. **Should a lost weekend issue be noticed in more cases?** Today, an undeclared one is a gap only if
-   the table has prices for that day within a week. Otherwise true figures can be "repaired" across
-   it, in spite of rules 7 and 8: after a close of `20` on Friday 1950-05-05, Monday's true
-   `20 5/8, +3/8` gets the change +5/8. The alternative is that you say which years had Saturday
-   trading, since a table with no Saturdays can't show it.
-2. **Should an undeclared gap ever decide a repair?** Today it's taken for a holiday if its two sides
+1. **Should an undeclared gap ever decide a repair?** Today it's taken for a holiday if its two sides
    agree, even when a misreading is what makes them agree. A true figure nearby can then be
    "repaired". The alternative is never to check across such a gap, which sends more rows to review.
-3. **Should one unreadable cell discard its whole day?** Today it does, so a blotted high also takes
+2. **Should one unreadable cell discard its whole day?** Today it does, so a blotted high also takes
    away the evidence of that day's close and change, and a misread close two days off can come out
    `ok`. The alternative is to set aside only the cell.
-4. **Does the paper adjust its change on ex-dividend days?** Today there's no way to declare that, so
+3. **Does the paper adjust its change on ex-dividend days?** Today there's no way to declare that, so
    such a day goes to review or is "repaired". The alternative is a file of dividends, like the splits.
 
 ## Rules that must always hold
@@ -26,12 +21,16 @@
    is left alone.
 5. If two repairs are equally cheap, or none fits, I'm asked. The program doesn't guess.
 6. A decimal price is exactly the printed fraction.
-7. A declared split or a missing issue is never "repaired" as if it were a misreading.
+7. A declared split or a missing issue is never "repaired" as if it were a misreading. But a lost
+   weekend issue has to be declared if the table has no line on that day of the week within 364 days.
 8. A true transcription with its splits declared never has a row repaired, whether I give the paper's
-   rounding or leave it blank.
+   rounding or leave it blank. Here too, a lost weekend issue has to be declared if the table has no
+   line on that day of the week within 364 days.
 9. Two neighboring days that are given prices, with no gap between them, agree exactly across a split.
 10. If a true transcription, with its splits and gaps declared, has any of its changes blanked, no row
     is repaired, and every high, low and close that I'm given is the page's.
+11. A true transcription never has a row repaired because of a lost weekend issue, if the table has a
+    line on that day of the week within 364 days of it.
 
 ## Other rules
 
@@ -46,10 +45,6 @@
 - A cell's cheapest reading doesn't count toward the review cost, so `4S` for 45 is never too dear.
 - A day that's set aside takes the day before and the day after into review, unless the change
   between them is unchecked. A tie takes only the days on which the repairs differ.
-- A gap is a day between two of a share's lines that is a weekday, or is a weekend day for which the
-  table has prices that week, the week before or the week after.
-- A declared missing issue isn't checked across. An undeclared gap is taken for a holiday if the
-  figures on its two sides agree as transcribed, and otherwise both days go to review.
 - If a day is declared both `missing` and `no trading`, it's missing. A declaration has no effect on a
   share that has a line for that day.
 - Several splits between two lines are applied in order of date, and each is rounded by itself.

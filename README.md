@@ -37,6 +37,18 @@ setting a day aside for review (`--review-cost`, by default 3 times the dearest 
 Raise that to get more repairs, and more far-fetched ones. The cheapest way to make a figure of a cell
 that isn't one, such as 45 for `4S`, doesn't count toward it.
 
+### An undeclared gap
+
+A weekday between two of a share's lines is a gap. So is a Saturday, if the table has a line for any
+share on that day, or on a Saturday at most 364 days before or after it. The same goes for Sundays. A
+gap that isn't declared is taken for a holiday if the figures on its two sides agree as transcribed,
+and otherwise both days go to review.
+
+The limit of the weekend rule is that the table can't show just when the exchange opened at weekends.
+With no such line, a lost weekend issue has to be declared, or true figures may be repaired across it.
+With one, even a misdated one, each such day for a year on either side is a gap, so a misreading across
+it goes to review unless you declare the day `no trading`.
+
 ### A split with no declared rounding
 
 If any split between two lines has a blank `rounding`, the previous close, adjusted for the splits,
@@ -99,8 +111,8 @@ repaired to fit it. So declare the gaps that you know of.
   and whichever of its changes are blanked. Only the days beside such a gap, rounding or blank go to
   review, and the others get their figures as transcribed. This takes it that the page was right, and
   in the notation that NOTES.md gives: a misprint, a change that allows for a dividend, or a `6/16`
-  can't be told from a misreading. A lost weekend issue has to be declared if the table has no prices
-  for that day of that week or the weeks on each side, or it isn't seen as a gap.
+  can't be told from a misreading. A lost weekend issue has to be declared if the table has no line
+  on that day of the week within 364 days of it, or it isn't seen as a gap.
 - No row that was read is lost. A row with prices is `ok` just if every figure is as transcribed. The
   cells chosen for repairs.csv are just the changed ones in rows with prices, and the passages
   chosen for review.txt hold just the rows in review.

@@ -66,18 +66,32 @@ spec fn lists(declared: Declared?, gaps: [Gap], share: Str?) -> Bool {
   }
 }
 
+// These are the day numbers of just the issues on this day of the week, in order.
+spec fn are_issues_on(numbers: [Int], issues: Set<Date>, weekday: Int) -> Bool {
+  numbers.is_sorted()
+    and (every issue in issues {
+      if issue.weekday() == weekday { numbers.has(issue.day_number()) }
+    })
+    and every number in numbers {
+      any issue in issues { issue.weekday() == weekday and issue.day_number() == number }
+    }
+}
+
 pub type Calendar {
-  pub readonly issues: Set<Date>,
+  pub readonly issues: ProofOnly<Set<Date>>,
   pub readonly gaps: ProofOnly<List<Gap>>,
   for_all: Declared,
   by_share: Map<Text, Declared>,
+  saturdays: List<Int>,
+  sundays: List<Int>,
 }
   claim lists(@for_all, @gaps, none)
   claim every share: Text { lists(@by_share.get(share), @gaps, share) }
+  claim are_issues_on(@saturdays, @issues, 6) and are_issues_on(@sundays, @issues, 7)
 
 // `issues` has each date that the table has a line for.
-pub fn Calendar.new(take issues: Set<Date>, gaps: [Gap]) -> Calendar {
-  claim identical(result.issues, old issues) and result.gaps == gaps
+pub fn Calendar.new(issues: Set<Date>, gaps: [Gap]) -> Calendar {
+  claim identical(result.issues, issues) and result.gaps == gaps
 
   var for_all = Declared {}, by_share = Map<Text, Declared>()
   in_order = gaps.sorted_by(gap => gap.date)
@@ -97,7 +111,23 @@ pub fn Calendar.new(take issues: Set<Date>, gaps: [Gap]) -> Calendar {
     }
   }
 
-  Calendar { issues, gaps: proof_only(gaps), for_all, by_share }
+  Calendar {
+    issues: proof_only(issues),
+    gaps: proof_only(gaps),
+    for_all,
+    by_share,
+    saturdays: issues_on(issues, 6),
+    sundays: issues_on(issues, 7),
+  }
+}
+
+fn issues_on(issues: Set<Date>, weekday: Int) -> List<Int> {
+  claim are_issues_on(result, issues, weekday)
+
+  issues.keys()
+    .filter(issue => issue.weekday() == weekday)
+    .map(issue => Int(issue.day_number()))
+    .sorted()
 }
 
 pub fn Calendar.between(self, share: Str, previous: Date, date: Date) -> Interval {
@@ -163,8 +193,17 @@ fn Calendar.is_open(self, share: Str, day: Date) -> Bool {
   not (@by_share.get(share)?.no_trading.has(day) else false)
 }
 
-// Many exchanges once opened on Saturdays, so the weeks on each side say whether this one did.
+const days_in_52_weeks = 364
+
+// Many exchanges once opened on Saturdays, so the year on each side says whether this one did.
 fn Calendar.expects_issue(self, day: Date) -> Bool {
-  day.weekday() <= 5
-    or [-7, 0, 7].any(days => day.plus_days(days) is some(other) and @issues.has(other))
+  numbers = match day.weekday() {
+    6 => @saturdays[..]
+    7 => @sundays[..]
+    else => return true
+  }
+
+  earliest = day.day_number() - days_in_52_weeks
+  next = numbers.get(numbers.partition_point(number => number < earliest)) else return false
+  next <= day.day_number() + days_in_52_weeks
 }

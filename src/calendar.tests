@@ -10,10 +10,21 @@ test "a weekend is no gap, but a weekday is" {
   expect calendar.between("A", may(11), may(16)) == :undeclared(may(14))
 }
 
-test "a Saturday counts if there's an issue for it, or for the one before or after" {
-  expect Calendar(Set.of([may(each(5, 12, 19))]), []).between("A", may(11), may(14))
-    == :undeclared(may(12))
-  expect Calendar(Set.of([may(26)]), []).between("A", may(11), may(14)) == :nothing
+fn weeks_from(day: Date, weeks: Int) -> Date { Date.from_day_number(day.day_number() + 7 * weeks) }
+
+test "a weekend day counts if there's an issue for that day of the week within 52 weeks" {
+  day = may(each(12, 13))
+  far = [53, -53, 200, -54].map(weeks => weeks_from(day, weeks))
+  expect Calendar(Set.of(far), []).between("A", may(11), may(14)) == :nothing
+
+  near = weeks_from(day, each(-52..=52))
+  expect Calendar(Set.of(far + [near]), []).between("A", may(11), may(14)) == :undeclared(day)
+}
+
+test "a Saturday's issue says nothing about Sundays, nor a Sunday's about Saturdays" {
+  day = each(12, 13)
+  calendar = Calendar(Set.of([may(day + 7)]), [gap(day, none, :no_trading)])
+  expect calendar.between("A", may(11), may(14)) == :nothing
 }
 
 test "a declaration covers its own day, for its own share or for all" {
