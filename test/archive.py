@@ -7,6 +7,7 @@ import csv
 import datetime
 import filecmp
 import functools
+import itertools
 import math
 import os
 import random
@@ -35,7 +36,7 @@ def printed(sixteenths, column):
 @functools.cache
 def worth(text):
     """Returns None if the paper wouldn't have printed the text, as with 6/8 or 4S."""
-    if text in ("...", "0"):
+    if text in ("...", "0", ""):
         return 0
     digits = text.removeprefix("-" if text.startswith("-") else "+")
     try:
@@ -59,6 +60,12 @@ def misread(text):
         at = rng.randrange(len(text))
         return text[:at] + rng.choice("0123456789") + text[at + 1:]
     return text
+
+
+def transcribed(values):
+    """Besides the misreadings, one line in 1,000 loses its change."""
+    *prices, change = (misread(printed(value, column)) for value, column in zip(values, COLUMNS))
+    return [*prices, "" if rng.random() < 0.001 else change]
 
 
 def write_csv(name, header, rows):
@@ -90,24 +97,25 @@ def quotes(name, dates, lost, splits):
 
 share_count = int(sys.argv[1]) if len(sys.argv) > 1 else 20
 days = [datetime.date(1970, 1, 1) + datetime.timedelta(n) for n in range(30 * 365)]
-weekdays = [day for day in days if day.weekday() < 5]
-holidays = set(rng.sample(weekdays, 270))
-dates = [day for day in weekdays if day not in holidays]
-lost = set(rng.sample(dates, 60))
+open_days = [day for day in days if day.weekday() < (6 if day.year < 1980 else 5)]
+holidays = set(rng.sample(open_days, 270))
+dates = [day for day in open_days if day not in holidays]
+missing = set(rng.sample(dates, 60))
+
+# A whole summer's Saturdays are lost too, and nobody has declared them.
+lost_saturdays = {day for day in dates if day.weekday() == 5 and day.year == 1975 and 6 <= day.month <= 8}
+lost = missing | lost_saturdays
 
 splits, truth = [], {}
 for number in range(share_count):
     name = f"Share {number}"
     truth.update(((str(date), name), cells) for date, cells in quotes(name, dates, lost, splits))
 
-write_csv("table.csv", ["date", "share"] + COLUMNS, (
-    [*key, *(misread(printed(value, column)) for value, column in zip(truth[key], COLUMNS))]
-    for key in sorted(truth)
-))
+write_csv("table.csv", ["date", "share"] + COLUMNS, ([*key, *transcribed(truth[key])] for key in sorted(truth)))
 write_csv("confusions.csv", ["scanned", "printed", "cost"], CONFUSIONS)
 write_csv("splits.csv", ["date", "share", "new", "old", "rounding"], splits)
 write_csv("gaps.csv", ["date", "reason"],
-          [(day, "missing") for day in lost] + [(day, "no trading") for day in holidays])
+          [(day, "missing") for day in missing] + [(day, "no trading") for day in holidays])
 
 run = subprocess.run([os.environ["PROGRAM"], "table.csv", "--confusions", "confusions.csv",
                       "--splits", "splits.csv", "--gaps", "gaps.csv", "--out", "out"])
@@ -148,6 +156,27 @@ with open("out/repairs.csv", newline="") as file:
     assert [(row["line"], row["column"], row["decimal"]) for row in csv.DictReader(file)] == changed
 with open("out/review.txt") as file:
     assert [line.split()[1:3] for line in file if line.startswith(">")] == in_review
+
+# Where the figures don't agree across a lost change or an undeclared Saturday, neither day has prices.
+undeclared = {str(day) for day in lost - missing}
+with open("out/prices.csv", newline="") as file:
+    for earlier, row in itertools.pairwise(csv.DictReader(file)):
+        if earlier["share"] != row["share"] or (row["date"], row["share"]) in roundings:
+            continue
+        yesterday = day_before[row["date"]]
+        if earlier["date"] == yesterday and not row["transcribed_change"]:
+            loss = "lost change"
+        elif yesterday in undeclared and earlier["date"] == day_before[yesterday] \
+                and (yesterday, row["share"]) not in roundings:
+            loss = "lost Saturday"
+        else:
+            continue
+        previous, close, change = map(worth, (
+            earlier["transcribed_close"], row["transcribed_close"], row["transcribed_change"]))
+        if None in (previous, close, change) or close != previous + change:
+            assert earlier["status"] == row["status"] == "review", row
+            counts[loss] += 1
+assert counts["lost change"] and counts["lost Saturday"]
 
 rows = counts["ok"] + counts["repaired"] + counts["review"]
 print(dict(counts))
