@@ -2,14 +2,7 @@
 
 ## Open questions
 
-1. **Should an undeclared gap ever decide a repair?** Today it's taken for a holiday if its two sides
-   agree, even when a misreading is what makes them agree. A true figure nearby can then be
-   "repaired". The alternative is never to check across such a gap, which sends more rows to review.
-2. **Should one unreadable cell discard its whole day?** Today it does, so a blotted high also takes
-   away the evidence of that day's close and change, and a misread close two days off can come out
-   `ok`. The alternative is to set aside only the cell.
-3. **Does the paper adjust its change on ex-dividend days?** Today there's no way to declare that, so
-   such a day goes to review or is "repaired". The alternative is a file of dividends, like the splits.
+None.
 
 ## Rules that must always hold
 

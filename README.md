@@ -44,6 +44,9 @@ share on that day, or on a Saturday at most 364 days before or after it. The sam
 gap that isn't declared is taken for a holiday if the figures on its two sides agree as transcribed,
 and otherwise both days go to review.
 
+A misreading that happens to agree across an undeclared gap makes it look like a holiday, and other
+figures may be repaired to fit it. So declare the gaps that you know of.
+
 The limit of the weekend rule is that the table can't show just when the exchange opened at weekends.
 With no such line, a lost weekend issue has to be declared, or true figures may be repaired across it.
 With one, even a misdated one, each such day for a year on either side is a gap, so a misreading across
@@ -71,9 +74,9 @@ blank`, unless a gap or a split's rounding already leaves it unchecked.
 
 The limit of this rule is that it can't tell a lost change from a misread close. Beside a true blank, a
 misread close goes to review, even one as plain as `l6` for 16. A misreading that happens to make the
-two closes equal hides a lost change, and other figures may be repaired to fit it. So may they if the
-scanner left a speck or dots in the cell, since that isn't blank. On a share's first day, or after a
-missing issue, a blank is given as 0 even if the change was lost.
+two closes equal hides a lost change, and other figures may be repaired to fit it. The same goes for a
+change that was scanned as a speck or as dots, since that isn't blank. On a share's first day, or after
+a missing issue, a blank is given as 0 even if the change was lost.
 
 ## What it writes
 
@@ -87,9 +90,12 @@ missing issue, a blank is given as 0 even if the change was lost.
 - **transcription.csv** is the table, byte for byte.
 
 `ok` means consistent, which isn't always right. A high that's misread as higher, a low that's misread
-as lower, and an unchecked change contradict nothing, so they can't be caught. A misreading that
-happens to agree across an undeclared gap makes it look like a holiday, and other figures may be
-repaired to fit it. So declare the gaps that you know of.
+as lower, and an unchecked change contradict nothing, so they can't be caught. One unreadable cell sets
+its whole day aside, so a blotted high also takes away the evidence of that day's close and change, and
+a misread close two days off can come out `ok`.
+
+Dividends can't be declared. Where the paper's change allows for one, the day goes to review or true
+figures are repaired to fit it.
 
 ## How sure it is
 
@@ -126,8 +132,8 @@ relies on a check at run time.
 **Only tested**
 - Reading the CSV files and the options, the options' defaults, and handing the confusions, splits and
   gaps that were read to the repair.
-- What a text such as `45 3/8` is worth, the spaces in it, and writing a figure's digits. The proofs
-  take that worth as given.
+- What a text such as `45 3/8` or a blank is worth, the spaces in it, and writing a figure's digits. The
+  proofs take that worth as given.
 - Writing out the four files, the summary and the exit code. On drawn tables, the reports are compared
   with the table and with each other.
 - A crash or a failing disk leaves all of the results or none.
