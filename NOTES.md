@@ -2,28 +2,34 @@
 
 ## Open questions
 
-None.
+1. Did a paper that printed sixteenths ever round a reduced close to an eighth? With a blank
+   `rounding`, a dividend of whole eighths is to be subtracted exactly, and repairs go ahead. But 20 1/16
+   less 1/4 may have been rounded to 19 3/4 or 19 7/8, and a repair to fit 19 13/16 would break rule 8.
+   I kept rule 8: where the figures agree as transcribed only with such a rounding, both days go to
+   review, with `unchecked: the dividend has no declared rounding`. All other repairs go ahead.
 
 ## Rules that must always hold
 
 1. My transcription is never changed or lost.
 2. Every close that I'm given lies between that day's low and high.
-3. In a run, every close that I'm given is the previous close, adjusted for declared splits, plus
-   the day's change.
+3. In a run, every close that I'm given is the previous close, adjusted for declared splits and
+   dividends, plus the day's change.
 4. I'm given the cheapest repair, made only of confusions from my table. A run that already agrees
    is left alone.
 5. If two repairs are equally cheap, or none fits, I'm asked. The program doesn't guess.
 6. A decimal price is exactly the printed fraction.
 7. A declared split or a missing issue is never "repaired" as if it were a misreading. But a lost
    weekend issue has to be declared if the table has no line on that day of the week within 364 days.
-8. A true transcription with its splits declared never has a row repaired, whether I give the paper's
-   rounding or leave it blank. Here too, a lost weekend issue has to be declared if the table has no
-   line on that day of the week within 364 days.
+8. A true transcription with its splits and dividends declared never has a row repaired, whether I give
+   the paper's roundings or leave them blank. Here too, a lost weekend issue has to be declared if the
+   table has no line on that day of the week within 364 days.
 9. Two neighboring days that are given prices, with no gap between them, agree exactly across a split.
-10. If a true transcription, with its splits and gaps declared, has any of its changes blanked, no row
-    is repaired, and every high, low and close that I'm given is the page's.
+10. If a true transcription, with its splits, dividends and gaps declared, has any of its changes
+    blanked, no row is repaired, and every high, low and close that I'm given is the page's.
 11. A true transcription never has a row repaired because of a lost weekend issue, if the table has a
     line on that day of the week within 364 days of it.
+12. A true transcription never has a row repaired because of a marked day for which I've declared no
+    dividend.
 
 ## Other rules
 
@@ -40,12 +46,18 @@ None.
   between them is unchecked. A tie takes only the days on which the repairs differ.
 - If a day is declared both `missing` and `no trading`, it's missing. A declaration has no effect on a
   share that has a line for that day.
-- Several splits between two lines are applied in order of date, and each is rounded by itself.
-  If one with no declared rounding leaves the close between sixteenths, the figures don't agree, even
-  if a later split would bring it back.
+- If a split or a dividend with no declared rounding leaves the close between sixteenths, the figures
+  don't agree, even if a later one would bring it back.
+- A dividend's decimal amount has only digits and a point, and may have leading zeros.
+- `change_from` doesn't repeat a word for steps of one kind in a row: `previous close less 0.25 and 0.5`.
+- Only the `x` that begins a change is a mark. Any other `x` is a character like the rest, which a
+  confusion may replace.
+- A repaired or suggested change is written without its mark, which stays in the transcribed cell.
+- A marked change on a first day or after a missing issue sends nothing to review. review.txt gives an
+  implied dividend only with `no dividend is declared`, so not across an undeclared gap.
 - Share names have to match exactly. A declaration for a share that isn't in the table gets a warning.
-- A bad date, a blank share, a row with the wrong number of cells, or two lines or two splits for one
-  share and date refuses the whole run, and the message gives the line.
+- A bad date, a blank share, a row with the wrong number of cells, or two lines, two splits or two
+  dividends for one share and date refuses the whole run, and the message gives the line.
 - An option that's given twice refuses the run, so each kind of declaration goes in one file.
 - A quoted cell may have several lines. But if such a row's cells also hold enough commas for another
   row, the run is refused, since that's how two ditto marks (`"`) hide the lines between them.
