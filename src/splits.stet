@@ -14,6 +14,18 @@ pub table Rounding | text: Str   | step: Int {
   down_sixteenth   | "down 1/16" | 1
 }
 
+// Returns the rounded quotient as sixteenths, or none if that isn't a printable amount.
+pub fn Rounding.divide(self, amount: Int, divisor: Int) -> Sixteenths? {
+  per_step = divisor * @step
+  steps = match self {
+    :undeclared => if amount % per_step == 0 { amount / per_step } else { return none }
+    :up_eighth | :up_sixteenth => amount.ceil_div(per_step)
+    :down_eighth | :down_sixteenth => amount.floor_div(per_step)
+  }
+
+  Sixteenths.of(steps * @step)
+}
+
 // `date` is the first day on which prices are for the new shares.
 pub data Split { date: time.Date, new_shares: Term, old_shares: Term, rounding: Rounding }
 
@@ -37,13 +49,5 @@ pub fn Split.adjust(self, price: Sixteenths) -> Sixteenths? {
       or price.abs() * @old_shares > 16 * 999_999_999 * @new_shares
   }
 
-  holding = price * @old_shares
-  per_step = @new_shares * @rounding.step
-  steps = match @rounding {
-    :undeclared => if holding % per_step == 0 { holding / per_step } else { return none }
-    :up_eighth | :up_sixteenth => holding.ceil_div(per_step)
-    :down_eighth | :down_sixteenth => holding.floor_div(per_step)
-  }
-
-  Sixteenths.of(steps * @rounding.step)
+  @rounding.divide(price * @old_shares, @new_shares)
 }
