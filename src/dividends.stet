@@ -4,7 +4,7 @@ import ./figures { Sixteenths }
 import ./splits { Rounding }
 
 // A dividend needn't be a printable fraction, so it's counted in millionths.
-type Millionths = Decimal(6)
+pub type Millionths = Decimal(6)
 pub type Amount = Millionths where 0 < it < 1_000_000_000
 
 const millionths_per_sixteenth = 62_500

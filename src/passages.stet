@@ -100,8 +100,8 @@ fn remarks(row: Row, link: Link, verdict: Verdict) -> List<Text> {
 
   match link {
     :first | :follows => {}
-    :after_splits(_) => found.push("change is from the {reports.change_from(link)}")
-    :after_undeclared_rounding | :after_missing(_) | :after_undeclared_gap(_) | :blank_change =>
+    :adjusted(_) => found.push("change is from the {reports.change_from(link)}")
+    :after_split_rounding | :after_missing(_) | :after_undeclared_gap(_) | :blank_change =>
       found.push("change {reports.change_from(link)}")
   }
 

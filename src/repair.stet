@@ -1,7 +1,9 @@
 // Takes each share's transcribed rows through to their verdicts.
 import time
+import ./adjustments { Adjustment }
 import ./calendar { Calendar, Gap }
 import ./columns { Column }
+import ./dividends { Dividend }
 import ./figures { Notation }
 import ./inputs { Row, Share }
 import ./links { Link }
@@ -18,6 +20,7 @@ pub data Rules {
   max_swaps: SwapLimit,
   review_cost: ReviewCost,
   splits: Map<Text, List<Split>> = Map(),
+  dividends: Map<Text, List<Dividend>> = Map(),
   gaps: List<Gap> = [],
 }
 
@@ -44,11 +47,11 @@ pub type History {
   claim every verdict in @verdicts {
     if verdict is :settled(day) { day.low.value <= day.close.value <= day.high.value }
   }
-  // In a run, each close is the one before, adjusted for splits, plus the change.
+  // In a run, each close is the one before, adjusted for dividends and splits, plus the change.
   claim every at in 1..@verdicts.size {
     if @verdicts[at - 1] is :settled(before)
         and @verdicts[at] is :settled(day)
-        and @links[at] is :follows | :after_splits(_) {
+        and @links[at] is :follows | :adjusted(_) {
       @links[at].base(before.close.value) is some(base)
         and day.close.value == base + day.change.value
     }
@@ -77,9 +80,9 @@ spec fn could_be_true(share: Share, issues: Set<time.Date>, rules: Rules) -> Boo
   share.rows.all(row => is_sound(row)) and every at in 1..share.rows.size {
     previous = share.rows[at - 1]
     row = share.rows[at]
-    due = splits_between(share.name, previous, row, rules)
+    due = steps_between(share.name, previous, row, rules)
     agree_across(previous, due, row)
-      or due.any(split => split.rounding is :undeclared)
+      or lacks_a_split_rounding(due)
       or has_gap(share.name, previous, row, issues, rules)
       or lacks_a_change(row)
   }
@@ -99,10 +102,17 @@ spec fn lacks_a_change(row: Row) -> Bool {
   every byte in row.cells.change.bytes { byte.is_space() }
 }
 
-spec fn splits_between(name: Str, previous: Row, row: Row, rules: Rules) -> [Split] {
-  (rules.splits.get(name) else []).filter(
-    split => previous.date < split.date and split.date <= row.date
+spec fn steps_between(name: Str, previous: Row, row: Row, rules: Rules) -> [Adjustment] {
+  adjustments.due_between(
+    previous.date,
+    row.date,
+    rules.dividends.get(name) else [],
+    rules.splits.get(name) else [],
   )
+}
+
+spec fn lacks_a_split_rounding(due: [Adjustment]) -> Bool {
+  any step in due { step is :split(split) and split.rounding is :undeclared }
 }
 
 spec fn has_gap(name: Str, previous: Row, row: Row, issues: Set<time.Date>, rules: Rules) -> Bool {
@@ -123,7 +133,7 @@ spec fn History.adds_up_at(self, at: Int, issues: Set<time.Date>, rules: Rules) 
   if has_gap(@share.name, previous, row, issues, rules) { return true }
   :settled(before) = @verdicts[at - 1] else return true
   :settled(day) = @verdicts[at] else return true
-  links.adjusted_in_turn(before.close.value, splits_between(@share.name, previous, row, rules))
+  links.adjusted_in_turn(before.close.value, steps_between(@share.name, previous, row, rules))
       is some(base)
     and day.close.value == base + day.change.value
 }
@@ -216,8 +226,8 @@ fn of_share(
   }
 }
 
-// The change is checked, across just the splits between the two lines, unless one of four things
-// parts them. A day that's named is one of those that do.
+// The change is checked, across just the dividends and splits between the two lines, unless one of
+// these things parts them. A day that's named is one of those that do.
 pub spec fn is_link_to(
   link: Link,
   share: Share,
@@ -228,8 +238,7 @@ pub spec fn is_link_to(
   opaque
   row = share.rows.get(at) else return false
   previous = share.rows.get(at - 1) else return link is :first
-  share_splits = rules.splits.get(share.name) else []
-  due = share_splits.filter(split => previous.date < split.date and split.date <= row.date)
+  due = steps_between(share.name, previous, row, rules)
   agrees = agree_across(previous, due, row)
 
   if calendar.has_missing(rules.gaps, share.name, previous.date, row.date) {
@@ -241,17 +250,17 @@ pub spec fn is_link_to(
     link is :after_undeclared_gap(day)
       and previous.date < day < row.date
       and calendar.may_have_traded(issues, rules.gaps, share.name, day)
-  } else if not agrees and due.any(split => split.rounding is :undeclared) {
-    link is :after_undeclared_rounding
+  } else if not agrees and lacks_a_split_rounding(due) {
+    link is :after_split_rounding
   } else if not agrees and lacks_a_change(row) {
     link is :blank_change
   } else {
-    links.is_direct(link, previous.date, row.date, share_splits)
+    links.is_direct(link, due)
   }
 }
 
-// As transcribed, the previous close, adjusted for these splits, plus the change is the close.
-pub spec fn agree_across(previous: Row, due: [Split], row: Row) -> Bool {
+// As transcribed, the previous close, adjusted by these steps, plus the change is the close.
+pub spec fn agree_across(previous: Row, due: [Adjustment], row: Row) -> Bool {
   readings.as_transcribed(previous.cells.close, :price) is some(previous_close)
     and readings.as_transcribed(row.cells.close, :price) is some(close)
     and readings.as_transcribed(row.cells.change, :change) is some(change)
@@ -264,7 +273,7 @@ fn link_to(share: Share, at: Size, trading_days: Calendar, rules: Rules) -> Link
   claim is_link_to(result, share, at, trading_days.issues, rules)
 
   // The search is only held to a split without a rounding if the transcription already fits it.
-  claim if result is :after_splits(due) and due.any(split => split.rounding is :undeclared) {
+  claim if result is :adjusted(due) and lacks_a_split_rounding(due) {
     agree_as_transcribed(share.rows[at - 1], result, share.rows[at])
   }
 
@@ -272,11 +281,13 @@ fn link_to(share: Share, at: Size, trading_days: Calendar, rules: Rules) -> Link
 
   previous = share.rows[at - 1]
   row = share.rows[at]
-  direct = links.direct(previous.date, row.date, rules.splits.get(share.name) else [])
+  share_dividends = rules.dividends.get(share.name) else []
+  share_splits = rules.splits.get(share.name) else []
+  direct = links.direct(adjustments.between(previous.date, row.date, share_dividends, share_splits))
   in_doubt: Link = match trading_days.between(share.name, previous.date, row.date) {
     :missing(day) => return :after_missing(day)
     :undeclared(day) => :after_undeclared_gap(day)
-    :nothing if direct.lacks_a_rounding() => :after_undeclared_rounding
+    :nothing if direct.lacks_a_split_rounding() => :after_split_rounding
     :nothing if row.cells.change.trim().is_empty() => :blank_change
     :nothing => return direct
   }
@@ -288,7 +299,7 @@ fn link_to(share: Share, at: Size, trading_days: Calendar, rules: Rules) -> Link
 
 fn agree_as_transcribed(previous: Row, link: Link, row: Row) -> Bool {
   claim if link is :follows { result == agree_across(previous, [], row) }
-  claim if link is :after_splits(due) { result == agree_across(previous, due, row) }
+  claim if link is :adjusted(due) { result == agree_across(previous, due, row) }
 
   previous_close = readings.as_transcribed(previous.cells.close, :price) else return false
   close = readings.as_transcribed(row.cells.close, :price) else return false

@@ -1,5 +1,6 @@
 // Writes out what was found.
 import csv
+import ./adjustments { Adjustment }
 import ./columns { Column }
 import ./figures
 import ./links { Link }
@@ -39,14 +40,25 @@ pub fn change_from(link: Link) -> Text {
     :first => "unchecked: first day"
     :after_missing(day) => "unchecked: {day} is missing"
     :after_undeclared_gap(day) => "unchecked: nothing is declared for {day}"
-    :after_undeclared_rounding => "unchecked: the split has no declared rounding"
+    :after_split_rounding => "unchecked: the split has no declared rounding"
     :blank_change => "unchecked: the change is blank"
     :follows => "previous close"
-    :after_splits(due) => {
-      ratios = due.map(split => "{split.new_shares}-for-{split.old_shares}")
-      "previous close split {ratios.join(" and ")}"
+    :adjusted(due) => {
+      runs = due.chunks_by(step => step is :split(_))
+      "previous close {runs.map(run => steps_of_one_kind(run)).join(" and ")}"
     }
   }
+}
+
+// Returns words such as "less 0.3" or "split 2-for-1 and 3-for-2".
+fn steps_of_one_kind(steps: [Adjustment]) -> Text {
+  terms = steps.map(step => match step {
+    :dividend(dividend) => dividend.amount.text().without_trailing_zeros()
+    :split(split) => "{split.new_shares}-for-{split.old_shares}"
+  })
+
+  kind = if steps[0] is :split(_) { "split" } else { "less" }
+  "{kind} {terms.join(" and ")}"
 }
 
 pub const repairs_header = "line,date,share,column,transcribed,proposed,decimal,cost\n"

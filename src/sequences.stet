@@ -21,7 +21,7 @@ pub spec fn is_allowed(day: Day, previous: Sixteenths?, choice: Choice) -> Bool 
   opaque
   cells = choice else return true
   is_own = every column: Column { day.cells.get(column).value.has(cells.get(column)) }
-  adds_up = if previous is some(close) and day.link is :follows | :after_splits(_) {
+  adds_up = if previous is some(close) and day.link is :follows | :adjusted(_) {
     day.link.base(close) is some(base) and base + cells.change.value == cells.close.value
   } else {
     true

@@ -38,13 +38,10 @@ fn may_follow(previous: Pick, link: Link, pick: Pick) -> Bool {
   before = previous.figures else return true
   today = pick.figures else return true
   match link {
-    :first
-      | :after_undeclared_rounding
-      | :after_missing(_)
-      | :after_undeclared_gap(_)
-      | :blank_change => true
+    :first | :after_split_rounding | :after_missing(_) | :after_undeclared_gap(_) | :blank_change =>
+      true
     :follows => today.close == before.close + today.change
-    :after_splits(_) => today.close == (before.close + 1) / 2 + today.change  // It's `halving`.
+    :adjusted(_) => today.close == (before.close + 1) / 2 + today.change  // It's `halving`.
   }
 }
 
@@ -95,7 +92,7 @@ const halving = Split {
 fn random_link(edit rng: random.Rng) -> Link {
   match rng.below(7) {
     0 => :after_missing(halving.date)
-    1 => :after_splits([halving])
+    1 => :adjusted([:split(halving)])
     else => :follows
   }
 }

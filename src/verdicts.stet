@@ -33,10 +33,10 @@ pub spec fn Doubt.applies(self, series: Series, at: Int) -> Bool {
   match self {
     :unexplained => series.may_set_aside(at)
     :tie => series.is_tied(at)
-    :beside_unexplained => (link is :follows | :after_splits(_) and series.may_set_aside(at - 1))
-      or (next_link is :follows | :after_splits(_) and series.may_set_aside(at + 1))
+    :beside_unexplained => (link is :follows | :adjusted(_) and series.may_set_aside(at - 1))
+      or (next_link is :follows | :adjusted(_) and series.may_set_aside(at + 1))
     :beside_gap => link is :after_undeclared_gap(_) or next_link is :after_undeclared_gap(_)
-    :beside_split => link is :after_undeclared_rounding or next_link is :after_undeclared_rounding
+    :beside_split => link is :after_split_rounding or next_link is :after_split_rounding
     :beside_blank => link is :blank_change or next_link is :blank_change
   }
 }
@@ -90,7 +90,7 @@ pub fn judge(days: [Day], review_cost: ReviewCost) -> List<Verdict> {
 
   claim every at in 1..days.size {
     if result[at - 1] is :settled(before) and result[at] is :settled(day) {
-      if days[at].link is :follows | :after_splits(_) {
+      if days[at].link is :follows | :adjusted(_) {
         days[at].link.base(before.close.value) is some(base)
           and day.close.value == base + day.change.value
       }
@@ -100,14 +100,14 @@ pub fn judge(days: [Day], review_cost: ReviewCost) -> List<Verdict> {
   // Two days that can't be checked across a split, an undeclared gap or a blank change both go
   // without prices.
   claim every at in 1..days.size {
-    if days[at].link is :after_undeclared_rounding | :after_undeclared_gap(_) | :blank_change {
+    if days[at].link is :after_split_rounding | :after_undeclared_gap(_) | :blank_change {
       result[at - 1] is :review(_, _) and result[at] is :review(_, _)
     }
   }
 
   // So does a day whose change, or whose next day's, would be checked against an unexplained day.
   claim every at in 1..days.size {
-    if days[at].link is :follows | :after_splits(_)
+    if days[at].link is :follows | :adjusted(_)
         and (result[at - 1] is :review(:unexplained, _) or result[at] is :review(:unexplained, _)) {
       result[at - 1] is :review(_, _) and result[at] is :review(_, _)
     }
@@ -169,7 +169,7 @@ fn doubt_about(days: [Day], findings: [Finding], at: Size) -> Doubt? {
 
   this_and_next = days[at..min(at + 2, days.size)]
   if this_and_next.any(day => day.link is :after_undeclared_gap(_)) { return :beside_gap }
-  if this_and_next.any(day => day.link is :after_undeclared_rounding) { return :beside_split }
+  if this_and_next.any(day => day.link is :after_split_rounding) { return :beside_split }
   if this_and_next.any(day => day.link is :blank_change) { return :beside_blank }
 
   follows_one = at > 0 and days[at].link.is_checked() and findings[at - 1].is_set_aside
