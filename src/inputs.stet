@@ -3,6 +3,7 @@ import csv
 import time
 import ./calendar { Gap, Reason }
 import ./columns { Cells }
+import ./dividends { Dividend }
 import ./readings { Confusion }
 import ./splits { Rounding, Split }
 
@@ -91,6 +92,34 @@ pub fn splits_by_share(text: Str) -> Map<Text, List<Split>> {
 
   for _, edit declared in found { declared.sort_by(split => split.date) }
   found
+}
+
+// Returns each share's dividends, in order of date.
+pub fn dividends_by_share(text: Str) -> Map<Text, List<Dividend>> {
+  claim if succeeds {
+    every _, declared in result {
+      every at in 1..declared.size { declared[at - 1].date <= declared[at].date }
+    }
+  }
+
+  var found = Map<Text, List<Dividend>>()
+  each_row(text, ["date", "share", "amount"], row => {
+    date = date_in(row)
+    edit declared = found.get_or_insert(share_in(row), [])
+    if declared.any(dividend => dividend.date == date) {
+      fail Mistake { line: row.line, message: "{share_in(row)} already has a dividend on {date}" }
+    }
+
+    declared.push(Dividend { date, amount: amount_in(row), rounding: rounding_in(row) })
+  })
+
+  for _, edit declared in found { declared.sort_by(dividend => dividend.date) }
+  found
+}
+
+fn amount_in(row: csv.Reader) -> dividends.Amount {
+  what = "like 3/8 or 0.30, above zero, under a billion and to at most six places"
+  dividends.parse_amount(cell(row, "amount")) else fail expected(row, "amount", what)
 }
 
 fn rounding_in(row: csv.Reader) -> Rounding {

@@ -38,23 +38,24 @@ test "a missing column is reported on the header's line" {
   expect table_refusal("\n\ndate,share,high,low,close\n") == "3: there's no change column"
 }
 
-type FileKind = prices | confusions | splits | gaps
+type FileKind = prices | confusions | splits | dividends | gaps
 
 fn rows_read(kind: FileKind, text: Str) -> Int {
   match kind {
     :prices => shares(text).sum(share => share.rows.size)
     :confusions => confusions(text).size
     :splits => splits_by_share(text).values().sum(declared => declared.size)
+    :dividends => dividends_by_share(text).values().sum(declared => declared.size)
     :gaps => gaps(text).size
   }
 }
 
 // This has the columns of every kind of file.
 const three_rows = """
-  date,share,high,low,close,change,scanned,printed,cost,new,old,reason,page
-  1962-05-28,Acme,23,21,22,0,S,5,1,3,2,missing,14
-  1962-05-29,Acme,23,21,22,0,S,5,1,3,2,missing,14
-  1962-05-30,Acme,23,21,22,0,S,5,1,3,2,missing,14
+  date,share,high,low,close,change,scanned,printed,cost,new,old,amount,reason,page
+  1962-05-28,Acme,23,21,22,0,S,5,1,3,2,0.3,missing,14
+  1962-05-29,Acme,23,21,22,0,S,5,1,3,2,0.3,missing,14
+  1962-05-30,Acme,23,21,22,0,S,5,1,3,2,0.3,missing,14
   """
 
 test "wherever two stray quotes fall, a file is refused or has a row for each line" {
@@ -103,6 +104,23 @@ test "splits are put in order of date, and have to make sense" {
   expect split_refusal("1960-01-01,A,2,1,up").starts_with("2: rounding should be blank, ")
   expect split_refusal("1960-01-01,A,2,1,\n1960-01-01,A,2,1,")
     == "3: A already has a split on 1960-01-01"
+}
+
+fn dividend_refusal(rows: Str) -> Text {
+  refusal(() => { _ = dividends_by_share("date,share,amount,rounding\n{rows}") })
+}
+
+test "dividends are put in order of date, and have to make sense" {
+  found = dividends_by_share("date,share,amount\n1970-01-01,A,.3\n1960-01-01, A , 3/8\n")
+  expect found.get("A")?.map(dividend => dividend.amount.units) == [375_000, 300_000]
+
+  expect dividend_refusal("1960-01-01,A,1,up 1/8\n1960-01-01,B,1,") == "accepted"
+  expect dividend_refusal("1960-01-01,A,{each("25c", "", "0")},").starts_with("2: amount should ")
+  expect dividend_refusal("1960-01-32,A,1,").starts_with("2: date should be ")
+  expect dividend_refusal("1960-01-01,,1,").starts_with("2: share should be ")
+  expect dividend_refusal("1960-01-01,A,1,up").starts_with("2: rounding should be blank, ")
+  expect dividend_refusal("1960-01-01,A,1,\n1960-04-01,A,1,\n1960-01-01,A,2,")
+    == "4: A already has a dividend on 1960-01-01"
 }
 
 test "a gap is for every share unless it names one" {

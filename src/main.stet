@@ -28,6 +28,7 @@ data Options {
   transcription: cli.File,   // CSV of date, share, high, low, close, change
   confusions: cli.File,      // CSV of scanned, printed, cost
   splits: cli.File?,         // CSV of date, share, new, old, and optionally rounding
+  dividends: cli.File?,      // CSV of date, share, amount, and optionally rounding
   gaps: cli.File?,           // CSV of date, reason (missing or no trading), and optionally share
   out: cli.File,             // a new folder for the results
   max_swaps: SwapLimit = 2,  // the most confusions in one cell
@@ -39,6 +40,7 @@ Options is cli.Cli {
   transcription as "TABLE",
   confusions as "--confusions FILE",
   splits as "--splits FILE",
+  dividends as "--dividends FILE",
   gaps as "--gaps FILE",
   out as "--out FOLDER"
 }
@@ -95,6 +97,10 @@ fn load_rules(options: Options) -> Rules {
   var rules = Rules { confusions, max_swaps: options.max_swaps, review_cost }
   if options.splits is some(file) {
     rules.splits = load(file.path(), text => inputs.splits_by_share(text))
+  }
+
+  if options.dividends is some(file) {
+    rules.dividends = load(file.path(), text => inputs.dividends_by_share(text))
   }
 
   if options.gaps is some(file) { rules.gaps = load(file.path(), text => inputs.gaps(text)) }

@@ -430,6 +430,73 @@ test "a Saturday can be declared like any other gap" with scenarios {
   })
 }
 
+// Each row of `declared` is "date,share,amount,rounding".
+fn run_with_dividends(declared: Str, flags: Str = "") -> CommandResult {
+  write_file("dividends", "date,share,amount,rounding\n{declared}\n")
+  run_with_threes_and_fives("--dividends dividends {flags}")
+}
+
+// These are all true. Acme went ex-dividend by 1/4 on the 23rd.
+const ex_dividend = header + """
+  1962-05-21,Acme,20 1/4,19 3/4,20,+1/4
+  1962-05-22,Acme,20 3/4,20,20 5/8,+5/8
+  1962-05-23,Acme,21,20 1/4,20 1/2,+1/8
+  1962-05-24,Acme,21 1/4,20 1/2,21,+1/2
+  """
+
+test "a change is measured from the close less a declared dividend" with scenarios {
+  with_table(ex_dividend, () => {
+    expect run_with_dividends("1962-05-23,Acme,{each("0.25", "1/4")},") == CommandResult {
+      stdout: "4 rows for 1 share: 4 as transcribed, 0 repaired, 0 for review\n",
+    }
+
+    rows = saved_rows("prices.csv")
+    expect rows[1].contains(",ok,20.75,20,20.625,0.625,previous close,")
+    expect rows[2].contains(",ok,21,20.25,20.5,0.125,previous close less 0.25,")
+  })
+}
+
+test "a bad dividend refuses the run, and one for an unknown share gets a warning" with scenarios {
+  with_table(ex_dividend, () => {
+    expect run_with_dividends("1962-05-23,Acme,25c,") == refused(
+      "dividends, line 2: amount should be like 3/8 or 0.30, above zero, under a billion and to "
+        + `at most six places, but it's "25c"`
+    )
+    expect run_with_dividends("1962-05-23,Acme,0.25,\n1962-05-23,Acme,0.10,down 1/8")
+      == refused("dividends, line 3: Acme already has a dividend on 1962-05-23")
+    expect run_with_dividends("1962-05-23,Acne,0.25,").stderr
+      == "stock-repair: warning: Acne is declared, but isn't in the table\n"
+  })
+}
+
+test "the results name the dividends and splits in the order that they apply" with scenarios {
+  (declared, close, steps) = each(
+    ("1962-05-26,Acme,0.30,down 1/8", "21 1/8", "less 0.3 and split 2-for-1 and 3-for-2"),
+    ("1962-05-27,Acme,10,", "14 5/8", "split 2-for-1 and less 10 and split 3-for-2"),
+    (
+      "1962-05-28,Acme,1,\n1962-05-27,Acme,1/2,",
+      "20 1/4",
+      "split 2-for-1 and less 0.5 and 1 and split 3-for-2",
+    ),
+  )
+  with_table(header + "1962-05-25,Acme,64,64,64,0\n1962-05-28,Acme,22,14,{close},0\n", () => {
+    write_file(
+      "splits",
+      "date,share,new,old,rounding\n1962-05-26,Acme,2,1,\n1962-05-28,Acme,3,2,down 1/8\n",
+    )
+    expect run_with_dividends(declared, "--splits splits").exit_code == 0
+    expect saved_cells("prices.csv")[1][8] == "previous close {steps}"
+  })
+}
+
+test "a close that a dividend leaves at zero or less fits nothing" with scenarios {
+  (terms, change) = each(("1,", "+1"), ("2,", "+2"), ("0.9,down 1/8", "+1"))
+  with_table(header + "1962-05-22,Acme,1,1,1,0\n1962-05-23,Acme,1,1,1,{change}\n", () => {
+    expect run_with_dividends("1962-05-23,Acme,{terms}").stdout
+      == "2 rows for 1 share: 0 as transcribed, 0 repaired, 2 for review\n"
+  })
+}
+
 test "the options narrow what counts as a repair" with scenarios {
   with_table(repairable, () => {
     expect run_command("{command} {each("--max-swaps 0", "--review-cost 1")}").stdout
@@ -438,12 +505,13 @@ test "the options narrow what counts as a repair" with scenarios {
 }
 
 test "an option that's given twice is refused, so no file goes unread" with scenarios {
-  option = each("--confusions", "--splits", "--gaps")
+  option = each("--confusions", "--splits", "--dividends", "--gaps")
   with_table(around_a_gap, () => {
     write_file("lost", "date,reason\n1962-05-30,missing\n")
     write_file("splits", "date,share,new,old\n")
-    write_file("other", "date,share,new,old,reason,scanned,printed,cost\n")
-    expect run_command("{command} --splits splits --gaps lost {option} other")
+    write_file("paid", "date,share,amount\n")
+    write_file("other", "date,share,new,old,amount,reason,scanned,printed,cost\n")
+    expect run_command("{command} --splits splits --dividends paid --gaps lost {option} other")
       == refused("{option} was given twice (see --help)")
     expect read_file("out/prices.csv") is none
   })

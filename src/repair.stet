@@ -146,7 +146,8 @@ pub fn default_review_cost(confusions: [Confusion]) -> ReviewCost {
 // Returns the shares that the rules name and the table doesn't.
 pub fn unquoted_shares(shares: [Share], rules: Rules) -> List<Text> {
   quoted = Set.of(shares.map(share => share.name))
-  named = Set.of(rules.splits.keys() + rules.gaps.filter_map(gap => gap.share))
+  named =
+    Set.of(rules.splits.keys() + rules.dividends.keys() + rules.gaps.filter_map(gap => gap.share))
   named.keys().filter(name => not quoted.has(name))
 }
 
