@@ -56,3 +56,8 @@ pub fn Dividend.adjust(self, price: Sixteenths) -> Sixteenths? {
   rounded = try @rounding.divide(millionths, millionths_per_sixteenth)
   if rounded > 0 { rounded } else { none }
 }
+
+// A whole number of eighths needs no rounding.
+pub fn Dividend.lacks_a_rounding(self) -> Bool {
+  @rounding is :undeclared and @amount.units % (2 * millionths_per_sixteenth) != 0
+}

@@ -8,6 +8,7 @@ pub type Link =
   | follows  // The change is from the previous line's close.
   | adjusted(List<Adjustment>)  // It's from that close as these adjust it, one after another.
   | after_split_rounding  // It's from that close after splits, rounded nobody knows how.
+  | after_dividend_rounding  // It's from that close less dividends, rounded nobody knows how.
   | after_missing(time.Date)  // It's from a close that's declared lost.
   | after_undeclared_gap(time.Date)  // Nobody knows which close it's from.
   | blank_change  // Its cell is blank though the close seems to have moved, so it may be lost.
@@ -35,6 +36,11 @@ pub fn Link.lacks_a_split_rounding(self) -> Bool {
     and due.any(step => step is :split(split) and split.rounding is :undeclared)
 }
 
+pub fn Link.lacks_a_dividend_rounding(self) -> Bool {
+  self is :adjusted(due)
+    and due.any(step => step is :dividend(dividend) and dividend.lacks_a_rounding())
+}
+
 // Returns the price that the day's change is measured from, or none if there's no such price.
 pub fn Link.base(self, previous_close: Sixteenths) -> Sixteenths? {
   claim if self is :follows { result == previous_close }
@@ -54,8 +60,12 @@ pub fn Link.base(self, previous_close: Sixteenths) -> Sixteenths? {
 
       base
     }
-    :first | :after_split_rounding | :after_missing(_) | :after_undeclared_gap(_) | :blank_change =>
-      none
+    :first
+      | :after_split_rounding
+      | :after_dividend_rounding
+      | :after_missing(_)
+      | :after_undeclared_gap(_)
+      | :blank_change => none
   }
 }
 

@@ -497,6 +497,45 @@ test "a close that a dividend leaves at zero or less fits nothing" with scenario
   })
 }
 
+test "without a rounding, repairs go ahead only across a dividend of whole eighths" with scenarios {
+  text = header + """
+    1962-05-21,Acme,20,19 1/2,19 3/4,+1/4
+    1962-05-22,Acme,20 1/4,19 3/4,20,+1/4
+    1962-05-23,Acme,20 3/4,19 3/4,20 3/8,+3/4
+    1962-05-24,Acme,21,20 1/4,20 7/8,+1/2
+    1962-05-21,Zinc,20,19 1/2,19 3/4,+1/4
+    1962-05-22,Zinc,20 1/4,19 3/4,20,+1/4
+    1962-05-23,Zinc,20 3/4,19 3/4,20 5/8,+3/4
+    1962-05-24,Zinc,21,20 1/4,20 7/8,+1/2
+    """
+  with_table(text, () => {
+    declared = "1962-05-23,Acme,{each("0.30", "5/16")},\n1962-05-23,Zinc,3/8,"
+    expect run_with_dividends(declared) == CommandResult {
+      exit_code: 1,
+      stdout: "8 rows for 2 shares: 5 as transcribed, 1 repaired, 2 for review\n",
+    }
+
+    expect saved_cells("prices.csv")[2][8] == "unchecked: the dividend has no declared rounding"
+    expect read_file("out/review.txt") == """
+      Acme, 1962-05-22 to 1962-05-23
+         line  date        high    low     close   change
+            2  1962-05-21  20      19 1/2  19 3/4  +1/4
+      >     3  1962-05-22  20 1/4  19 3/4  20      +1/4    doesn't agree across a dividend with no declared rounding
+      >     4  1962-05-23  20 3/4  19 3/4  20 3/8  +3/4    doesn't agree across a dividend with no declared rounding; change unchecked: the dividend has no declared rounding
+            5  1962-05-24  21      20 1/4  20 7/8  +1/2
+
+
+      """
+  })
+}
+
+test "figures that agree exactly across a dividend need no rounding" with scenarios {
+  with_table(ex_dividend.replace("+1/8", "+3/16"), () => {
+    expect run_with_dividends("1962-05-23,Acme,5/16,").exit_code == 0
+    expect saved_cells("prices.csv")[2][8] == "previous close less 0.3125"
+  })
+}
+
 test "the options narrow what counts as a repair" with scenarios {
   with_table(repairable, () => {
     expect run_command("{command} {each("--max-swaps 0", "--review-cost 1")}").stdout

@@ -16,6 +16,7 @@ table explanation(doubt: Doubt) -> Str {
   :beside_unexplained => "next to an unexplained day"
   :beside_gap         => "doesn't agree across an undeclared gap"
   :beside_split       => "doesn't agree across a split with no declared rounding"
+  :beside_dividend    => "doesn't agree across a dividend with no declared rounding"
   :beside_blank       => "doesn't agree across a blank change"
 }
 
@@ -101,8 +102,11 @@ fn remarks(row: Row, link: Link, verdict: Verdict) -> List<Text> {
   match link {
     :first | :follows => {}
     :adjusted(_) => found.push("change is from the {reports.change_from(link)}")
-    :after_split_rounding | :after_missing(_) | :after_undeclared_gap(_) | :blank_change =>
-      found.push("change {reports.change_from(link)}")
+    :after_split_rounding
+      | :after_dividend_rounding
+      | :after_missing(_)
+      | :after_undeclared_gap(_)
+      | :blank_change => found.push("change {reports.change_from(link)}")
   }
 
   found

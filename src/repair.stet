@@ -74,7 +74,7 @@ spec fn History.is_right(self, issues: Set<time.Date>, rules: Rules) -> Bool {
 }
 
 // This holds of any true transcription, even one that has lost some of its changes. Its figures
-// needn't agree across a gap, declared or not, a split with no declared rounding or a blank change.
+// needn't agree across a gap, declared or not, a rounding that isn't declared or a blank change.
 spec fn could_be_true(share: Share, issues: Set<time.Date>, rules: Rules) -> Bool {
   opaque
   share.rows.all(row => is_sound(row)) and every at in 1..share.rows.size {
@@ -83,6 +83,7 @@ spec fn could_be_true(share: Share, issues: Set<time.Date>, rules: Rules) -> Boo
     due = steps_between(share.name, previous, row, rules)
     agree_across(previous, due, row)
       or lacks_a_split_rounding(due)
+      or lacks_a_dividend_rounding(due)
       or has_gap(share.name, previous, row, issues, rules)
       or lacks_a_change(row)
   }
@@ -113,6 +114,15 @@ spec fn steps_between(name: Str, previous: Row, row: Row, rules: Rules) -> [Adju
 
 spec fn lacks_a_split_rounding(due: [Adjustment]) -> Bool {
   any step in due { step is :split(split) and split.rounding is :undeclared }
+}
+
+// One has a blank rounding, and isn't a whole number of eighths.
+spec fn lacks_a_dividend_rounding(due: [Adjustment]) -> Bool {
+  any step in due {
+    step is :dividend(dividend)
+      and dividend.rounding is :undeclared
+      and dividend.amount.units % 125_000 != 0
+  }
 }
 
 spec fn has_gap(name: Str, previous: Row, row: Row, issues: Set<time.Date>, rules: Rules) -> Bool {
@@ -253,6 +263,8 @@ pub spec fn is_link_to(
       and calendar.may_have_traded(issues, rules.gaps, share.name, day)
   } else if not agrees and lacks_a_split_rounding(due) {
     link is :after_split_rounding
+  } else if not agrees and lacks_a_dividend_rounding(due) {
+    link is :after_dividend_rounding
   } else if not agrees and lacks_a_change(row) {
     link is :blank_change
   } else {
@@ -289,6 +301,7 @@ fn link_to(share: Share, at: Size, trading_days: Calendar, rules: Rules) -> Link
     :missing(day) => return :after_missing(day)
     :undeclared(day) => :after_undeclared_gap(day)
     :nothing if direct.lacks_a_split_rounding() => :after_split_rounding
+    :nothing if direct.lacks_a_dividend_rounding() => :after_dividend_rounding
     :nothing if row.cells.change.trim().is_empty() => :blank_change
     :nothing => return direct
   }

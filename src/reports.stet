@@ -41,6 +41,7 @@ pub fn change_from(link: Link) -> Text {
     :after_missing(day) => "unchecked: {day} is missing"
     :after_undeclared_gap(day) => "unchecked: nothing is declared for {day}"
     :after_split_rounding => "unchecked: the split has no declared rounding"
+    :after_dividend_rounding => "unchecked: the dividend has no declared rounding"
     :blank_change => "unchecked: the change is blank"
     :follows => "previous close"
     :adjusted(due) => {

@@ -38,8 +38,12 @@ fn may_follow(previous: Pick, link: Link, pick: Pick) -> Bool {
   before = previous.figures else return true
   today = pick.figures else return true
   match link {
-    :first | :after_split_rounding | :after_missing(_) | :after_undeclared_gap(_) | :blank_change =>
-      true
+    :first
+      | :after_split_rounding
+      | :after_dividend_rounding
+      | :after_missing(_)
+      | :after_undeclared_gap(_)
+      | :blank_change => true
     :follows => today.close == before.close + today.change
     :adjusted(_) => today.close == (before.close + 1) / 2 + today.change  // It's `halving`.
   }

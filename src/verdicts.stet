@@ -14,6 +14,7 @@ pub type Doubt =
   | beside_unexplained  // It can't be checked against its neighbor, and may be the one at fault.
   | beside_gap          // Either a figure is misread, or a day's trading is lost.
   | beside_split        // Either a figure is misread, or the paper rounded the adjusted close.
+  | beside_dividend     // Either a figure is misread, or the paper rounded the reduced close.
   | beside_blank        // Either a close is misread, or the scanner lost the change.
 
 // A day in review keeps the values that the cheapest repairs would give it.
@@ -37,6 +38,7 @@ pub spec fn Doubt.applies(self, series: Series, at: Int) -> Bool {
       or (next_link is :follows | :adjusted(_) and series.may_set_aside(at + 1))
     :beside_gap => link is :after_undeclared_gap(_) or next_link is :after_undeclared_gap(_)
     :beside_split => link is :after_split_rounding or next_link is :after_split_rounding
+    :beside_dividend => link is :after_dividend_rounding or next_link is :after_dividend_rounding
     :beside_blank => link is :blank_change or next_link is :blank_change
   }
 }
@@ -59,7 +61,8 @@ pub spec fn Verdict.is_right(self, series: Series, at: Int) -> Bool {
 }
 
 pub spec fn Verdict.is_left_alone(self) -> Bool {
-  @status() is :ok or self is :review(:beside_gap | :beside_split | :beside_blank, _)
+  @status() is :ok
+    or self is :review(:beside_gap | :beside_split | :beside_dividend | :beside_blank, _)
 }
 
 // Returns a verdict for each of a share's days, which are in order of date.
@@ -97,10 +100,13 @@ pub fn judge(days: [Day], review_cost: ReviewCost) -> List<Verdict> {
     }
   }
 
-  // Two days that can't be checked across a split, an undeclared gap or a blank change both go
-  // without prices.
+  // Two days that can't be checked across a split, a dividend, an undeclared gap or a blank change
+  // both go without prices.
   claim every at in 1..days.size {
-    if days[at].link is :after_split_rounding | :after_undeclared_gap(_) | :blank_change {
+    if days[at].link is :after_split_rounding
+        | :after_dividend_rounding
+        | :after_undeclared_gap(_)
+        | :blank_change {
       result[at - 1] is :review(_, _) and result[at] is :review(_, _)
     }
   }
@@ -170,6 +176,7 @@ fn doubt_about(days: [Day], findings: [Finding], at: Size) -> Doubt? {
   this_and_next = days[at..min(at + 2, days.size)]
   if this_and_next.any(day => day.link is :after_undeclared_gap(_)) { return :beside_gap }
   if this_and_next.any(day => day.link is :after_split_rounding) { return :beside_split }
+  if this_and_next.any(day => day.link is :after_dividend_rounding) { return :beside_dividend }
   if this_and_next.any(day => day.link is :blank_change) { return :beside_blank }
 
   follows_one = at > 0 and days[at].link.is_checked() and findings[at - 1].is_set_aside

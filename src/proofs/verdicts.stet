@@ -16,6 +16,7 @@ spec fn is_found(doubt: Doubt, days: [Day], findings: [Finding], at: Int) -> Boo
       or (next_link.is_checked() and (findings.get(at + 1)?.is_set_aside else false))
     :beside_gap => link is :after_undeclared_gap(_) or next_link is :after_undeclared_gap(_)
     :beside_split => link is :after_split_rounding or next_link is :after_split_rounding
+    :beside_dividend => link is :after_dividend_rounding or next_link is :after_dividend_rounding
     :beside_blank => link is :blank_change or next_link is :blank_change
   }
 }
@@ -123,7 +124,10 @@ spec fn keeps_the_rules(series: Series, verdicts: [Verdict], at: Int) -> Bool {
     return false
   }
 
-  is_doubted = day.link is :after_split_rounding | :after_undeclared_gap(_) | :blank_change
+  is_doubted = day.link is :after_split_rounding
+      | :after_dividend_rounding
+      | :after_undeclared_gap(_)
+      | :blank_change
     or (day.link.is_checked()
       and (before is :review(:unexplained, _) or verdict is :review(:unexplained, _)))
   if is_doubted { before is :review(_, _) and verdict is :review(_, _) } else { true }
