@@ -536,6 +536,62 @@ test "figures that agree exactly across a dividend need no rounding" with scenar
   })
 }
 
+test "misreadings are repaired across a dividend, and its mark is no repair" with scenarios {
+  text = header + """
+    1962-05-22,Acme,20 1/4,19 3/4,20,+1/4
+    1962-05-23,Acme,20 3/4,19 3/4,20 5/8,x+3/4
+    1962-05-24,Acme,21,20 1/4,20 7/8,+1/2
+    1962-05-22,Zinc,20 1/4,19 3/4,20,+1/4
+    1962-05-23,Zinc,20,19 3/4,19 7/8,X +l/8
+    """
+  with_table(text, () => {
+    expect run_with_dividends("1962-05-23,Acme,0.30,down 1/8\n1962-05-23,Zinc,.3,up 1/8")
+      == CommandResult {
+        stdout: "5 rows for 2 shares: 3 as transcribed, 2 repaired, 0 for review\n",
+      }
+
+    expect saved_cells("repairs.csv").map(row => row[2..].join(","))
+      == ["Acme,close,20 5/8,20 3/8,20.375,2", "Zinc,change,X +l/8,+1/8,0.125,1"]
+  })
+}
+
+test "a dividend comes before a split on its date, and after an earlier one" with scenarios {
+  text = header + """
+    1962-05-25,Acme,41 1/2,40 1/2,41,+1/4
+    1962-05-28,Acme,20 1/2,20,20 1/4,x+1/4
+    1962-05-25,Zinc,41 1/2,40 1/2,41,+1/4
+    1962-05-28,Zinc,20,19 1/2,19 3/4,x+1/4
+    """
+  with_table(text, () => {
+    write_file("splits", "date,share,new,old\n1962-05-28,Acme,2,1\n1962-05-26,Zinc,2,1\n")
+    expect run_with_dividends("1962-05-28,Acme,1,\n1962-05-28,Zinc,1,", "--splits splits")
+      == CommandResult {
+        stdout: "4 rows for 2 shares: 4 as transcribed, 0 repaired, 0 for review\n",
+      }
+  })
+}
+
+test "a mark alone is a blank change, and a dividend counts there and across a gap" with scenarios {
+  text = header + """
+    1962-05-29,Acme,20 1/4,19 3/4,20,+1/4
+    1962-05-31,Acme,19 3/4,19 1/4,19 1/2,x
+    1962-05-28,Zinc,20 1/4,19 3/4,19 7/8,+1/4
+    1962-05-29,Zinc,19 3/4,19 1/4,19 5/8,x
+    """
+  with_table(text, () => {
+    expect run_with_dividends("1962-05-30,Acme,0.50,\n1962-05-29,Zinc,0.50,") == CommandResult {
+      exit_code: 1,
+      stdout: "4 rows for 2 shares: 2 as transcribed, 0 repaired, 2 for review\n",
+    }
+
+    rows = saved_rows("prices.csv")
+    expect rows[1].ends_with(
+      ",ok,19.75,19.25,19.5,0,previous close less 0.5,19 3/4,19 1/4,19 1/2,x"
+    )
+    expect rows[3].contains(",review,,,,,unchecked: the change is blank,")
+  })
+}
+
 test "the options narrow what counts as a repair" with scenarios {
   with_table(repairable, () => {
     expect run_command("{command} {each("--max-swaps 0", "--review-cost 1")}").stdout

@@ -114,7 +114,7 @@ fn remarks(row: Row, link: Link, verdict: Verdict) -> List<Text> {
 
 // Returns none if there's nothing to say beyond what was transcribed.
 fn suggestion(column: Column, cell: Str, values: [Sixteenths]) -> Text? {
-  transcribed = figures.parse(cell, column.notation)
+  transcribed = readings.as_transcribed(cell, column.notation)
   if values.any(value => value != transcribed) {
     choices = values.map(value => figures.printed(value, column.notation))
     return "{column.name} may be {choices.join(" or ")}"

@@ -82,9 +82,22 @@ pub spec fn is_explained(
 // Spaces around a cell are ignored, and a run of them counts as one.
 pub fn tidied(cell: Str) -> Text { cell.words().list().join(" ") }
 
+// A change may begin with an `x`, which marks the first day of trading without a dividend.
+pub fn is_marked(change: Str) -> Bool { change.trim().get(0) is some('x' | 'X') }
+
+pub fn unmarked(change: Str) -> Str {
+  if is_marked(change) { change.trim()[1..] } else { change }
+}
+
+// Returns the part of a cell that confusions apply to. A mark is left out, so that none can alter
+// it. Nor can one make a mark, since no figure has an `x`.
+pub fn figure_text(cell: Str, notation: Notation) -> Text {
+  tidied(if notation is :change { unmarked(cell) } else { cell })
+}
+
 // Returns what the cell says if nothing in it was misread.
 pub fn as_transcribed(cell: Str, notation: Notation) -> Sixteenths? {
-  figures.parse(tidied(cell), notation)
+  figures.parse(figure_text(cell, notation), notation)
 }
 
 pub spec fn says(cell: Str, notation: Notation, value: Sixteenths) -> Bool {
@@ -100,12 +113,12 @@ pub fn of_cell(
 ) -> List<Reading> {
   claim is_ranked(result)
   claim every reading in result {
-    is_explained(reading, tidied(cell), notation, confusions, max_swaps)
+    is_explained(reading, figure_text(cell, notation), notation, confusions, max_swaps)
   }
 
   // No spelling that's short enough to be a figure is missed, or given too high a cost.
   claim every spelling: Spelling {
-    if spelling.explains([], tidied(cell), confusions, max_swaps)
+    if spelling.explains([], figure_text(cell, notation), confusions, max_swaps)
         and spelling.text.size <= 48
         and spelling.value(notation) is some(value) {
       any reading in result { reading.value == value and reading.cost <= spelling.cost() }
@@ -118,7 +131,7 @@ pub fn of_cell(
     (reading.cost == 0) == (as_transcribed(cell, notation) == reading.value)
   }
 
-  text = tidied(cell)
+  text = figure_text(cell, notation)
   var search = Search { cell: text, notation, confusions, max_swaps, cheapest: Map() }
   search.respell("", text, 0, max_swaps, proof_only([]))
   search.cheapest

@@ -97,3 +97,24 @@ test "spaces don't change what a cell says" {
   notation = each(Notation.all)
   expect as_transcribed(cell, notation) == figures.parse(cell, notation)
 }
+
+test "a change's mark costs nothing, and the rest is read as any change is" {
+  mark = each("x", "X", " x ", "X\t")
+  rest = each("", "+3/8", "-l/8", "3", "unch", "...", "#")
+  confusions = [confusion("3", "5", 2), confusion("l", "1", 1), confusion("", "-", 1)]
+  expect of_cell("{mark}{rest}", :change, confusions, 1) == of_cell(rest, :change, confusions, 1)
+  expect as_transcribed("{mark}{rest}", :change) == as_transcribed(rest, :change)
+}
+
+test "there's only one mark, and only at the start of a change" {
+  expect as_transcribed(each("xx", "xX+1", "x x 1", "+x1", "+1x", "×1"), :change) is none
+  expect as_transcribed("x20", :price) is none
+}
+
+test "no confusion makes, alters or removes a mark" {
+  expect listed("k+1/8", :change, [confusion("k", "x", 1)], 2) == ""
+  expect listed("'x+1/8", :change, [confusion("'", "", 1)], 2) == ""
+  expect listed("x1/8", :change, [confusion("x", "-", 1), confusion("x1", "3", 1)], 2)
+    == "+1/8 at 0"
+  expect listed("x", :change, [confusion("x", "1", 1), confusion("x", "", 1)], 2) == "0 at 0"
+}

@@ -98,9 +98,14 @@ spec fn is_sound(row: Row) -> Bool {
     and low <= close <= high
 }
 
-// The change's cell is empty, or has only spaces.
+// The change's cell has nothing but spaces and a mark.
 spec fn lacks_a_change(row: Row) -> Bool {
-  every byte in row.cells.change.bytes { byte.is_space() }
+  every at, byte in row.cells.change.bytes { byte.is_space() or is_mark_at(row.cells.change, at) }
+}
+
+// There's an `x` or an `X` there, with only spaces before it.
+spec fn is_mark_at(change: [u8], at: Int) -> Bool {
+  change.get(at) is some('x' | 'X') and every before in 0..at { change[before].is_space() }
 }
 
 spec fn steps_between(name: Str, previous: Row, row: Row, rules: Rules) -> [Adjustment] {
@@ -302,13 +307,19 @@ fn link_to(share: Share, at: Size, trading_days: Calendar, rules: Rules) -> Link
     :undeclared(day) => :after_undeclared_gap(day)
     :nothing if direct.lacks_a_split_rounding() => :after_split_rounding
     :nothing if direct.lacks_a_dividend_rounding() => :after_dividend_rounding
-    :nothing if row.cells.change.trim().is_empty() => :blank_change
+    :nothing if has_blank_change(row) => :blank_change
     :nothing => return direct
   }
 
   // A lost day, the paper's rounding and a lost change can't be told from a misreading, so they're
   // only checked across if that needs no repair.
   if agree_as_transcribed(previous, direct, row) { direct } else { in_doubt }
+}
+
+fn has_blank_change(row: Row) -> Bool {
+  claim result == lacks_a_change(row)
+
+  readings.unmarked(row.cells.change).trim().is_empty()
 }
 
 fn agree_as_transcribed(previous: Row, link: Link, row: Row) -> Bool {
