@@ -75,8 +75,8 @@ pub fn exact(amount: Sixteenths) -> Exact {
 // Writes an amount as a decimal, such as "45.375" or "-2".
 pub fn decimal(amount: Sixteenths) -> Text { exact(amount).text().without_trailing_zeros() }
 
-// Writes an amount as a newspaper would, such as "45 3/8" or "+1/16".
-pub fn printed(amount: Sixteenths, notation: Notation) -> Text {
+// Writes a number of sixteenths as a newspaper would, such as "45 3/8" or "+1/16".
+pub fn printed(amount: Int, notation: Notation) -> Text {
   if amount == 0 { return "0" }
 
   sign = if amount < 0 { "-" } else if notation is :change { "+" } else { "" }

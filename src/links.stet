@@ -11,6 +11,7 @@ pub type Link =
   | after_dividend_rounding  // It's from that close less dividends, rounded nobody knows how.
   | after_missing(time.Date)  // It's from a close that's declared lost.
   | after_undeclared_gap(time.Date)  // Nobody knows which close it's from.
+  | after_undeclared_dividend(implied: Int?)  // It's marked, and may imply this many sixteenths.
   | blank_change  // Its cell is blank though the close seems to have moved, so it may be lost.
 
 // Returns the link between two of a share's lines, if it had no trades in between.
@@ -30,6 +31,10 @@ pub spec fn is_direct(link: Link, due: [Adjustment]) -> Bool {
 }
 
 pub fn Link.is_checked(self) -> Bool { self is :follows | :adjusted(_) }
+
+pub fn Link.has_a_dividend(self) -> Bool {
+  self is :adjusted(due) and due.any(step => step is :dividend(_))
+}
 
 pub fn Link.lacks_a_split_rounding(self) -> Bool {
   self is :adjusted(due)
@@ -65,6 +70,7 @@ pub fn Link.base(self, previous_close: Sixteenths) -> Sixteenths? {
       | :after_dividend_rounding
       | :after_missing(_)
       | :after_undeclared_gap(_)
+      | :after_undeclared_dividend(_)
       | :blank_change => none
   }
 }

@@ -592,6 +592,91 @@ test "a mark alone is a blank change, and a dividend counts there and across a g
   })
 }
 
+test "a mark with no declared dividend goes to review, unless the figures agree" with scenarios {
+  text = ex_dividend.replace("+1/8", "x+1/8") + "\n" + """
+    1962-05-21,Zinc,20 1/4,19 3/4,20,+1/4
+    1962-05-22,Zinc,20 3/4,20,20 5/8,+5/8
+    1962-05-23,Zinc,21,20 1/4,20 1/2,x-1/8
+    1962-05-24,Zinc,21 1/4,20 1/2,21,+1/2
+    """
+  with_table(text, () => {
+    write_file("confusions", "scanned,printed,cost\n3,5,2\n5,3,2\nl,1,1\nx,,1\n")
+    expect run_command(command) == CommandResult {
+      exit_code: 1,
+      stdout: "8 rows for 2 shares: 6 as transcribed, 0 repaired, 2 for review\n",
+    }
+
+    rows = saved_rows("prices.csv")
+    expect rows[2].contains(",review,,,,,unchecked: no dividend is declared,")
+    expect rows[6].contains(",ok,21,20.25,20.5,-0.125,previous close,")
+    expect read_file("out/review.txt") == """
+      Acme, 1962-05-22 to 1962-05-23
+         line  date        high    low     close   change
+            2  1962-05-21  20 1/4  19 3/4  20      +1/4
+      >     3  1962-05-22  20 3/4  20      20 5/8  +5/8    doesn't agree across an undeclared dividend
+      >     4  1962-05-23  21      20 1/4  20 1/2  x+1/8   doesn't agree across an undeclared dividend; change unchecked: no dividend is declared; the figures imply a dividend of 1/4
+            5  1962-05-24  21 1/4  20 1/2  21      +1/2
+
+
+      """
+  })
+}
+
+// Returns the amount that review.txt says the figures imply.
+fn implied_amount() -> Text? {
+  review = read_file("out/review.txt") else panic("review.txt wasn't saved")
+  (_, amount) = review.cut_text("the figures imply a dividend of ")
+  copy (try amount).trim()
+}
+
+test "no dividend is implied by a rise, a blank, an unreadable figure or a split" with scenarios {
+  (previous_close, close_and_change, split) = each(
+    ("20", "20 1/2,x+1/4", ""),
+    ("20", "19 3/4,x ", ""),
+    ("2l", "20,x+1/4", ""),
+    ("20", "l9,x+1/4", ""),
+    ("20", "20,x+l/4", ""),
+    ("40", "20,x+1/4", "1962-05-23,Acme,2,1,up 1/8\n"),
+  )
+  text = "1962-05-22,Acme,40,19,{previous_close},0\n1962-05-23,Acme,21,19,{close_and_change}\n"
+  with_table(header + text, () => {
+    write_file("splits", "date,share,new,old,rounding\n{split}")
+    expect run_with_threes_and_fives("--splits splits").stdout
+      == "2 rows for 1 share: 0 as transcribed, 0 repaired, 2 for review\n"
+    expect saved_cells("prices.csv")[1][8] == "unchecked: no dividend is declared"
+    expect implied_amount() is none
+  })
+}
+
+test "one is implied by a printed sign for no change, and may be over a billion" with scenarios {
+  (change, amount) = each(("x...", "999999998"), ("x+999999999 1/16", "1999999997 1/16"))
+  text = "1962-05-22,Acme,999999999,1,999999999,0\n1962-05-23,Acme,1,1,1,{change}\n"
+  with_table(header + text, () => {
+    expect run_command(command).exit_code == 1
+    expect implied_amount() == amount
+  })
+}
+
+test "of several reasons to leave a change unchecked, the first is given" with scenarios {
+  lines = [14, 16, 18, 21, 22, 23, 24].map(day => "1962-05-{day},Acme,30,10,{day},x\n")
+  with_table(header + lines.join(""), () => {
+    write_file("gaps", "date,reason\n1962-05-15,missing\n")
+    splits = [14, 16, 18, 21].map(day => "1962-05-{day},Acme,2,1\n")
+    write_file("splits", "date,share,new,old\n{splits.join("")}")
+    declared = [14, 16, 21, 22].map(day => "1962-05-{day},Acme,0.3,\n").join("")
+    _ = run_with_dividends("{declared}1962-05-24,Acme,1/4,", "--splits splits --gaps gaps")
+    expect saved_cells("prices.csv").map(row => row[8]) == [
+      "unchecked: first day",
+      "unchecked: 1962-05-15 is missing",
+      "unchecked: nothing is declared for 1962-05-17",
+      "unchecked: the split has no declared rounding",
+      "unchecked: the dividend has no declared rounding",
+      "unchecked: no dividend is declared",
+      "unchecked: the change is blank",
+    ]
+  })
+}
+
 test "the options narrow what counts as a repair" with scenarios {
   with_table(repairable, () => {
     expect run_command("{command} {each("--max-swaps 0", "--review-cost 1")}").stdout

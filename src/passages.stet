@@ -17,6 +17,7 @@ table explanation(doubt: Doubt) -> Str {
   :beside_gap         => "doesn't agree across an undeclared gap"
   :beside_split       => "doesn't agree across a split with no declared rounding"
   :beside_dividend    => "doesn't agree across a dividend with no declared rounding"
+  :beside_mark        => "doesn't agree across an undeclared dividend"
   :beside_blank       => "doesn't agree across a blank change"
 }
 
@@ -106,7 +107,12 @@ fn remarks(row: Row, link: Link, verdict: Verdict) -> List<Text> {
       | :after_dividend_rounding
       | :after_missing(_)
       | :after_undeclared_gap(_)
+      | :after_undeclared_dividend(_)
       | :blank_change => found.push("change {reports.change_from(link)}")
+  }
+
+  if link is :after_undeclared_dividend(some(implied)) {
+    found.push("the figures imply a dividend of {figures.printed(implied, :price)}")
   }
 
   found

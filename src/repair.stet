@@ -74,7 +74,8 @@ spec fn History.is_right(self, issues: Set<time.Date>, rules: Rules) -> Bool {
 }
 
 // This holds of any true transcription, even one that has lost some of its changes. Its figures
-// needn't agree across a gap, declared or not, a rounding that isn't declared or a blank change.
+// needn't agree across a gap, declared or not, a rounding that isn't declared, a marked day with no
+// declared dividend or a blank change.
 spec fn could_be_true(share: Share, issues: Set<time.Date>, rules: Rules) -> Bool {
   opaque
   share.rows.all(row => is_sound(row)) and every at in 1..share.rows.size {
@@ -85,6 +86,7 @@ spec fn could_be_true(share: Share, issues: Set<time.Date>, rules: Rules) -> Boo
       or lacks_a_split_rounding(due)
       or lacks_a_dividend_rounding(due)
       or has_gap(share.name, previous, row, issues, rules)
+      or lacks_a_dividend(due, row)
       or lacks_a_change(row)
   }
 }
@@ -128,6 +130,12 @@ spec fn lacks_a_dividend_rounding(due: [Adjustment]) -> Bool {
       and dividend.rounding is :undeclared
       and dividend.amount.units % 125_000 != 0
   }
+}
+
+// The change is marked, and no dividend is declared since the line before.
+spec fn lacks_a_dividend(due: [Adjustment], row: Row) -> Bool {
+  (any at in 0..row.cells.change.size { is_mark_at(row.cells.change, at) })
+    and every step in due { step is :split(_) }
 }
 
 spec fn has_gap(name: Str, previous: Row, row: Row, issues: Set<time.Date>, rules: Rules) -> Bool {
@@ -270,6 +278,8 @@ pub spec fn is_link_to(
     link is :after_split_rounding
   } else if not agrees and lacks_a_dividend_rounding(due) {
     link is :after_dividend_rounding
+  } else if not agrees and lacks_a_dividend(due, row) {
+    link is :after_undeclared_dividend(amount) and is_implied(amount, previous, due, row)
   } else if not agrees and lacks_a_change(row) {
     link is :blank_change
   } else {
@@ -284,6 +294,21 @@ pub spec fn agree_across(previous: Row, due: [Adjustment], row: Row) -> Bool {
     and readings.as_transcribed(row.cells.change, :change) is some(change)
     and links.adjusted_in_turn(previous_close, due) is some(base)
     and base + change == close
+}
+
+// It's the previous close plus the change, less the close, all as transcribed. There's none if that
+// isn't above zero, the change is blank, a figure can't be read or a split lies between.
+spec fn is_implied(amount: Int?, previous: Row, due: [Adjustment], row: Row) -> Bool {
+  if readings.as_transcribed(previous.cells.close, :price) is some(previous_close)
+      and readings.as_transcribed(row.cells.close, :price) is some(close)
+      and readings.as_transcribed(row.cells.change, :change) is some(change)
+      and previous_close + change > close
+      and not lacks_a_change(row)
+      and not due.any(step => step is :split(_)) {
+    amount is some(sixteenths) and sixteenths == previous_close + change - close
+  } else {
+    amount is none
+  }
 }
 
 fn link_to(share: Share, at: Size, trading_days: Calendar, rules: Rules) -> Link {
@@ -307,12 +332,14 @@ fn link_to(share: Share, at: Size, trading_days: Calendar, rules: Rules) -> Link
     :undeclared(day) => :after_undeclared_gap(day)
     :nothing if direct.lacks_a_split_rounding() => :after_split_rounding
     :nothing if direct.lacks_a_dividend_rounding() => :after_dividend_rounding
+    :nothing if readings.is_marked(row.cells.change) and not direct.has_a_dividend() =>
+      :after_undeclared_dividend(implied_dividend(previous, direct, row))
     :nothing if has_blank_change(row) => :blank_change
     :nothing => return direct
   }
 
-  // A lost day, the paper's rounding and a lost change can't be told from a misreading, so they're
-  // only checked across if that needs no repair.
+  // A lost day, the paper's rounding, an unknown dividend and a lost change can't be told from a
+  // misreading, so they're only checked across if that needs no repair.
   if agree_as_transcribed(previous, direct, row) { direct } else { in_doubt }
 }
 
@@ -330,6 +357,17 @@ fn agree_as_transcribed(previous: Row, link: Link, row: Row) -> Bool {
   close = readings.as_transcribed(row.cells.close, :price) else return false
   change = readings.as_transcribed(row.cells.change, :change) else return false
   link.base(previous_close) is some(base) and close == base + change
+}
+
+// Returns the dividend, in sixteenths, that would make the figures agree as transcribed.
+fn implied_dividend(previous: Row, link: Link, row: Row) -> Int? {
+  if link is not :follows or has_blank_change(row) { return none }
+
+  previous_close = try readings.as_transcribed(previous.cells.close, :price)
+  close = try readings.as_transcribed(row.cells.close, :price)
+  change = try readings.as_transcribed(row.cells.change, :change)
+  amount = previous_close + change - close
+  if amount > 0 { amount } else { none }
 }
 
 // The same few texts come up again and again, so each one's readings are worked out once.

@@ -42,6 +42,7 @@ pub fn change_from(link: Link) -> Text {
     :after_undeclared_gap(day) => "unchecked: nothing is declared for {day}"
     :after_split_rounding => "unchecked: the split has no declared rounding"
     :after_dividend_rounding => "unchecked: the dividend has no declared rounding"
+    :after_undeclared_dividend(_) => "unchecked: no dividend is declared"
     :blank_change => "unchecked: the change is blank"
     :follows => "previous close"
     :adjusted(due) => {

@@ -43,6 +43,7 @@ fn may_follow(previous: Pick, link: Link, pick: Pick) -> Bool {
       | :after_dividend_rounding
       | :after_missing(_)
       | :after_undeclared_gap(_)
+      | :after_undeclared_dividend(_)
       | :blank_change => true
     :follows => today.close == before.close + today.change
     :adjusted(_) => today.close == (before.close + 1) / 2 + today.change  // It's `halving`.

@@ -15,6 +15,7 @@ pub type Doubt =
   | beside_gap          // Either a figure is misread, or a day's trading is lost.
   | beside_split        // Either a figure is misread, or the paper rounded the adjusted close.
   | beside_dividend     // Either a figure is misread, or the paper rounded the reduced close.
+  | beside_mark         // Either a figure is misread, or a dividend hasn't been declared.
   | beside_blank        // Either a close is misread, or the scanner lost the change.
 
 // A day in review keeps the values that the cheapest repairs would give it.
@@ -39,6 +40,8 @@ pub spec fn Doubt.applies(self, series: Series, at: Int) -> Bool {
     :beside_gap => link is :after_undeclared_gap(_) or next_link is :after_undeclared_gap(_)
     :beside_split => link is :after_split_rounding or next_link is :after_split_rounding
     :beside_dividend => link is :after_dividend_rounding or next_link is :after_dividend_rounding
+    :beside_mark =>
+      link is :after_undeclared_dividend(_) or next_link is :after_undeclared_dividend(_)
     :beside_blank => link is :blank_change or next_link is :blank_change
   }
 }
@@ -62,7 +65,8 @@ pub spec fn Verdict.is_right(self, series: Series, at: Int) -> Bool {
 
 pub spec fn Verdict.is_left_alone(self) -> Bool {
   @status() is :ok
-    or self is :review(:beside_gap | :beside_split | :beside_dividend | :beside_blank, _)
+    or self
+      is :review(:beside_gap | :beside_split | :beside_dividend | :beside_mark | :beside_blank, _)
 }
 
 // Returns a verdict for each of a share's days, which are in order of date.
@@ -106,6 +110,7 @@ pub fn judge(days: [Day], review_cost: ReviewCost) -> List<Verdict> {
     if days[at].link is :after_split_rounding
         | :after_dividend_rounding
         | :after_undeclared_gap(_)
+        | :after_undeclared_dividend(_)
         | :blank_change {
       result[at - 1] is :review(_, _) and result[at] is :review(_, _)
     }
@@ -177,6 +182,7 @@ fn doubt_about(days: [Day], findings: [Finding], at: Size) -> Doubt? {
   if this_and_next.any(day => day.link is :after_undeclared_gap(_)) { return :beside_gap }
   if this_and_next.any(day => day.link is :after_split_rounding) { return :beside_split }
   if this_and_next.any(day => day.link is :after_dividend_rounding) { return :beside_dividend }
+  if this_and_next.any(day => day.link is :after_undeclared_dividend(_)) { return :beside_mark }
   if this_and_next.any(day => day.link is :blank_change) { return :beside_blank }
 
   follows_one = at > 0 and days[at].link.is_checked() and findings[at - 1].is_set_aside

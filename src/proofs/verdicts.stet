@@ -17,6 +17,8 @@ spec fn is_found(doubt: Doubt, days: [Day], findings: [Finding], at: Int) -> Boo
     :beside_gap => link is :after_undeclared_gap(_) or next_link is :after_undeclared_gap(_)
     :beside_split => link is :after_split_rounding or next_link is :after_split_rounding
     :beside_dividend => link is :after_dividend_rounding or next_link is :after_dividend_rounding
+    :beside_mark =>
+      link is :after_undeclared_dividend(_) or next_link is :after_undeclared_dividend(_)
     :beside_blank => link is :blank_change or next_link is :blank_change
   }
 }
@@ -127,6 +129,7 @@ spec fn keeps_the_rules(series: Series, verdicts: [Verdict], at: Int) -> Bool {
   is_doubted = day.link is :after_split_rounding
       | :after_dividend_rounding
       | :after_undeclared_gap(_)
+      | :after_undeclared_dividend(_)
       | :blank_change
     or (day.link.is_checked()
       and (before is :review(:unexplained, _) or verdict is :review(:unexplained, _)))
