@@ -2,7 +2,7 @@
 import time
 import ./dividends { Dividend }
 import ./figures { Sixteenths }
-import ./splits { Split }
+import ./splits { Rounding, Split }
 
 pub type Adjustment = dividend(Dividend) | split(Split)
 
@@ -85,4 +85,43 @@ fn merged(due_dividends: [Dividend], due_splits: [Split]) -> List<Adjustment> {
       dividends_left = dividends_left[1..]
     }
   }
+}
+
+// The steps take the close to the base, with some choice for each dividend's blank rounding.
+pub spec fn may_lead_to(close: Sixteenths, due: [Adjustment], base: Int) -> Bool {
+  first = due.first() else return close == base
+  any rounding: Rounding {
+    next = match first {
+      :dividend(dividend) if dividend.rounding is :undeclared =>
+        Dividend { ..dividend, rounding }.adjust(close)
+      else => first.adjust(close)
+    }
+
+    next is some(price) and may_lead_to(price, due[1..], base)
+  }
+}
+
+// Returns each price that the paper may have reached, however it rounded the dividends whose
+// rounding is blank.
+pub fn possible_bases(close: Sixteenths, due: [Adjustment]) -> Set<Sixteenths> {
+  claim every base: Int {
+    (any price in result { price == base }) == may_lead_to(close, due, base)
+  }
+
+  var prices = Set.of([close])
+  for step in due {
+    var next = Set<Sixteenths>()
+    for price in prices { next.extend(step.possible_results(price)) }
+    prices = next
+  }
+
+  prices
+}
+
+fn Adjustment.possible_results(self, price: Sixteenths) -> List<Sixteenths> {
+  if self is :dividend(dividend) and dividend.rounding is :undeclared {
+    return Rounding.all.filter_map(rounding => Dividend { ..dividend, rounding }.adjust(price))
+  }
+
+  if @adjust(price) is some(adjusted) { [adjusted] } else { [] }
 }

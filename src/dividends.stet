@@ -57,7 +57,7 @@ pub fn Dividend.adjust(self, price: Sixteenths) -> Sixteenths? {
   if rounded > 0 { rounded } else { none }
 }
 
-// A whole number of eighths needs no rounding.
+// With a blank rounding, a whole number of eighths is taken to have been subtracted exactly.
 pub fn Dividend.lacks_a_rounding(self) -> Bool {
   @rounding is :undeclared and @amount.units % (2 * millionths_per_sixteenth) != 0
 }

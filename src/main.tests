@@ -677,6 +677,27 @@ test "of several reasons to leave a change unchecked, the first is given" with s
   })
 }
 
+test "an odd sixteenth that the paper may have rounded is never repaired away" with scenarios {
+  // The reduced close is 19 13/16, which rounds to 19 3/4 or 19 7/8.
+  (change, counts, change_from) = each(
+    ("+3/16", "2 as transcribed, 0 repaired, 0", "previous close less 0.25"),
+    ("+5/16", "1 as transcribed, 1 repaired, 0", "previous close less 0.25"),
+    ("+3/l6", "1 as transcribed, 1 repaired, 0", "previous close less 0.25"),
+    ("+1/4", "0 as transcribed, 0 repaired, 2", "unchecked: the dividend has no declared rounding"),
+    ("+1/8", "0 as transcribed, 0 repaired, 2", "unchecked: the dividend has no declared rounding"),
+  )
+  with_table(
+    header + "1962-05-22,Acme,21,20,20 1/16,0\n1962-05-23,Acme,21,20,20,{change}\n",
+    () => {
+      write_file("confusions", "{confusions_file}1/4,3/16,1\n1/8,3/16,1\n")
+      write_file("dividends", "date,share,amount\n1962-05-23,Acme,1/4\n")
+      expect run_command("{command} --dividends dividends").stdout
+        == "2 rows for 1 share: {counts} for review\n"
+      expect saved_cells("prices.csv")[1][8] == change_from
+    },
+  )
+}
+
 test "the options narrow what counts as a repair" with scenarios {
   with_table(repairable, () => {
     expect run_command("{command} {each("--max-swaps 0", "--review-cost 1")}").stdout

@@ -86,6 +86,7 @@ spec fn could_be_true(share: Share, issues: Set<time.Date>, rules: Rules) -> Boo
       or lacks_a_split_rounding(due)
       or lacks_a_dividend_rounding(due)
       or has_gap(share.name, previous, row, issues, rules)
+      or may_agree_across(previous, due, row)
       or lacks_a_dividend(due, row)
       or lacks_a_change(row)
   }
@@ -282,6 +283,8 @@ pub spec fn is_link_to(
     link is :after_undeclared_dividend(amount) and is_implied(amount, previous, due, row)
   } else if not agrees and lacks_a_change(row) {
     link is :blank_change
+  } else if not agrees and may_agree_across(previous, due, row) {
+    link is :after_dividend_rounding
   } else {
     links.is_direct(link, due)
   }
@@ -294,6 +297,14 @@ pub spec fn agree_across(previous: Row, due: [Adjustment], row: Row) -> Bool {
     and readings.as_transcribed(row.cells.change, :change) is some(change)
     and links.adjusted_in_turn(previous_close, due) is some(base)
     and base + change == close
+}
+
+// They'd agree if each dividend's blank rounding were filled in in some way.
+spec fn may_agree_across(previous: Row, due: [Adjustment], row: Row) -> Bool {
+  readings.as_transcribed(previous.cells.close, :price) is some(previous_close)
+    and readings.as_transcribed(row.cells.close, :price) is some(close)
+    and readings.as_transcribed(row.cells.change, :change) is some(change)
+    and adjustments.may_lead_to(previous_close, due, close - change)
 }
 
 // It's the previous close plus the change, less the close, all as transcribed. There's none if that
@@ -335,6 +346,8 @@ fn link_to(share: Share, at: Size, trading_days: Calendar, rules: Rules) -> Link
     :nothing if readings.is_marked(row.cells.change) and not direct.has_a_dividend() =>
       :after_undeclared_dividend(implied_dividend(previous, direct, row))
     :nothing if has_blank_change(row) => :blank_change
+    // Even whole eighths can leave an odd sixteenth, which the paper may have rounded.
+    :nothing if agree_if_rounded(previous, direct, row) => :after_dividend_rounding
     :nothing => return direct
   }
 
@@ -354,9 +367,23 @@ fn agree_as_transcribed(previous: Row, link: Link, row: Row) -> Bool {
   claim if link is :adjusted(due) { result == agree_across(previous, due, row) }
 
   previous_close = readings.as_transcribed(previous.cells.close, :price) else return false
-  close = readings.as_transcribed(row.cells.close, :price) else return false
-  change = readings.as_transcribed(row.cells.change, :change) else return false
-  link.base(previous_close) is some(base) and close == base + change
+  link.base(previous_close) is some(base) and transcribed_base(row) == base
+}
+
+fn agree_if_rounded(previous: Row, link: Link, row: Row) -> Bool {
+  claim result == (link is :adjusted(due) and may_agree_across(previous, due, row))
+
+  :adjusted(due) = link else return false
+  previous_close = readings.as_transcribed(previous.cells.close, :price) else return false
+  base = transcribed_base(row) else return false
+  adjustments.possible_bases(previous_close, due).any(price => price == base)
+}
+
+// Returns the price that the row's change seems to be measured from.
+fn transcribed_base(row: Row) -> Int? {
+  close = try readings.as_transcribed(row.cells.close, :price)
+  change = try readings.as_transcribed(row.cells.change, :change)
+  close - change
 }
 
 // Returns the dividend, in sixteenths, that would make the figures agree as transcribed.
@@ -364,9 +391,7 @@ fn implied_dividend(previous: Row, link: Link, row: Row) -> Int? {
   if link is not :follows or has_blank_change(row) { return none }
 
   previous_close = try readings.as_transcribed(previous.cells.close, :price)
-  close = try readings.as_transcribed(row.cells.close, :price)
-  change = try readings.as_transcribed(row.cells.change, :change)
-  amount = previous_close + change - close
+  amount = previous_close - (try transcribed_base(row))
   if amount > 0 { amount } else { none }
 }
 

@@ -274,3 +274,57 @@ test "a lost weekend issue is never repaired away, if that day has a line within
 fn row_on(day_number: Int, values: Cells<Int>) -> Row {
   Row { line: 0, date: time.Date.from_day_number(day_number), cells: transcribed(values) }
 }
+
+// Takes millionths off a close in sixteenths. The habit is one that can be declared.
+fn Habit.reduce(self, close: Int, millionths: Int) -> Int {
+  per_step = 62_500 * @step
+  extra = if self is :up_eighth | :up_sixteenth { per_step - 1 } else { 0 }
+  (close * 62_500 - millionths + extra) / per_step * @step
+}
+
+test "true figures are never repaired across a dividend that's declared or marked" (seed: u64) {
+  var rng = random.new(seed)
+  var rules = Rules { confusions: every_digit_confused(), max_swaps: 1, review_cost: 4 }
+  rules.confusions.push(Confusion { scanned: "x", printed: "", cost: 1 })
+  var rows = List<Row>(), pages = List<Cells<Int>>(), close = 1000 + rng.below(9000)
+  habit = Habit.all[rng.below(4)]
+  declares_all = rng.below(3) == 0
+
+  // There's a line every other day, so that two dividends and two splits can lie between two lines.
+  for at in 0..12 {
+    rules.gaps.push(Gap {
+      date: time.Date.from_day_number(2 * at),
+      share: none,
+      reason: :no_trading,
+    })
+
+    is_declared = declares_all or rng.below(4) != 0
+    for day_number in 2 * at..=2 * at + 1 {
+      rounding =
+        (if declares_all or rng.below(2) == 0 { habit.rounding } else { none }) else :undeclared
+      if close > 32 and rng.below(2) == 0 {
+        millionths = [10_000, 62_500, 125_000][rng.below(3)] * (1 + rng.below(8))
+        close = habit.reduce(close, millionths)
+        date = time.Date.from_day_number(day_number)
+        dividend = Dividend { date, amount: dividends.Millionths.units(millionths), rounding }
+        if is_declared { rules.dividends.get_or_insert("A", []).push(dividend) }
+      }
+
+      if rng.below(6) == 0 {
+        split = random_split(edit rng, day_number, rounding)
+        rules.splits.get_or_insert("A", []).push(split)
+        close = habit.adjust(close, split)
+      }
+    }
+
+    page = random_figures(edit rng, close)
+    close = page.close
+    pages.push(page)
+    rows.push(row_on(2 * at + 1, page))
+    if not is_declared or rng.below(2) == 0 { rows[at].cells.change.insert(0, "x") }
+  }
+
+  for at, verdict in of_shares([Share { name: "A", rows }], rules)[0].verdicts {
+    expect prices_in(verdict) == pages[at] or (verdict.status() is :review and not declares_all)
+  }
+}
