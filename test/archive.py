@@ -36,6 +36,7 @@ def printed(sixteenths, column):
 @functools.cache
 def worth(text):
     """Returns None if the paper wouldn't have printed the text, as with 6/8 or 4S."""
+    text = text.removeprefix("x")
     if text in ("...", "0", ""):
         return 0
     digits = text.removeprefix("-" if text.startswith("-") else "+")
@@ -62,10 +63,10 @@ def misread(text):
     return text
 
 
-def transcribed(values):
+def transcribed(values, mark):
     """Besides the misreadings, one line in 1,000 loses its change."""
     *prices, change = (misread(printed(value, column)) for value, column in zip(values, COLUMNS))
-    return [*prices, "" if rng.random() < 0.001 else change]
+    return [*prices, mark + ("" if rng.random() < 0.001 else change)]
 
 
 def write_csv(name, header, rows):
@@ -80,11 +81,26 @@ def halved(close, rounding):
     return step * math.ceil(Fraction(close, 2 * step)) if step else Fraction(close, 2)
 
 
-def quotes(name, dates, lost, splits):
-    """Yields a share's true lines, in sixteenths, and adds its splits to `splits`."""
+def reduced(close, amount, rounding):
+    step = {"": None, "down 1/16": 1, "down 1/8": 2}[rounding]
+    exact = close - 16 * Fraction(amount)
+    return step * math.floor(exact / step) if step else exact
+
+
+def quotes(name, dates, lost, splits, dividends, marks):
+    """Yields a share's true lines, in sixteenths, and adds to `splits`, `dividends` and `marks`."""
     close = 2 * rng.randrange(80, 600)
-    for date in dates:
+    for at, date in enumerate(dates):
         tick = 1 if date.year >= 1997 else 2
+        if at % 64 == 63:
+            # Each quarter's dividend is declared, or marked, or both.
+            amount, rounding = rng.choice(["1/4", "3/8", "1/16", "0.30", ".125"]), f"down {Fraction(tick, 16)}"
+            close = reduced(close, amount, rounding)
+            is_declared = rng.random() < 0.9
+            if is_declared:
+                dividends.append((date, name, amount, rounding if rng.random() < 0.8 else ""))
+            if not is_declared or rng.random() < 0.5:
+                marks[str(date), name] = "x"
         if close > 1600:
             rounding = f"up {Fraction(tick, 16)}"
             splits.append((date, name, 2, 1, rng.choice([rounding, ""])))
@@ -106,24 +122,27 @@ missing = set(rng.sample(dates, 60))
 lost_saturdays = {day for day in dates if day.weekday() == 5 and day.year == 1975 and 6 <= day.month <= 8}
 lost = missing | lost_saturdays
 
-splits, truth = [], {}
+splits, dividends, marks, truth = [], [], {}, {}
 for number in range(share_count):
     name = f"Share {number}"
-    truth.update(((str(date), name), cells) for date, cells in quotes(name, dates, lost, splits))
+    truth.update(((str(date), name), cells) for date, cells in quotes(name, dates, lost, splits, dividends, marks))
 
-write_csv("table.csv", ["date", "share"] + COLUMNS, ([*key, *transcribed(truth[key])] for key in sorted(truth)))
+write_csv("table.csv", ["date", "share"] + COLUMNS,
+          ([*key, *transcribed(truth[key], marks.get(key, ""))] for key in sorted(truth)))
 write_csv("confusions.csv", ["scanned", "printed", "cost"], CONFUSIONS)
 write_csv("splits.csv", ["date", "share", "new", "old", "rounding"], splits)
+write_csv("dividends.csv", ["date", "share", "amount", "rounding"], dividends)
 write_csv("gaps.csv", ["date", "reason"],
           [(day, "missing") for day in missing] + [(day, "no trading") for day in holidays])
 
 run = subprocess.run([os.environ["PROGRAM"], "table.csv", "--confusions", "confusions.csv",
-                      "--splits", "splits.csv", "--gaps", "gaps.csv", "--out", "out"])
+                      "--splits", "splits.csv", "--dividends", "dividends.csv", "--gaps", "gaps.csv", "--out", "out"])
 assert run.returncode == 1, run.returncode
 assert filecmp.cmp("table.csv", "out/transcription.csv", shallow=False)
 
 day_before = {str(date): str(before) for before, date in zip(dates, dates[1:])}
 roundings = {(str(date), name): rounding for date, name, _, _, rounding in splits}
+paid = {(str(date), name): terms for date, name, *terms in dividends}
 counts, closes, changed, in_review = Counter(), {}, [], []
 with open("out/prices.csv", newline="") as file:
     for row in csv.DictReader(file):
@@ -144,7 +163,9 @@ with open("out/prices.csv", newline="") as file:
         assert low <= close <= high, row
         previous = closes.get((day_before.get(row["date"]), row["share"]))
         if previous is not None:
-            base = halved(previous, roundings[key]) if key in roundings else previous
+            base = reduced(previous, *paid[key]) if key in paid else previous
+            base = halved(base, roundings[key]) if key in roundings else base
+            counts["repaired ex-dividend"] += key in paid and row["status"] == "repaired"
             assert close == base + change, row
         closes[key] = close
         counts["wrong close"] += close != real[2]
@@ -157,17 +178,22 @@ with open("out/repairs.csv", newline="") as file:
 with open("out/review.txt") as file:
     assert [line.split()[1:3] for line in file if line.startswith(">")] == in_review
 
-# Where the figures don't agree across a lost change or an undeclared Saturday, neither day has prices.
+# Where the figures don't agree across a lost change, or an undeclared Saturday or dividend,
+# neither day has prices.
 undeclared = {str(day) for day in lost - missing}
+adjusted = roundings.keys() | paid.keys()
 with open("out/prices.csv", newline="") as file:
     for earlier, row in itertools.pairwise(csv.DictReader(file)):
-        if earlier["share"] != row["share"] or (row["date"], row["share"]) in roundings:
+        key = (row["date"], row["share"])
+        if earlier["share"] != row["share"] or key in adjusted:
             continue
         yesterday = day_before[row["date"]]
         if earlier["date"] == yesterday and not row["transcribed_change"]:
             loss = "lost change"
+        elif earlier["date"] == yesterday and key in marks:
+            loss = "undeclared dividend"
         elif yesterday in undeclared and earlier["date"] == day_before[yesterday] \
-                and (yesterday, row["share"]) not in roundings:
+                and (yesterday, row["share"]) not in adjusted:
             loss = "lost Saturday"
         else:
             continue
@@ -177,6 +203,7 @@ with open("out/prices.csv", newline="") as file:
             assert earlier["status"] == row["status"] == "review", row
             counts[loss] += 1
 assert counts["lost change"] and counts["lost Saturday"]
+assert counts["undeclared dividend"] and counts["repaired ex-dividend"]
 
 rows = counts["ok"] + counts["repaired"] + counts["review"]
 print(dict(counts))
