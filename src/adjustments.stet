@@ -60,6 +60,12 @@ pub spec fn due_between(
 // They apply in order of date, and on one date the dividend comes first.
 spec fn in_order(due_dividends: [Dividend], due_splits: [Split]) -> [Adjustment] {
   decreases due_dividends.size + due_splits.size
+  claim every step: Adjustment {
+    result.has(step) == match step {
+      :dividend(dividend) => due_dividends.has(dividend)
+      :split(split) => due_splits.has(split)
+    }
+  }
 
   if due_dividends.first() is some(dividend)
       and (due_splits.is_empty() or dividend.date <= due_splits[0].date) {
@@ -87,17 +93,21 @@ fn merged(due_dividends: [Dividend], due_splits: [Split]) -> List<Adjustment> {
   }
 }
 
-// The steps take the close to the base, with some choice for each dividend's blank rounding.
+// The step takes the close to the price, with some choice for a dividend's blank rounding.
+spec fn Adjustment.may_give(self, close: Sixteenths, price: Sixteenths) -> Bool {
+  match self {
+    :dividend(dividend) if dividend.rounding is :undeclared => any rounding: Rounding {
+      Dividend { ..dividend, rounding }.adjust(close) == price
+    }
+    else => @adjust(close) == price
+  }
+}
+
+// The steps may take the close to the base, one after another.
 pub spec fn may_lead_to(close: Sixteenths, due: [Adjustment], base: Int) -> Bool {
   first = due.first() else return close == base
-  any rounding: Rounding {
-    next = match first {
-      :dividend(dividend) if dividend.rounding is :undeclared =>
-        Dividend { ..dividend, rounding }.adjust(close)
-      else => first.adjust(close)
-    }
-
-    next is some(price) and may_lead_to(price, due[1..], base)
+  any price: Sixteenths {
+    first.may_give(close, price) and may_lead_to(price, due[1..], base)
   }
 }
 
@@ -109,19 +119,40 @@ pub fn possible_bases(close: Sixteenths, due: [Adjustment]) -> Set<Sixteenths> {
   }
 
   var prices = Set.of([close])
-  for step in due {
-    var next = Set<Sixteenths>()
-    for price in prices { next.extend(step.possible_results(price)) }
-    prices = next
+  for at, step in due {
+    invariant every base: Int {
+      may_lead_to(close, due, base) == any price in prices { may_lead_to(price, due[at..], base) }
+    }
+
+    prices = step.possible_results(prices)
   }
 
   prices
 }
 
-fn Adjustment.possible_results(self, price: Sixteenths) -> List<Sixteenths> {
-  if self is :dividend(dividend) and dividend.rounding is :undeclared {
-    return Rounding.all.filter_map(rounding => Dividend { ..dividend, rounding }.adjust(price))
+fn Adjustment.possible_results(self, closes: Set<Sixteenths>) -> Set<Sixteenths> {
+  claim every price: Sixteenths {
+    result.has(price) == any close in closes { @may_give(close, price) }
   }
 
-  if @adjust(price) is some(adjusted) { [adjusted] } else { [] }
+  var prices = Set<Sixteenths>()
+  for close in closes {
+    invariant every price: Sixteenths {
+      prices.has(price) == any done in closes { not _rest.has(done) and @may_give(done, price) }
+    }
+
+    prices.extend(@results_for(close))
+  }
+
+  prices
+}
+
+fn Adjustment.results_for(self, close: Sixteenths) -> List<Sixteenths> {
+  claim every price: Sixteenths { result.has(price) == @may_give(close, price) }
+
+  if self is :dividend(dividend) and dividend.rounding is :undeclared {
+    return Rounding.all.filter_map(rounding => Dividend { ..dividend, rounding }.adjust(close))
+  }
+
+  if @adjust(close) is some(price) { [price] } else { [] }
 }
