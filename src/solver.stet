@@ -103,6 +103,7 @@ fn least_totals(days: [Day], review_cost: ReviewCost) -> List<Totals> {
   var totals: List<Totals> = [Totals { by_ending: [(none, 0)], set_aside: 0, least: 0 }]
   proof before_any_day(totals[0], series)
   for at, day in days {
+    // The newest totals are the least for the days so far.
     invariant totals.size == at + 1 and totals[at].are_least(series, at)
 
     totals.push(advance(totals[at], day, review_cost))
@@ -128,12 +129,14 @@ fn advance(before: Totals, day: Day, review_cost: ReviewCost) -> Totals {
       every later in at..closes.size { entry.0 != closes[later].value }
     }
 
+    // Each total that's kept is the least for its close.
     invariant every entry in by_ending {
       if entry.0 is some(value) {
         is_floor(before, day, value, entry.1) and is_reached(before, day, value, entry.1)
       }
     }
 
+    // A close is only left out if it's dearer than setting the day aside.
     invariant every done in closes[..at] {
       is_floor(before, day, done.value, set_aside + 1)
         or any entry in by_ending { entry.0 == done.value }

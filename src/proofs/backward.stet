@@ -241,10 +241,6 @@ proof fn after_every_day(endings: Set<Ending>, totals: Totals, series: Series) {
     series.is_cheapest(sequence)
       == (series.allows(sequence, count) and series.total(sequence) == totals.least)
   }
-
-  prove every sequence: Sequence {
-    if sequence.choices.size == count { sequence.first(count) == sequence }
-  }
 }
 
 proof fn cheapest_is_kept(
