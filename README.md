@@ -7,8 +7,10 @@ its low and high and equals the previous close plus the change. It leaves ties f
 Build it with `stet release -o out/stock-repair`, and try the sample:
 
     $ out/stock-repair sample/table.csv --confusions sample/confusions.csv \
-        --splits sample/splits.csv --gaps sample/gaps.csv --out results
+        --splits sample/splits.csv --dividends sample/dividends.csv --gaps sample/gaps.csv --out results
     14 rows for 2 shares: 10 as transcribed, 3 repaired, 1 for review
+    $ grep less results/prices.csv
+    9,1962-05-29,Union Zinc,ok,7.5,7.25,7.25,0.125,previous close less 0.2,7½,7¼,7¼,x+⅛
     $ cat results/review.txt
     Acme Steel, 1962-06-05
        line  date        high    low  close   change
@@ -27,15 +29,46 @@ in any order. Dates are trading days, written as 1962-05-28. A `"` is a CSV quot
 
 | File | Columns | |
 |-|-|-|
-| the table | `date`, `share`, `high`, `low`, `close`, `change` | Figures look like `45 3/8`, `45⅜` or `-1/16`. |
+| the table | `date`, `share`, `high`, `low`, `close`, `change` | Figures look like `45 3/8`, `45⅜` or `-1/16`. A change may begin with the mark `x`. |
 | `--confusions` | `scanned`, `printed`, `cost` | The scanner may give `scanned` for `printed`. This goes one way only. Either may be several characters, or none. A cost is a whole number from 1, and is lower for a likelier slip. |
 | `--splits`, optional | `date`, `share`, `new`, `old`, optionally `rounding` | From that date, there are `new` shares for every `old`. `rounding` is how the paper adjusted the previous close: `up 1/8`, `down 1/8`, `up 1/16`, `down 1/16`, or blank if you don't know. |
+| `--dividends`, optional | `date`, `share`, `amount`, optionally `rounding` | `date` is the first day of trading without the dividend. `amount` is like a price (`3/8`, `1`) or a decimal with one to six places (`0.30`, `.3`), above zero and under a billion. `rounding` has a split's choices, so 20 less 0.30, `down 1/8`, is 19 5/8. |
 | `--gaps`, optional | `date`, `reason`, optionally `share` | `missing` is a lost issue or line, so the next change isn't checked. `no trading` is a holiday or an idle day, so it is. |
 
 A cell may have up to 2 confusions (`--max-swaps`). A repair is proposed only if it costs less than
 setting a day aside for review (`--review-cost`, by default 3 times the dearest confusion, plus 1).
 Raise that to get more repairs, and more far-fetched ones. The cheapest way to make a figure of a cell
 that isn't one, such as 45 for `4S`, doesn't count toward it.
+
+### Dividends
+
+A dividend or a split counts between two of a share's lines if it's dated after the first, and on or
+before the second. They apply in order of date, each rounded by itself, and on one date the dividend
+comes first. A previous close that a dividend, once rounded, leaves at zero or less fits nothing.
+Misreadings are repaired as on any day. Your prices stay as printed, and `change_from` names the steps:
+`previous close less 0.3 and split 2-for-1`.
+
+With a blank `rounding`, a whole number of eighths is subtracted exactly, and repairs go ahead. Any
+other amount follows the rule below for a split with no declared rounding, with `unchecked: the dividend
+has no declared rounding`. Whole eighths go to review with those words in just one case: the reduced
+close is an odd sixteenth, and the figures agree as transcribed only if it's rounded to an eighth.
+
+A dividend that's neither declared nor marked can't be told from a misreading, so its day goes to review
+or true figures are repaired to fit it.
+
+### A marked change
+
+A change may begin with one `x` or `X`, with or without spaces, and `x` alone is a blank change. The mark
+costs nothing, and no confusion makes, alters or removes one.
+
+If no dividend is declared since the line before, the mark is ignored where the figures agree as
+transcribed. Otherwise both days go to review, with `unchecked: no dividend is declared`, and nothing is
+repaired to fit. review.txt then says what to look up, as in `the figures imply a dividend of 1/4`, unless
+that isn't above zero, the change is blank, a figure can't be read or a split lies between.
+
+The limit of this rule is that the implied amount is only as good as the three figures that it comes
+from. And any dividend that's declared between the two lines accounts for the mark, so true figures may
+be repaired to fit a wrong amount, or a second dividend that you left out.
 
 ### An undeclared gap
 
@@ -54,10 +87,10 @@ it goes to review unless you declare the day `no trading`.
 
 ### A split with no declared rounding
 
-If any split between two lines has a blank `rounding`, the previous close, adjusted for the splits,
-plus the change has to equal the close exactly, as transcribed. Otherwise both days go to review, and
-nothing is repaired to fit the split. The second day's `change_from` is then `unchecked: the split has
-no declared rounding`. If an issue between the two lines is missing, or they disagree across an
+If any split between two lines has a blank `rounding`, the previous close, adjusted for splits and
+dividends, plus the change has to equal the close exactly, as transcribed. Otherwise both days go to
+review, and nothing is repaired to fit the split. The second day's `change_from` is then `unchecked: the
+split has no declared rounding`. If an issue between the two lines is missing, or they disagree across an
 undeclared gap, that's handled as any other gap is.
 
 The limit of this rule is that it can't tell a rounding from a misreading. A misreading in one of those
@@ -68,9 +101,9 @@ rounding if you know it.
 ### A blank change
 
 A change that's empty or only spaces means no change if the close equals the previous close, adjusted
-for splits, both as transcribed. Otherwise the scanner may have lost it, so both days go to review, and
-nothing is repaired to fit the blank. The second day's `change_from` is then `unchecked: the change is
-blank`, unless a gap or a split's rounding already leaves it unchecked.
+for splits and dividends, both as transcribed. Otherwise the scanner may have lost it, so both days go to
+review, and nothing is repaired to fit the blank. The second day's `change_from` is then `unchecked: the
+change is blank`, unless another reason already leaves it unchecked.
 
 The limit of this rule is that it can't tell a lost change from a misread close. Beside a true blank, a
 misread close goes to review, even one as plain as `l6` for 16. A misreading that happens to make the
@@ -89,35 +122,39 @@ a missing issue, a blank is given as 0 even if the change was lost.
 - **review.txt** has the passages that need a human eye. Correct a copy of the table and run it again.
 - **transcription.csv** is the table, byte for byte.
 
+Where several reasons leave a change unchecked, `change_from` gives the first of: first day, missing
+issue, undeclared gap, split's rounding, dividend's rounding, undeclared dividend, blank change.
+
 `ok` means consistent, which isn't always right. A high that's misread as higher, a low that's misread
 as lower, and an unchecked change contradict nothing, so they can't be caught. One unreadable cell sets
 its whole day aside, so a blotted high also takes away the evidence of that day's close and change, and
 a misread close two days off can come out `ok`.
-
-Dividends can't be declared. Where the paper's change allows for one, the day goes to review or true
-figures are repaired to fit it.
 
 ## How sure it is
 
 **Proved,** for every table, from the rows and declarations that were read to each row's verdict
 - Each close that you're given lies between its low and high.
 - If two neighboring days have prices, and no gap parts them, the second close is the first, adjusted
-  for each split between them in order of date, plus the change. A split keeps a holding's worth, apart
-  from its declared rounding.
+  for each dividend and split between them in order of date, plus the change. A dividend takes off just
+  its amount and a split keeps a holding's worth, apart from their declared roundings.
 - Each figure that you're given comes from its own cell, by at most `--max-swaps` of your confusions.
   No such spelling is overlooked, unless it's longer than 48 bytes.
 - A day's prices are the ones that every cheapest consistent sequence gives it. A sequence may set a
   day aside, for the review cost. src/sequences.stet has the exact definition.
 - A day goes to review just if the cheapest sequences differ on it, or one of them sets it aside, or one
-  sets aside a neighbor that it's checked against, or it's beside an undeclared gap, a blank rounding or
-  a blank change across which the figures don't agree as transcribed.
+  sets aside a neighbor that it's checked against, or it's beside an undeclared gap, a blank rounding
+  that the rules above doubt, a mark with no declared dividend or a blank change, across which the
+  figures don't agree as transcribed.
 - A change is left unchecked just on a share's first day, after a declared missing issue, or across
-  such a gap, rounding or blank.
-- A true transcription with its splits declared is never repaired, whether or not they have a rounding,
-  and whichever of its changes are blanked. Only the days beside such a gap, rounding or blank go to
-  review, and the others get their figures as transcribed. This takes it that the page was right, and
-  in the notation that NOTES.md gives: a misprint, a change that allows for a dividend, or a `6/16`
-  can't be told from a misreading. A lost weekend issue has to be declared if the table has no line
+  such a gap, rounding, mark or blank. It gets the first of those reasons. An implied dividend is the
+  previous close plus the change, less the close, and is left out just where this page says.
+- A true transcription is never repaired if its splits are declared, and the dividends between each two
+  lines are either all declared, or none is and the change is marked. That holds whether or not they
+  have a rounding, and whichever changes are blanked. Only the days beside such a gap, rounding, mark or
+  blank go to review, and the others get their figures as transcribed. This takes it that the page was
+  right, and in the notation that NOTES.md gives: a misprint or a `6/16` can't be told from a
+  misreading. Nor can a rounding that couldn't be declared, such as to a quarter, after a dividend of
+  whole eighths. A lost weekend issue has to be declared if the table has no line
   on that day of the week within 364 days of it, or it isn't seen as a gap.
 - No row that was read is lost. A row with prices is `ok` just if every figure is as transcribed. The
   cells chosen for repairs.csv are just the changed ones in rows with prices, and the passages
@@ -130,10 +167,11 @@ These proofs are about runs that finish. That a run doesn't crash or hang is onl
 relies on a check at run time.
 
 **Only tested**
-- Reading the CSV files and the options, the options' defaults, and handing the confusions, splits and
-  gaps that were read to the repair.
-- What a text such as `45 3/8` or a blank is worth, the spaces in it, and writing a figure's digits. The
-  proofs take that worth as given.
+- Reading the CSV files and the options, the options' defaults, and handing the confusions, splits,
+  dividends and gaps that were read to the repair.
+- What a text such as `45 3/8`, `0.30` or a blank is worth, the spaces in it, and writing a figure's
+  digits. The proofs take that worth as given.
+- That a mark adds nothing to a change's worth, and that no confusion makes, alters or removes one.
 - Writing out the four files, the summary and the exit code. On drawn tables, the reports are compared
   with the table and with each other.
 - A crash or a failing disk leaves all of the results or none.

@@ -6,7 +6,7 @@ date,share,high,low,close,change
 1962-05-28,Acme Steel,46,45 1/2,45 3/4,+l/8
 1962-05-28,Union Zinc,7½,7¼,7⅜,...
 1962-05-29,Acme Steel,23 1/4,22 3/4,23,+1/8
-1962-05-29,Union Zinc,7½,7¼,7¼,-⅛
+1962-05-29,Union Zinc,7½,7¼,7¼,x+⅛
 1962-05-31,Acme Steel,23 1/2,23,23 1/4,+1/4
 1962-05-31,Union Zinc,7⅜,7⅛,7¼,unch
 1962-06-04,Acme Steel,24 1/2,24,24,-1/2
