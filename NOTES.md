@@ -2,11 +2,10 @@
 
 ## Open questions
 
-1. Did a paper that printed sixteenths ever round a reduced close to an eighth? With a blank
-   `rounding`, a dividend of whole eighths is to be subtracted exactly, and repairs go ahead. But 20 1/16
-   less 1/4 may have been rounded to 19 3/4 or 19 7/8, and a repair to fit 19 13/16 would break rule 8.
-   I kept rule 8: where the figures agree as transcribed only with such a rounding, both days go to
-   review, with `unchecked: the dividend has no declared rounding`. All other repairs go ahead.
+1. Which way did a paper that rounded to the nearest go from exactly halfway? 45 1/8, split 2-for-1, is
+   22 9/16, which is as near to 22 1/2 as to 22 5/8. Choosing one would break rule 8 for a paper that
+   took the other, so a change may be from either. The price is that a misreading of just one step
+   can go unseen there. If your papers had a fixed habit, a way to declare it would catch those.
 
 ## Rules that must always hold
 
@@ -30,6 +29,8 @@
     line on that day of the week within 364 days of it.
 12. A true transcription never has a row repaired because of a marked day for which I've declared no
     dividend.
+13. With `nearest`, a change is never checked against one eighth or sixteenth when another is nearer to
+    the exact figure.
 
 ## Other rules
 
@@ -48,6 +49,8 @@
   share that has a line for that day.
 - If a split or a dividend with no declared rounding leaves the close between sixteenths, the figures
   don't agree, even if a later one would bring it back.
+- With `nearest`, each dividend or split that leaves the close exactly halfway may have gone either way,
+  whichever way the others went. Neither way costs anything.
 - A dividend's decimal amount has only digits and a point, and may have leading zeros.
 - `change_from` doesn't repeat a word for steps of one kind in a row: `previous close less 0.25 and 0.5`.
 - Only the `x` that begins a change is a mark. Any other `x` is a character like the rest, which a
