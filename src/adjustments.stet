@@ -93,64 +93,75 @@ fn merged(due_dividends: [Dividend], due_splits: [Split]) -> List<Adjustment> {
   }
 }
 
-// The step takes the close to the price, with some choice for a dividend's blank rounding.
-spec fn Adjustment.may_give(self, close: Sixteenths, price: Sixteenths) -> Bool {
+// Whether a dividend with a blank rounding has to come out exactly, or may be rounded in any way.
+pub type Blanks = exact | rounded
+
+// The step may take the close to the price.
+pub spec fn Adjustment.may_give(
+  self,
+  close: Sixteenths,
+  blanks: Blanks,
+  price: Sixteenths,
+) -> Bool {
   match self {
-    :dividend(dividend) if dividend.rounding is :undeclared => any rounding: Rounding {
-      Dividend { ..dividend, rounding }.adjust(close) == price
-    }
+    :dividend(dividend)
+      if dividend.rounding is :undeclared and blanks is :rounded => any rounding: Rounding {
+        Dividend { ..dividend, rounding }.adjust(close) == price
+      }
     else => @adjust(close) == price
   }
 }
 
-// The steps may take the close to the base, one after another.
-pub spec fn may_lead_to(close: Sixteenths, due: [Adjustment], base: Int) -> Bool {
+// The steps may take the close to the base. Each adjusts and rounds what the one before it gave.
+pub spec fn may_lead_to(close: Sixteenths, due: [Adjustment], blanks: Blanks, base: Int) -> Bool {
   first = due.first() else return close == base
   any price: Sixteenths {
-    first.may_give(close, price) and may_lead_to(price, due[1..], base)
+    first.may_give(close, blanks, price) and may_lead_to(price, due[1..], blanks, base)
   }
 }
 
-// Returns each price that the paper may have reached, however it rounded the dividends whose
-// rounding is blank.
-pub fn possible_bases(close: Sixteenths, due: [Adjustment]) -> Set<Sixteenths> {
+// Returns each price that the paper may have reached.
+pub fn possible_bases(close: Sixteenths, due: [Adjustment], blanks: Blanks) -> List<Sixteenths> {
   claim every base: Int {
-    (any price in result { price == base }) == may_lead_to(close, due, base)
+    (any price in result { price == base }) == may_lead_to(close, due, blanks, base)
   }
 
-  var prices = Set.of([close])
+  var prices: List<Sixteenths> = [close]
   for at, step in due {
     invariant every base: Int {
-      may_lead_to(close, due, base) == any price in prices { may_lead_to(price, due[at..], base) }
+      may_lead_to(close, due, blanks, base)
+        == any price in prices { may_lead_to(price, due[at..], blanks, base) }
     }
 
-    prices = step.possible_results(prices)
+    prices = step.possible_results(prices, blanks)
   }
 
   prices
 }
 
-fn Adjustment.possible_results(self, closes: Set<Sixteenths>) -> Set<Sixteenths> {
+fn Adjustment.possible_results(self, closes: [Sixteenths], blanks: Blanks) -> List<Sixteenths> {
   claim every price: Sixteenths {
-    result.has(price) == any close in closes { @may_give(close, price) }
+    result.has(price) == any close in closes { @may_give(close, blanks, price) }
   }
 
-  var prices = Set<Sixteenths>()
-  for close in closes {
+  var prices = List<Sixteenths>()
+  for at, close in closes {
     invariant every price: Sixteenths {
-      prices.has(price) == any done in closes { not _rest.has(done) and @may_give(done, price) }
+      prices.has(price) == any done in closes[..at] { @may_give(done, blanks, price) }
     }
 
-    prices.extend(@results_for(close))
+    prices.append(@results_for(close, blanks))
   }
 
+  prices.sort()
+  prices.dedup()
   prices
 }
 
-fn Adjustment.results_for(self, close: Sixteenths) -> List<Sixteenths> {
-  claim every price: Sixteenths { result.has(price) == @may_give(close, price) }
+fn Adjustment.results_for(self, close: Sixteenths, blanks: Blanks) -> List<Sixteenths> {
+  claim every price: Sixteenths { result.has(price) == @may_give(close, blanks, price) }
 
-  if self is :dividend(dividend) and dividend.rounding is :undeclared {
+  if self is :dividend(dividend) and dividend.rounding is :undeclared and blanks is :rounded {
     return Rounding.all.filter_map(rounding => Dividend { ..dividend, rounding }.adjust(close))
   }
 

@@ -46,37 +46,30 @@ pub fn Link.lacks_a_dividend_rounding(self) -> Bool {
     and due.any(step => step is :dividend(dividend) and dividend.lacks_a_rounding())
 }
 
-// Returns the price that the day's change is measured from, or none if there's no such price.
-pub fn Link.base(self, previous_close: Sixteenths) -> Sixteenths? {
-  claim if self is :follows { result == previous_close }
-  claim if self is :adjusted(due) and due.size == 1 { result == due[0].adjust(previous_close) }
-  claim if self is :adjusted(due) { result == adjusted_in_turn(previous_close, due) }
-  claim if self is not (:follows | :adjusted(_)) { result is none }
+// The day's change may be measured from the base.
+pub spec fn Link.has_base(self, previous_close: Sixteenths, base: Int) -> Bool {
+  match self {
+    :follows => base == previous_close
+    :adjusted(due) => adjustments.may_lead_to(previous_close, due, :exact, base)
+    else => false
+  }
+}
+
+// Returns each price that the day's change may be measured from.
+pub fn Link.bases(self, previous_close: Sixteenths) -> List<Sixteenths> {
+  claim every base: Int {
+    (any price in result { price == base }) == @has_base(previous_close, base)
+  }
 
   match self {
-    :follows => previous_close
-    :adjusted(due) => {
-      var base = previous_close
-      for at, step in due {
-        invariant adjusted_in_turn(base, due[at..]) == adjusted_in_turn(previous_close, due)
-
-        base = try step.adjust(base)
-      }
-
-      base
-    }
+    :follows => [previous_close]
+    :adjusted(due) => adjustments.possible_bases(previous_close, due, :exact)
     :first
       | :after_split_rounding
       | :after_dividend_rounding
       | :after_missing(_)
       | :after_undeclared_gap(_)
       | :after_undeclared_dividend(_)
-      | :blank_change => none
+      | :blank_change => []
   }
-}
-
-// Each step adjusts and rounds what the one before it gave.
-pub spec fn adjusted_in_turn(close: Sixteenths, due: [Adjustment]) -> Sixteenths? {
-  first = due.first() else return close
-  adjusted_in_turn(try first.adjust(close), due[1..])
 }

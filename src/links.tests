@@ -18,28 +18,28 @@ fn link_across(share_splits: [Split], share_dividends: [Dividend] = []) -> Link 
 
 test "each of several splits is rounded by itself, in order of date" {
   link = link_across([split_on(1, 3, 1, :up_eighth), split_on(2, 1, 3, :up_eighth)])
-  expect link.base(100) == 102
+  expect link.bases(100) == [102]
 }
 
 test "a later split doesn't bring back a close that fell between sixteenths" {
   link = link_across([split_on(1, 3, 1, :undeclared), split_on(2, 1, 3, :undeclared)])
-  expect link.base(99) == 99
-  expect link.base(100) is none
+  expect link.bases(99) == [99]
+  expect link.bases(100).is_empty()
 }
 
 test "a dividend counts if it's after the first line, and on or before the second" {
   (number, base) = each((-1, 100), (0, 100), (1, 84), (2, 84), (3, 100))
-  expect link_across([], [dividend_on(number, 1)]).base(100) == base
+  expect link_across([], [dividend_on(number, 1)]).bases(100) == [base]
 }
 
 test "dividends and splits go by date, and on one date the dividend comes first" {
   (dividend_day, split_day, base) = each((1, 2, 42), (2, 2, 42), (2, 1, 34))
   link = link_across([split_on(split_day, 2, 1, :undeclared)], [dividend_on(dividend_day, 1)])
-  expect link.base(100) == base
+  expect link.bases(100) == [base]
 }
 
 test "each of several dividends is rounded by itself" {
   rounded = [dividend_on(1, 0.3, :down_eighth), dividend_on(2, 0.2, :down_eighth)]
-  expect link_across([], rounded).base(100) == 90
-  expect link_across([], [dividend_on(1, 0.3), dividend_on(2, 0.2)]).base(100) is none
+  expect link_across([], rounded).bases(100) == [90]
+  expect link_across([], [dividend_on(1, 0.3), dividend_on(2, 0.2)]).bases(100).is_empty()
 }

@@ -52,8 +52,7 @@ pub type History {
     if @verdicts[at - 1] is :settled(before)
         and @verdicts[at] is :settled(day)
         and @links[at] is :follows | :adjusted(_) {
-      @links[at].base(before.close.value) is some(base)
-        and day.close.value == base + day.change.value
+      @links[at].has_base(before.close.value, day.close.value - day.change.value)
     }
   }
 
@@ -157,9 +156,8 @@ spec fn History.adds_up_at(self, at: Int, issues: Set<time.Date>, rules: Rules) 
   if has_gap(@share.name, previous, row, issues, rules) { return true }
   :settled(before) = @verdicts[at - 1] else return true
   :settled(day) = @verdicts[at] else return true
-  links.adjusted_in_turn(before.close.value, steps_between(@share.name, previous, row, rules))
-      is some(base)
-    and day.close.value == base + day.change.value
+  due = steps_between(@share.name, previous, row, rules)
+  adjustments.may_lead_to(before.close.value, due, :exact, day.close.value - day.change.value)
 }
 
 // Lets a repair cost as much as three of the dearest confusion.
@@ -295,8 +293,7 @@ pub spec fn agree_across(previous: Row, due: [Adjustment], row: Row) -> Bool {
   readings.as_transcribed(previous.cells.close, :price) is some(previous_close)
     and readings.as_transcribed(row.cells.close, :price) is some(close)
     and readings.as_transcribed(row.cells.change, :change) is some(change)
-    and links.adjusted_in_turn(previous_close, due) is some(base)
-    and base + change == close
+    and adjustments.may_lead_to(previous_close, due, :exact, close - change)
 }
 
 // They'd agree if each dividend's blank rounding were filled in in some way.
@@ -304,7 +301,7 @@ spec fn may_agree_across(previous: Row, due: [Adjustment], row: Row) -> Bool {
   readings.as_transcribed(previous.cells.close, :price) is some(previous_close)
     and readings.as_transcribed(row.cells.close, :price) is some(close)
     and readings.as_transcribed(row.cells.change, :change) is some(change)
-    and adjustments.may_lead_to(previous_close, due, close - change)
+    and adjustments.may_lead_to(previous_close, due, :rounded, close - change)
 }
 
 // It's the previous close plus the change, less the close, all as transcribed. There's none if that
@@ -367,7 +364,8 @@ fn agree_as_transcribed(previous: Row, link: Link, row: Row) -> Bool {
   claim if link is :adjusted(due) { result == agree_across(previous, due, row) }
 
   previous_close = readings.as_transcribed(previous.cells.close, :price) else return false
-  link.base(previous_close) is some(base) and transcribed_base(row) == base
+  base = transcribed_base(row) else return false
+  link.bases(previous_close).any(price => price == base)
 }
 
 fn agree_if_rounded(previous: Row, link: Link, row: Row) -> Bool {
@@ -376,7 +374,7 @@ fn agree_if_rounded(previous: Row, link: Link, row: Row) -> Bool {
   :adjusted(due) = link else return false
   previous_close = readings.as_transcribed(previous.cells.close, :price) else return false
   base = transcribed_base(row) else return false
-  adjustments.possible_bases(previous_close, due).any(price => price == base)
+  adjustments.possible_bases(previous_close, due, :rounded).any(price => price == base)
 }
 
 // Returns the price that the row's change seems to be measured from.

@@ -22,7 +22,7 @@ pub spec fn is_allowed(day: Day, previous: Sixteenths?, choice: Choice) -> Bool 
   cells = choice else return true
   is_own = every column: Column { day.cells.get(column).value.has(cells.get(column)) }
   adds_up = if previous is some(close) and day.link is :follows | :adjusted(_) {
-    day.link.base(close) is some(base) and base + cells.change.value == cells.close.value
+    day.link.has_base(close, cells.close.value - cells.change.value)
   } else {
     true
   }

@@ -54,11 +54,8 @@ type Totals { by_ending: List<(Ending, Int)>, set_aside: Int, least: Int }
 // A way to read a day: from how the day before was left, to this day's close.
 data Step { previous: Ending, close: Sixteenths }
 
-// The values from `from` to `to`, including both.
-data Span { from: Int, to: Int }
-
-const any_value = Span { from: Int.min_value(), to: Int.max_value() }
-const no_value = Span { from: 1, to: 0 }
+// The values that a cell may have.
+type Span = any_value | at_least(Int) | at_most(Int) | exactly(Int) | one_of(List<Int>)
 
 pub fn solve(days: [Day], review_cost: ReviewCost) -> List<Finding> {
   proved require every day in days { sequences.is_ranked(day) }
@@ -286,19 +283,27 @@ fn cheapest_steps(before: Totals, day: Day, after: Totals, endings: Set<Ending>)
 // Returns the values that a cell may have in a step. Within a step, no cell limits another.
 inline fn Day.span(self, step: Step, column: Column) -> Span {
   match column {
-    :high => Span { ..any_value, from: step.close }
-    :low => Span { ..any_value, to: step.close }
-    :close => Span { from: step.close, to: step.close }
+    :high => :at_least(step.close)
+    :low => :at_most(step.close)
+    :close => :exactly(step.close)
     :change => {
-      previous = step.previous else return any_value
-      if not @link.is_checked() { return any_value }
-      base = @link.base(previous) else return no_value
-      Span { from: step.close - base, to: step.close - base }
+      previous = step.previous else return :any_value
+      if not @link.is_checked() { return :any_value }
+      if @link is :follows { return :exactly(step.close - previous) }  // Most days need no list.
+      :one_of(@link.bases(previous).map(base => step.close - base))
     }
   }
 }
 
-fn Span.has(self, value: Int) -> Bool { @from <= value <= @to }
+inline fn Span.has(self, value: Int) -> Bool {
+  match self {
+    :any_value => true
+    :at_least(least) => value >= least
+    :at_most(most) => value <= most
+    :exactly(only) => value == only
+    :one_of(values) => values.has(value)
+  }
+}
 
 // Returns one of the cheapest ways to read the day in this step, if there's any way.
 fn Day.cheapest_for(self, step: Step) -> Cells<Reading>? {

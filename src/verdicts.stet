@@ -98,8 +98,7 @@ pub fn judge(days: [Day], review_cost: ReviewCost) -> List<Verdict> {
   claim every at in 1..days.size {
     if result[at - 1] is :settled(before) and result[at] is :settled(day) {
       if days[at].link is :follows | :adjusted(_) {
-        days[at].link.base(before.close.value) is some(base)
-          and day.close.value == base + day.change.value
+        days[at].link.has_base(before.close.value, day.close.value - day.change.value)
       }
     }
   }

@@ -74,7 +74,7 @@ fn is_consistent(day_links: [Link], verdicts: [Verdict]) -> Bool {
     :settled(day) = verdict else continue
     if not (day.low.value <= day.close.value <= day.high.value) { return false }
     if at > 0 and day_links[at].is_checked() and verdicts[at - 1] is :settled(before) {
-      if day_links[at].base(before.close.value) != day.close.value - day.change.value {
+      if day_links[at].bases(before.close.value) != [day.close.value - day.change.value] {
         return false
       }
     }
