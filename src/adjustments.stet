@@ -2,7 +2,7 @@
 import time
 import ./dividends { Dividend }
 import ./figures { Sixteenths }
-import ./splits { Rounding, Split }
+import ./splits { Halfway, Rounding, Split }
 
 pub type Adjustment = dividend(Dividend) | split(Split)
 
@@ -13,10 +13,10 @@ pub fn Adjustment.date(self) -> time.Date {
   }
 }
 
-pub fn Adjustment.adjust(self, price: Sixteenths) -> Sixteenths? {
+pub fn Adjustment.adjust(self, price: Sixteenths, halfway: Halfway) -> Sixteenths? {
   match self {
-    :dividend(dividend) => dividend.adjust(price)
-    :split(split) => split.adjust(price)
+    :dividend(dividend) => dividend.adjust(price, halfway)
+    :split(split) => split.adjust(price, halfway)
   }
 }
 
@@ -106,9 +106,11 @@ pub spec fn Adjustment.may_give(
   match self {
     :dividend(dividend)
       if dividend.rounding is :undeclared and blanks is :rounded => any rounding: Rounding {
-        Dividend { ..dividend, rounding }.adjust(close) == price
+        any halfway: Halfway {
+          Dividend { ..dividend, rounding }.adjust(close, halfway) == price
+        }
       }
-    else => @adjust(close) == price
+    else => any halfway: Halfway { @adjust(close, halfway) == price }
   }
 }
 
@@ -162,8 +164,10 @@ fn Adjustment.results_for(self, close: Sixteenths, blanks: Blanks) -> List<Sixte
   claim every price: Sixteenths { result.has(price) == @may_give(close, blanks, price) }
 
   if self is :dividend(dividend) and dividend.rounding is :undeclared and blanks is :rounded {
-    return Rounding.all.filter_map(rounding => Dividend { ..dividend, rounding }.adjust(close))
+    return Rounding.all.flat_map(rounding => {
+      Halfway.all.filter_map(halfway => Dividend { ..dividend, rounding }.adjust(close, halfway))
+    })
   }
 
-  if @adjust(close) is some(price) { [price] } else { [] }
+  Halfway.all.filter_map(halfway => @adjust(close, halfway))
 }

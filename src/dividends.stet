@@ -1,7 +1,7 @@
 // Dividends, and what they do to the previous close.
 import time
 import ./figures { Sixteenths }
-import ./splits { Rounding }
+import ./splits { Halfway, Rounding }
 
 // A dividend needn't be a printable fraction, so it's counted in millionths.
 pub type Millionths = Decimal(6)
@@ -25,7 +25,7 @@ pub fn parse_amount(text: Str) -> Amount? {
 }
 
 // Returns the price less the dividend, or none if that isn't a printable price.
-pub fn Dividend.adjust(self, price: Sixteenths) -> Sixteenths? {
+pub fn Dividend.adjust(self, price: Sixteenths, halfway: Halfway) -> Sixteenths? {
   spec exact = price * 62_500 - @amount.units
 
   // Just the dividend is taken off, apart from a rounding of less than one step.
@@ -37,6 +37,8 @@ pub fn Dividend.adjust(self, price: Sixteenths) -> Sixteenths? {
       :down_eighth => reduced % 2 == 0 and 0 <= -gain < 125_000
       :up_sixteenth => 0 <= gain < 62_500
       :down_sixteenth => 0 <= -gain < 62_500
+      :nearest_eighth => reduced % 2 == 0 and halfway.allows(gain, 125_000)
+      :nearest_sixteenth => halfway.allows(gain, 62_500)
     }
   }
 
@@ -49,11 +51,13 @@ pub fn Dividend.adjust(self, price: Sixteenths) -> Sixteenths? {
       :down_eighth => exact < 125_000
       :up_sixteenth => exact <= 0
       :down_sixteenth => exact < 62_500
+      :nearest_eighth => exact <= 0 or halfway.allows(-exact, 125_000)
+      :nearest_sixteenth => exact <= 0 or halfway.allows(-exact, 62_500)
     }
   }
 
   millionths = price * millionths_per_sixteenth - @amount.units
-  rounded = try @rounding.divide(millionths, millionths_per_sixteenth)
+  rounded = try @rounding.divide(millionths, millionths_per_sixteenth, halfway)
   if rounded > 0 { rounded } else { none }
 }
 

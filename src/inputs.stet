@@ -124,8 +124,9 @@ fn amount_in(row: csv.Reader) -> dividends.Amount {
 
 fn rounding_in(row: csv.Reader) -> Rounding {
   text = (row.get("rounding") else "").trim()
+  choices = "blank, up 1/8, down 1/8, up 1/16, down 1/16, nearest 1/8 or nearest 1/16"
   Rounding.all.first_where(rounding => rounding.text == text)
-    else fail expected(row, "rounding", "blank, up 1/8, down 1/8, up 1/16 or down 1/16")
+    else fail expected(row, "rounding", choices)
 }
 
 pub fn gaps(text: Str) -> List<Gap> {

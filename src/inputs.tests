@@ -138,9 +138,19 @@ test "each rounding is read as what it says" {
     ("down 1/8", Rounding.down_eighth),
     ("up 1/16", Rounding.up_sixteenth),
     ("down 1/16", Rounding.down_sixteenth),
+    ("nearest 1/8", Rounding.nearest_eighth),
+    ("nearest 1/16", Rounding.nearest_sixteenth),
   )
   found = splits_by_share("date,share,new,old,rounding\n1960-01-01, A ,3,2, {text} \n")
   expect found.get("A")?.map(split => split.rounding) == [rounding]
+}
+
+test "any other rounding is refused, with all the choices" {
+  text = each("nearest", "nearest 1/4", "Nearest 1/8", "nearest ⅛")
+  message = "2: rounding should be blank, up 1/8, down 1/8, up 1/16, down 1/16, nearest 1/8 or "
+    + "nearest 1/16, but it's \"{text}\""
+  expect split_refusal("1960-01-01,A,2,1,{text}") == message
+  expect dividend_refusal("1960-01-01,A,1,{text}") == message
 }
 
 test "spaces around a gap's cells don't change which share it's for" {

@@ -43,3 +43,16 @@ test "each of several dividends is rounded by itself" {
   expect link_across([], rounded).bases(100) == [90]
   expect link_across([], [dividend_on(1, 0.3), dividend_on(2, 0.2)]).bases(100).is_empty()
 }
+
+test "each step that ends halfway may go either way" {
+  halfway = [dividend_on(1, 0.0625, :nearest_eighth), dividend_on(2, 0.0625, :nearest_eighth)]
+  expect link_across([], halfway[..1]).bases(100) == [98, 100]
+  expect link_across([], halfway).bases(100) == [96, 98, 100]
+  expect link_across([], halfway[..1]).bases(2) == [2]
+}
+
+test "a later split may bring the two ways together, or part them with nothing between" {
+  halfway = [dividend_on(1, 0.0625, :nearest_eighth)]
+  expect link_across([split_on(2, 5, 1, :nearest_eighth)], halfway).bases(100) == [20]
+  expect link_across([split_on(2, 1, 5, :nearest_eighth)], halfway).bases(100) == [490, 500]
+}

@@ -698,6 +698,105 @@ test "an odd sixteenth that the paper may have rounded is never repaired away" w
   )
 }
 
+// Each row of `splits` is "date,share,new,old,rounding".
+fn run_with_adjustments(splits: Str, dividends: Str = "") -> CommandResult {
+  write_file("splits", "date,share,new,old,rounding\n{splits}\n")
+  run_with_dividends(dividends, "--splits splits")
+}
+
+test "a split may be rounded to the nearest eighth, but not quarter" with scenarios {
+  text = header + """
+    1962-05-01,Acme,50 1/2,49 1/2,50,+1/4
+    1962-05-02,Acme,34,33,33 1/2,+1/8
+    1962-05-01,Zinc,49 1/2,48 1/2,49,-1/4
+    1962-05-02,Zinc,33,32,32 3/4,+1/8
+    """
+  splits = "1962-05-02,Acme,3,2,nearest 1/8\n1962-05-02,Zinc,3,2,nearest"
+  with_table(text, () => {
+    expect run_with_adjustments("{splits} 1/4") == refused(
+      "splits, line 3: rounding should be blank, up 1/8, down 1/8, up 1/16, down 1/16, "
+        + `nearest 1/8 or nearest 1/16, but it's "nearest 1/4"`
+    )
+    expect run_with_adjustments("{splits} 1/8") == CommandResult {
+      stdout: "4 rows for 2 shares: 4 as transcribed, 0 repaired, 0 for review\n",
+    }
+  })
+}
+
+test "a dividend may be rounded to the nearest eighth" with scenarios {
+  text = header + """
+    1962-05-01,Acme,20 1/4,19 3/4,20,+1/4
+    1962-05-02,Acme,20,19 1/2,19 7/8,x+1/8
+    1962-05-01,Zinc,20 1/4,19 3/4,20,-1/4
+    1962-05-02,Zinc,20,19 1/2,19 3/4,+1/8
+    """
+  with_table(text, () => {
+    expect run_with_dividends("1962-05-02,Acme,0.30,nearest 1/8\n1962-05-02,Zinc,0.35,nearest 1/8")
+      == CommandResult {
+        stdout: "4 rows for 2 shares: 4 as transcribed, 0 repaired, 0 for review\n",
+      }
+  })
+}
+
+test "either may be rounded to the nearest sixteenth" with scenarios {
+  text = header + """
+    1962-05-01,Acme,20 1/4,19 3/4,20,+1/4
+    1962-05-02,Acme,20,19 1/2,19 3/4,x+1/16
+    1962-05-01,Zinc,50 1/2,49 1/2,50,-1/4
+    1962-05-02,Zinc,17,16 1/2,16 9/16,-1/8
+    """
+  with_table(text, () => {
+    expect run_with_adjustments(
+      "1962-05-02,Zinc,3,1,nearest 1/16",
+      "1962-05-02,Acme,0.30,nearest 1/16",
+    )
+      == CommandResult {
+        stdout: "4 rows for 2 shares: 4 as transcribed, 0 repaired, 0 for review\n",
+      }
+  })
+}
+
+test "a dividend and a split are each rounded to the nearest by itself" with scenarios {
+  text = "1962-05-01,Acme,50 1/2,50,50 1/4,+1/4\n1962-05-02,Acme,34,33,33 1/2,x+1/8\n"
+  with_table(header + text, () => {
+    expect run_with_adjustments(
+      "1962-05-02,Acme,3,2,nearest 1/8",
+      "1962-05-02,Acme,0.30,nearest 1/8",
+    )
+      == CommandResult {
+        stdout: "2 rows for 1 share: 2 as transcribed, 0 repaired, 0 for review\n",
+      }
+
+    expect saved_cells("prices.csv")[1][8] == "previous close less 0.3 and split 3-for-2"
+  })
+}
+
+test "misreadings are repaired across a rounding to the nearest" with scenarios {
+  text = header + """
+    1962-05-01,Acme,20 1/4,19 3/4,20,+1/4
+    1962-05-02,Acme,20,19 1/4,19 3/8,x-1/8
+    1962-05-03,Acme,20,19 1/2,19 7/8,+1/4
+    """
+  with_table(text, () => {
+    expect run_with_dividends("1962-05-02,Acme,0.30,nearest 1/8") == CommandResult {
+      stdout: "3 rows for 1 share: 2 as transcribed, 1 repaired, 0 for review\n",
+    }
+
+    expect saved_rows("prices.csv")[1].contains(",19.625,-0.125,previous close less 0.3,")
+  })
+}
+
+test "the further eighth doesn't fit, and a blank rounding isn't the nearest" with scenarios {
+  (close, terms, change) = each(("20", "0.30,nearest 1/8", "x+1/4"), ("20 1/16", "1/4,", "x+1/8"))
+  text = "1962-05-01,Acme,20 1/4,19 3/4,{close},+1/4\n1962-05-02,Acme,20,19 1/2,19 7/8,{change}\n"
+  with_table(header + text, () => {
+    expect run_with_dividends("1962-05-02,Acme,{terms}") == CommandResult {
+      exit_code: 1,
+      stdout: "2 rows for 1 share: 0 as transcribed, 0 repaired, 2 for review\n",
+    }
+  })
+}
+
 test "the options narrow what counts as a repair" with scenarios {
   with_table(repairable, () => {
     expect run_command("{command} {each("--max-swaps 0", "--review-cost 1")}").stdout
