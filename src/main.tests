@@ -797,6 +797,41 @@ test "the further eighth doesn't fit, and a blank rounding isn't the nearest" wi
   })
 }
 
+test "a change may be from either side of a close that's exactly halfway" with scenarios {
+  // The split close is 22 9/16, and the next is 22 7/8.
+  (change, expected) = each(
+    ("+1/4", "ok,23,22.5,22.875,0.25"),
+    ("+3/8", "ok,23,22.5,22.875,0.375"),
+    ("+l/4", "repaired,23,22.5,22.875,0.25"),
+    ("+5/8", "repaired,23,22.5,22.875,0.375"),
+    ("+5/16", "review,,,,"),
+  )
+  with_table(two_for_one.replace("22 7/8,+1/4", "22 7/8,{change}"), () => {
+    _ = run_with_split("2,1,nearest 1/8")
+    expect saved_rows("prices.csv")[2].contains(",{expected},previous close split 2-for-1,")
+  })
+}
+
+test "equally cheap repairs for the two sides of halfway go to review" with scenarios {
+  with_table(two_for_one.replace("22 7/8,+1/4", "22 7/8,+%"), () => {
+    expect run_with_split("2,1,nearest 1/8", "scanned,printed,cost\n%,¼,1\n%,⅜,1\n").stdout
+      == "4 rows for 1 share: 3 as transcribed, 0 repaired, 1 for review\n"
+    review = read_file("out/review.txt") else panic("review.txt wasn't saved")
+    expect review.contains("equally cheap repairs; change may be +1/4 or +3/8;")
+  })
+}
+
+test "either side of halfway agrees across a blank change or an undeclared gap" with scenarios {
+  (date, change) = each(("1962-05-23", ""), ("1962-05-24", "0"))
+  (close, exit_code) = each(("22 3/8", 1), ("22 1/2", 0), ("22 9/16", 1), ("22 5/8", 0))
+  with_table(
+    header + "1962-05-22,Acme,46,45,45 1/8,0\n{date},Acme,23,22,{close},{change}\n",
+    () => {
+      expect run_with_split("2,1,nearest 1/8").exit_code == exit_code
+    },
+  )
+}
+
 test "the options narrow what counts as a repair" with scenarios {
   with_table(repairable, () => {
     expect run_command("{command} {each("--max-swaps 0", "--review-cost 1")}").stdout

@@ -60,24 +60,51 @@ test "a true transcription is left alone, whatever happens to the share" (
 }
 
 // How a paper really adjusts a close, and the rounding that would declare it, if there's one.
-table Habit       | step: Int | rounding: Rounding? {
-  up_eighth       | 2         | :up_eighth
-  down_eighth     | 2         | :down_eighth
-  up_sixteenth    | 1         | :up_sixteenth
-  down_sixteenth  | 1         | :down_sixteenth
-  nearest_eighth  | 2         | none
-  nearest_quarter | 4         | none
+table Habit                   | step: Int | rounding: Rounding? {
+  up_eighth                   | 2         | :up_eighth
+  down_eighth                 | 2         | :down_eighth
+  up_sixteenth                | 1         | :up_sixteenth
+  down_sixteenth              | 1         | :down_sixteenth
+  nearest_eighth_half_up      | 2         | :nearest_eighth
+  nearest_eighth_half_down    | 2         | :nearest_eighth
+  nearest_eighth_half_even    | 2         | :nearest_eighth
+  nearest_sixteenth_half_even | 1         | :nearest_sixteenth
+  nearest_quarter             | 4         | none
+}
+
+// Returns the quotient in sixteenths, as the paper would round it.
+fn Habit.divide(self, amount: Int, divisor: Int) -> Int {
+  per_step = divisor * @step
+  (steps, left) = (amount / per_step, amount % per_step)
+  goes_up = match self {
+    :up_eighth | :up_sixteenth => left > 0
+    :down_eighth | :down_sixteenth => false
+    :nearest_eighth_half_up | :nearest_quarter => 2 * left >= per_step
+    :nearest_eighth_half_down => 2 * left > per_step
+    :nearest_eighth_half_even | :nearest_sixteenth_half_even => 2 * left + steps % 2 > per_step
+  }
+
+  (if goes_up { steps + 1 } else { steps }) * @step
 }
 
 fn Habit.adjust(self, close: Int, split: Split) -> Int {
-  per_step = split.new_shares * @step
-  extra = match self {
-    :up_eighth | :up_sixteenth => per_step - 1
-    :down_eighth | :down_sixteenth => 0
-    :nearest_eighth | :nearest_quarter => per_step / 2
-  }
+  @divide(close * split.old_shares, split.new_shares)
+}
 
-  (close * split.old_shares + extra) / per_step * @step
+// Returns what a close may have become, going by the split's declaration.
+fn as_declared(close: Int, split: Split, habit: Habit) -> List<Int> {
+  holding = close * split.old_shares
+  match split.rounding {
+    :undeclared => if holding % split.new_shares == 0 { [holding / split.new_shares] } else { [] }
+    :nearest_eighth | :nearest_sixteenth => {
+      per_step = split.new_shares * habit.step
+      below = holding / per_step * habit.step
+      [below, below + habit.step].filter(
+        base => 2 * (base * split.new_shares - holding).abs() <= per_step
+      )
+    }
+    else => [habit.adjust(close, split)]
+  }
 }
 
 fn random_split(edit rng: random.Rng, day_number: Int, rounding: Rounding) -> Split {
@@ -106,8 +133,8 @@ test "a true transcription is never repaired, however the paper rounded its spli
     reason = if rng.below(6) == 0 { calendar.Reason.missing } else { :no_trading }
     rules.gaps.push(Gap { date: time.Date.from_day_number(2 * at), share: none, reason })
 
-    // The paper's change is from `base`, and the declarations lead to `declared_base`.
-    var base = close, declared_base: Int? = close
+    // The paper's change is from `base`, and the declarations lead to `declared_bases`.
+    var base = close, declared_bases: List<Int> = [close]
     for day_number in 2 * at..=2 * at + 1 {
       if rng.below(4) != 0 { continue }
       rounding = if rng.below(2) == 0 { habit.rounding } else { none }
@@ -115,15 +142,7 @@ test "a true transcription is never repaired, however the paper rounded its spli
       rules.splits.get_or_insert("A", []).push(split)
 
       base = habit.adjust(base, split)
-      before = declared_base else continue
-      holding = before * split.old_shares
-      declared_base = if rounding is not none {
-        habit.adjust(before, split)
-      } else if holding % split.new_shares == 0 {
-        holding / split.new_shares
-      } else {
-        none
-      }
+      declared_bases = declared_bases.flat_map(before => as_declared(before, split, habit))
     }
 
     values = random_figures(edit rng, base)
@@ -131,7 +150,7 @@ test "a true transcription is never repaired, however the paper rounded its spli
     date = time.Date.from_day_number(2 * at + 1)
     rows.push(Row { line: at, date, cells: transcribed(values) })
     expected.push(:ok)
-    if at > 0 and reason is :no_trading and declared_base != base {
+    if at > 0 and reason is :no_trading and not declared_bases.has(base) {
       expected[at - 1] = :review
       expected[at] = :review
     }
@@ -275,11 +294,9 @@ fn row_on(day_number: Int, values: Cells<Int>) -> Row {
   Row { line: 0, date: time.Date.from_day_number(day_number), cells: transcribed(values) }
 }
 
-// Takes millionths off a close in sixteenths. The habit is one that can be declared.
+// Takes millionths off a close in sixteenths.
 fn Habit.reduce(self, close: Int, millionths: Int) -> Int {
-  per_step = 62_500 * @step
-  extra = if self is :up_eighth | :up_sixteenth { per_step - 1 } else { 0 }
-  (close * 62_500 - millionths + extra) / per_step * @step
+  @divide(close * 62_500 - millionths, 62_500)
 }
 
 test "true figures are never repaired across a dividend that's declared or marked" (seed: u64) {
@@ -287,7 +304,8 @@ test "true figures are never repaired across a dividend that's declared or marke
   var rules = Rules { confusions: every_digit_confused(), max_swaps: 1, review_cost: 4 }
   rules.confusions.push(Confusion { scanned: "x", printed: "", cost: 1 })
   var rows = List<Row>(), pages = List<Cells<Int>>(), close = 1000 + rng.below(9000)
-  habit = Habit.all[rng.below(4)]
+  declarable = Habit.all.filter(habit => habit.rounding is not none)
+  habit = declarable[rng.below(declarable.size)]
   declares_all = rng.below(3) == 0
 
   // There's a line every other day, so that two dividends and two splits can lie between two lines.
@@ -303,7 +321,7 @@ test "true figures are never repaired across a dividend that's declared or marke
       rounding =
         (if declares_all or rng.below(2) == 0 { habit.rounding } else { none }) else :undeclared
       if close > 32 and rng.below(2) == 0 {
-        millionths = [10_000, 62_500, 125_000][rng.below(3)] * (1 + rng.below(8))
+        millionths = [10_000, 31_250, 62_500, 125_000][rng.below(4)] * (1 + rng.below(8))
         close = habit.reduce(close, millionths)
         date = time.Date.from_day_number(day_number)
         dividend = Dividend { date, amount: dividends.Millionths.units(millionths), rounding }

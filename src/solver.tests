@@ -46,6 +46,8 @@ fn may_follow(previous: Pick, link: Link, pick: Pick) -> Bool {
       | :after_undeclared_dividend(_)
       | :blank_change => true
     :follows => today.close == before.close + today.change
+    :adjusted(due) if due == [:split(halving_to_nearest)] =>
+      (2 * (today.close - today.change) - before.close).abs() <= 1
     :adjusted(_) => today.close == (before.close + 1) / 2 + today.change  // It's `halving`.
   }
 }
@@ -94,10 +96,14 @@ const halving = Split {
   rounding: :up_sixteenth,
 }
 
+// An odd close has two bases after this one.
+const halving_to_nearest = Split { ..halving, rounding: :nearest_sixteenth }
+
 fn random_link(edit rng: random.Rng) -> Link {
-  match rng.below(7) {
+  match rng.below(8) {
     0 => :after_missing(halving.date)
     1 => :adjusted([:split(halving)])
+    2 => :adjusted([:split(halving_to_nearest)])
     else => :follows
   }
 }
