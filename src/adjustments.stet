@@ -13,6 +13,13 @@ pub fn Adjustment.date(self) -> time.Date {
   }
 }
 
+spec fn Adjustment.rounding(self) -> Rounding {
+  match self {
+    :dividend(dividend) => dividend.rounding
+    :split(split) => split.rounding
+  }
+}
+
 pub fn Adjustment.adjust(self, price: Sixteenths, halfway: Halfway) -> Sixteenths? {
   match self {
     :dividend(dividend) => dividend.adjust(price, halfway)
@@ -97,12 +104,7 @@ fn merged(due_dividends: [Dividend], due_splits: [Split]) -> List<Adjustment> {
 pub type Blanks = exact | rounded
 
 // The step may take the close to the price.
-pub spec fn Adjustment.may_give(
-  self,
-  close: Sixteenths,
-  blanks: Blanks,
-  price: Sixteenths,
-) -> Bool {
+spec fn Adjustment.may_give(self, close: Sixteenths, blanks: Blanks, price: Sixteenths) -> Bool {
   match self {
     :dividend(dividend)
       if dividend.rounding is :undeclared and blanks is :rounded => any rounding: Rounding {
@@ -111,6 +113,58 @@ pub spec fn Adjustment.may_give(
         }
       }
     else => any halfway: Halfway { @adjust(close, halfway) == price }
+  }
+}
+
+// With `nearest`, a step gives a price only if no other eighth or sixteenth is nearer to the exact
+// figure. And it gives every such price, so a true change fits whichever way the paper went from
+// halfway.
+pub proof fn gives_just_the_nearest(
+  step: Adjustment,
+  close: Sixteenths,
+  blanks: Blanks,
+  price: Sixteenths,
+) {
+  require step.rounding() is :nearest_eighth | :nearest_sixteenth
+
+  spec unit = if step.rounding() is :nearest_eighth { 2 } else { 1 }
+  claim if step.may_give(close, blanks, price) { step.is_nearest(close, unit, price) }
+  claim if price > 0 and step.is_nearest(close, unit, price) { step.may_give(close, blanks, price) }
+
+  // A price that's as near as both its neighbors is within half a unit.
+  if price > 0 and step.is_nearest(close, unit, price) {
+    prove step.distance(close, price) <= step.distance(close, price - unit)
+    prove step.distance(close, price) <= step.distance(close, price + unit)
+    prove step.adjust(close, :down) == price or step.adjust(close, :up) == price
+  }
+}
+
+// The price is a multiple of the unit, and no other multiple is nearer to the exact figure.
+spec fn Adjustment.is_nearest(self, close: Int, unit: Int, price: Int) -> Bool {
+  unit > 0 and price % unit == 0 and every other: Int {
+    if other % unit == 0 { @distance(close, price) <= @distance(close, other) }
+  }
+}
+
+// Returns how far the price is from the exact figure, on a scale that makes it a whole number.
+spec fn Adjustment.distance(self, close: Int, price: Int) -> Int {
+  match self {
+    :dividend(dividend) => ((close - price) * 62_500 - dividend.amount.units).abs()
+    :split(split) => (close * split.old_shares - price * split.new_shares).abs()
+  }
+}
+
+// Any other rounding gives at most one price. A blank one that may be rounded in any way gives only
+// what rounding up or down does.
+pub proof fn only_nearest_has_a_choice(step: Adjustment, close: Sixteenths, price: Sixteenths) {
+  claim if step.rounding() is not (:nearest_eighth | :nearest_sixteenth) {
+    step.adjust(close, :down) == step.adjust(close, :up)
+  }
+
+  claim if step is :dividend(dividend) and step.may_give(close, :rounded, price) {
+    any rounding in [Rounding.up_eighth, :down_eighth, :up_sixteenth, :down_sixteenth] {
+      Dividend { ..dividend, rounding }.adjust(close, :down) == price
+    }
   }
 }
 

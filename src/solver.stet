@@ -282,6 +282,8 @@ fn cheapest_steps(before: Totals, day: Day, after: Totals, endings: Set<Ending>)
 
 // Returns the values that a cell may have in a step. Within a step, no cell limits another.
 inline fn Day.span(self, step: Step, column: Column) -> Span {
+  claim every value: Sixteenths { result.has(value) == @fits(step, column, value) }
+
   match column {
     :high => :at_least(step.close)
     :low => :at_most(step.close)
@@ -307,6 +309,7 @@ inline fn Span.has(self, value: Int) -> Bool {
 
 // Returns one of the cheapest ways to read the day in this step, if there's any way.
 fn Day.cheapest_for(self, step: Step) -> Cells<Reading>? {
+  claim result == @first_fits(step)
   claim if sequences.is_ranked(self) and result is some(cells) { sum_of(cells) >= 0 }
 
   change = try @cheapest_in(step, :change)  // This is the likeliest to have none.
@@ -316,6 +319,7 @@ fn Day.cheapest_for(self, step: Step) -> Cells<Reading>? {
 }
 
 inline fn Day.cheapest_in(self, step: Step, column: Column) -> Reading? {
+  claim result == @first_fit(step, column)
   claim if result is some(cheapest) { @admits(step, column, cheapest) }
   claim every reading: Reading {
     if sequences.is_ranked(self) and @admits(step, column, reading) {

@@ -1,9 +1,23 @@
 // Why the pass backward finds what every cheapest sequence does, and nothing else.
 part of solver
 
+// A cell's readings are ranked, so the first that fits a step is one of the cheapest.
+spec fn Day.first_fit(self, step: Step, column: Column) -> Reading? {
+  @cells.get(column).first_where(reading => @fits(step, column, reading.value))
+}
+
+spec fn Day.first_fits(self, step: Step) -> Cells<Reading>? {
+  Cells {
+    high: try @first_fit(step, :high),
+    low: try @first_fit(step, :low),
+    close: try @first_fit(step, :close),
+    change: try @first_fit(step, :change),
+  }
+}
+
 spec fn Day.is_cheapest_in(self, step: Step, column: Column, reading: Reading) -> Bool {
   @admits(step, column, reading)
-    and @cheapest_in(step, column) is some(cheapest)
+    and @first_fit(step, column) is some(cheapest)
     and reading.cost == cheapest.cost
 }
 
@@ -17,7 +31,7 @@ spec fn Day.may_give(self, step: Step, column: Column, value: Sixteenths) -> Boo
 spec fn is_tight(before: Totals, day: Day, after: Totals, step: Step) -> Bool {
   before.has(step.previous)
     and after.has(step.close)
-    and day.cheapest_for(step) is some(cells)
+    and day.first_fits(step) is some(cells)
     and before.of(step.previous) + sum_of(cells) == after.of(step.close)
 }
 
@@ -33,7 +47,7 @@ proof fn best_reading(stage: Stage, previous: Ending, cells: Cells<Reading>) {
       and stage.day.is_cheapest_in(step, :close, cells.close)
       and stage.day.is_cheapest_in(step, :change, cells.change))
 
-  if stage.day.cheapest_for(step) is some(cheapest) and stage.before.has(previous) {
+  if stage.day.first_fits(step) is some(cheapest) and stage.before.has(previous) {
     spec move = Move { previous, choice: cheapest }
     prove move.is_allowed(stage.day) and stage.after.of(move.ending()) <= stage.total(move)
   }
@@ -121,7 +135,7 @@ proof fn earlier_endings(stage: Stage, endings: Set<Ending>, steps: [Step], earl
     }
   } by {
     if steps.first_where(kept => kept.previous == previous) is some(step) {
-      if stage.day.cheapest_for(step) is some(cells) { best_reading(stage, previous, cells) }
+      if stage.day.first_fits(step) is some(cells) { best_reading(stage, previous, cells) }
     } else {
       best_setting_aside(stage, previous)
     }
@@ -143,7 +157,7 @@ proof fn swap_cell(
     stage.keeps(endings, move) and sequences.value_in(move.choice, column) == reading.value
   }
 
-  if stage.day.cheapest_for(step) is some(cells) {
+  if stage.day.first_fits(step) is some(cells) {
     spec swapped = match column {
       :high => Cells { ..cells, high: reading }
       :low => Cells { ..cells, low: reading }

@@ -28,9 +28,22 @@ spec fn Totals.of(self, ending: Ending) -> Int {
 
 spec fn Totals.has(self, ending: Ending) -> Bool { @of(ending) <= @set_aside }
 
+// The value is one that a cell may have in this step.
+spec fn Day.fits(self, step: Step, column: Column, value: Sixteenths) -> Bool {
+  match column {
+    :high => value >= step.close
+    :low => value <= step.close
+    :close => value == step.close
+    :change => {
+      previous = step.previous else return true
+      not @link.is_checked() or @link.has_base(previous, step.close - value)
+    }
+  }
+}
+
 // The reading is one that a cell may have in this step.
 spec fn Day.admits(self, step: Step, column: Column, reading: Reading) -> Bool {
-  @cells.get(column).value.has(reading) and @span(step, column).has(reading.value)
+  @cells.get(column).value.has(reading) and @fits(step, column, reading.value)
 }
 
 // The spans say just what the rules do.
