@@ -247,6 +247,7 @@ proof fn after_every_day(endings: Set<Ending>, totals: Totals, series: Series) {
   claim are_cheapest_endings(endings, totals, series, count)
   claim any sequence: Sequence { series.is_cheapest(sequence) }
 
+  // Some sequence meets the least total, so the cheapest are just those that do.
   prove any sequence: Sequence {
     series.allows(sequence, count) and series.total(sequence) == totals.least
   }

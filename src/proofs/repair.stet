@@ -5,6 +5,7 @@ proof fn links_add_up(history: History, issues: Set<time.Date>, rules: Rules) {
   require history.is_right(issues, rules)
   claim history.adds_up(issues, rules)
 
+  // With no gap, a right link is either checked across the due steps, or sends both days to review.
   prove every at in 1..history.share.rows.size { history.adds_up_at(at, issues, rules) } by {
     prove is_link_to(history.links[at], history.share, at, issues, rules)
   }
