@@ -76,15 +76,23 @@ def write_csv(name, header, rows):
         writer.writerows(rows)
 
 
+def rounded(exact, rounding):
+    """Returns each number of sixteenths that the paper may have taken: two, from halfway."""
+    if not rounding:
+        return [exact]
+    way, fraction = rounding.split()
+    step = int(16 * Fraction(fraction))
+    down, up = step * math.floor(exact / step), step * math.ceil(exact / step)
+    nearest = [one for one in sorted({down, up}) if abs(one - exact) == min(exact - down, up - exact)]
+    return {"down": [down], "up": [up], "nearest": nearest}[way]
+
+
 def halved(close, rounding):
-    step = {"": None, "up 1/16": 1, "up 1/8": 2}[rounding]
-    return step * math.ceil(Fraction(close, 2 * step)) if step else Fraction(close, 2)
+    return rounded(Fraction(close, 2), rounding)
 
 
 def reduced(close, amount, rounding):
-    step = {"": None, "down 1/16": 1, "down 1/8": 2}[rounding]
-    exact = close - 16 * Fraction(amount)
-    return step * math.floor(exact / step) if step else exact
+    return rounded(close - 16 * Fraction(amount), rounding)
 
 
 def quotes(name, dates, lost, splits, dividends, marks):
@@ -94,17 +102,18 @@ def quotes(name, dates, lost, splits, dividends, marks):
         tick = 1 if date.year >= 1997 else 2
         if at % 64 == 63:
             # Each quarter's dividend is declared, or marked, or both.
-            amount, rounding = rng.choice(["1/4", "3/8", "1/16", "0.30", ".125"]), f"down {Fraction(tick, 16)}"
-            close = reduced(close, amount, rounding)
+            amount = rng.choice(["1/4", "3/8", "1/16", "0.30", ".125"])
+            rounding = f"{rng.choice(['down', 'nearest'])} {Fraction(tick, 16)}"
+            close = rng.choice(reduced(close, amount, rounding))
             is_declared = rng.random() < 0.9
             if is_declared:
                 dividends.append((date, name, amount, rounding if rng.random() < 0.8 else ""))
             if not is_declared or rng.random() < 0.5:
                 marks[str(date), name] = "x"
         if close > 1600:
-            rounding = f"up {Fraction(tick, 16)}"
+            rounding = f"{rng.choice(['up', 'nearest'])} {Fraction(tick, 16)}"
             splits.append((date, name, 2, 1, rng.choice([rounding, ""])))
-            close = halved(close, rounding)
+            close = rng.choice(halved(close, rounding))
         change = tick * rng.randint(-8 if close > 80 else 0, 9)
         close += change
         if date not in lost:
@@ -163,10 +172,12 @@ with open("out/prices.csv", newline="") as file:
         assert low <= close <= high, row
         previous = closes.get((day_before.get(row["date"]), row["share"]))
         if previous is not None:
-            base = reduced(previous, *paid[key]) if key in paid else previous
-            base = halved(base, roundings[key]) if key in roundings else base
+            bases = reduced(previous, *paid[key]) if key in paid else [previous]
+            if key in roundings:
+                bases = [half for base in bases for half in halved(base, roundings[key])]
             counts["repaired ex-dividend"] += key in paid and row["status"] == "repaired"
-            assert close == base + change, row
+            counts["repaired from halfway"] += len(bases) > 1 and row["status"] == "repaired"
+            assert close - change in bases, row
         closes[key] = close
         counts["wrong close"] += close != real[2]
         counts["wrong change"] += change != real[3]
@@ -203,7 +214,7 @@ with open("out/prices.csv", newline="") as file:
             assert earlier["status"] == row["status"] == "review", row
             counts[loss] += 1
 assert counts["lost change"] and counts["lost Saturday"]
-assert counts["undeclared dividend"] and counts["repaired ex-dividend"]
+assert counts["undeclared dividend"] and counts["repaired ex-dividend"] and counts["repaired from halfway"]
 
 rows = counts["ok"] + counts["repaired"] + counts["review"]
 print(dict(counts))
