@@ -31,7 +31,7 @@ in any order. Dates are trading days, written as 1962-05-28. A `"` is a CSV quot
 |-|-|-|
 | the table | `date`, `share`, `high`, `low`, `close`, `change` | Figures look like `45 3/8`, `45⅜` or `-1/16`. A change may begin with the mark `x`. |
 | `--confusions` | `scanned`, `printed`, `cost` | The scanner may give `scanned` for `printed`. This goes one way only. Either may be several characters, or none. A cost is a whole number from 1, and is lower for a likelier slip. |
-| `--splits`, optional | `date`, `share`, `new`, `old`, optionally `rounding` | From that date, there are `new` shares for every `old`. `rounding` is how the paper adjusted the previous close: `up 1/8`, `down 1/8`, `up 1/16`, `down 1/16`, or blank if you don't know. |
+| `--splits`, optional | `date`, `share`, `new`, `old`, optionally `rounding` | From that date, there are `new` shares for every `old`. `rounding` is how the paper adjusted the previous close: `up 1/8`, `down 1/8`, `up 1/16`, `down 1/16`, `nearest 1/8`, `nearest 1/16`, or blank if you don't know. |
 | `--dividends`, optional | `date`, `share`, `amount`, optionally `rounding` | `date` is the first day of trading without the dividend. `amount` is like a price (`3/8`, `1`) or a decimal with one to six places (`0.30`, `.3`), above zero and under a billion. `rounding` has a split's choices, so 20 less 0.30, `down 1/8`, is 19 5/8. |
 | `--gaps`, optional | `date`, `reason`, optionally `share` | `missing` is a lost issue or line, so the next change isn't checked. `no trading` is a holiday or an idle day, so it is. |
 
@@ -55,6 +55,19 @@ close is an odd sixteenth, and the figures agree as transcribed only if it's rou
 
 A dividend that's neither declared nor marked can't be told from a misreading, so its day goes to review
 or true figures are repaired to fit it.
+
+### Rounding to the nearest
+
+`nearest 1/8` or `nearest 1/16` says that the paper took the eighth or sixteenth nearest to the exact
+figure. So 20 less 0.30 is 19 3/4 or 19 11/16, and with `nearest 1/8`, 50 split 3-for-2 is 33 3/8.
+Misreadings are repaired across these as across any declared rounding.
+
+From exactly halfway, the paper may have gone either way, so the change may be from either: 45 1/8,
+split 2-for-1, `nearest 1/8`, is 22 1/2 or 22 5/8. If the two lead to different repairs that are equally
+cheap, that's left for review.
+
+The limit of this rule is that a misreading or a lost change that happens to fit the other side of
+halfway can't be caught there. If you know which way such a close went, declare `up` or `down`.
 
 ### A marked change
 
@@ -137,6 +150,9 @@ a misread close two days off can come out `ok`.
 - If two neighboring days have prices, and no gap parts them, the second close is the first, adjusted
   for each dividend and split between them in order of date, plus the change. A dividend takes off just
   its amount and a split keeps a holding's worth, apart from their declared roundings.
+- With `nearest`, a dividend or a split never gives one eighth or sixteenth when another is nearer to
+  the exact figure. Every nearest price is allowed, so both are from halfway. The other declared
+  roundings allow at most one.
 - Each figure that you're given comes from its own cell, by at most `--max-swaps` of your confusions.
   No such spelling is overlooked, unless it's longer than 48 bytes.
 - A day's prices are the ones that every cheapest consistent sequence gives it. A sequence may set a
