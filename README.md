@@ -146,32 +146,37 @@ a misread close two days off can come out `ok`.
 ## How sure it is
 
 **Proved,** for every table, from the rows and declarations that were read to each row's verdict
+
+Below, a change is *in doubt* if the figures don't agree as transcribed, and the rules above say that an
+undeclared gap, a blank rounding, a mark with no declared dividend or a blank change may be why.
+
 - Each close that you're given lies between its low and high.
 - If two neighboring days have prices, and no gap parts them, the second close is the first, adjusted
   for each dividend and split between them in order of date, plus the change. A dividend takes off just
   its amount and a split keeps a holding's worth, apart from their declared roundings.
-- With `nearest`, a dividend or a split never gives one eighth or sixteenth when another is nearer to
-  the exact figure. Every nearest price is allowed, so both are from halfway. The other declared
-  roundings allow at most one.
+- With `nearest`, an adjusted close is the eighth or sixteenth nearest to the exact figure. If two are
+  equally near, either is accepted. The other declared roundings give at most one price.
 - Each figure that you're given comes from its own cell, by at most `--max-swaps` of your confusions.
   No such spelling is overlooked, unless it's longer than 48 bytes.
-- A day's prices are the ones that every cheapest consistent sequence gives it. A sequence may set a
-  day aside, for the review cost. src/sequences.stet has the exact definition.
-- A day goes to review just if the cheapest sequences differ on it, or one of them sets it aside, or one
-  sets aside a neighbor that it's checked against, or it's beside an undeclared gap, a blank rounding
-  that the rules above doubt, a mark with no declared dividend or a blank change, across which the
-  figures don't agree as transcribed.
-- A change is left unchecked just on a share's first day, after a declared missing issue, or across
-  such a gap, rounding, mark or blank. It gets the first of those reasons. An implied dividend is the
-  previous close plus the change, less the close, and is left out just where this page says.
-- A true transcription is never repaired if its splits are declared, and the dividends between each two
-  lines are either all declared, or none is and the change is marked. That holds whether or not they
-  have a rounding, and whichever changes are blanked. Only the days beside such a gap, rounding, mark or
-  blank go to review, and the others get their figures as transcribed. This takes it that the page was
-  right, and in the notation that NOTES.md gives: a misprint or a `6/16` can't be told from a
-  misreading. Nor can a rounding that couldn't be declared, such as to a quarter, after a dividend of
-  whole eighths. A lost weekend issue has to be declared if the table has no line
-  on that day of the week within 364 days of it, or it isn't seen as a gap.
+- A day's prices are the ones that every cheapest repair of its share gives it. A repair may set a day
+  aside, for the review cost. src/sequences.stet has the exact definition.
+- A day goes to review in these cases, and no others: the cheapest repairs differ on it; one of them sets
+  it aside, or sets aside a neighbor that it's checked against; or its change or the next day's is in doubt.
+- A change is called unchecked in these cases, and no others: it's on a share's first day, it follows a
+  declared missing issue, or it's in doubt. The reason given is one that applies. It's also the first in
+  the order under "What it writes", except that a blank change is put before the rounding of a dividend
+  of whole eighths.
+- An implied dividend is the previous close plus the change, less the close. It's left out only in the
+  cases under "A marked change".
+- A true transcription is never repaired, even with roundings or changes left blank. Only the two days
+  beside a change that's in doubt go to review, and the others get their figures as transcribed. This
+  assumes that:
+  - The page has no misprint, and uses the notation in NOTES.md, which has no `6/16`.
+  - Every split is declared, and all that you declare is right.
+  - The dividends between each two lines are all declared, or else none is and the change is marked.
+  - After a dividend of whole eighths, the paper didn't round in a way that can't be declared, such as to
+    a quarter.
+  - A lost weekend issue is declared, unless the table has a line on that day of the week within 364 days.
 - No row that was read is lost. A row with prices is `ok` just if every figure is as transcribed. The
   cells chosen for repairs.csv are just the changed ones in rows with prices, and the passages
   chosen for review.txt hold just the rows in review.
@@ -183,8 +188,8 @@ These proofs are about runs that finish. That a run doesn't crash or hang is onl
 relies on a check at run time.
 
 **Only tested**
-- Reading the CSV files and the options, the options' defaults, and handing the confusions, splits,
-  dividends and gaps that were read to the repair.
+- Reading the CSV files and the options, gathering each share's rows, the options' defaults, and handing
+  the confusions, splits, dividends and gaps that were read to the repair.
 - What a text such as `45 3/8`, `0.30` or a blank is worth, the spaces in it, and writing a figure's
   digits. The proofs take that worth as given.
 - That a mark adds nothing to a change's worth, and that no confusion makes, alters or removes one.
