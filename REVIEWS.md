@@ -87,3 +87,77 @@ code 0 and no row in review. Should any go to review instead?
 
 One more does put rows in review, but not the wrong one: with a blotted high two days later, and a `%` in
 the close between, 20 5/8 misread as 20 3/8 is `ok`. Without the blot, it's repaired.
+
+## 2027-01-08, at 80d0fea
+
+Two more bugs: a wrong price with no warning, and a slow case. The code hasn't changed since the review
+above, so its three bugs are still open.
+
+### What was tried
+
+- The reports, on 99,000 drawn rows with misreadings, dividends and gaps. review.txt marks just the rows in
+  review. Putting the 26,000 cells of repairs.csv into the table makes each repaired row `ok`, at the same
+  prices. Shuffling each file's rows and columns, and doubling the confusions and gaps, changes no price.
+- Files made by hand or by a spreadsheet: spaces after commas, byte-order marks, blank lines and columns,
+  misnamed columns, formulas, wide characters, and marks in the wrong place.
+- Odd `--out` paths, a limit on file size, a shared folder's modes, and a full or closed standard error.
+- A million rows with monthly dividends, a million declared gaps, a million shares, 2,000 confusions, every
+  digit confused with every other, or `--max-swaps 4`. Each took 7 s or less.
+
+### Bugs
+
+**1. Spaces after the commas in the confusions give wrong prices, with exit code 0 and no warning.**
+
+    date,share,high,low,close,change        scanned, printed, cost
+    1962-05-28,A,25,23,24,0                 3, 5, 1
+    1962-05-29,A,25,23,23,+1                +, -, 3
+
+- Right: the second close is repaired to 25, for a cost of 1, as it is without the spaces. Or else the file
+  is refused. NOTES.md says that spaces around a cell are ignored, and no page excepts the confusions. The
+  other four files can be written this way, and so can this one's header and costs.
+- Seen: the row is `repaired`, with a close of 23 and a change of -1, for a cost of 3. Both are wrong.
+  Likewise `l, 1, 1` repairs a high of `1l/16` to 1.0625, where `l,1,1` gives 0.6875.
+- A cell that's only a space does have a use: the sample's `, ,1` is a dropped space.
+
+**2. With `--max-swaps 4`, each different cell of stray text takes about a third of a second.**
+
+    python3 - > table.csv <<'END'
+    print("date,share,high,low,close,change")
+    for n in range(1000):
+        print(f"1962-05-28,S{n},21,19,20,Continued on Page {n} Column 3 Sales in 100s High Low")
+    END
+    tmp/main table.csv --confusions sample/confusions.csv --max-swaps 4 --out results
+
+- Right: seconds. The option allows 4, a scanner can run a heading into a cell, and no four of these
+  confusions could make a figure of that text. A million true rows take 5 s with `--max-swaps 4`.
+- Seen: 346 s for these 1,000 rows. `--max-swaps 3` takes 12 s and the default takes 0.3 s, and every row
+  goes to review each time.
+
+### For the owner to decide
+
+Each was run with sample/confusions.csv. The first six give a figure that may be wrong with exit code 0, no
+warning and no row in review. Should any be refused, warned of or sent to review?
+
+1. **A repaired high can be absurd.** Between days near 45, a high of 45 1/2 misread as 42 1/2, a slip that
+   isn't in the confusions, is `repaired` to 82 1/2. A high of 41 1/2 and a low of 41 in each other's
+   columns give a high of 47. README.md warns that `ok` may be wrong, but not that `repaired` may be.
+2. **A true figure in another notation is repaired to a different value.** A high of `20 6/16` becomes
+   20 5/16, a high of `0 5/8` becomes 8 5/8, and a first day's change of `+0` becomes +8.
+3. **A misnamed `share` column in the gaps applies each line to every share.** With `date,reason,stock` and
+   `1962-05-29,no trading,B`, share A's lost line for that day is no gap. After a close of 20, its true
+   20 3/8, +5/8 is repaired to +3/8, given a next day that confirms the close. With `share`, it goes to review.
+4. **A holiday is believed even if the table has lines for it.** With `1962-05-29,no trading` for all, and
+   a line for B on that day, A's true change is repaired in the same way.
+5. **A misread name makes a new share, with nothing to check it against.** After `Acme Steel` closes at 20,
+   a last day of `Acme SteeI`, 20 3/8, +5/8 is `ok`.
+6. **A misreading can hide a marked dividend.** After a close of 20 and an undeclared dividend of 1/4, a
+   true 20 3/8, `x+5/8` misread as `x+3/8` is `ok`. README.md names this limit for gaps, splits and blanks,
+   but not for marks.
+7. **A true figure can be repaired to fit a close that's itself in review.** After a close of 20 1/4, a true
+   20 1/4 with a blank change is misread as 20 3/4, so both days go to review. But the next day's true
+   20 1/2, +1/4 is `repaired` to -1/4.
+
+Two smaller things. Rule 12 in NOTES.md lacks README.md's exception for a second dividend: with 1/4 declared
+on a holiday after a close of 20, and another 1/4 undeclared the next day, a true 20 1/8, `x+5/8` is repaired
+to +3/8. And repairs.csv is for spreadsheets but has no byte-order mark. By `stet doc csv.Writer.for_people`,
+Excel would then garble `⅜` or an accented name. There was no spreadsheet here to try that in.
