@@ -832,6 +832,67 @@ test "either side of halfway agrees across a blank change or an undeclared gap" 
   )
 }
 
+fn run_with_confusions(confusions: [u8], flags: Str = "") -> CommandResult {
+  write_file("confusions", confusions)
+  run_command("{command} {flags}")
+}
+
+// Returns what review.txt says of each row that's in review.
+fn remarks_in_review() -> List<Text> {
+  review = read_file("out/review.txt") else panic("review.txt wasn't saved")
+  marked = review.lines().filter(line => line.starts_with(">"))
+  marked.filter_map(line => copy (try line.split_text("  ").last()).trim())
+}
+
+test "a high or low isn't repaired to a figure far from the close" with scenarios {
+  (high_and_low, confusions, remark) = each(
+    ("42 1/2,44 1/2", sample_confusions, "high may be 82 1/2, far from the close"),
+    ("46,", "scanned,printed,cost\n,1,3\n".bytes, "low may be 1, far from the close"),
+  )
+  text = header + """
+    1962-05-07,Acme,46,44,45,0
+    1962-05-08,Acme,{high_and_low},45 1/4,+1/4
+    1962-05-09,Acme,46,44,45,-1/4
+    """
+  with_table(text, () => {
+    expect run_with_confusions(confusions) == CommandResult {
+      exit_code: 1,
+      stdout: "3 rows for 1 share: 2 as transcribed, 0 repaired, 1 for review\n",
+    }
+
+    expect saved_rows("prices.csv")[1]
+      == "3,1962-05-08,Acme,review,,,,,previous close,{high_and_low},45 1/4,+1/4"
+    expect saved_rows("repairs.csv").is_empty()
+    expect remarks_in_review() == [remark]
+  })
+}
+
+test "far is over a fifth of the close and over 1, and only a repair can be far" with scenarios {
+  text = header + """
+    1962-05-07,A,6O,49,50,0
+    1962-05-07,B,6O 1/16,49,50,0
+    1962-05-07,C,51,4O,50,0
+    1962-05-07,D,51,39 l5/16,50,0
+    1962-05-07,E,2,l,2,0
+    1962-05-07,F,2,l5/16,2,0
+    1962-05-07,G,80 1/2,30,3O 1/4,0
+    1962-05-07,H,8O,l,3O,0
+    1962-05-07,I,3l,l,30,0
+    """
+  with_table(text, () => {
+    expect run_with_confusions("scanned,printed,cost\nl,1,1\nO,0,1\n").stdout
+      == "9 rows for 9 shares: 0 as transcribed, 4 repaired, 5 for review\n"
+    expect saved_cells("repairs.csv").map(row => row[2]) == ["A", "C", "E", "G"]
+    expect remarks_in_review() == [
+      "high may be 60 1/16, far from the close",
+      "low may be 39 15/16, far from the close",
+      "low may be 15/16, far from the close",
+      "high may be 80, far from the close; low may be 1, far from the close; close may be 30",
+      "high may be 31; low may be 1, far from the close",
+    ]
+  })
+}
+
 test "the options narrow what counts as a repair" with scenarios {
   with_table(repairable, () => {
     expect run_command("{command} {each("--max-swaps 0", "--review-cost 1")}").stdout
