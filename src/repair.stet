@@ -47,6 +47,17 @@ pub type History {
   claim every verdict in @verdicts {
     if verdict is :settled(day) { day.low.value <= day.close.value <= day.high.value }
   }
+  // A high or low that's repaired is within a fifth of its close, or within 1.
+  claim every at, verdict in @verdicts {
+    every column: Column {
+      if verdict is :settled(day)
+          and column is :high | :low
+          and is_changed(@share.rows[at], column, day.get(column)) {
+        distance = (day.get(column).value - day.close.value).abs()
+        distance <= day.close.value / 5 or distance <= 16
+      }
+    }
+  }
   // In a run, each close is the one before, adjusted for dividends and splits, plus the change.
   claim every at in 1..@verdicts.size {
     if @verdicts[at - 1] is :settled(before)

@@ -170,6 +170,8 @@ with open("out/prices.csv", newline="") as file:
 
         high, low, close, change = (Fraction(row[column]) * 16 for column in COLUMNS)
         assert low <= close <= high, row
+        for column, price in ("high", high), ("low", low):
+            assert column not in differing or abs(price - close) <= max(close / 5, 16), row
         previous = closes.get((day_before.get(row["date"]), row["share"]))
         if previous is not None:
             bases = reduced(previous, *paid[key]) if key in paid else [previous]
