@@ -31,6 +31,8 @@
     dividend.
 13. With `nearest`, a change is never checked against one eighth or sixteenth when another is nearer to
     the exact figure.
+14. I'm never given a repaired high or low that's further from its close than both a fifth of that close
+    and 1.
 
 ## Other rules
 

@@ -124,6 +124,18 @@ two closes equal hides a lost change, and other figures may be repaired to fit i
 change that was scanned as a speck or as dots, since that isn't blank. On a share's first day, or after
 a missing issue, a blank is given as 0 even if the change was lost.
 
+### A repair that isn't trusted
+
+A row goes to review if its high or low would be repaired to a figure that's further from the close it
+would be given than both a fifth of that close and 1. review.txt says `high may be 82 1/2, far from the
+close`. A high or low that stays as transcribed never causes this.
+
+This takes only that row into review, with no prices and nothing in repairs.csv. It doesn't alter which
+repair is cheapest, any `change_from`, or any other row.
+
+The limit of this rule is that a right repair may go to review, on a day when the price really moved that
+far. And a repaired high or low that's nearer may still be wrong.
+
 ## What it writes
 
 `--out` has to be a new folder. It appears whole or not at all.
@@ -151,6 +163,7 @@ Below, a change is *in doubt* if the figures don't agree as transcribed, and the
 undeclared gap, a blank rounding, a mark with no declared dividend or a blank change may be why.
 
 - Each close that you're given lies between its low and high.
+- Each repaired high or low that you're given is within a fifth of its close, or within 1.
 - If two neighboring days have prices, and no gap parts them, the second close is the first, adjusted
   for each dividend and split between them in order of date, plus the change. A dividend takes off just
   its amount and a split keeps a holding's worth, apart from their declared roundings.
@@ -161,7 +174,8 @@ undeclared gap, a blank rounding, a mark with no declared dividend or a blank ch
 - A day's prices are the ones that every cheapest repair of its share gives it. A repair may set a day
   aside, for the review cost. src/sequences.stet has the exact definition.
 - A day goes to review in these cases, and no others: the cheapest repairs differ on it; one of them sets
-  it aside, or sets aside a neighbor that it's checked against; or its change or the next day's is in doubt.
+  it aside, or sets aside a neighbor that it's checked against; its change or the next day's is in doubt;
+  or its repair isn't trusted, as above.
 - A change is called unchecked in these cases, and no others: it's on a share's first day, it follows a
   declared missing issue, or it's in doubt. The reason given is one that applies. It's also the first in
   the order under "What it writes", except that a blank change is put before the rounding of a dividend

@@ -915,7 +915,7 @@ test "an option that's given twice is refused, so no file goes unread" with scen
 
 test "by default a cell may have two confusions, but not three" with scenarios {
   (high, status) = each(("ll1", "repaired"), ("lll", "review"))
-  with_table(header + "1962-05-28,Acme,{high},20,20,0\n", () => {
+  with_table(header + "1962-05-28,Acme,{high},110,110,0\n", () => {
     _ = run_command(command)
     expect saved_rows("prices.csv")[0].starts_with("2,1962-05-28,Acme,{status},")
   })

@@ -8,9 +8,9 @@ import ./links { Link }
 import ./readings
 import ./repair { History }
 import ./reports
-import ./verdicts { Doubt, Verdict }
+import ./verdicts { Doubt, Flaw, Verdict }
 
-table explanation(doubt: Doubt) -> Str {
+table explanation(doubt: Doubt) -> Str? {
   :unexplained        => "unexplained"
   :tie                => "equally cheap repairs"
   :beside_unexplained => "next to an unexplained day"
@@ -19,7 +19,10 @@ table explanation(doubt: Doubt) -> Str {
   :beside_dividend    => "doesn't agree across a dividend with no declared rounding"
   :beside_mark        => "doesn't agree across an undeclared dividend"
   :beside_blank       => "doesn't agree across a blank change"
+  :flawed(_)          => none  // Each flaw is given with its own cell.
 }
+
+table objection(flaw: Flaw) -> Str { :far_from_close => "far from the close" }
 
 // Returns a share's part of review.txt. A passage is a run of rows that are all in review.
 pub fn describe(history: History) -> Text {
@@ -93,10 +96,15 @@ fn remarks(row: Row, link: Link, verdict: Verdict) -> List<Text> {
       }
     }
     :review(doubt, values) => {
-      found.push(explanation(doubt))
-      found.append(Column.all.filter_map(column => {
-        suggestion(column, row.cells.get(column), values.value.get(column))
-      }))
+      if explanation(doubt) is some(text) { found.push(text) }
+      for column in Column.all {
+        var text = suggestion(column, row.cells.get(column), values.value.get(column)) else continue
+        if doubt is :flawed(flaws) and flaws.get(column) is some(flaw) {
+          text.add(", {objection(flaw)}")
+        }
+
+        found.push(text)
+      }
     }
   }
 

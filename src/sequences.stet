@@ -83,6 +83,13 @@ pub spec fn Series.is_cheapest(self, sequence: Sequence) -> Bool {
   }
 }
 
+// Every cheapest sequence reads the day in this way.
+pub spec fn Series.must_read(self, at: Int, cells: Cells<Reading>) -> Bool {
+  every sequence: Sequence {
+    if @is_cheapest(sequence) { sequence.reads(at, cells) }
+  }
+}
+
 pub spec fn value_in(choice: Choice, column: Column) -> Sixteenths? { choice?.get(column).value }
 
 // Some cheapest sequence gives the cell this value or, if that's none, sets its day aside.

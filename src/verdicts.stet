@@ -17,6 +17,15 @@ pub type Doubt =
   | beside_dividend     // Either a figure is misread, or the paper rounded the reduced close.
   | beside_mark         // Either a figure is misread, or a dividend hasn't been declared.
   | beside_blank        // Either a close is misread, or the scanner lost the change.
+  | flawed(Flaws)       // There's one cheapest repair, but it isn't trusted.
+
+// Why a cell's repair isn't trusted, though it's consistent.
+pub type Flaw =
+  | far_from_close  // Any high that's large enough would fit, as would any low that's small enough.
+
+pub type Flaws = Cells<Flaw?>
+
+pub const no_flaws: Flaws = Cells { high: none, low: none, close: none, change: none }
 
 // A day in review keeps the values that the cheapest repairs would give it.
 pub type Verdict = settled(Cells<Reading>) | review(Doubt, Frozen<Cells<List<Sixteenths>>>)
@@ -43,6 +52,24 @@ pub spec fn Doubt.applies(self, series: Series, at: Int) -> Bool {
     :beside_mark =>
       link is :after_undeclared_dividend(_) or next_link is :after_undeclared_dividend(_)
     :beside_blank => link is :blank_change or next_link is :blank_change
+    :flawed(flaws) => flaws != no_flaws
+      and any cells: Cells<Reading> { series.must_read(at, cells) and has_flaws(cells, flaws) }
+  }
+}
+
+// Says whether a cell has this flaw, if its day is read as `cells`.
+pub spec fn Flaw.applies(self, cells: Cells<Reading>, column: Column) -> Bool {
+  distance = (cells.get(column).value - cells.close.value).abs()
+  cells.get(column).cost > 0 and match self {
+    :far_from_close => column is :high | :low and distance > max(cells.close.value / 5, 16)
+  }
+}
+
+// The cells have these flaws, and no others.
+pub spec fn has_flaws(cells: Cells<Reading>, flaws: Flaws) -> Bool {
+  opaque
+  every column: Column {
+    every flaw: Flaw { (flaws.get(column) == flaw) == flaw.applies(cells, column) }
   }
 }
 
@@ -52,9 +79,8 @@ pub spec fn Verdict.is_right(self, series: Series, at: Int) -> Bool {
   opaque
   match self {
     :settled(cells) => (every doubt: Doubt { not doubt.applies(series, at) })
-      and every sequence: Sequence {
-        if series.is_cheapest(sequence) { sequence.reads(at, cells) }
-      }
+      and series.must_read(at, cells)
+      and has_flaws(cells, no_flaws)
     :review(doubt, values) => doubt.applies(series, at) and every column: Column {
       every value: Sixteenths {
         values.value.get(column).has(value) == series.may_give(at, column, value)
@@ -93,6 +119,10 @@ pub fn judge(days: [Day], review_cost: ReviewCost) -> List<Verdict> {
 
   claim every verdict in result {
     if verdict is :settled(day) { day.low.value <= day.close.value <= day.high.value }
+  }
+
+  claim every verdict in result {
+    if verdict is :settled(day) { has_flaws(day, no_flaws) }
   }
 
   claim every at in 1..days.size {
@@ -160,10 +190,34 @@ fn verdict_on(days: [Day], findings: [Finding], at: Size) -> Verdict {
   values = findings[at].values
   if doubt_about(days, findings, at) is some(doubt) { return :review(doubt, Frozen.of(values)) }
 
-  :settled(columns.cells_by(column => {
+  day = columns.cells_by(column => {
     days[at].cells.get(column).first_where(reading => reading.value == values.get(column)[0])
       else panic("the solver chooses among a cell's readings")
-  }))
+  })
+
+  flaws = flaws_in(day)
+  if flaws == no_flaws { :settled(day) } else { :review(:flawed(flaws), Frozen.of(values)) }
+}
+
+fn flaws_in(cells: Cells<Reading>) -> Flaws {
+  claim has_flaws(cells, result)
+
+  Cells {
+    high: flaw_in_range(cells.high, cells.close.value),
+    low: flaw_in_range(cells.low, cells.close.value),
+    close: none,
+    change: none,
+  }
+}
+
+// A repaired high or low is far if it's off by more than a fifth of the close, and more than 1.
+fn flaw_in_range(high_or_low: Reading, close: Sixteenths) -> Flaw? {
+  distance = (high_or_low.value - close).abs()
+  if high_or_low.cost > 0 and 5 * distance > close and distance > 16 {
+    :far_from_close
+  } else {
+    none
+  }
 }
 
 fn doubt_about(days: [Day], findings: [Finding], at: Size) -> Doubt? {

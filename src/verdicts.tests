@@ -22,7 +22,7 @@ fn judged(lines: [Str], review_cost: ReviewCost = 4) -> List<Text> {
   judge(days_of(lines), review_cost).map(verdict => match verdict {
     :settled(day) =>
       Column.all.map(column => figures.printed(day.get(column).value, column.notation)).join(",")
-    :review(doubt, _) => "{doubt.name}"
+    :review(doubt, _) => "{doubt}"
   })
 }
 

@@ -20,19 +20,32 @@ spec fn is_found(doubt: Doubt, days: [Day], findings: [Finding], at: Int) -> Boo
     :beside_mark =>
       link is :after_undeclared_dividend(_) or next_link is :after_undeclared_dividend(_)
     :beside_blank => link is :blank_change or next_link is :blank_change
+    :flawed(_) => false
   }
+}
+
+// Nothing in the findings casts doubt on the day, and they leave each cell just this reading.
+spec fn is_only_repair(cells: Cells<Reading>, days: [Day], findings: [Finding], at: Int) -> Bool {
+  0 <= at < days.size
+    and days.size == findings.size
+    and (every doubt: Doubt { not is_found(doubt, days, findings, at) })
+    and every column: Column {
+      findings[at].values.get(column) == [cells.get(column).value]
+        and days[at].cells.get(column).has(cells.get(column))
+    }
 }
 
 spec fn follows_findings(verdict: Verdict, days: [Day], findings: [Finding], at: Int) -> Bool {
   opaque
   0 <= at < days.size and days.size == findings.size and match verdict {
+    :review(:flawed(flaws), values) => values.value == findings[at].values
+      and flaws != no_flaws
+      and any cells: Cells<Reading> {
+        is_only_repair(cells, days, findings, at) and has_flaws(cells, flaws)
+      }
     :review(doubt, values) =>
       is_found(doubt, days, findings, at) and values.value == findings[at].values
-    :settled(cells) => (every doubt: Doubt { not is_found(doubt, days, findings, at) })
-      and every column: Column {
-        findings[at].values.get(column) == [cells.get(column).value]
-          and days[at].cells.get(column).has(cells.get(column))
-      }
+    :settled(cells) => is_only_repair(cells, days, findings, at) and has_flaws(cells, no_flaws)
   }
 }
 
@@ -62,7 +75,7 @@ proof fn doubts_are_found(series: Series, findings: [Finding], at: Int, doubt: D
   require 0 <= at < series.days.size, findings.size == series.days.size
   require every day, finding in findings { finding.is_exact(series, day) }
   require any sequence: Sequence { series.is_cheapest(sequence) }
-  claim if doubt is not :tie or not findings[at].is_set_aside {
+  claim if doubt is not :flawed(_) and (doubt is not :tie or not findings[at].is_set_aside) {
     is_found(doubt, series.days, findings, at) == doubt.applies(series, at)
   }
 
@@ -76,19 +89,29 @@ proof fn from_findings(series: Series, findings: [Finding], at: Int, verdict: Ve
   require any sequence: Sequence { series.is_cheapest(sequence) }
   claim verdict.is_right(series, at)
 
+  prove every cells: Cells<Reading> {
+    if is_only_repair(cells, series.days, findings, at) { series.must_read(at, cells) }
+  } by {
+    only_repair_is_read(series, findings, at, cells)
+  }
+
+  if verdict is :review(doubt, _) { doubts_are_found(series, findings, at, doubt) }
+}
+
+proof fn only_repair_is_read(series: Series, findings: [Finding], at: Int, cells: Cells<Reading>) {
+  require is_only_repair(cells, series.days, findings, at)
+  require sequences.is_ranked(series.days[at]), findings[at].is_exact(series, at)
+  claim series.must_read(at, cells)
+
   spec finding = findings[at]
-  match verdict {
-    :review(doubt, _) => doubts_are_found(series, findings, at, doubt)
-    :settled(cells) => {
-      prove every sequence: Sequence {
-        if series.is_cheapest(sequence) { sequence.reads(at, cells) }
-      } by {
-        one_reading(series, finding, at, sequence, :high, cells.get(:high))
-        one_reading(series, finding, at, sequence, :low, cells.get(:low))
-        one_reading(series, finding, at, sequence, :close, cells.get(:close))
-        one_reading(series, finding, at, sequence, :change, cells.get(:change))
-      }
-    }
+  prove not is_found(:unexplained, series.days, findings, at)
+  prove every sequence: Sequence {
+    if series.is_cheapest(sequence) { sequence.reads(at, cells) }
+  } by {
+    one_reading(series, finding, at, sequence, :high, cells.get(:high))
+    one_reading(series, finding, at, sequence, :low, cells.get(:low))
+    one_reading(series, finding, at, sequence, :close, cells.get(:close))
+    one_reading(series, finding, at, sequence, :change, cells.get(:change))
   }
 }
 
@@ -136,11 +159,27 @@ spec fn keeps_the_rules(series: Series, verdicts: [Verdict], at: Int) -> Bool {
   if is_doubted { before is :review(_, _) and verdict is :review(_, _) } else { true }
 }
 
+// The prover only tries the doubts that are named, so this names those that a neighbor can cause.
+pub proof fn doubted_is_in_review(series: Series, at: Int, verdict: Verdict) {
+  require verdict.is_right(series, at)
+  claim if Doubt.beside_unexplained.applies(series, at)
+      or Doubt.beside_gap.applies(series, at)
+      or Doubt.beside_split.applies(series, at)
+      or Doubt.beside_dividend.applies(series, at)
+      or Doubt.beside_mark.applies(series, at)
+      or Doubt.beside_blank.applies(series, at) {
+    verdict is :review(_, _)
+  }
+}
+
 proof fn right_verdicts_agree(series: Series, verdicts: [Verdict], at: Int) {
   require 0 <= at < verdicts.size, verdicts.size == series.days.size
   require every day, verdict in verdicts { verdict.is_right(series, day) }
   require any sequence: Sequence { series.is_cheapest(sequence) }
   claim keeps_the_rules(series, verdicts, at)
+
+  doubted_is_in_review(series, at, verdicts[at])
+  if at > 0 { doubted_is_in_review(series, at - 1, verdicts[at - 1]) }
 
   // Settled days are all part of any one cheapest sequence, which is consistent.
   prove every sequence: Sequence {
