@@ -1113,6 +1113,25 @@ test "a refused input is named, and nothing is saved" with scenarios {
   })
 }
 
+test "confusions with spaces after their commas are refused" with scenarios {
+  with_table(header + "1962-05-07,Acme,25,23,24,0\n1962-05-08,Acme,25,23,23,+1\n", () => {
+    expect run_with_confusions("scanned, printed, cost\n, ,1\n3, 5, 1\n+, -, 3\n") == refused(
+      `confusions, line 3: printed should be written with no spaces around it, but it's " 5"`
+    )
+    expect run_with_confusions("scanned, printed, cost\n, ,1\n3,5, 1\n+,-, 3\n").exit_code == 0
+    expect saved_rows("prices.csv")[1].contains(",repaired,25,23,25,1,")
+  })
+}
+
+test "a gap's reason and a rounding may have a run of spaces" with scenarios {
+  with_table(header + "1962-05-07,Acme,21,19,20,0\n1962-05-09,Acme,21,19,l9 3/4,x+1/8\n", () => {
+    write_file("gaps", "date,reason,share\n1962-05-08,no  trading,\n")
+    expect run_with_dividends("1962-05-09,Acme,0.30,down  1/8", "--gaps gaps") == CommandResult {
+      stdout: "2 rows for 1 share: 1 as transcribed, 1 repaired, 0 for review\n",
+    }
+  })
+}
+
 test "ditto marks can't hide a line of the table" with scenarios {
   text = """
     date,share,high,low,close,change,page
