@@ -157,3 +157,48 @@ test "spaces around a gap's cells don't change which share it's for" {
   found = gaps("date,share,reason\n 1962-05-30 , , missing\n1962-05-31, A ,missing\n")
   expect found.map(gap => gap.share else "all") == ["all", "A"]
 }
+
+// Returns all that a file means, with a table's cells as the figures that they're read as.
+fn meaning(kind: FileKind, text: Str) -> Text {
+  match kind {
+    :prices => {
+      share = shares(text)[0]
+      row = share.rows[0]
+      values = columns.cells_by(column => {
+        readings.as_transcribed(row.cells.get(column), column.notation)
+      })
+
+      "{share.name} {row.date} {values}"
+    }
+    :confusions => "{confusions(text)}"
+    :splits => "{splits_by_share(text)}"
+    :dividends => "{dividends_by_share(text)}"
+    :gaps => "{gaps(text)}"
+  }
+}
+
+test "spare spaces in any cell of any file change nothing, but around a confusion are refused" {
+  names = "date,share,high,low,close,change,scanned,printed,cost,new,old,amount,rounding,reason"
+  line = "1962-05-28,Acme,23 1/2,21 ¼,22 3/8,x + 1 1/8,S,5,1,3,2,1 3/8,up 1/8,no trading"
+  kind = each(FileKind.all)
+  spaces = each(" ", "   ", "\t")
+  for at, name in names.split(',').list() {
+    var cells = line.split(',').map(text => copy text)
+    plain = copy cells[at]
+    for spaced in ["{spaces}{plain}", "{plain}{spaces}", plain.replace(" ", " {spaces}")] {
+      cells[at] = spaced
+      text = "{names}\n{cells.join(",")}"
+      if kind is :confusions and name is "scanned" | "printed" and spaced != plain {
+        expect refusal(() => { _ = confusions(text) }).starts_with("2: {name} should be ")
+      } else {
+        expect meaning(kind, text) == meaning(kind, "{names}\n{line}")
+      }
+    }
+  }
+}
+
+test "a confusion may be only spaces, or have them inside" {
+  text = each(" ", "  ", "1 1", "1  1")
+  expect confusions("scanned,printed,cost\n{text},{text},2\n")
+    == [Confusion { scanned: text, printed: text, cost: 2 }]
+}
