@@ -39,7 +39,9 @@
 - A fraction is in halves, quarters, eighths or sixteenths, in lowest terms, so `6/8` is a misreading.
   A price is above zero and under a billion, and has no leading zero.
 - A change with no sign is a rise. `0`, `unch`, `unch.`, `…` and two to four dots mean no change.
-- Spaces around a cell are ignored, and a run of spaces counts as one.
+- Spaces around a cell are ignored, and a run of spaces counts as one, except inside a share's name and
+  in a confusion's `scanned` and `printed`.
+- Tabs and line breaks are ignored, or refused, wherever spaces are.
 - Confusions in a cell don't overlap, and one isn't applied to another's result. Two spellings of the
   same value aren't a tie.
 - A repair is proposed only if it's cheaper than setting the day aside for review. By default that

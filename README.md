@@ -30,7 +30,7 @@ in any order. Dates are trading days, written as 1962-05-28. A `"` is a CSV quot
 | File | Columns | |
 |-|-|-|
 | the table | `date`, `share`, `high`, `low`, `close`, `change` | Figures look like `45 3/8`, `45⅜` or `-1/16`. A change may begin with the mark `x`. |
-| `--confusions` | `scanned`, `printed`, `cost` | The scanner may give `scanned` for `printed`. This goes one way only. Either may be several characters, or none. A cost is a whole number from 1, and is lower for a likelier slip. |
+| `--confusions` | `scanned`, `printed`, `cost` | The scanner may give `scanned` for `printed`. This goes one way only. Either may be several characters, or none, or a lone space. Spaces around anything else, as in `3, 5, 1`, refuse the run. A cost is a whole number from 1, and is lower for a likelier slip. |
 | `--splits`, optional | `date`, `share`, `new`, `old`, optionally `rounding` | From that date, there are `new` shares for every `old`. `rounding` is how the paper adjusted the previous close: `up 1/8`, `down 1/8`, `up 1/16`, `down 1/16`, `nearest 1/8`, `nearest 1/16`, or blank if you don't know. |
 | `--dividends`, optional | `date`, `share`, `amount`, optionally `rounding` | `date` is the first day of trading without the dividend. `amount` is like a price (`3/8`, `1`) or a decimal with one to six places (`0.30`, `.3`), above zero and under a billion. `rounding` has a split's choices, so 20 less 0.30, `down 1/8`, is 19 5/8. |
 | `--gaps`, optional | `date`, `reason`, optionally `share` | `missing` is a lost issue or line, so the next change isn't checked. `no trading` is a holiday or an idle day, so it is. |

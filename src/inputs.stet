@@ -55,15 +55,23 @@ fn in_date_order(take share: Share) -> Share {
   share
 }
 
-// `scanned` and `printed` aren't trimmed, since a space can be confused too.
 pub fn confusions(text: Str) -> List<Confusion> {
   var found = List<Confusion>()
   each_row(text, ["scanned", "printed", "cost"], row => {
     cost = count_in(row, "cost")
-    found.push(Confusion { scanned: cell(row, "scanned"), printed: cell(row, "printed"), cost })
+    scanned = confused_text_in(row, "scanned")
+    printed = confused_text_in(row, "printed")
+    found.push(Confusion { scanned, printed, cost })
   })
 
   found
+}
+
+// A space can be confused too, so there's no telling whether one around other text was meant.
+fn confused_text_in(row: csv.Reader, name: Str) -> Str {
+  text = cell(row, name)
+  if text.trim() == text or text.trim().is_empty() { return text }
+  fail expected(row, name, "written with no spaces around it")
 }
 
 // Returns each share's splits, in order of date.
@@ -123,7 +131,7 @@ fn amount_in(row: csv.Reader) -> dividends.Amount {
 }
 
 fn rounding_in(row: csv.Reader) -> Rounding {
-  text = (row.get("rounding") else "").trim()
+  text = readings.tidied(row.get("rounding") else "")
   choices = "blank, up 1/8, down 1/8, up 1/16, down 1/16, nearest 1/8 or nearest 1/16"
   Rounding.all.first_where(rounding => rounding.text == text)
     else fail expected(row, "rounding", choices)
@@ -132,7 +140,8 @@ fn rounding_in(row: csv.Reader) -> Rounding {
 pub fn gaps(text: Str) -> List<Gap> {
   var found = List<Gap>()
   each_row(text, ["date", "reason"], row => {
-    reason = Reason.all.first_where(reason => reason.text == cell(row, "reason").trim())
+    words = readings.tidied(cell(row, "reason"))
+    reason = Reason.all.first_where(reason => reason.text == words)
       else fail expected(row, "reason", "missing or no trading")
     share = (row.get("share") else "").trim()
     found.push(Gap {
