@@ -893,6 +893,42 @@ test "far is over a fifth of the close and over 1, and only a repair can be far"
   })
 }
 
+test "a change isn't repaired to fit a close whose own change is in doubt" with scenarios {
+  // The second close is really 20 1/4.
+  text = header + """
+    1962-05-07,Acme,21,19,20 1/4,0
+    1962-05-08,Acme,21,19,20 3/4,
+    1962-05-09,Acme,21,19,20 1/2,+1/4
+    1962-05-10,Acme,21,19,20 5/8,+1/8
+    """
+  with_table(text, () => {
+    expect run_with_confusions(sample_confusions) == CommandResult {
+      exit_code: 1,
+      stdout: "4 rows for 1 share: 1 as transcribed, 0 repaired, 3 for review\n",
+    }
+
+    expect saved_rows("prices.csv")[2]
+      == "4,1962-05-09,Acme,review,,,,,previous close,21,19,20 1/2,+1/4"
+    expect saved_rows("repairs.csv").is_empty()
+    expect remarks_in_review()[2] == "change may be -1/4, to fit a close in review"
+  })
+}
+
+test "beside those days, a close or a change that's no figure is still repaired" with scenarios {
+  text = header + """
+    1962-05-07,Acme,21,19,20,0
+    1962-05-08,Acme,21,19,20 5/8,+3/8
+    1962-05-09,Acme,21,19,20 1/2,+1/8
+    1962-05-10,Acme,21,19,20 3/4,
+    1962-05-11,Acme,21,19,{each("20 7/8,+l/8", "20 l/8,+1/8")}
+    1962-05-14,Acme,21,19,20 1/2,-5/8
+    """
+  with_table(text, () => {
+    expect run_with_confusions("scanned,printed,cost\nl,1,1\nl,7,2\n3,5,2\n5,3,2\n").stdout
+      == "6 rows for 1 share: 1 as transcribed, 3 repaired, 2 for review\n"
+  })
+}
+
 test "the options narrow what counts as a repair" with scenarios {
   with_table(repairable, () => {
     expect run_command("{command} {each("--max-swaps 0", "--review-cost 1")}").stdout
