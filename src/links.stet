@@ -32,6 +32,18 @@ pub spec fn is_direct(link: Link, due: [Adjustment]) -> Bool {
 
 pub fn Link.is_checked(self) -> Bool { self is :follows | :adjusted(_) }
 
+// The figures don't agree as transcribed, and it may not be a misreading that's to blame.
+pub fn Link.is_in_doubt(self) -> Bool {
+  match self {
+    :first | :follows | :adjusted(_) | :after_missing(_) => false
+    :after_split_rounding
+      | :after_dividend_rounding
+      | :after_undeclared_gap(_)
+      | :after_undeclared_dividend(_)
+      | :blank_change => true
+  }
+}
+
 pub fn Link.has_a_dividend(self) -> Bool {
   self is :adjusted(due) and due.any(step => step is :dividend(_))
 }

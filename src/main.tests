@@ -914,7 +914,50 @@ test "a change isn't repaired to fit a close whose own change is in doubt" with 
   })
 }
 
-test "beside those days, a close or a change that's no figure is still repaired" with scenarios {
+test "any doubt guards the next change, but a first day or a missing issue doesn't" with scenarios {
+  // Each leads up to a close of 20 3/4 on the 9th.
+  (lead, splits, dividends, is_in_doubt) = each(
+    ("1962-05-07,Acme,21,19,20,0\n", "", "", true),
+    ("1962-05-08,Acme,41,39,40,0\n", "1962-05-09,Acme,2,1,", "", true),
+    ("1962-05-08,Acme,21,19,21,0\n", "", "1962-05-09,Acme,0.30,", true),
+    ("1962-05-08,Acme,21,19,21,0\n", "", "", true),
+    ("1962-05-03,Acme,21,19,20,0\n", "", "", false),
+    ("", "", "", false),
+  )
+  (close_and_change, next_dividend) =
+    each(("20 1/2,+1/4", ""), ("20 1/2,0", ""), ("20,x+1/4", "1962-05-10,Acme,1/2,"))
+  text = "{lead}1962-05-09,Acme,21,19,20 3/4,x0\n1962-05-10,Acme,21,19,{close_and_change}\n"
+  with_table(header + text, () => {
+    write_file("gaps", "date,reason\n1962-05-04,missing\n")
+    write_file("splits", "date,share,new,old,rounding\n{splits}")
+    write_file("dividends", "date,share,amount,rounding\n{dividends}\n{next_dividend}")
+    _ = run_with_confusions(
+      "scanned,printed,cost\n+,-,1\n0,-1/4,1\n",
+      "--gaps gaps --splits splits --dividends dividends",
+    )
+
+    last = saved_cells("prices.csv").last() else panic("prices.csv is empty")
+    expect last[3] == if is_in_doubt { "review" } else { "repaired" }
+    expect remarks_in_review().count(remark => remark.contains("-1/4, to fit a close in review"))
+      == Int(is_in_doubt)
+  })
+}
+
+test "a row whose repair has two flaws is given both" with scenarios {
+  text = header + """
+    1962-05-07,Acme,21,19,20 1/4,0
+    1962-05-08,Acme,21,19,20 3/4,
+    1962-05-09,Acme,B1,19,20 1/2,+1/4
+    """
+  with_table(text, () => {
+    _ = run_with_confusions(sample_confusions)
+    expect remarks_in_review().last()
+      == "high may be 81, far from the close; change may be -1/4, to fit a close in review"
+  })
+}
+
+test "after a change in doubt, a close or a change that's no figure is still repaired"
+    with scenarios {
   text = header + """
     1962-05-07,Acme,21,19,20,0
     1962-05-08,Acme,21,19,20 5/8,+3/8

@@ -4,7 +4,7 @@ import ./adjustments { Adjustment }
 import ./calendar { Calendar, Gap }
 import ./columns { Column }
 import ./dividends { Dividend }
-import ./figures { Notation }
+import ./figures { Notation, Sixteenths }
 import ./inputs { Row, Share }
 import ./links { Link }
 import ./readings { Confusion, Reading, SwapLimit }
@@ -55,6 +55,14 @@ pub type History {
           and is_changed(@share.rows[at], column, day.get(column)) {
         distance = (day.get(column).value - day.close.value).abs()
         distance <= day.close.value / 5 or distance <= 16
+      }
+    }
+  }
+  // A change that's a figure is never altered to fit a day whose own change is in doubt.
+  claim every at in 1..@verdicts.size {
+    if @links[at - 1].is_in_doubt() and @links[at].is_checked() and @verdicts[at] is :settled(day) {
+      every value: Sixteenths {
+        if readings.says(@share.rows[at].cells.change, :change, value) { day.change.value == value }
       }
     }
   }
