@@ -49,6 +49,9 @@
 - A cell's cheapest reading doesn't count toward the review cost, so `4S` for 45 is never too dear.
 - A day that's set aside takes the day before and the day after into review, unless the change
   between them is unchecked. A tie takes only the days on which the repairs differ.
+- A row that's in review for another reason keeps that reason, even if its repair wouldn't be trusted.
+- On the day after a change in doubt, a blank change or a sign for no change reads as the figure 0, so
+  it goes to review rather than be repaired to another.
 - If a day is declared both `missing` and `no trading`, it's missing. A declaration has no effect on a
   share that has a line for that day.
 - If a split or a dividend with no declared rounding leaves the close between sixteenths, the figures

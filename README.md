@@ -130,11 +130,18 @@ A row goes to review if its high or low would be repaired to a figure that's fur
 would be given than both a fifth of that close and 1. review.txt says `high may be 82 1/2, far from the
 close`. A high or low that stays as transcribed never causes this.
 
-This takes only that row into review, with no prices and nothing in repairs.csv. It doesn't alter which
+A change is *in doubt* if the figures don't agree as transcribed, and the rules above say that an
+undeclared gap, a blank rounding, a mark with no declared dividend or a blank change may be why. Then the
+next day also goes to review if its change is checked against that day's close, reads as a figure as
+transcribed, and would be repaired to another. review.txt says `change may be -1/4, to fit a close in
+review`. A repaired close, or a change like `+l/8`, doesn't cause this.
+
+Each rule takes only that row into review, with no prices and nothing in repairs.csv. Neither alters which
 repair is cheapest, any `change_from`, or any other row.
 
-The limit of this rule is that a right repair may go to review, on a day when the price really moved that
-far. And a repaired high or low that's nearer may still be wrong.
+The limit of these rules is that a right repair may go to review, as when a price really moved that far in
+a day. And a repaired figure may still be wrong: a high or low that's nearer, or a close or a change like
+`+l/8` that was made to fit a close in review.
 
 ## What it writes
 
@@ -159,11 +166,10 @@ a misread close two days off can come out `ok`.
 
 **Proved,** for every table, from the rows and declarations that were read to each row's verdict
 
-Below, a change is *in doubt* if the figures don't agree as transcribed, and the rules above say that an
-undeclared gap, a blank rounding, a mark with no declared dividend or a blank change may be why.
-
 - Each close that you're given lies between its low and high.
 - Each repaired high or low that you're given is within a fifth of its close, or within 1.
+- A change that reads as a figure is never given as another, if it's checked against a day whose own
+  change is in doubt.
 - If two neighboring days have prices, and no gap parts them, the second close is the first, adjusted
   for each dividend and split between them in order of date, plus the change. A dividend takes off just
   its amount and a split keeps a holding's worth, apart from their declared roundings.

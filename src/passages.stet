@@ -22,7 +22,10 @@ table explanation(doubt: Doubt) -> Str? {
   :flawed(_)          => none  // Each flaw is given with its own cell.
 }
 
-table objection(flaw: Flaw) -> Str { :far_from_close => "far from the close" }
+table objection(flaw: Flaw) -> Str {
+  :far_from_close     => "far from the close"
+  :fits_doubted_close => "to fit a close in review"
+}
 
 // Returns a share's part of review.txt. A passage is a run of rows that are all in review.
 pub fn describe(history: History) -> Text {

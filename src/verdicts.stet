@@ -21,7 +21,8 @@ pub type Doubt =
 
 // Why a cell's repair isn't trusted, though it's consistent.
 pub type Flaw =
-  | far_from_close  // Any high that's large enough would fit, as would any low that's small enough.
+  | far_from_close      // Any high that's large enough would fit, or low that's small enough.
+  | fits_doubted_close  // The change was a figure already, and the previous close may be misread.
 
 pub type Flaws = Cells<Flaw?>
 
@@ -52,24 +53,38 @@ pub spec fn Doubt.applies(self, series: Series, at: Int) -> Bool {
     :beside_mark =>
       link is :after_undeclared_dividend(_) or next_link is :after_undeclared_dividend(_)
     :beside_blank => link is :blank_change or next_link is :blank_change
-    :flawed(flaws) => flaws != no_flaws
-      and any cells: Cells<Reading> { series.must_read(at, cells) and has_flaws(cells, flaws) }
+    :flawed(flaws) => flaws != no_flaws and any cells: Cells<Reading> {
+      series.must_read(at, cells) and has_flaws(series.days, at, cells, flaws)
+    }
   }
 }
 
-// Says whether a cell has this flaw, if its day is read as `cells`.
-pub spec fn Flaw.applies(self, cells: Cells<Reading>, column: Column) -> Bool {
+// Says whether a cell has this flaw, if day `at` is read as `cells`.
+pub spec fn Flaw.applies(
+  self,
+  days: [Day],
+  at: Int,
+  cells: Cells<Reading>,
+  column: Column,
+) -> Bool {
+  day = days.get(at) else return false
   distance = (cells.get(column).value - cells.close.value).abs()
   cells.get(column).cost > 0 and match self {
     :far_from_close => column is :high | :low and distance > max(cells.close.value / 5, 16)
+    :fits_doubted_close => column is :change
+      and (days.get(at - 1)?.link else :first).is_in_doubt()
+      and day.link.is_checked()
+      and any transcribed in day.cells.change.value { transcribed.cost == 0 }
   }
 }
 
 // The cells have these flaws, and no others.
-pub spec fn has_flaws(cells: Cells<Reading>, flaws: Flaws) -> Bool {
+pub spec fn has_flaws(days: [Day], at: Int, cells: Cells<Reading>, flaws: Flaws) -> Bool {
   opaque
   every column: Column {
-    every flaw: Flaw { (flaws.get(column) == flaw) == flaw.applies(cells, column) }
+    every flaw: Flaw {
+      (flaws.get(column) == flaw) == flaw.applies(days, at, cells, column)
+    }
   }
 }
 
@@ -80,7 +95,7 @@ pub spec fn Verdict.is_right(self, series: Series, at: Int) -> Bool {
   match self {
     :settled(cells) => (every doubt: Doubt { not doubt.applies(series, at) })
       and series.must_read(at, cells)
-      and has_flaws(cells, no_flaws)
+      and has_flaws(series.days, at, cells, no_flaws)
     :review(doubt, values) => doubt.applies(series, at) and every column: Column {
       every value: Sixteenths {
         values.value.get(column).has(value) == series.may_give(at, column, value)
@@ -121,8 +136,8 @@ pub fn judge(days: [Day], review_cost: ReviewCost) -> List<Verdict> {
     if verdict is :settled(day) { day.low.value <= day.close.value <= day.high.value }
   }
 
-  claim every verdict in result {
-    if verdict is :settled(day) { has_flaws(day, no_flaws) }
+  claim every at, verdict in result {
+    if verdict is :settled(day) { has_flaws(days, at, day, no_flaws) }
   }
 
   claim every at in 1..days.size {
@@ -195,18 +210,19 @@ fn verdict_on(days: [Day], findings: [Finding], at: Size) -> Verdict {
       else panic("the solver chooses among a cell's readings")
   })
 
-  flaws = flaws_in(day)
+  flaws = flaws_in(days, at, day)
   if flaws == no_flaws { :settled(day) } else { :review(:flawed(flaws), Frozen.of(values)) }
 }
 
-fn flaws_in(cells: Cells<Reading>) -> Flaws {
-  claim has_flaws(cells, result)
+fn flaws_in(days: [Day], at: Size, cells: Cells<Reading>) -> Flaws {
+  require at < days.size
+  claim has_flaws(days, at, cells, result)
 
   Cells {
     high: flaw_in_range(cells.high, cells.close.value),
     low: flaw_in_range(cells.low, cells.close.value),
     close: none,
-    change: none,
+    change: if at > 0 { flaw_in_change(cells.change, days[at - 1], days[at]) } else { none },
   }
 }
 
@@ -215,6 +231,17 @@ fn flaw_in_range(high_or_low: Reading, close: Sixteenths) -> Flaw? {
   distance = (high_or_low.value - close).abs()
   if high_or_low.cost > 0 and 5 * distance > close and distance > 16 {
     :far_from_close
+  } else {
+    none
+  }
+}
+
+fn flaw_in_change(change: Reading, day_before: Day, day: Day) -> Flaw? {
+  is_fitted = change.cost > 0 and day.link.is_checked() and day_before.link.is_in_doubt()
+
+  // A cell has a free reading just if it's a figure as transcribed.
+  if is_fitted and day.cells.change.any(reading => reading.cost == 0) {
+    :fits_doubted_close
   } else {
     none
   }

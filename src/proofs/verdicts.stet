@@ -41,11 +41,12 @@ spec fn follows_findings(verdict: Verdict, days: [Day], findings: [Finding], at:
     :review(:flawed(flaws), values) => values.value == findings[at].values
       and flaws != no_flaws
       and any cells: Cells<Reading> {
-        is_only_repair(cells, days, findings, at) and has_flaws(cells, flaws)
+        is_only_repair(cells, days, findings, at) and has_flaws(days, at, cells, flaws)
       }
     :review(doubt, values) =>
       is_found(doubt, days, findings, at) and values.value == findings[at].values
-    :settled(cells) => is_only_repair(cells, days, findings, at) and has_flaws(cells, no_flaws)
+    :settled(cells) =>
+      is_only_repair(cells, days, findings, at) and has_flaws(days, at, cells, no_flaws)
   }
 }
 
