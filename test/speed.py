@@ -1,17 +1,45 @@
 #!/usr/bin/env python3
 """Checks that allowing for more misreadings doesn't make $PROGRAM slow.
 
-Limits are multiples of the CPU time for a million plain rows, so that they hold on a slower machine.
+Limits are multiples of the CPU time for a million rows with the sample's confusions, so that they hold on
+a slower machine.
 """
 import datetime
+import functools
 import os
 import pathlib
+import random
 import shutil
 import subprocess
+from fractions import Fraction
 
 SAMPLE = (pathlib.Path(__file__).parent.parent / "sample/confusions.csv").read_text("utf-8")
 DROPPED_DIGITS = SAMPLE + "".join(f",{digit},9\n" for digit in range(10))
 DATES = [str(datetime.date(1960, 1, 1) + datetime.timedelta(n)) for n in range(5000)]
+SLIPS = [line.split(",")[:2] for line in DROPPED_DIGITS.splitlines()[1:]]
+rng = random.Random(1962)
+
+
+@functools.cache
+def printed(eighths):
+    whole, part = divmod(eighths, 8)
+    return " ".join(str(term) for term in (whole, Fraction(part, 8)) if term)
+
+
+def misread(text):
+    scanned, real = rng.choice([slip for slip in SLIPS if slip[1] in text])
+    return text.replace(real, scanned, 1)
+
+
+def drawn_share(tick, has_changes):
+    """Yields days whose prices move by a few ticks, in eighths. One cell in 50 is misread."""
+    close = tick * rng.randrange(10, 800 // tick)
+    for _ in DATES:
+        change = tick * rng.randint(-4 if close > 9 * tick else 0, 4)
+        close += change
+        cells = [printed(close + tick * rng.randrange(5)), printed(close - tick * rng.randrange(5)), printed(close),
+                 "" if not has_changes else "0" if change == 0 else "-+"[change > 0] + printed(abs(change))]
+        yield ",".join(misread(cell) if rng.random() < 0.02 else cell for cell in cells)
 
 
 def write_table(shares):
@@ -33,13 +61,18 @@ def run(confusions, *flags):
     return os.times().children_user - before, summary
 
 
-def expect_quick(name, confusions, *flags):
+def expect_quick(name, limit, confusions, *flags):
     seconds, summary = run(confusions, *flags)
     print(f"{name}: {seconds:.1f} s: {summary}", end="")
-    assert seconds < 10 * plain_seconds, f"{name} took {seconds:.1f} s, against {plain_seconds:.1f} s"
+    assert seconds < limit, f"{name} took {seconds:.1f} s, and the limit is {limit:.1f} s"
     return summary
 
 
 write_table([["46 1/2,44 7/8,45 3/8,-1/4", "46 1/2,44 7/8,45 5/8,+1/4"] * 2500] * 200)
 plain_seconds, _ = run(SAMPLE)
-assert "1000000 as transcribed" in expect_quick("a million true rows", DROPPED_DIGITS)
+assert "1000000 as transcribed" in expect_quick("a million true rows", 10 * plain_seconds, DROPPED_DIGITS)
+
+# Whole numbers give a change the most readings, and without changes no close is ruled out.
+for name, tick, has_changes in ("eighths", 1, True), ("whole numbers", 8, True), ("no changes", 1, False):
+    write_table([list(drawn_share(tick, has_changes)) for _ in range(50)] * 4)
+    expect_quick(f"a million misread rows, with {name}", 20 * run(SAMPLE)[0], DROPPED_DIGITS)
