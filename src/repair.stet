@@ -2,6 +2,7 @@
 import time
 import ./adjustments { Adjustment }
 import ./calendar { Calendar, Gap }
+import ./candidates { Candidates }
 import ./columns { Column }
 import ./dividends { Dividend }
 import ./figures { Notation, Sixteenths }
@@ -416,15 +417,14 @@ fn implied_dividend(previous: Row, link: Link, row: Row) -> Int? {
 type KnownCells {
   confusions: [Confusion],
   max_swaps: SwapLimit,
-  by_text: Map<(Notation, Text), Frozen<List<Reading>>> = Map(),
+  by_text: Map<(Notation, Text), Frozen<Candidates>> = Map(),
 }
   claim every key, known in @by_text {
-    readings.are_of_cell(known.value, key.1, key.0, @confusions, @max_swaps)
+    readings.are_of_cell(known.ranked, key.1, key.0, @confusions, @max_swaps)
   }
 
 fn KnownCells.day(edit self, row: Row, link: Link) -> Day {
   claim result.link == link and is_day_for(result, row, @confusions, @max_swaps)
-  claim sequences.is_ranked(result)
 
   Day {
     link,
@@ -436,7 +436,7 @@ fn KnownCells.day(edit self, row: Row, link: Link) -> Day {
 spec fn is_day_for(day: Day, row: Row, confusions: [Confusion], max_swaps: SwapLimit) -> Bool {
   every column: Column {
     readings.are_of_cell(
-      day.cells.get(column).value,
+      day.cells.get(column).ranked,
       row.cells.get(column),
       column.notation,
       confusions,
@@ -445,10 +445,10 @@ spec fn is_day_for(day: Day, row: Row, confusions: [Confusion], max_swaps: SwapL
   }
 }
 
-fn KnownCells.readings_of(edit self, text: Str, notation: Notation) -> Frozen<List<Reading>> {
-  claim readings.are_of_cell(result.value, text, notation, @confusions, @max_swaps)
+fn KnownCells.readings_of(edit self, text: Str, notation: Notation) -> Frozen<Candidates> {
+  claim readings.are_of_cell(result.ranked, text, notation, @confusions, @max_swaps)
 
   copy @by_text.get_or_insert_by((notation, copy text), () => {
-    Frozen.of(readings.of_cell(text, notation, @confusions, @max_swaps))
+    Frozen.of(Candidates(readings.of_cell(text, notation, @confusions, @max_swaps)))
   })
 }

@@ -12,15 +12,11 @@ pub spec data Sequence { choices: List<Choice> }
 // One share's days, and what it costs to set one of them aside.
 pub spec data Series { days: List<Day>, review_cost: Int }
 
-pub spec fn is_ranked(day: Day) -> Bool {
-  every column: Column { readings.is_ranked(day.cells.get(column).value) }
-}
-
 // `previous` is the close of the day before, if that day was read.
 pub spec fn is_allowed(day: Day, previous: Sixteenths?, choice: Choice) -> Bool {
   opaque
   cells = choice else return true
-  is_own = every column: Column { day.cells.get(column).value.has(cells.get(column)) }
+  is_own = every column: Column { day.cells.get(column).ranked.has(cells.get(column)) }
   adds_up = if previous is some(close) and day.link is :follows | :adjusted(_) {
     day.link.has_base(close, cells.close.value - cells.change.value)
   } else {
@@ -34,10 +30,10 @@ pub spec fn cost(day: Day, choice: Choice, review_cost: Int) -> Int {
   opaque
   cells = choice
     else return review_cost
-      + least_cost(day.cells.high.value)
-      + least_cost(day.cells.low.value)
-      + least_cost(day.cells.close.value)
-      + least_cost(day.cells.change.value)
+      + least_cost(day.cells.high.ranked)
+      + least_cost(day.cells.low.ranked)
+      + least_cost(day.cells.close.ranked)
+      + least_cost(day.cells.change.ranked)
   cells.high.cost + cells.low.cost + cells.close.cost + cells.change.cost
 }
 
@@ -125,7 +121,7 @@ pub spec fn Series.is_free(self, sequence: Sequence) -> Bool {
 pub spec fn is_free(day: Day, choice: Choice) -> Bool {
   opaque
   choice is some(cells) and every column: Column {
-    cells.get(column).cost == 0 and every other in day.cells.get(column).value {
+    cells.get(column).cost == 0 and every other in day.cells.get(column).ranked {
       other.cost > 0 or other == cells.get(column)
     }
   }

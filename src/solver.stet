@@ -4,6 +4,7 @@
 // between its low and high, and agrees with the day before if that was read too. Only the close
 // ties one day to the next, so a pass forward keeps the least total for each close. A pass backward
 // then follows every way of reaching the least total, which is how ties are found.
+import ./candidates { Candidates, Span }
 import ./columns { Cells, Column }
 import ./figures { Sixteenths }
 import ./links { Link }
@@ -15,8 +16,7 @@ part proofs/forward, proofs/backward
 // What it costs to set a day aside, on top of its cells' cheapest readings.
 pub type ReviewCost = Int where 1 <= it <= 1_000_000_000
 
-// Each cell's readings are in order, cheapest first.
-pub data Day { link: Link, cells: Cells<Frozen<List<Reading>>> }
+pub data Day { link: Link, cells: Cells<Frozen<Candidates>> }
 
 // What the cheapest sequences do with one day. `values` has each value that any of them gives a
 // cell, in rising order, and `is_set_aside` says whether any of them sets the day aside.
@@ -43,22 +43,15 @@ pub spec fn is_rising(values: [Sixteenths]) -> Bool {
 type Ending = Sixteenths?
 
 // The least total for each way of leaving a day, unless it's more than `set_aside`.
-type Totals { by_ending: List<(Ending, Int)>, set_aside: Int, least: Int }
-  claim @by_ending.size > 0 and @by_ending[0].0 is none and @by_ending[0].1 == @set_aside
-  claim every entry in @by_ending { @least <= entry.1 <= @set_aside }
-  claim any entry in @by_ending { entry.1 == @least }
-  claim every later in 0..@by_ending.size {
-    every earlier in 0..later { @by_ending[earlier].0 != @by_ending[later].0 }
-  }
+type Totals { by_ending: Map<Ending, Int>, set_aside: Int, least: Int }
+  claim @by_ending.get(none) == @set_aside
+  claim every _, total in @by_ending { @least <= total <= @set_aside }
+  claim any ending: Ending { @by_ending.get(ending) == @least }
 
 // A way to read a day: from how the day before was left, to this day's close.
 data Step { previous: Ending, close: Sixteenths }
 
-// The values that a cell may have.
-type Span = any_value | at_least(Int) | at_most(Int) | exactly(Int) | one_of(List<Int>)
-
 pub fn solve(days: [Day], review_cost: ReviewCost) -> List<Finding> {
-  proved require every day in days { sequences.is_ranked(day) }
   spec series = Series { days, review_cost }
   claim any sequence: Sequence { series.is_cheapest(sequence) }
   claim result.size == days.size and every at, finding in result { finding.is_exact(series, at) }
@@ -92,12 +85,11 @@ pub fn solve(days: [Day], review_cost: ReviewCost) -> List<Finding> {
 
 // Item `at` of the result is for the days before `at`.
 fn least_totals(days: [Day], review_cost: ReviewCost) -> List<Totals> {
-  proved require every day in days { sequences.is_ranked(day) }
   spec series = Series { days, review_cost }
   claim result.size == days.size + 1 and result[days.size].are_least(series, days.size)
   claim every at in 0..days.size { stage_at(series, result, at).is_at(series, at) }
 
-  var totals: List<Totals> = [Totals { by_ending: [(none, 0)], set_aside: 0, least: 0 }]
+  var totals: List<Totals> = [Totals(0)]
   proof before_any_day(totals[0], series)
   for at, day in days {
     // The newest totals are the least for the days so far.
@@ -111,90 +103,104 @@ fn least_totals(days: [Day], review_cost: ReviewCost) -> List<Totals> {
 }
 
 fn advance(before: Totals, day: Day, review_cost: ReviewCost) -> Totals {
-  proved require sequences.is_ranked(day)
   claim Stage { before, day, review_cost, after: result }.is_right()
 
   // A cell such as "4S" has to be repaired in any sequence, so setting it aside saves nothing.
-  unavoidable = Column.all.sum(column => day.cells.get(column).first()?.cost else 0)
-  set_aside = before.least + unavoidable + review_cost
-
-  var by_ending = List<(Ending, Int)>(), least = set_aside
-  by_ending.push((none, set_aside))
-  closes = day.cells.close.value
-  for at, close in closes {
-    invariant every entry in by_ending {
-      every later in at..closes.size { entry.0 != closes[later].value }
-    }
-
-    // Each total that's kept is the least for its close.
-    invariant every entry in by_ending {
-      if entry.0 is some(value) {
-        is_floor(before, day, value, entry.1) and is_reached(before, day, value, entry.1)
+  unavoidable = Column.all.sum(column => day.cells.get(column).ranked.first()?.cost else 0)
+  var after = Totals(before.least + unavoidable + review_cost)
+  for previous, so_far in before.by_ending {
+    invariant after.set_aside == before.least + unavoidable + review_cost
+    invariant after.are_reached_from(before, day)
+    invariant every done: Ending {
+      if is_followed(before, day, done) and not _rest.has(done) {
+        after.are_floor_from(day, done, before.of(done))
       }
     }
 
-    // A close is only left out if it's dearer than setting the day aside.
-    invariant every done in closes[..at] {
-      is_floor(before, day, done.value, set_aside + 1)
-        or any entry in by_ending { entry.0 == done.value }
-    }
-
-    // Any day can follow one that's set aside, so a dearer ending can never catch up.
-    total = least_total(before, day, close, set_aside + 1)
-    if total > set_aside { continue }
-    by_ending.push((close.value, total))
-    least = min(least, total)
+    // An unchecked change can follow any ending, so only the cheapest matter.
+    if so_far > before.least and not day.link.is_checked() { continue }
+    spec was = after
+    after.follow(day, previous, so_far)
+    proof still_reached(before, day, previous, was, after)
   }
 
-  after = Totals { by_ending, set_aside, least }
   proof right_for_each_close(Stage { before, day, review_cost, after })
   after
 }
 
-// Returns the least total for a close, or `too_dear` if it can't be reached for less than that.
-fn least_total(before: Totals, day: Day, close: Reading, too_dear: Int) -> Int {
-  proved require sequences.is_ranked(day) and day.cells.close.value.has(close)
-  claim result <= too_dear and is_floor(before, day, close.value, result)
-  claim result == too_dear or is_reached(before, day, close.value, result)
+// Returns the totals for a day that can only be set aside.
+fn Totals.new(set_aside: Int) -> Totals {
+  claim result.set_aside == set_aside and every close: Sixteenths { not result.has(close) }
 
-  prove every move: Move {
-    if move.is_allowed(day) and move.choice is some(cells) and cells.close.value == close.value {
-      day.admits(Step { previous: none, close: close.value }, :high, cells.high)
-        and day.admits(Step { previous: none, close: close.value }, :low, cells.low)
-        and day.admits(Step { previous: move.previous, close: close.value }, :change, cells.change)
-        and cells.close == close
-        and cells.change.cost >= 0
-    }
-  }
+  var by_ending = Map<Ending, Int>()
+  by_ending[none] = set_aside
+  Totals { by_ending, set_aside, least: set_aside }
+}
 
-  // The high and the low don't depend on the day before.
-  alone = Step { previous: none, close: close.value }
-  high = day.cheapest_in(alone, :high) else return too_dear
-  low = day.cheapest_in(alone, :low) else return too_dear
-  prices = high.cost + low.cost + close.cost
+// Lowers the total for each close that's cheaper from this ending of the day before.
+fn Totals.follow(edit self, day: Day, previous: Ending, so_far: Int) {
+  claim @set_aside == old @set_aside
+  claim @are_lowered_from(old self, day, previous, so_far)
+    and @are_floor_from(day, previous, so_far)
 
-  var least = too_dear
-  for at, (previous, so_far) in before.by_ending {
-    invariant every entry in before.by_ending[..at] {
-      every change in day.cells.change.value {
-        if day.admits(Step { previous: entry.0, close: close.value }, :change, change) {
-          least <= entry.1 + prices + change.cost
-        }
+  // Any day can follow one that's set aside, so a dearer ending can never catch up.
+  closes = day.closes_after(previous, @set_aside - so_far)
+  for at, close in closes {
+    invariant @set_aside == old @set_aside and @are_lowered_from(old self, day, previous, so_far)
+    invariant every cells: Cells<Reading> {
+      if sequences.is_allowed(day, previous, cells) and closes[..at].has(cells.close.value) {
+        @of(cells.close.value) <= so_far + sum_of(cells)
       }
     }
 
-    if so_far + prices >= least { continue }
-    change = day.cheapest_in(Step { previous, close: close.value }, :change) else continue
-    proof reached_by(
-      before,
-      day,
-      Step { previous, close: close.value },
-      Cells { high, low, close, change },
-    )
-    least = min(least, so_far + prices + change.cost)
+    proof first_fits_are_cheapest(day, Step { previous, close })
+    cost = day.least_cost(Step { previous, close }) else continue
+    @lower(close, so_far + cost)
+  }
+}
+
+fn Totals.lower(edit self, close: Sixteenths, total: Int) {
+  claim @set_aside == old @set_aside
+  claim every ending: Ending {
+    @of(ending)
+      == if ending == close { min(total, (old self).of(ending)) } else { (old self).of(ending) }
   }
 
-  least
+  if total > @set_aside { return }
+
+  edit known = @by_ending.get_or_insert(close, total)
+  known = min(known, total)
+  @least = min(@least, total)
+}
+
+// Returns the closes that are worth trying, if reading the day may cost no more than the budget.
+fn Day.closes_after(self, previous: Ending, budget: Int) -> List<Sixteenths> {
+  claim every cells: Cells<Reading> {
+    if sequences.is_allowed(self, previous, cells) and sum_of(cells) <= budget {
+      result.has(cells.close.value)
+    }
+  }
+
+  if previous is some(previous_close) and @link.is_checked() {
+    // A change mostly has far fewer readings than a close.
+    var closes = List<Sixteenths>()
+    bases = @link.bases(previous_close)
+    changes = @cells.change.up_to(budget)
+    for at, base in bases {
+      invariant every done in bases[..at] { @has_closes_from(done, changes, closes) }
+
+      for tried, change in changes {
+        invariant every done in bases[..at] { @has_closes_from(done, changes, closes) }
+        invariant @has_closes_from(base, changes[..tried], closes)
+
+        if @cells.close.with_value(base + change.value) is some(close) { closes.push(close.value) }
+      }
+    }
+
+    return closes
+  }
+
+  @cells.close.up_to(budget).map(close => close.value)
 }
 
 // Given how the cheapest sequences leave a day, returns what they do with it, and how they leave
@@ -207,7 +213,7 @@ fn retrace(
   review_cost: ProofOnly<ReviewCost>,
 ) -> (Finding, Set<Ending>) {
   spec stage = Stage { before, day, review_cost, after }
-  proved require sequences.is_ranked(day) and stage.is_right()
+  proved require stage.is_right()
   claim every column: Column {
     stage.gives(endings, result.0, column) and is_rising(result.0.values.get(column))
   }
@@ -241,11 +247,10 @@ fn retrace(
 
 // Returns each step that reaches one of the endings for its least total.
 fn cheapest_steps(before: Totals, day: Day, after: Totals, endings: Set<Ending>) -> List<Step> {
-  proved require sequences.is_ranked(day)
   claim are_kept_steps(before, day, after, endings, result)
 
   var steps = List<Step>()
-  for at, (ending, total) in after.by_ending {
+  for ending, total in after.by_ending {
     invariant every step in steps {
       is_tight(before, day, after, step) and endings.has(step.close)
     }
@@ -253,7 +258,7 @@ fn cheapest_steps(before: Totals, day: Day, after: Totals, endings: Set<Ending>)
     invariant every step: Step {
       if is_tight(before, day, after, step)
           and endings.has(step.close)
-          and after.by_ending[..at].any(entry => entry.0 == step.close) {
+          and not _rest.has(step.close) {
         steps.has(step)
       }
     }
@@ -261,19 +266,22 @@ fn cheapest_steps(before: Totals, day: Day, after: Totals, endings: Set<Ending>)
     close = ending else continue
     if not endings.has(close) { continue }
     spec found = steps
-    for tried, (previous, so_far) in before.by_ending {
+    for previous, so_far in before.by_ending {
+      invariant every step in steps {
+        is_tight(before, day, after, step) and endings.has(step.close)
+      }
+
       invariant every step in found { steps.has(step) }
-      invariant every entry in before.by_ending[..tried] {
-        if is_tight(before, day, after, Step { previous: entry.0, close }) {
-          steps.has(Step { previous: entry.0, close })
+      invariant every done: Ending {
+        if not _rest.has(done) and is_tight(before, day, after, Step { previous: done, close }) {
+          steps.has(Step { previous: done, close })
         }
       }
 
+      prove before.of(previous) == so_far and after.of(close) == total
       if so_far > total { continue }
       step = Step { previous, close }
-      if day.cheapest_for(step) is some(cells) and so_far + cost_of(cells) == total {
-        steps.push(step)
-      }
+      if day.least_cost(step) is some(cost) and so_far + cost == total { steps.push(step) }
     }
   }
 
@@ -297,47 +305,33 @@ inline fn Day.span(self, step: Step, column: Column) -> Span {
   }
 }
 
-inline fn Span.has(self, value: Int) -> Bool {
-  match self {
-    :any_value => true
-    :at_least(least) => value >= least
-    :at_most(most) => value <= most
-    :exactly(only) => value == only
-    :one_of(values) => values.has(value)
+// Returns the least that it costs to read the day in this step, if there's any way.
+fn Day.least_cost(self, step: Step) -> Int? {
+  claim if @first_fits(step) is some(cells) {
+    result is some(cost) and cost == sum_of(cells) >= 0
+  } else {
+    result is none
   }
-}
-
-// Returns one of the cheapest ways to read the day in this step, if there's any way.
-fn Day.cheapest_for(self, step: Step) -> Cells<Reading>? {
-  claim result == @first_fits(step)
-  claim if sequences.is_ranked(self) and result is some(cells) { sum_of(cells) >= 0 }
 
   change = try @cheapest_in(step, :change)  // This is the likeliest to have none.
   high = try @cheapest_in(step, :high)
   low = try @cheapest_in(step, :low)
-  Cells { high, low, close: try @cheapest_in(step, :close), change }
+  close = try @cheapest_in(step, :close)
+  high.cost + low.cost + close.cost + change.cost
 }
 
 inline fn Day.cheapest_in(self, step: Step, column: Column) -> Reading? {
-  claim result == @first_fit(step, column)
+  claim result?.cost == @first_fit(step, column)?.cost
   claim if result is some(cheapest) { @admits(step, column, cheapest) }
   claim every reading: Reading {
-    if sequences.is_ranked(self) and @admits(step, column, reading) {
-      result is some(cheapest) and cheapest.cost <= reading.cost
-    }
+    if @admits(step, column, reading) { result is some(cheapest) and cheapest.cost <= reading.cost }
   }
 
-  span = @span(step, column)
-  @cells.get(column).first_where(reading => span.has(reading.value))
-}
-
-fn cost_of(cells: Cells<Reading>) -> Int {
-  cells.high.cost + cells.low.cost + cells.close.cost + cells.change.cost
+  @cells.get(column).cheapest_in(@span(step, column))
 }
 
 // Returns each value that's the cheapest for a cell in one of the steps, in rising order.
 fn Day.values_for(self, steps: [Step], column: Column) -> List<Sixteenths> {
-  proved require sequences.is_ranked(self)
   claim @has_values_for(steps, column, result) and is_rising(result)
 
   var values = List<Sixteenths>()
@@ -347,10 +341,10 @@ fn Day.values_for(self, steps: [Step], column: Column) -> List<Sixteenths> {
     spec found = values
     span = @span(step, column)
     cheapest = @cheapest_in(step, column) else panic("a step is only taken if it can be read")
-    for tried, reading in @cells.get(column).value {
+    for tried, reading in @cells.get(column).ranked {
       invariant every value: Sixteenths {
         values.has(value)
-          == (found.has(value) or any one in @cells.get(column).value[..tried] {
+          == (found.has(value) or any one in @cells.get(column).ranked[..tried] {
             one.value == value and @is_cheapest_in(step, column, one)
           })
       }
@@ -369,11 +363,7 @@ fn Totals.cheapest_endings(self) -> Set<Ending> {
   claim every ending: Ending { result.has(ending) == (@of(ending) == @least) }
 
   var endings = Set<Ending>()
-  for at, (ending, total) in @by_ending {
-    invariant every other: Ending {
-      endings.has(other) == any entry in @by_ending[..at] { entry.0 == other and entry.1 == @least }
-    }
-
+  for ending, total in @by_ending {
     if total == @least { endings.add(ending) }
   }
 

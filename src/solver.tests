@@ -8,15 +8,15 @@ data Pick { figures: Cells<Sixteenths>?, cost: Int }
 fn every_pick(day: Day, review_cost: Int) -> List<Pick> {
   var set_aside = review_cost
   for column in Column.all {
-    set_aside += day.cells.get(column).map(one => one.cost).min() else 0
+    set_aside += day.cells.get(column).ranked.map(one => one.cost).min() else 0
   }
 
   var picks: List<Pick> = [Pick { figures: none, cost: set_aside }]
-  for high in day.cells.high.value {
-    for low in day.cells.low.value {
-      for close in day.cells.close.value {
+  for high in day.cells.high.ranked {
+    for low in day.cells.low.ranked {
+      for close in day.cells.close.ranked {
         if not (low.value <= close.value <= high.value) { continue }
-        for change in day.cells.change.value {
+        for change in day.cells.change.ranked {
           picks.push(Pick {
             figures: Cells {
               high: high.value,
@@ -78,14 +78,14 @@ fn solve_by_listing(days: [Day], review_cost: Int) -> List<Finding> {
 }
 
 // Values and costs are drawn from a few, so that days often agree and sequences often tie.
-fn random_cell(edit rng: random.Rng, lowest: Int) -> Frozen<List<Reading>> {
+fn random_cell(edit rng: random.Rng, lowest: Int) -> Frozen<Candidates> {
   var values: List<Sixteenths> = [lowest, lowest + 1, lowest + 2]
   rng.shuffle(edit values)
   values.truncate(if rng.below(20) == 0 { 0 } else { 1 + rng.below(2) })
 
   var choices = List<Reading>()
   for value in values { choices.push(Reading { value, cost: rng.below(3) }) }
-  Frozen.of(choices.sorted_by(choice => choice.cost))
+  Frozen.of(Candidates(choices.sorted_by(choice => choice.cost)))
 }
 
 // Two different closes can have the same base after this split.
@@ -142,8 +142,8 @@ fn wide_day(link: Link, closes: [(Int, Int)], changes: [(Int, Int)]) -> Day {
   }
 }
 
-fn cell(choices: [(Int, Int)]) -> Frozen<List<Reading>> {
-  Frozen.of(choices.map(((value, cost)) => Reading { value, cost }))
+fn cell(choices: [(Int, Int)]) -> Frozen<Candidates> {
+  Frozen.of(Candidates(choices.map(((value, cost)) => Reading { value, cost })))
 }
 
 test "a later issue overrules the repair that's cheapest on the day" {

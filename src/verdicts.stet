@@ -74,7 +74,7 @@ pub spec fn Flaw.applies(
     :fits_doubted_close => column is :change
       and (days.get(at - 1)?.link else :first).is_in_doubt()
       and day.link.is_checked()
-      and any transcribed in day.cells.change.value { transcribed.cost == 0 }
+      and any transcribed in day.cells.change.ranked { transcribed.cost == 0 }
   }
 }
 
@@ -112,7 +112,6 @@ pub spec fn Verdict.is_left_alone(self) -> Bool {
 
 // Returns a verdict for each of a share's days, which are in order of date.
 pub fn judge(days: [Day], review_cost: ReviewCost) -> List<Verdict> {
-  proved require every day in days { sequences.is_ranked(day) }
   spec series = Series { days, review_cost }
   claim result.size == days.size
   claim any sequence: Sequence { series.is_cheapest(sequence) }
@@ -128,7 +127,7 @@ pub fn judge(days: [Day], review_cost: ReviewCost) -> List<Verdict> {
   // No figure is invented, or taken from another cell.
   claim every at, verdict in result {
     if verdict is :settled(day) {
-      every column: Column { days[at].cells.get(column).has(day.get(column)) }
+      every column: Column { days[at].cells.get(column).ranked.has(day.get(column)) }
     }
   }
 
@@ -206,7 +205,7 @@ fn verdict_on(days: [Day], findings: [Finding], at: Size) -> Verdict {
   if doubt_about(days, findings, at) is some(doubt) { return :review(doubt, Frozen.of(values)) }
 
   day = columns.cells_by(column => {
-    days[at].cells.get(column).first_where(reading => reading.value == values.get(column)[0])
+    days[at].cells.get(column).ranked.first_where(reading => reading.value == values.get(column)[0])
       else panic("the solver chooses among a cell's readings")
   })
 
@@ -240,7 +239,7 @@ fn flaw_in_change(change: Reading, day_before: Day, day: Day) -> Flaw? {
   is_fitted = change.cost > 0 and day.link.is_checked() and day_before.link.is_in_doubt()
 
   // A cell has a free reading just if it's a figure as transcribed.
-  if is_fitted and day.cells.change.any(reading => reading.cost == 0) {
+  if is_fitted and day.cells.change.ranked.any(reading => reading.cost == 0) {
     :fits_doubted_close
   } else {
     none

@@ -1,3 +1,4 @@
+import ./candidates { Candidates }
 import ./figures
 import ./readings { Confusion }
 
@@ -13,7 +14,7 @@ fn days_of(lines: [Str]) -> List<Day> {
     link: if at == 0 { :first } else { :follows },
     cells: columns.cells_by(column => {
       cell = lines[at].split(',').list()[Int(column)]
-      Frozen.of(readings.of_cell(cell, column.notation, confusions, 2))
+      Frozen.of(Candidates(readings.of_cell(cell, column.notation, confusions, 2)))
     }),
   })
 }

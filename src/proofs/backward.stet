@@ -3,7 +3,7 @@ part of solver
 
 // A cell's readings are ranked, so the first that fits a step is one of the cheapest.
 spec fn Day.first_fit(self, step: Step, column: Column) -> Reading? {
-  @cells.get(column).first_where(reading => @fits(step, column, reading.value))
+  @cells.get(column).ranked.first_where(reading => @fits(step, column, reading.value))
 }
 
 spec fn Day.first_fits(self, step: Step) -> Cells<Reading>? {
@@ -22,7 +22,7 @@ spec fn Day.is_cheapest_in(self, step: Step, column: Column, reading: Reading) -
 }
 
 spec fn Day.may_give(self, step: Step, column: Column, value: Sixteenths) -> Bool {
-  any reading in @cells.get(column).value {
+  any reading in @cells.get(column).ranked {
     reading.value == value and @is_cheapest_in(step, column, reading)
   }
 }
@@ -37,7 +37,7 @@ spec fn is_tight(before: Totals, day: Day, after: Totals, step: Step) -> Bool {
 
 // A move that reads the day is best just if its step is tight, and each cell is cheapest in that.
 proof fn best_reading(stage: Stage, previous: Ending, cells: Cells<Reading>) {
-  require stage.is_right(), sequences.is_ranked(stage.day)
+  require stage.is_right()
 
   spec step = Step { previous, close: cells.close.value }
   claim stage.is_best(Move { previous, choice: cells })
@@ -59,12 +59,10 @@ proof fn best_setting_aside(stage: Stage, previous: Ending) {
   claim stage.is_best(Move { previous, choice: none })
     == (stage.before.of(previous) == stage.before.least)
 
-  if stage.before.by_ending.first_where(entry => entry.1 == stage.before.least) is some(cheapest) {
-    spec move = Move { previous: cheapest.0, choice: none }
-    prove move.is_allowed(stage.day)
-      and stage.before.has(move.previous)
-      and stage.after.of(move.ending()) <= stage.total(move)
-  }
+  spec move = Move { previous: stage.before.cheapest_ending(), choice: none }
+  prove move.is_allowed(stage.day)
+    and stage.before.has(move.previous)
+    and stage.after.of(move.ending()) <= stage.total(move)
 }
 
 // The move is best, and leads to one of these endings.
@@ -113,7 +111,7 @@ spec fn are_kept_steps(
 }
 
 proof fn earlier_endings(stage: Stage, endings: Set<Ending>, steps: [Step], earlier: Set<Ending>) {
-  require stage.is_right(), sequences.is_ranked(stage.day)
+  require stage.is_right()
   require are_kept_steps(stage.before, stage.day, stage.after, endings, steps)
   require every previous: Ending {
     earlier.has(previous)
@@ -150,7 +148,7 @@ proof fn swap_cell(
   column: Column,
   reading: Reading,
 ) {
-  require stage.is_right(), sequences.is_ranked(stage.day), endings.has(step.close)
+  require stage.is_right(), endings.has(step.close)
   require is_tight(stage.before, stage.day, stage.after, step),
     stage.day.is_cheapest_in(step, column, reading)
   claim any move: Move {
@@ -176,9 +174,7 @@ proof fn found_values(
   finding: Finding,
   column: Column,
 ) {
-  require stage.is_right(),
-    sequences.is_ranked(stage.day),
-    finding.is_set_aside == endings.has(none)
+  require stage.is_right(), finding.is_set_aside == endings.has(none)
   require are_kept_steps(stage.before, stage.day, stage.after, endings, steps)
   require stage.day.has_values_for(steps, column, finding.values.get(column))
   claim stage.gives(endings, finding, column)
@@ -198,7 +194,7 @@ proof fn found_values(
   } by {
     if value is some(figure) {
       if steps.first_where(kept => stage.day.may_give(kept, column, figure)) is some(step)
-          and stage.day.cells.get(column).value.first_where(
+          and stage.day.cells.get(column).ranked.first_where(
             one => one.value == figure and stage.day.is_cheapest_in(step, column, one)
           ) is some(reading) {
         swap_cell(stage, endings, step, column, reading)

@@ -14,19 +14,19 @@ spec fn Totals.of(self, ending: Ending) -> Int {
 
   claim @least <= result <= @set_aside + 1
   claim if ending is none { result == @set_aside }
-  claim every entry in @by_ending {
-    if entry.0 == ending { result == entry.1 }
-  }
 
-  claim if result <= @set_aside {
-    any entry in @by_ending { entry.0 == ending }
-  }
-
-  entry = @by_ending.first_where(listed => listed.0 == ending) else return @set_aside + 1
-  entry.1
+  @by_ending.get(ending) else (@set_aside + 1)
 }
 
 spec fn Totals.has(self, ending: Ending) -> Bool { @of(ending) <= @set_aside }
+
+spec fn Totals.cheapest_ending(self) -> Ending {
+  opaque
+
+  claim @of(result) == @least
+
+  @by_ending.keys().first_where(ending => @of(ending) == @least) else none
+}
 
 // The value is one that a cell may have in this step.
 spec fn Day.fits(self, step: Step, column: Column, value: Sixteenths) -> Bool {
@@ -43,7 +43,7 @@ spec fn Day.fits(self, step: Step, column: Column, value: Sixteenths) -> Bool {
 
 // The reading is one that a cell may have in this step.
 spec fn Day.admits(self, step: Step, column: Column, reading: Reading) -> Bool {
-  @cells.get(column).value.has(reading) and @fits(step, column, reading.value)
+  @cells.get(column).ranked.has(reading) and @fits(step, column, reading.value)
 }
 
 // The spans say just what the rules do.
@@ -85,28 +85,41 @@ spec fn Stage.is_right(self) -> Bool {
     }
 }
 
-// No move reaches this close for less than `total`.
-spec fn is_floor(before: Totals, day: Day, close: Sixteenths, total: Int) -> Bool {
-  opaque
-  every move: Move {
-    if move.is_allowed(day)
-        and before.has(move.previous)
-        and move.choice is some(cells)
-        and cells.close.value == close {
-      total <= before.of(move.previous) + sum_of(cells)
+// No reading of the day beats these totals, if the day before was left in this way for `so_far`.
+spec fn Totals.are_floor_from(self, day: Day, previous: Ending, so_far: Int) -> Bool {
+  every cells: Cells<Reading> {
+    if sequences.is_allowed(day, previous, cells) {
+      @of(cells.close.value) <= so_far + sum_of(cells)
     }
   }
 }
 
-// Some move reaches this close for just `total`.
-spec fn is_reached(before: Totals, day: Day, close: Sixteenths, total: Int) -> Bool {
-  opaque
-  any move: Move {
-    move.is_allowed(day)
-      and before.has(move.previous)
-      and move.choice is some(cells)
-      and cells.close.value == close
-      and total == before.of(move.previous) + sum_of(cells)
+// Each total is as it was, or else is the lower one of some such reading.
+spec fn Totals.are_lowered_from(
+  self,
+  was: Totals,
+  day: Day,
+  previous: Ending,
+  so_far: Int,
+) -> Bool {
+  every close: Sixteenths {
+    @of(close) == was.of(close)
+      or (@of(close) < was.of(close)
+        and day.first_fits(Step { previous, close }) is some(cells)
+        and @of(close) == so_far + sum_of(cells))
+  }
+}
+
+// The search goes on from this ending.
+spec fn is_followed(before: Totals, day: Day, previous: Ending) -> Bool {
+  before.has(previous) and (day.link.is_checked() or before.of(previous) == before.least)
+}
+
+spec fn Totals.are_reached_from(self, before: Totals, day: Day) -> Bool {
+  every close: Sixteenths {
+    if @has(close) {
+      any previous: Ending { is_tight(before, day, self, Step { previous, close }) }
+    }
   }
 }
 
@@ -114,55 +127,81 @@ spec fn sum_of(cells: Cells<Reading>) -> Int {
   cells.high.cost + cells.low.cost + cells.close.cost + cells.change.cost
 }
 
-proof fn reached_by(before: Totals, day: Day, step: Step, cells: Cells<Reading>) {
-  require before.has(step.previous)
-  require day.admits(step, :high, cells.high), day.admits(step, :low, cells.low)
-  require day.admits(step, :close, cells.close), day.admits(step, :change, cells.change)
-  claim is_reached(before, day, step.close, before.of(step.previous) + sum_of(cells))
+proof fn first_fits_are_cheapest(day: Day, step: Step) {
+  claim if day.first_fits(step) is some(cheapest) {
+    sequences.is_allowed(day, step.previous, cheapest) and cheapest.close.value == step.close
+  }
 
-  spans_are_the_rules(day, step, cells)
+  claim every cells: Cells<Reading> {
+    if sequences.is_allowed(day, step.previous, cells) and cells.close.value == step.close {
+      day.first_fits(step) is some(cheapest) and sum_of(cheapest) <= sum_of(cells)
+    }
+  } by {
+    spans_are_the_rules(day, step, cells)
+  }
+
+  if day.first_fits(step) is some(cheapest) { spans_are_the_rules(day, step, cheapest) }
+}
+
+// The list has each of the day's closes that one of these changes leads to from the base.
+spec fn Day.has_closes_from(self, base: Int, changes: [Reading], closes: [Sixteenths]) -> Bool {
+  every change in changes {
+    every close in @cells.close.ranked {
+      if close.value == base + change.value { closes.has(close.value) }
+    }
+  }
+}
+
+proof fn still_reached(before: Totals, day: Day, previous: Ending, was: Totals, now: Totals) {
+  require was.are_reached_from(before, day), before.has(previous), now.set_aside == was.set_aside
+  require now.are_lowered_from(was, day, previous, before.of(previous))
+  claim now.are_reached_from(before, day)
+
+  prove every close: Sixteenths {
+    if now.has(close) {
+      any start: Ending { is_tight(before, day, now, Step { previous: start, close }) }
+    }
+  } by {
+    prove now.of(close) == was.of(close) or is_tight(before, day, now, Step { previous, close })
+  }
 }
 
 proof fn right_for_each_close(stage: Stage) {
   require stage.after.set_aside
     == stage.before.least + sequences.cost(stage.day, none, stage.review_cost)
-  require every close in stage.day.cells.close.value {
-    is_floor(stage.before, stage.day, close.value, stage.after.of(close.value))
-  }
-
-  require every close: Sixteenths {
-    if stage.after.has(close) {
-      is_reached(stage.before, stage.day, close, stage.after.of(close))
+  require stage.after.are_reached_from(stage.before, stage.day)
+  require every previous: Ending {
+    if is_followed(stage.before, stage.day, previous) {
+      stage.after.are_floor_from(stage.day, previous, stage.before.of(previous))
     }
   }
 
   claim stage.is_right()
 
+  spec cheapest = stage.before.cheapest_ending()
   prove every move: Move {
     if move.is_allowed(stage.day) and stage.before.has(move.previous) {
       stage.after.of(move.ending()) <= stage.total(move)
     }
   } by {
     if move.choice is some(cells) {
-      spans_are_the_rules(
-        stage.day,
-        Step { previous: move.previous, close: cells.close.value },
-        cells,
-      )
+      spec previous = if stage.day.link.is_checked() { move.previous } else { cheapest }
+      prove is_followed(stage.before, stage.day, previous)
+        and sequences.is_allowed(stage.day, previous, cells)
     }
   }
 
-  prove every ending: Ending {
-    if stage.after.has(ending) {
-      any move: Move { stage.is_best(move) and move.ending() == ending }
+  prove every step: Step {
+    if is_tight(stage.before, stage.day, stage.after, step) {
+      any move: Move { stage.is_best(move) and move.ending() == step.close }
     }
   } by {
-    if stage.before.by_ending.first_where(entry => entry.1 == stage.before.least)
-        is some(cheapest) {
-      // The cheapest way to set the day aside follows the cheapest ending of the day before.
-      prove stage.is_best(Move { previous: cheapest.0, choice: none })
-    }
+    first_fits_are_cheapest(stage.day, step)
+    prove stage.is_best(Move { previous: step.previous, choice: stage.day.first_fits(step) })
   }
+
+  // The cheapest way to set the day aside follows the cheapest ending of the day before.
+  prove stage.is_best(Move { previous: cheapest, choice: none })
 }
 
 // The sequence covers the first `count` days, and leaves them for the least total of its ending.

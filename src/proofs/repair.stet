@@ -47,7 +47,7 @@ proof fn true_row_is_free(history: History, at: Int, issues: Set<time.Date>, rul
 
   prove is_sound(row) and is_day_for(day, row, rules.confusions, rules.max_swaps)
   prove is_link_to(day.link, history.share, at, issues, rules)
-  prove every column: Column { day.cells.get(column).value.has(free_reading(row, column)) }
+  prove every column: Column { day.cells.get(column).ranked.has(free_reading(row, column)) }
   if at > 0 and day.link.is_checked() {
     spec previous = history.share.rows[at - 1]
     prove agree_across(previous, steps_between(history.share.name, previous, row, rules), row)

@@ -31,7 +31,7 @@ spec fn is_only_repair(cells: Cells<Reading>, days: [Day], findings: [Finding], 
     and (every doubt: Doubt { not is_found(doubt, days, findings, at) })
     and every column: Column {
       findings[at].values.get(column) == [cells.get(column).value]
-        and days[at].cells.get(column).has(cells.get(column))
+        and days[at].cells.get(column).ranked.has(cells.get(column))
     }
 }
 
@@ -85,7 +85,6 @@ proof fn doubts_are_found(series: Series, findings: [Finding], at: Int, doubt: D
 
 proof fn from_findings(series: Series, findings: [Finding], at: Int, verdict: Verdict) {
   require follows_findings(verdict, series.days, findings, at)
-  require every day in series.days { sequences.is_ranked(day) }
   require every day, finding in findings { finding.is_exact(series, day) }
   require any sequence: Sequence { series.is_cheapest(sequence) }
   claim verdict.is_right(series, at)
@@ -101,7 +100,7 @@ proof fn from_findings(series: Series, findings: [Finding], at: Int, verdict: Ve
 
 proof fn only_repair_is_read(series: Series, findings: [Finding], at: Int, cells: Cells<Reading>) {
   require is_only_repair(cells, series.days, findings, at)
-  require sequences.is_ranked(series.days[at]), findings[at].is_exact(series, at)
+  require findings[at].is_exact(series, at)
   claim series.must_read(at, cells)
 
   spec finding = findings[at]
@@ -125,12 +124,10 @@ proof fn one_reading(
   column: Column,
   reading: Reading,
 ) {
-  require 0 <= at < series.days.size,
-    sequences.is_ranked(series.days[at]),
-    series.is_cheapest(sequence)
+  require 0 <= at < series.days.size, series.is_cheapest(sequence)
   require finding.is_exact(series, at), not finding.is_set_aside
   require finding.values.get(column) == [reading.value],
-    series.days[at].cells.get(column).has(reading)
+    series.days[at].cells.get(column).ranked.has(reading)
   claim sequence.choices[at] is some(cells) and cells.get(column) == reading
 
   spec value = sequences.value_in(sequence.choices[at], column)
