@@ -76,3 +76,6 @@ assert "1000000 as transcribed" in expect_quick("a million true rows", 10 * plai
 for name, tick, has_changes in ("eighths", 1, True), ("whole numbers", 8, True), ("no changes", 1, False):
     write_table([list(drawn_share(tick, has_changes)) for _ in range(50)] * 4)
     expect_quick(f"a million misread rows, with {name}", 20 * run(SAMPLE)[0], DROPPED_DIGITS)
+
+write_table([f"21,19,20,Continued on Page {page} Column 3 Sales in 100s High Low"] for page in range(100))
+assert "100 for review" in expect_quick("a hundred stray headings", plain_seconds, SAMPLE, "--max-swaps", "4")
