@@ -77,5 +77,14 @@ for name, tick, has_changes in ("eighths", 1, True), ("whole numbers", 8, True),
     write_table([list(drawn_share(tick, has_changes)) for _ in range(50)] * 4)
     expect_quick(f"a million misread rows, with {name}", 20 * run(SAMPLE)[0], DROPPED_DIGITS)
 
-write_table([f"21,19,20,Continued on Page {page} Column 3 Sales in 100s High Low"] for page in range(100))
-assert "100 for review" in expect_quick("a hundred stray headings", plain_seconds, SAMPLE, "--max-swaps", "4")
+# Stray text may begin like a figure, or have only characters that figures have.
+for stray in [
+    "Continued on Page {} Column 3 Sales in 100s High Low",
+    "unch. {} Sales in 100s High Low Close Net Chg.",
+    "45 3/8 44 7/8 45 1/4 +1/8 {} 22 1/2 21 5/8 22 -3/8",
+    "13857158358{}1358713858135713",
+    "--------------- {} ---------------",
+]:
+    write_table([f"21,19,20,{stray.format(page)}"] for page in range(1000))
+    summary = expect_quick(f"a thousand rows of {stray}", 20 * plain_seconds, SAMPLE, "--max-swaps", "4")
+    assert "1000 for review" in summary
