@@ -1,5 +1,7 @@
 // The figures of a market table: how they were printed, and what they're worth.
 
+part layout, proofs/layout
+
 // Amounts are counted in sixteenths, so all arithmetic on them is exact. They stay under a billion
 // whole units, which leaves room to multiply one by the terms of a split.
 const max_sixteenths = 16 * 1_000_000_000 - 1

@@ -38,3 +38,9 @@ test "an amount reads back from both of its written forms" (amount: Sixteenths) 
 test "no text gives a price of zero or less" (text: Text) {
   if parse(text, :price) is some(amount) { expect amount > 0 }
 }
+
+test "stray text soon stops being laid out as a figure" {
+  expect fitting_size("Page 7") == 0
+  expect fitting_size("45 3/8 44 7/8") == "45 3/8 ".size
+  expect fitting_size("unch. 7") == "unch. ".size
+}

@@ -217,7 +217,8 @@ fn Search.respell(
 
   if done.size > max_spelling_bytes { return }
 
-  if figures.parse("{done}{rest}", @notation) is some(value) {
+  text = "{done}{rest}"
+  if figures.parse(text, @notation) is some(value) {
     edit cheapest = @cheapest.get_or_insert(value, cost)
     cheapest = min(cheapest, cost)
   }
@@ -226,8 +227,10 @@ fn Search.respell(
 
   spec unswapped = @cheapest
 
-  // This chooses where the next swap goes.
-  for at in 0..min(rest.size, max_spelling_bytes) + 1 {
+  // This chooses where the next swap goes. All that's before it stays, so has to begin a figure.
+  max_kept = min(figures.fitting_size(text) - done.size, max_spelling_bytes)
+  proof later_swaps_are_useless(branch, text)
+  for at in 0..max_kept + 1 {
     invariant is_no_dearer(unswapped, @cheapest) and adds_only_above(unswapped, @cheapest, cost)
 
     invariant branch.is_searched_before(at, [], @cheapest)

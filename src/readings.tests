@@ -91,6 +91,17 @@ test "the readings are those of every spelling" (
   expect of_cell(cell, notation, confusions, max_swaps) == expected
 }
 
+test "a speck is taken out wherever it falls, in each way of printing a figure" {
+  figure =
+    each("− 999999999 15\u{2044}16", "+ 45 3/8", "–45⅜", "-½", "15/16", "Unch.", "....", "…", "0")
+  value = figures.parse(figure, :change) else panic("it's a figure")
+  for at in 0..=figure.size {
+    before = figure.slice(0, at) else continue
+    expect of_cell("{before}'{figure[at..]}", :change, [confusion("'", "", 1)], 1)
+      == [Reading { value, cost: 1 }]
+  }
+}
+
 test "spaces don't change what a cell says" {
   gap = each("", " ", "  ", "\t", " \r\n", "\u{b}", "\u{c}", "\u{a0}")
   cell = each("_45_3/8_", "-_1_⅜", "+_3_/_8", "4_5", "_unch_", "._.", "_").replace("_", gap)

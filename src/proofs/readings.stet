@@ -104,3 +104,19 @@ proof fn branches_off(branch: Branch, at: Int, confusion: Confusion, next: Branc
     }
   }
 }
+
+// A spelling is no figure if it keeps more of the text than could begin one.
+proof fn later_swaps_are_useless(branch: Branch, text: Str) {
+  require text.bytes == branch.done + branch.rest
+  claim every spelling: Spelling {
+    if branch.has(spelling)
+        and spelling.swaps.size > 0
+        and spelling.value(branch.notation) is not none {
+      branch.done.size + spelling.swaps[0].kept.size <= figures.fitting_size(text)
+    }
+  } by {
+    first_swap(branch, spelling)
+    spec size = branch.done.size + spelling.swaps[0].kept.size
+    figures.no_figure_goes_further(text, spelling.text, branch.notation, size)
+  }
+}

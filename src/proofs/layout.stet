@@ -1,0 +1,171 @@
+// Why every text that's read as a figure has a figure's layout.
+part of figures
+
+spec fn Piece.ends_at(self, text: [u8], from: Int, end: Int) -> Bool {
+  0 <= from <= end <= text.size
+    and end - from <= (@max_bytes else text.size)
+    and (every at in from..end { @has(text[at]) })
+    and (end == text.size
+      or (@max_bytes is some(most) and end - from == most)
+      or not @has(text[end]))
+}
+
+// The text from `start` to `end` could be this piece.
+spec fn Piece.covers(self, text: [u8], start: Int, end: Int) -> Bool {
+  0 <= start <= end <= text.size
+    and end - start <= (@max_bytes else text.size)
+    and every at in start..end { @has(text[at]) }
+}
+
+// An earlier piece may have run into this one, so `from` can be past its start.
+proof fn piece_is_skipped(piece: Piece, text: Str, start: Int, end: Int, from: Int) {
+  require piece.covers(text, start, end), start <= from <= text.size
+  claim piece.skip(text, from) >= end
+}
+
+proof fn number_is_short(text: Str) {
+  claim if parse_number(text) is some(number) {
+    (every byte in text.bytes { byte.is_digit() })
+      and (number >= 100 or text.size <= 2)
+      and (number >= 1_000_000_000 or text.size <= 9)
+  }
+
+  if parse_number(text) is not none { digits_add_up(text) }
+}
+
+proof fn digits_add_up(text: [u8]) {
+  require text.size > 0, text[0] != '0', every byte in text { digit_of(byte) < 10 }
+  decreases text.size
+  claim value_of_digits(text, 10) >= least_number(text.size)
+
+  if text.size > 1 { digits_add_up(text[..text.size - 1]) }
+}
+
+// No number with this many digits is less.
+spec fn least_number(size: Int) -> Int {
+  [1, 10, 100, 1000, 10_000, 100_000, 1_000_000, 10_000_000, 100_000_000].get(size - 1)
+    else 1_000_000_000
+}
+
+// Returns where the trimmed text starts.
+spec fn indent(text: [u8]) -> Int {
+  opaque
+
+  claim 0 <= result and result + text.trim().size <= text.size
+  claim text[result..result + text.trim().size] == text.trim()
+  claim every at, byte in text { byte.is_space() or result <= at < result + text.trim().size }
+
+  spaces_from(text, 0)
+}
+
+// A stretch of the text is its trimmed self between spaces.
+proof fn trimmed_within(text: [u8], stretch: [u8], start: Int) {
+  require 0 <= start, appears_at(text, stretch, start)
+
+  spec inner = start + indent(stretch)
+  claim Piece.spaces.covers(text, start, inner) and appears_at(text, stretch.trim(), inner)
+  claim Piece.spaces.covers(text, inner + stretch.trim().size, start + stretch.size)
+}
+
+proof fn fraction_is_skipped(text: Str, fraction: Str, start: Int, from: Int) {
+  require parse_fraction(fraction) is not none
+  require 0 <= start <= from <= text.size, appears_at(text, fraction, start)
+  claim skip_fraction(text, from) >= start + fraction.size
+
+  spec end = start + fraction.size
+  if fraction_glyphs.any(glyph => glyph == fraction) {
+    terms_are_skipped(text, start, start, end, end, from)
+  } else {
+    spec terms = if fraction.has('/') { fraction.cut('/') } else { fraction.cut_text("\u{2044}") }
+    if terms.1 is some(below) {
+      number_is_short(terms.0)
+      number_is_short(below)
+      prove appears_at(text, terms.0, start) and appears_at(text, below, end - below.size)
+      terms_are_skipped(text, start, start + terms.0.size, end - below.size, end, from)
+    }
+  }
+}
+
+proof fn terms_are_skipped(text: Str, start: Int, bar: Int, below: Int, end: Int, from: Int) {
+  require Piece.term.covers(text, start, bar), Piece.bar.covers(text, bar, below)
+  require Piece.term.covers(text, below, end), start <= from <= text.size
+  claim skip_fraction(text, from) >= end
+}
+
+proof fn amount_is_skipped(text: Str, amount: Str, start: Int, from: Int) {
+  require parse_amount(amount) is not none,
+    amount.is_empty() or not amount[amount.size - 1].is_space()
+  require 0 <= start <= from <= text.size, appears_at(text, amount, start)
+  claim skip_amount(text, from) >= start + amount.size
+
+  spec after_whole = Piece.spaces.skip(text, Piece.whole.skip(text, from))
+  if parse_fraction(amount) is not none {
+    fraction_is_skipped(text, amount, start, after_whole)
+  } else {
+    spec size = amount.skip(0, digits)
+    spec rest = amount[size..]
+    number_is_short(amount[..size])
+    piece_is_skipped(:whole, text, start, start + size, from)
+    trimmed_within(text, rest, start + size)
+    prove after_whole >= start + size + indent(rest)
+    if not rest.trim().is_empty() {
+      fraction_is_skipped(text, rest.trim(), start + size + indent(rest), after_whole)
+    }
+  }
+}
+
+// The text is spaces, a sign of this size, and then an amount between spaces.
+proof fn signed_amount_fits(text: Str, sign_size: Int, rest: Str) {
+  spec start = indent(text)
+
+  require Piece.sign.covers(text.trim(), 0, sign_size), rest.bytes == text.trim().bytes[sign_size..]
+  require parse_amount(rest.trim()) is not none
+
+  claim fitting_size(text) == text.size
+
+  trimmed_within(text, text, 0)
+  trimmed_within(text, rest, start + sign_size)
+  spec sign = Piece.spaces.skip(text, 0)
+  piece_is_skipped(:sign, text, start, start + sign_size, sign)
+  spec amount = Piece.spaces.skip(text, Piece.sign.skip(text, sign))
+  amount_is_skipped(text, rest.trim(), start + sign_size + indent(rest), amount)
+}
+
+proof fn unchanged_mark_fits(text: Str) {
+  require unchanged_marks.any(mark => text.trim().equals_no_case_ascii(mark))
+  claim fitting_size(text) == text.size
+
+  trimmed_within(text, text, 0)
+  spec mark = text.trim()
+  spec start = indent(text)
+  spec end = start + mark.size
+  prove Piece.sign.covers(mark, 0, mark.size)
+    or Piece.whole.covers(mark, 0, mark.size)
+    or Piece.word.covers(mark, 0, mark.size)
+  prove Piece.sign.covers(text, start, end)
+    or Piece.whole.covers(text, start, end)
+    or Piece.word.covers(text, start, end)
+}
+
+proof fn figure_fits(text: Str, notation: Notation) {
+  require parse(text, notation) is not none
+  claim fitting_size(text) == text.size
+
+  spec figure = text.trim()
+  if notation is :price {
+    signed_amount_fits(text, 0, figure)
+  } else if unchanged_marks.any(mark => figure.equals_no_case_ascii(mark)) {
+    unchanged_mark_fits(text)
+  } else {
+    spec sign = minus_signs.first_where(minus => figure.starts_with(minus)) else "+"
+    spec rest = figure.trim_prefix(sign)
+    signed_amount_fits(text, figure.size - rest.size, rest)
+  }
+}
+
+proof fn same_start_fits(text: [u8], other: Str, size: Int) {
+  require 0 <= size <= min(text.size, other.size),
+    text.size <= 1 << 48,
+    text[..size] == other.bytes[..size]
+  claim min(fitting_size(text), size) == min(fitting_size(other), size)
+}
