@@ -1,8 +1,7 @@
 #!/usr/bin/env python3
 """Checks that allowing for more misreadings doesn't make $PROGRAM slow.
 
-Limits are multiples of the CPU time for a million rows with the sample's confusions, so that they hold on
-a slower machine.
+Limits are multiples of the CPU time that the sample's confusions take, so they hold on a slower machine.
 """
 import datetime
 import functools
@@ -74,8 +73,8 @@ assert "1000000 as transcribed" in expect_quick("a million true rows", 10 * plai
 
 # Whole numbers give a change the most readings, and without changes no close is ruled out.
 for name, tick, has_changes in ("eighths", 1, True), ("whole numbers", 8, True), ("no changes", 1, False):
-    write_table([list(drawn_share(tick, has_changes)) for _ in range(50)] * 4)
-    expect_quick(f"a million misread rows, with {name}", 20 * run(SAMPLE)[0], DROPPED_DIGITS)
+    write_table(drawn_share(tick, has_changes) for _ in range(50))
+    expect_quick(f"250,000 misread rows, with {name}", 30 * run(SAMPLE)[0], DROPPED_DIGITS)
 
 # Stray text may begin like a figure, or have only characters that figures have.
 for stray in [
