@@ -97,9 +97,7 @@ fn extremes(ranked: [Reading], direction: Direction) -> List<Reading> {
   claim are_extremes(result, ranked, direction)
 
   var found = List<Reading>()
-  for at, reading in ranked {
-    invariant are_extremes(found, ranked[..at], direction)
-
+  for reading in ranked {
     if found.last() is some(furthest) {
       if not direction.passes(reading, furthest) { continue }
       if reading.cost == furthest.cost { _ = found.pop() }

@@ -252,7 +252,6 @@ fn Search.respell(
 
       proof branches_off(branch, at, confusion, next)
       spec longer = swaps + [Swap { kept, confusion }]
-      prove rest.bytes == kept.bytes + confusion.scanned.bytes + after.bytes
       @respell(
         "{done}{kept}{confusion.printed}",
         after,

@@ -3,7 +3,7 @@ import time
 import ./adjustments { Adjustment }
 import ./calendar { Calendar, Gap }
 import ./candidates { Candidates }
-import ./columns { Column }
+import ./columns { Cells, Column }
 import ./dividends { Dividend }
 import ./figures { Notation, Sixteenths }
 import ./inputs { Row, Share }
@@ -37,12 +37,7 @@ pub type History {
     and @days.size == @share.rows.size
   // A settled figure has a cost just if it isn't what was transcribed.
   claim every at, verdict in @verdicts {
-    if verdict is :settled(day) {
-      every column: Column {
-        day.get(column).cost >= 0
-          and (day.get(column).cost > 0) == is_changed(@share.rows[at], column, day.get(column))
-      }
-    }
+    if verdict is :settled(day) { costs_just_if_changed(@share.rows[at], day) }
   }
   // Each close lies between its low and high.
   claim every verdict in @verdicts {
@@ -62,9 +57,7 @@ pub type History {
   // A change that's a figure is never altered to fit a day whose own change is in doubt.
   claim every at in 1..@verdicts.size {
     if @links[at - 1].is_in_doubt() and @links[at].is_checked() and @verdicts[at] is :settled(day) {
-      every value: Sixteenths {
-        if readings.says(@share.rows[at].cells.change, :change, value) { day.change.value == value }
-      }
+      keeps_any_figure(@share.rows[at].cells.change, day.change)
     }
   }
   // In a run, each close is the one before, adjusted for dividends and splits, plus the change.
@@ -78,6 +71,21 @@ pub type History {
 
 pub spec fn is_changed(row: Row, column: Column, reading: Reading) -> Bool {
   not readings.says(row.cells.get(column), column.notation, reading.value)
+}
+
+spec fn costs_just_if_changed(row: Row, day: Cells<Reading>) -> Bool {
+  every column: Column {
+    day.get(column).cost >= 0
+      and (day.get(column).cost > 0) == is_changed(row, column, day.get(column))
+  }
+}
+
+// If the change's cell is a figure as transcribed, the reading is that figure.
+spec fn keeps_any_figure(cell: Str, change: Reading) -> Bool {
+  opaque
+  every value: Sixteenths {
+    if readings.says(cell, :change, value) { change.value == value }
+  }
 }
 
 // Each row has the right link, and the right verdict for those links and its own cells' readings.
@@ -261,12 +269,26 @@ fn of_share(
 
   row_links = List.filled_by(share.rows.size, at => link_to(share, at, trading_days, rules))
   days = List.filled_by(share.rows.size, at => known.day(share.rows[at], row_links[at]))
-  History {
-    share,
-    links: row_links,
-    verdicts: verdicts.judge(days, rules.review_cost),
-    days: proof_only(days),
+  judged = verdicts.judge(days, rules.review_cost)
+  prove every at, verdict in judged {
+    if verdict is :settled(cells) { costs_just_if_changed(share.rows[at], cells) }
+  } by {
+    if verdict is :settled(cells) { only_changes_cost(days[at], share.rows[at], cells, rules) }
   }
+
+  prove every at in 1..judged.size {
+    if row_links[at - 1].is_in_doubt()
+        and row_links[at].is_checked()
+        and judged[at] is :settled(cells) {
+      keeps_any_figure(share.rows[at].cells.change, cells.change)
+    }
+  } by {
+    if judged[at] is :settled(cells) {
+      figure_is_not_fitted(days, at, share.rows[at], cells, rules)
+    }
+  }
+
+  History { share, links: row_links, verdicts: judged, days: proof_only(days) }
 }
 
 // The change is checked, across just the dividends and splits between the two lines, unless one of

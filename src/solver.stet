@@ -153,7 +153,6 @@ fn Totals.follow(edit self, day: Day, previous: Ending, so_far: Int) {
       }
     }
 
-    proof first_fits_are_cheapest(day, Step { previous, close })
     cost = day.least_cost(Step { previous, close }) else continue
     @lower(close, so_far + cost)
   }
@@ -187,8 +186,6 @@ fn Day.closes_after(self, previous: Ending, budget: Int) -> List<Sixteenths> {
     bases = @link.bases(previous_close)
     changes = @cells.change.up_to(budget)
     for at, base in bases {
-      invariant every done in bases[..at] { @has_closes_from(done, changes, closes) }
-
       for tried, change in changes {
         invariant every done in bases[..at] { @has_closes_from(done, changes, closes) }
         invariant @has_closes_from(base, changes[..tried], closes)

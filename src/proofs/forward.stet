@@ -46,15 +46,6 @@ spec fn Day.admits(self, step: Step, column: Column, reading: Reading) -> Bool {
   @cells.get(column).ranked.has(reading) and @fits(step, column, reading.value)
 }
 
-// The spans say just what the rules do.
-proof fn spans_are_the_rules(day: Day, step: Step, cells: Cells<Reading>) {
-  claim (sequences.is_allowed(day, step.previous, cells) and cells.close.value == step.close)
-    == (day.admits(step, :high, cells.high)
-      and day.admits(step, :low, cells.low)
-      and day.admits(step, :close, cells.close)
-      and day.admits(step, :change, cells.change))
-}
-
 // One day of the search, with the totals on each side of it.
 spec data Stage { before: Totals, day: Day, review_cost: Int, after: Totals }
 
@@ -136,11 +127,7 @@ proof fn first_fits_are_cheapest(day: Day, step: Step) {
     if sequences.is_allowed(day, step.previous, cells) and cells.close.value == step.close {
       day.first_fits(step) is some(cheapest) and sum_of(cheapest) <= sum_of(cells)
     }
-  } by {
-    spans_are_the_rules(day, step, cells)
   }
-
-  if day.first_fits(step) is some(cheapest) { spans_are_the_rules(day, step, cheapest) }
 }
 
 // The list has each of the day's closes that one of these changes leads to from the base.
@@ -156,14 +143,6 @@ proof fn still_reached(before: Totals, day: Day, previous: Ending, was: Totals, 
   require was.are_reached_from(before, day), before.has(previous), now.set_aside == was.set_aside
   require now.are_lowered_from(was, day, previous, before.of(previous))
   claim now.are_reached_from(before, day)
-
-  prove every close: Sixteenths {
-    if now.has(close) {
-      any start: Ending { is_tight(before, day, now, Step { previous: start, close }) }
-    }
-  } by {
-    prove now.of(close) == was.of(close) or is_tight(before, day, now, Step { previous, close })
-  }
 }
 
 proof fn right_for_each_close(stage: Stage) {
@@ -183,12 +162,6 @@ proof fn right_for_each_close(stage: Stage) {
     if move.is_allowed(stage.day) and stage.before.has(move.previous) {
       stage.after.of(move.ending()) <= stage.total(move)
     }
-  } by {
-    if move.choice is some(cells) {
-      spec previous = if stage.day.link.is_checked() { move.previous } else { cheapest }
-      prove is_followed(stage.before, stage.day, previous)
-        and sequences.is_allowed(stage.day, previous, cells)
-    }
   }
 
   prove every step: Step {
@@ -197,7 +170,6 @@ proof fn right_for_each_close(stage: Stage) {
     }
   } by {
     first_fits_are_cheapest(stage.day, step)
-    prove stage.is_best(Move { previous: step.previous, choice: stage.day.first_fits(step) })
   }
 
   // The cheapest way to set the day aside follows the cheapest ending of the day before.

@@ -17,12 +17,6 @@ spec fn Piece.covers(self, text: [u8], start: Int, end: Int) -> Bool {
     and every at in start..end { @has(text[at]) }
 }
 
-// An earlier piece may have run into this one, so `from` can be past its start.
-proof fn piece_is_skipped(piece: Piece, text: Str, start: Int, end: Int, from: Int) {
-  require piece.covers(text, start, end), start <= from <= text.size
-  claim piece.skip(text, from) >= end
-}
-
 proof fn number_is_short(text: Str) {
   claim if parse_number(text) is some(number) {
     (every byte in text.bytes { byte.is_digit() })
@@ -67,29 +61,17 @@ proof fn trimmed_within(text: [u8], stretch: [u8], start: Int) {
   claim Piece.spaces.covers(text, inner + stretch.trim().size, start + stretch.size)
 }
 
+// An earlier piece may have run into this one, so `from` can be past its start.
 proof fn fraction_is_skipped(text: Str, fraction: Str, start: Int, from: Int) {
   require parse_fraction(fraction) is not none
   require 0 <= start <= from <= text.size, appears_at(text, fraction, start)
   claim skip_fraction(text, from) >= start + fraction.size
 
-  spec end = start + fraction.size
-  if fraction_glyphs.any(glyph => glyph == fraction) {
-    terms_are_skipped(text, start, start, end, end, from)
-  } else {
-    spec terms = if fraction.has('/') { fraction.cut('/') } else { fraction.cut_text("\u{2044}") }
-    if terms.1 is some(below) {
-      number_is_short(terms.0)
-      number_is_short(below)
-      prove appears_at(text, terms.0, start) and appears_at(text, below, end - below.size)
-      terms_are_skipped(text, start, start + terms.0.size, end - below.size, end, from)
-    }
+  spec terms = if fraction.has('/') { fraction.cut('/') } else { fraction.cut_text("\u{2044}") }
+  if terms.1 is some(below) {
+    number_is_short(terms.0)
+    number_is_short(below)
   }
-}
-
-proof fn terms_are_skipped(text: Str, start: Int, bar: Int, below: Int, end: Int, from: Int) {
-  require Piece.term.covers(text, start, bar), Piece.bar.covers(text, bar, below)
-  require Piece.term.covers(text, below, end), start <= from <= text.size
-  claim skip_fraction(text, from) >= end
 }
 
 proof fn amount_is_skipped(text: Str, amount: Str, start: Int, from: Int) {
@@ -100,14 +82,12 @@ proof fn amount_is_skipped(text: Str, amount: Str, start: Int, from: Int) {
 
   spec after_whole = Piece.spaces.skip(text, Piece.whole.skip(text, from))
   if parse_fraction(amount) is not none {
+    // The numerator of a bare fraction is skipped as if it were a whole number.
     fraction_is_skipped(text, amount, start, after_whole)
   } else {
     spec size = amount.skip(0, digits)
     spec rest = amount[size..]
     number_is_short(amount[..size])
-    piece_is_skipped(:whole, text, start, start + size, from)
-    trimmed_within(text, rest, start + size)
-    prove after_whole >= start + size + indent(rest)
     if not rest.trim().is_empty() {
       fraction_is_skipped(text, rest.trim(), start + size + indent(rest), after_whole)
     }
@@ -123,10 +103,8 @@ proof fn signed_amount_fits(text: Str, sign_size: Int, rest: Str) {
 
   claim fitting_size(text) == text.size
 
-  trimmed_within(text, text, 0)
   trimmed_within(text, rest, start + sign_size)
   spec sign = Piece.spaces.skip(text, 0)
-  piece_is_skipped(:sign, text, start, start + sign_size, sign)
   spec amount = Piece.spaces.skip(text, Piece.sign.skip(text, sign))
   amount_is_skipped(text, rest.trim(), start + sign_size + indent(rest), amount)
 }
@@ -135,16 +113,10 @@ proof fn unchanged_mark_fits(text: Str) {
   require unchanged_marks.any(mark => text.trim().equals_no_case_ascii(mark))
   claim fitting_size(text) == text.size
 
-  trimmed_within(text, text, 0)
   spec mark = text.trim()
-  spec start = indent(text)
-  spec end = start + mark.size
   prove Piece.sign.covers(mark, 0, mark.size)
     or Piece.whole.covers(mark, 0, mark.size)
     or Piece.word.covers(mark, 0, mark.size)
-  prove Piece.sign.covers(text, start, end)
-    or Piece.whole.covers(text, start, end)
-    or Piece.word.covers(text, start, end)
 }
 
 proof fn figure_fits(text: Str, notation: Notation) {

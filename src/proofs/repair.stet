@@ -1,13 +1,28 @@
 // Why right links and right verdicts keep the rules that are stated in terms of the table.
 part of repair
 
+proof fn only_changes_cost(day: Day, row: Row, cells: Cells<Reading>, rules: Rules) {
+  require is_day_for(day, row, rules.confusions, rules.max_swaps)
+  require every column: Column { day.cells.get(column).ranked.has(cells.get(column)) }
+  claim costs_just_if_changed(row, cells)
+}
+
+proof fn figure_is_not_fitted(days: [Day], at: Int, row: Row, cells: Cells<Reading>, rules: Rules) {
+  require 0 <= at < days.size, is_day_for(days[at], row, rules.confusions, rules.max_swaps)
+  require verdicts.has_flaws(days, at, cells, verdicts.no_flaws), costs_just_if_changed(row, cells)
+  claim if at > 0 and days[at - 1].link.is_in_doubt() and days[at].link.is_checked() {
+    keeps_any_figure(row.cells.change, cells.change)
+  }
+
+  prove not verdicts.Flaw.fits_doubted_close.applies(days, at, cells, :change)
+}
+
 proof fn links_add_up(history: History, issues: Set<time.Date>, rules: Rules) {
   require history.is_right(issues, rules)
   claim history.adds_up(issues, rules)
 
   // With no gap, a right link is either checked across the due steps, or sends both days to review.
   prove every at in 1..history.share.rows.size { history.adds_up_at(at, issues, rules) } by {
-    prove is_link_to(history.links[at], history.share, at, issues, rules)
     spec series = Series { days: history.days, review_cost: rules.review_cost }
     verdicts.doubted_is_in_review(series, at, history.verdicts[at])
   }

@@ -177,7 +177,6 @@ proof fn right_verdicts_agree(series: Series, verdicts: [Verdict], at: Int) {
   claim keeps_the_rules(series, verdicts, at)
 
   doubted_is_in_review(series, at, verdicts[at])
-  if at > 0 { doubted_is_in_review(series, at - 1, verdicts[at - 1]) }
 
   // Settled days are all part of any one cheapest sequence, which is consistent.
   prove every sequence: Sequence {
