@@ -2,10 +2,9 @@
 
 ## Open questions
 
-1. Which way did a paper that rounded to the nearest go from exactly halfway? 45 1/8, split 2-for-1, is
-   22 9/16, which is as near to 22 1/2 as to 22 5/8. Choosing one would break rule 8 for a paper that
-   took the other, so a change may be from either. The price is that a misreading of just one step
-   can go unseen there. If your papers had a fixed habit, a way to declare it would catch those.
+1. Should a run of spaces inside a share's name count as one? `Acme  Steel`, with two, is a different
+   share from `Acme Steel`. Joining them would change the results of a table that's accepted now, or
+   refuse it if both have a line for one date, so names still have to match exactly.
 
 ## Rules that must always hold
 
@@ -21,14 +20,17 @@
    weekend issue has to be declared if the table has no line on that day of the week within 364 days.
 8. A true transcription with its splits and dividends declared never has a row repaired, whether I give
    the paper's roundings or leave them blank. Here too, a lost weekend issue has to be declared if the
-   table has no line on that day of the week within 364 days.
+   table has no line on that day of the week within 364 days. The other exceptions are a misprint, a
+   figure in another notation such as `6/16`, a wrong declaration, and a dividend of whole eighths after
+   which the paper rounded in a way that can't be declared, such as to a quarter.
 9. Two neighboring days that are given prices, with no gap between them, agree exactly across a split.
 10. If a true transcription, with its splits, dividends and gaps declared, has any of its changes
     blanked, no row is repaired, and every high, low and close that I'm given is the page's.
 11. A true transcription never has a row repaired because of a lost weekend issue, if the table has a
     line on that day of the week within 364 days of it.
 12. A true transcription never has a row repaired because of a marked day for which I've declared no
-    dividend.
+    dividend. But any dividend that's declared since the line before accounts for the mark, so true
+    figures may be repaired to fit a wrong amount, or a second dividend that I left out.
 13. With `nearest`, a change is never checked against one eighth or sixteenth when another is nearer to
     the exact figure.
 14. I'm never given a repaired high or low that's further from its close than both a fifth of that close

@@ -19,8 +19,11 @@ Build it with `stet release -o out/stock-repair`, and try the sample:
 
 It exits with 0 if every row is settled, 1 if some need review, 2 if an input is refused, and 3 if
 the results can't be saved. If they're saved but the summary can't be printed, it exits with 101, or
-141 for a closed pipe. Thirty years of 1,600 shares (12 million rows) took about half a minute and
-4.4 GB of memory.
+141 for a closed pipe. With rows in review, though, a lost summary may give just 1, and no message.
+
+Thirty years of 1,600 shares (12 million rows) took about half a minute and 5 GB of memory, even allowing
+for any digit to be dropped. Each different text in a cell is worked out once, and that grows steeply if
+you both allow for dropped digits and raise `--max-swaps`.
 
 ## What it reads
 
@@ -81,7 +84,8 @@ that isn't above zero, the change is blank, a figure can't be read or a split li
 
 The limit of this rule is that the implied amount is only as good as the three figures that it comes
 from. And any dividend that's declared between the two lines accounts for the mark, so true figures may
-be repaired to fit a wrong amount, or a second dividend that you left out.
+be repaired to fit a wrong amount, or a second dividend that you left out. A misreading that happens to
+make the figures agree hides a marked dividend.
 
 ### An undeclared gap
 
@@ -143,6 +147,17 @@ The limit of these rules is that a right repair may go to review, as when a pric
 a day. And a repaired figure may still be wrong: a high or low that's nearer, or a close or a change like
 `+l/8` that was made to fit a close in review.
 
+### Other limits
+
+- An empty price can be filled in from nothing. With the confusion `,1,3`, a share's only row, with every
+  cell empty, is repaired to 1, 1, 1 and 0.
+- A true figure in another notation is taken for a misreading, so `20 6/16` may become 20 5/16, and an
+  unchecked `+0` may become +8. So are a high and a low in each other's columns.
+- A misread name makes a new share, with nothing to check it against. A dividend or a split that's
+  declared under a misspelled name gets a warning, but counts as undeclared.
+- If the gaps' `share` column is misnamed, each line applies to every share. And `no trading` is believed
+  even if other shares have lines for that day. Either way, true figures may be repaired across a lost line.
+
 ## What it writes
 
 `--out` has to be a new folder. It appears whole or not at all.
@@ -150,7 +165,8 @@ a day. And a repaired figure may still be wrong: a high or low that's nearer, or
 - **prices.csv** has every row, by share and date: its line in the table, its status (`ok`, `repaired`
   or `review`), exact decimal prices, what its change was checked against, and the transcribed cells.
   A row in review has no prices. It's for programs, so import its transcribed columns as text.
-- **repairs.csv** has each repaired cell, with its cost. It's for spreadsheets, so `3/8` is `'3/8`.
+- **repairs.csv** has each repaired cell, with its cost. It's for spreadsheets, so `3/8` is `'3/8`. It
+  has no byte-order mark, so import it as UTF-8, or Excel may garble `⅜`.
 - **review.txt** has the passages that need a human eye. Correct a copy of the table and run it again.
 - **transcription.csv** is the table, byte for byte.
 
@@ -215,6 +231,7 @@ relies on a check at run time.
 - That a mark adds nothing to a change's worth, and that no confusion makes, alters or removes one.
 - Writing out the four files, the summary and the exit code. On drawn tables, the reports are compared
   with the table and with each other.
+- That dropped digits and stray text don't make a run slow. test/speed.py times both.
 - A crash or a failing disk leaves all of the results or none.
 - That the cheapest repair is usually the true one. test/archive.py misreads 30 years of invented
   prices, and checks the output against the truth.
