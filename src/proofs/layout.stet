@@ -52,15 +52,6 @@ spec fn indent(text: [u8]) -> Int {
   spaces_from(text, 0)
 }
 
-// A stretch of the text is its trimmed self between spaces.
-proof fn trimmed_within(text: [u8], stretch: [u8], start: Int) {
-  require 0 <= start, appears_at(text, stretch, start)
-
-  spec inner = start + indent(stretch)
-  claim Piece.spaces.covers(text, start, inner) and appears_at(text, stretch.trim(), inner)
-  claim Piece.spaces.covers(text, inner + stretch.trim().size, start + stretch.size)
-}
-
 // An earlier piece may have run into this one, so `from` can be past its start.
 proof fn fraction_is_skipped(text: Str, fraction: Str, start: Int, from: Int) {
   require parse_fraction(fraction) is not none
@@ -103,7 +94,6 @@ proof fn signed_amount_fits(text: Str, sign_size: Int, rest: Str) {
 
   claim fitting_size(text) == text.size
 
-  trimmed_within(text, rest, start + sign_size)
   spec sign = Piece.spaces.skip(text, 0)
   spec amount = Piece.spaces.skip(text, Piece.sign.skip(text, sign))
   amount_is_skipped(text, rest.trim(), start + sign_size + indent(rest), amount)

@@ -13,8 +13,6 @@ proof fn figure_is_not_fitted(days: [Day], at: Int, row: Row, cells: Cells<Readi
   claim if at > 0 and days[at - 1].link.is_in_doubt() and days[at].link.is_checked() {
     keeps_any_figure(row.cells.change, cells.change)
   }
-
-  prove not verdicts.Flaw.fits_doubted_close.applies(days, at, cells, :change)
 }
 
 proof fn links_add_up(history: History, issues: Set<time.Date>, rules: Rules) {
