@@ -284,6 +284,8 @@ fn of_share(
     }
   } by {
     if judged[at] is :settled(cells) {
+      // The lemma is about the days' links, and finding that they're the rows' takes a long search.
+      prove days[at - 1].link == row_links[at - 1] and days[at].link == row_links[at]
       figure_is_not_fitted(days, at, share.rows[at], cells, rules)
     }
   }
