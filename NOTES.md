@@ -1,40 +1,31 @@
 # Notes
 
-## Open questions
-
-1. Should a run of spaces inside a share's name count as one? `Acme  Steel`, with two, is a different
-   share from `Acme Steel`. Joining them would change the results of a table that's accepted now, or
-   refuse it if both have a line for one date, so names still have to match exactly.
-
 ## Rules that must always hold
 
 1. My transcription is never changed or lost.
 2. Every close that I'm given lies between that day's low and high.
-3. In a run, every close that I'm given is the previous close, adjusted for declared splits and
-   dividends, plus the day's change.
+3. In a run, every close that I'm given is exactly the previous close, adjusted for declared splits and
+   dividends, plus the day's change. Only a gap or a day without prices can end a run. A split can't.
 4. I'm given the cheapest repair, made only of confusions from my table. A run that already agrees
    is left alone.
 5. If two repairs are equally cheap, or none fits, I'm asked. The program doesn't guess.
 6. A decimal price is exactly the printed fraction.
-7. A declared split or a missing issue is never "repaired" as if it were a misreading. But a lost
-   weekend issue has to be declared if the table has no line on that day of the week within 364 days.
-8. A true transcription with its splits and dividends declared never has a row repaired, whether I give
-   the paper's roundings or leave them blank. Here too, a lost weekend issue has to be declared if the
-   table has no line on that day of the week within 364 days. The other exceptions are a misprint, a
-   figure in another notation such as `6/16`, a wrong declaration, and a dividend of whole eighths after
-   which the paper rounded in a way that can't be declared, such as to a quarter.
-9. Two neighboring days that are given prices, with no gap between them, agree exactly across a split.
-10. If a true transcription, with its splits, dividends and gaps declared, has any of its changes
-    blanked, no row is repaired, and every high, low and close that I'm given is the page's.
-11. A true transcription never has a row repaired because of a lost weekend issue, if the table has a
-    line on that day of the week within 364 days of it.
-12. A true transcription never has a row repaired because of a marked day for which I've declared no
-    dividend. But any dividend that's declared since the line before accounts for the mark, so true
-    figures may be repaired to fit a wrong amount, or a second dividend that I left out.
-13. With `nearest`, a change is never checked against one eighth or sixteenth when another is nearer to
-    the exact figure.
-14. I'm never given a repaired high or low that's further from its close than both a fifth of that close
-    and 1.
+7. What really happened is never "repaired" as if it were a misreading. That covers a missing issue, a
+   declared split or dividend, whether I give its rounding or leave that blank, and a marked day for which
+   I've declared no dividend. So a true transcription never has a row repaired, even with any of its changes
+   blanked, and every high, low and close that I'm given is the page's. These are the exceptions:
+   - The page has a misprint, or a figure in another notation, such as `6/16`.
+   - I've declared something wrongly, left out a split, or left out a dividend that isn't marked.
+   - A day is marked, and I've declared only some of the dividends since the line before. Any declared
+     dividend accounts for the mark, even one with a wrong amount.
+   - After a dividend of whole eighths, the paper rounded in a way that can't be declared, such as to a
+     quarter.
+   - A weekend issue is lost, I haven't declared it, and the table has no line on that day of the week
+     within 364 days of it.
+8. With `nearest`, a change is never checked against one eighth or sixteenth when another is nearer to
+   the exact figure.
+9. I'm never given a repaired high or low that's further from its close than both a fifth of that close
+   and 1.
 
 ## Other rules
 
@@ -67,7 +58,8 @@
 - A repaired or suggested change is written without its mark, which stays in the transcribed cell.
 - A marked change on a first day or after a missing issue sends nothing to review. review.txt gives an
   implied dividend only with `no dividend is declared`, so not across an undeclared gap.
-- Share names have to match exactly. A declaration for a share that isn't in the table gets a warning.
+- Share names have to match exactly, so `Acme  Steel`, with two spaces, is a different share from
+  `Acme Steel`. A declaration for a share that isn't in the table gets a warning.
 - A bad date, a blank share, a row with the wrong number of cells, or two lines, two splits or two
   dividends for one share and date refuses the whole run, and the message gives the line.
 - An option that's given twice refuses the run, so each kind of declaration goes in one file.
