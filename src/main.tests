@@ -677,6 +677,31 @@ test "of several reasons to leave a change unchecked, the first is given" with s
   })
 }
 
+test "a day between two changes in doubt is described by the first kind" with scenarios {
+  // These are in order of precedence.
+  kinds = [
+    ("an undeclared gap", 2, false, false, "0"),
+    ("a split with no declared rounding", 1, true, false, "0"),
+    ("a dividend with no declared rounding", 1, false, true, "0"),
+    ("an undeclared dividend", 1, false, false, "x0"),
+    ("a blank change", 1, false, false, ""),
+  ]
+
+  (own, next) = (each(0..kinds.size), each(0..kinds.size))
+  var day = 14, text = header + "1962-05-14,Acme,30,10,14,0\n", splits = "", dividends = ""
+  for (_, days, has_split, has_dividend, change) in [kinds[own], kinds[next]] {
+    day += days
+    text.add("1962-05-{day},Acme,30,10,{day},{change}\n")
+    if has_split { splits.add("1962-05-{day},Acme,2,1,\n") }
+    if has_dividend { dividends.add("1962-05-{day},Acme,0.3,\n") }
+  }
+
+  with_table(text, () => {
+    _ = run_with_adjustments(splits, dividends)
+    expect remarks_in_review()[1].starts_with("doesn't agree across {kinds[min(own, next)].0};")
+  })
+}
+
 test "an odd sixteenth that the paper may have rounded is never repaired away" with scenarios {
   // The reduced close is 19 13/16, which rounds to 19 3/4 or 19 7/8.
   (change, counts, change_from) = each(
