@@ -7,12 +7,27 @@ pub type Link =
   | first  // There's no earlier line.
   | follows  // The change is from the previous line's close.
   | adjusted(List<Adjustment>)  // It's from that close as these adjust it, one after another.
-  | after_split_rounding  // It's from that close after splits, rounded nobody knows how.
-  | after_dividend_rounding  // It's from that close less dividends, rounded nobody knows how.
   | after_missing(time.Date)  // It's from a close that's declared lost.
-  | after_undeclared_gap(time.Date)  // Nobody knows which close it's from.
-  | after_undeclared_dividend(implied: Int?)  // It's marked, and may imply this many sixteenths.
-  | blank_change  // Its cell is blank though the close seems to have moved, so it may be lost.
+  | in_doubt(Doubt)  // The figures don't agree as transcribed, though nothing need be misread.
+
+// What may explain a change that doesn't agree with its closes, other than a misreading.
+pub type Doubt =
+  | undeclared_gap(time.Date)  // That day's trading may be lost.
+  | split_rounding  // The paper may have rounded the close after a split, nobody knows how.
+  | dividend_rounding  // The same goes for the close less a dividend.
+  | undeclared_dividend(implied: Int?)  // The change is marked, and may imply this many sixteenths.
+  | blank_change  // The scanner may have lost the change.
+
+// A day between two changes in doubt is described by the one with the lower rank.
+pub fn Doubt.rank(self) -> Int {
+  match self {
+    :undeclared_gap(_) => 1
+    :split_rounding => 2
+    :dividend_rounding => 3
+    :undeclared_dividend(_) => 4
+    :blank_change => 5
+  }
+}
 
 // Returns the link between two of a share's lines, if it had no trades in between.
 pub fn direct(take due: List<Adjustment>) -> Link {
@@ -32,16 +47,10 @@ pub spec fn is_direct(link: Link, due: [Adjustment]) -> Bool {
 
 pub fn Link.is_checked(self) -> Bool { self is :follows | :adjusted(_) }
 
-// The figures don't agree as transcribed, and it may not be a misreading that's to blame.
-pub fn Link.is_in_doubt(self) -> Bool {
-  match self {
-    :first | :follows | :adjusted(_) | :after_missing(_) => false
-    :after_split_rounding
-      | :after_dividend_rounding
-      | :after_undeclared_gap(_)
-      | :after_undeclared_dividend(_)
-      | :blank_change => true
-  }
+pub fn Link.is_in_doubt(self) -> Bool { self is :in_doubt(_) }
+
+pub fn Link.doubt(self) -> Doubt? {
+  if self is :in_doubt(doubt) { doubt } else { none }
 }
 
 pub fn Link.has_a_dividend(self) -> Bool {
@@ -76,12 +85,6 @@ pub fn Link.bases(self, previous_close: Sixteenths) -> List<Sixteenths> {
   match self {
     :follows => [previous_close]
     :adjusted(due) => adjustments.possible_bases(previous_close, due, :exact)
-    :first
-      | :after_split_rounding
-      | :after_dividend_rounding
-      | :after_missing(_)
-      | :after_undeclared_gap(_)
-      | :after_undeclared_dividend(_)
-      | :blank_change => []
+    :first | :after_missing(_) | :in_doubt(_) => []
   }
 }

@@ -4,22 +4,28 @@ import unicode
 import ./columns { Column }
 import ./figures { Sixteenths }
 import ./inputs { Row }
-import ./links { Link }
+import ./links { Doubt, Link }
 import ./readings
 import ./repair { History }
 import ./reports
-import ./verdicts { Doubt, Flaw, Verdict }
+import ./verdicts { ReviewReason, Flaw, Verdict }
 
-table explanation(doubt: Doubt) -> Str? {
-  :unexplained        => "unexplained"
-  :tie                => "equally cheap repairs"
-  :beside_unexplained => "next to an unexplained day"
-  :beside_gap         => "doesn't agree across an undeclared gap"
-  :beside_split       => "doesn't agree across a split with no declared rounding"
-  :beside_dividend    => "doesn't agree across a dividend with no declared rounding"
-  :beside_mark        => "doesn't agree across an undeclared dividend"
-  :beside_blank       => "doesn't agree across a blank change"
-  :flawed(_)          => none  // Each flaw is given with its own cell.
+fn explanation(reason: ReviewReason) -> Str? {
+  match reason {
+    :unexplained => "unexplained"
+    :tie => "equally cheap repairs"
+    :beside_doubt(doubt) => disagreement(doubt)
+    :beside_unexplained => "next to an unexplained day"
+    :flawed(_) => none  // Each flaw is given with its own cell.
+  }
+}
+
+table disagreement(doubt: Doubt) -> Str {
+  :undeclared_gap(_)      => "doesn't agree across an undeclared gap"
+  :split_rounding         => "doesn't agree across a split with no declared rounding"
+  :dividend_rounding      => "doesn't agree across a dividend with no declared rounding"
+  :undeclared_dividend(_) => "doesn't agree across an undeclared dividend"
+  :blank_change           => "doesn't agree across a blank change"
 }
 
 table objection(flaw: Flaw) -> Str {
@@ -98,11 +104,11 @@ fn remarks(row: Row, link: Link, verdict: Verdict) -> List<Text> {
         found.push("{column.name} is {figures.printed(day.get(column).value, column.notation)}")
       }
     }
-    :review(doubt, values) => {
-      if explanation(doubt) is some(text) { found.push(text) }
+    :review(reason, values) => {
+      if explanation(reason) is some(text) { found.push(text) }
       for column in Column.all {
         var text = suggestion(column, row.cells.get(column), values.value.get(column)) else continue
-        if doubt is :flawed(flaws) and flaws.get(column) is some(flaw) {
+        if reason is :flawed(flaws) and flaws.get(column) is some(flaw) {
           text.add(", {objection(flaw)}")
         }
 
@@ -114,15 +120,10 @@ fn remarks(row: Row, link: Link, verdict: Verdict) -> List<Text> {
   match link {
     :first | :follows => {}
     :adjusted(_) => found.push("change is from the {reports.change_from(link)}")
-    :after_split_rounding
-      | :after_dividend_rounding
-      | :after_missing(_)
-      | :after_undeclared_gap(_)
-      | :after_undeclared_dividend(_)
-      | :blank_change => found.push("change {reports.change_from(link)}")
+    :after_missing(_) | :in_doubt(_) => found.push("change {reports.change_from(link)}")
   }
 
-  if link is :after_undeclared_dividend(some(implied)) {
+  if link is :in_doubt(:undeclared_dividend(some(implied))) {
     found.push("the figures imply a dividend of {figures.printed(implied, :price)}")
   }
 

@@ -7,7 +7,7 @@ import ./columns { Cells, Column }
 import ./dividends { Dividend }
 import ./figures { Notation, Sixteenths }
 import ./inputs { Row, Share }
-import ./links { Link }
+import ./links { Doubt, Link }
 import ./readings { Confusion, Reading, SwapLimit }
 import ./sequences { Sequence, Series }
 import ./solver { Day, ReviewCost }
@@ -314,19 +314,19 @@ pub spec fn is_link_to(
       and calendar.is_declared(rules.gaps, share.name, day, :missing)
   } else if not agrees
       and calendar.has_open_day(issues, rules.gaps, share.name, previous.date, row.date) {
-    link is :after_undeclared_gap(day)
+    link is :in_doubt(:undeclared_gap(day))
       and previous.date < day < row.date
       and calendar.may_have_traded(issues, rules.gaps, share.name, day)
   } else if not agrees and lacks_a_split_rounding(due) {
-    link is :after_split_rounding
+    link is :in_doubt(:split_rounding)
   } else if not agrees and lacks_a_dividend_rounding(due) {
-    link is :after_dividend_rounding
+    link is :in_doubt(:dividend_rounding)
   } else if not agrees and lacks_a_dividend(due, row) {
-    link is :after_undeclared_dividend(amount) and is_implied(amount, previous, due, row)
+    link is :in_doubt(:undeclared_dividend(amount)) and is_implied(amount, previous, due, row)
   } else if not agrees and lacks_a_change(row) {
-    link is :blank_change
+    link is :in_doubt(:blank_change)
   } else if not agrees and may_agree_across(previous, due, row) {
-    link is :after_dividend_rounding
+    link is :in_doubt(:dividend_rounding)
   } else {
     links.is_direct(link, due)
   }
@@ -379,22 +379,22 @@ fn link_to(share: Share, at: Size, trading_days: Calendar, rules: Rules) -> Link
   share_dividends = rules.dividends.get(share.name) else []
   share_splits = rules.splits.get(share.name) else []
   direct = links.direct(adjustments.between(previous.date, row.date, share_dividends, share_splits))
-  in_doubt: Link = match trading_days.between(share.name, previous.date, row.date) {
+  doubt: Doubt = match trading_days.between(share.name, previous.date, row.date) {
     :missing(day) => return :after_missing(day)
-    :undeclared(day) => :after_undeclared_gap(day)
-    :nothing if direct.lacks_a_split_rounding() => :after_split_rounding
-    :nothing if direct.lacks_a_dividend_rounding() => :after_dividend_rounding
+    :undeclared(day) => :undeclared_gap(day)
+    :nothing if direct.lacks_a_split_rounding() => :split_rounding
+    :nothing if direct.lacks_a_dividend_rounding() => :dividend_rounding
     :nothing if readings.is_marked(row.cells.change) and not direct.has_a_dividend() =>
-      :after_undeclared_dividend(implied_dividend(previous, direct, row))
+      :undeclared_dividend(implied_dividend(previous, direct, row))
     :nothing if has_blank_change(row) => :blank_change
     // Even whole eighths can leave an odd sixteenth, which the paper may have rounded.
-    :nothing if agree_if_rounded(previous, direct, row) => :after_dividend_rounding
+    :nothing if agree_if_rounded(previous, direct, row) => :dividend_rounding
     :nothing => return direct
   }
 
   // A lost day, the paper's rounding, an unknown dividend and a lost change can't be told from a
   // misreading, so they're only checked across if that needs no repair.
-  if agree_as_transcribed(previous, direct, row) { direct } else { in_doubt }
+  if agree_as_transcribed(previous, direct, row) { direct } else { :in_doubt(doubt) }
 }
 
 fn has_blank_change(row: Row) -> Bool {

@@ -191,7 +191,8 @@ test "misreadings near a split without a rounding are judged as near an undeclar
   rules.gaps.remove_range(14, 21)
   near_gap = of_shares(shares, rules)[0].verdicts
   expect near_split == near_gap.map(verdict => match verdict {
-    :review(:beside_gap, values) => Verdict.review(:beside_split, values)
+    :review(:beside_doubt(:undeclared_gap(_)), values) =>
+      Verdict.review(:beside_doubt(:split_rounding), values)
     else => verdict
   })
 }
@@ -263,7 +264,8 @@ test "misreadings near a blank change are judged as near an undeclared gap" (see
   rules.gaps.remove_range(14, 21)
   near_gap = of_shares(shares, rules)[0].verdicts
   expect near_blank == near_gap.map(verdict => match verdict {
-    :review(:beside_gap, values) => Verdict.review(:beside_blank, values)
+    :review(:beside_doubt(:undeclared_gap(_)), values) =>
+      Verdict.review(:beside_doubt(:blank_change), values)
     else => verdict
   })
 }

@@ -3,7 +3,7 @@ import csv
 import ./adjustments { Adjustment }
 import ./columns { Column }
 import ./figures
-import ./links { Link }
+import ./links { Doubt, Link }
 import ./readings { Reading }
 import ./repair { History }
 import ./verdicts { Status, Verdict }
@@ -39,16 +39,22 @@ pub fn change_from(link: Link) -> Text {
   match link {
     :first => "unchecked: first day"
     :after_missing(day) => "unchecked: {day} is missing"
-    :after_undeclared_gap(day) => "unchecked: nothing is declared for {day}"
-    :after_split_rounding => "unchecked: the split has no declared rounding"
-    :after_dividend_rounding => "unchecked: the dividend has no declared rounding"
-    :after_undeclared_dividend(_) => "unchecked: no dividend is declared"
-    :blank_change => "unchecked: the change is blank"
+    :in_doubt(doubt) => "unchecked: {why_unchecked(doubt)}"
     :follows => "previous close"
     :adjusted(due) => {
       runs = due.chunks_by(step => step is :split(_))
       "previous close {runs.map(run => steps_of_one_kind(run)).join(" and ")}"
     }
+  }
+}
+
+fn why_unchecked(doubt: Doubt) -> Text {
+  match doubt {
+    :undeclared_gap(day) => "nothing is declared for {day}"
+    :split_rounding => "the split has no declared rounding"
+    :dividend_rounding => "the dividend has no declared rounding"
+    :undeclared_dividend(_) => "no dividend is declared"
+    :blank_change => "the change is blank"
   }
 }
 

@@ -38,13 +38,7 @@ fn may_follow(previous: Pick, link: Link, pick: Pick) -> Bool {
   before = previous.figures else return true
   today = pick.figures else return true
   match link {
-    :first
-      | :after_split_rounding
-      | :after_dividend_rounding
-      | :after_missing(_)
-      | :after_undeclared_gap(_)
-      | :after_undeclared_dividend(_)
-      | :blank_change => true
+    :first | :after_missing(_) | :in_doubt(_) => true
     :follows => today.close == before.close + today.change
     :adjusted(due) if due == [:split(halving_to_nearest)] =>
       (2 * (today.close - today.change) - before.close).abs() <= 1

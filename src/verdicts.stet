@@ -1,23 +1,19 @@
 // Decides which of a share's days get prices, and which need a human eye.
 import ./columns { Cells, Column }
 import ./figures { Sixteenths }
-import ./links { Link }
+import ./links { Doubt }
 import ./readings { Reading }
 import ./sequences { Sequence, Series }
 import ./solver { Day, Finding, ReviewCost }
 
 part proofs/verdicts
 
-pub type Doubt =
-  | unexplained         // No repair is cheaper than setting the day aside.
-  | tie                 // Several repairs are equally cheap.
-  | beside_unexplained  // It can't be checked against its neighbor, and may be the one at fault.
-  | beside_gap          // Either a figure is misread, or a day's trading is lost.
-  | beside_split        // Either a figure is misread, or the paper rounded the adjusted close.
-  | beside_dividend     // Either a figure is misread, or the paper rounded the reduced close.
-  | beside_mark         // Either a figure is misread, or a dividend hasn't been declared.
-  | beside_blank        // Either a close is misread, or the scanner lost the change.
-  | flawed(Flaws)       // There's one cheapest repair, but it isn't trusted.
+pub type ReviewReason =
+  | unexplained          // No repair is cheaper than setting the day aside.
+  | tie                  // Several repairs are equally cheap.
+  | beside_doubt(Doubt)  // Its own change, or the next day's, is in doubt.
+  | beside_unexplained   // It can't be checked against its neighbor, and may be the one at fault.
+  | flawed(Flaws)        // There's one cheapest repair, but it isn't trusted.
 
 // Why a cell's repair isn't trusted, though it's consistent.
 pub type Flaw =
@@ -29,7 +25,7 @@ pub type Flaws = Cells<Flaw?>
 pub const no_flaws: Flaws = Cells { high: none, low: none, close: none, change: none }
 
 // A day in review keeps the values that the cheapest repairs would give it.
-pub type Verdict = settled(Cells<Reading>) | review(Doubt, Frozen<Cells<List<Sixteenths>>>)
+pub type Verdict = settled(Cells<Reading>) | review(ReviewReason, Frozen<Cells<List<Sixteenths>>>)
 
 pub type Status = ok | repaired | review
 
@@ -38,21 +34,16 @@ pub fn Verdict.status(self) -> Status {
   if Column.all.all(column => day.get(column).cost == 0) { :ok } else { :repaired }
 }
 
-// Says whether there's this reason to doubt a day.
-pub spec fn Doubt.applies(self, series: Series, at: Int) -> Bool {
+// Says whether there's this reason to review a day.
+pub spec fn ReviewReason.applies(self, series: Series, at: Int) -> Bool {
   link = series.days.get(at)?.link else :first
   next_link = series.days.get(at + 1)?.link else :first
   match self {
     :unexplained => series.may_set_aside(at)
     :tie => series.is_tied(at)
+    :beside_doubt(doubt) => link == :in_doubt(doubt) or next_link == :in_doubt(doubt)
     :beside_unexplained => (link is :follows | :adjusted(_) and series.may_set_aside(at - 1))
       or (next_link is :follows | :adjusted(_) and series.may_set_aside(at + 1))
-    :beside_gap => link is :after_undeclared_gap(_) or next_link is :after_undeclared_gap(_)
-    :beside_split => link is :after_split_rounding or next_link is :after_split_rounding
-    :beside_dividend => link is :after_dividend_rounding or next_link is :after_dividend_rounding
-    :beside_mark =>
-      link is :after_undeclared_dividend(_) or next_link is :after_undeclared_dividend(_)
-    :beside_blank => link is :blank_change or next_link is :blank_change
     :flawed(flaws) => flaws != no_flaws and any cells: Cells<Reading> {
       series.must_read(at, cells) and has_flaws(series.days, at, cells, flaws)
     }
@@ -88,15 +79,15 @@ pub spec fn has_flaws(days: [Day], at: Int, cells: Cells<Reading>, flaws: Flaws)
   }
 }
 
-// A day gets prices just if there's no reason to doubt it, and every cheapest sequence gives it
+// A day gets prices just if there's no reason to review it, and every cheapest sequence gives it
 // those. A day in review has a true reason, and each value that some cheapest sequence gives it.
 pub spec fn Verdict.is_right(self, series: Series, at: Int) -> Bool {
   opaque
   match self {
-    :settled(cells) => (every doubt: Doubt { not doubt.applies(series, at) })
+    :settled(cells) => (every reason: ReviewReason { not reason.applies(series, at) })
       and series.must_read(at, cells)
       and has_flaws(series.days, at, cells, no_flaws)
-    :review(doubt, values) => doubt.applies(series, at) and every column: Column {
+    :review(reason, values) => reason.applies(series, at) and every column: Column {
       every value: Sixteenths {
         values.value.get(column).has(value) == series.may_give(at, column, value)
       }
@@ -105,9 +96,7 @@ pub spec fn Verdict.is_right(self, series: Series, at: Int) -> Bool {
 }
 
 pub spec fn Verdict.is_left_alone(self) -> Bool {
-  @status() is :ok
-    or self
-      is :review(:beside_gap | :beside_split | :beside_dividend | :beside_mark | :beside_blank, _)
+  @status() is :ok or self is :review(:beside_doubt(_), _)
 }
 
 // Returns a verdict for each of a share's days, which are in order of date.
@@ -147,14 +136,9 @@ pub fn judge(days: [Day], review_cost: ReviewCost) -> List<Verdict> {
     }
   }
 
-  // Two days that can't be checked across a split, a dividend, an undeclared gap or a blank change
-  // both go without prices.
+  // The two days beside a change in doubt both go without prices.
   claim every at in 1..days.size {
-    if days[at].link is :after_split_rounding
-        | :after_dividend_rounding
-        | :after_undeclared_gap(_)
-        | :after_undeclared_dividend(_)
-        | :blank_change {
+    if days[at].link is :in_doubt(_) {
       result[at - 1] is :review(_, _) and result[at] is :review(_, _)
     }
   }
@@ -202,7 +186,9 @@ fn verdict_on(days: [Day], findings: [Finding], at: Size) -> Verdict {
   claim follows_findings(result, days, findings, at)
 
   values = findings[at].values
-  if doubt_about(days, findings, at) is some(doubt) { return :review(doubt, Frozen.of(values)) }
+  if reason_to_review(days, findings, at) is some(reason) {
+    return :review(reason, Frozen.of(values))
+  }
 
   day = columns.cells_by(column => {
     days[at].cells.get(column).ranked.first_where(reading => reading.value == values.get(column)[0])
@@ -246,26 +232,29 @@ fn flaw_in_change(change: Reading, day_before: Day, day: Day) -> Flaw? {
   }
 }
 
-fn doubt_about(days: [Day], findings: [Finding], at: Size) -> Doubt? {
+fn reason_to_review(days: [Day], findings: [Finding], at: Size) -> ReviewReason? {
   require findings.size == days.size, at < days.size
-  claim if result is some(doubt) {
-    is_found(doubt, days, findings, at)
+  claim if result is some(reason) {
+    is_found(reason, days, findings, at)
   } else {
-    every doubt: Doubt { not is_found(doubt, days, findings, at) }
+    every reason: ReviewReason { not is_found(reason, days, findings, at) }
   }
 
   if findings[at].is_set_aside { return :unexplained }
   if Column.all.any(column => findings[at].values.get(column).size != 1) { return :tie }
-
-  this_and_next = days[at..min(at + 2, days.size)]
-  if this_and_next.any(day => day.link is :after_undeclared_gap(_)) { return :beside_gap }
-  if this_and_next.any(day => day.link is :after_split_rounding) { return :beside_split }
-  if this_and_next.any(day => day.link is :after_dividend_rounding) { return :beside_dividend }
-  if this_and_next.any(day => day.link is :after_undeclared_dividend(_)) { return :beside_mark }
-  if this_and_next.any(day => day.link is :blank_change) { return :beside_blank }
+  if doubt_beside(days, at) is some(doubt) { return :beside_doubt(doubt) }
 
   follows_one = at > 0 and days[at].link.is_checked() and findings[at - 1].is_set_aside
   precedes_one =
     at + 1 < days.size and days[at + 1].link.is_checked() and findings[at + 1].is_set_aside
   if follows_one or precedes_one { :beside_unexplained } else { none }
+}
+
+// Returns the doubt about the day's own change or the next day's, if there's any.
+fn doubt_beside(days: [Day], at: Size) -> Doubt? {
+  require at < days.size
+
+  own = days[at].link.doubt()
+  next = days.get(at + 1)?.link.doubt() else return own
+  if own is some(doubt) and doubt.rank() <= next.rank() { doubt } else { next }
 }

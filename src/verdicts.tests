@@ -1,5 +1,6 @@
 import ./candidates { Candidates }
 import ./figures
+import ./links { Link }
 import ./readings { Confusion }
 
 const confusions: List<Confusion> = [
@@ -23,7 +24,7 @@ fn judged(lines: [Str], review_cost: ReviewCost = 4) -> List<Text> {
   judge(days_of(lines), review_cost).map(verdict => match verdict {
     :settled(day) =>
       Column.all.map(column => figures.printed(day.get(column).value, column.notation)).join(",")
-    :review(doubt, _) => "{doubt}"
+    :review(reason, _) => "{reason}"
   })
 }
 

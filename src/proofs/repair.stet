@@ -22,7 +22,7 @@ proof fn links_add_up(history: History, issues: Set<time.Date>, rules: Rules) {
   // With no gap, a right link is either checked across the due steps, or sends both days to review.
   prove every at in 1..history.share.rows.size { history.adds_up_at(at, issues, rules) } by {
     spec series = Series { days: history.days, review_cost: rules.review_cost }
-    verdicts.doubted_is_in_review(series, at, history.verdicts[at])
+    verdicts.neighbors_go_to_review(series, at, history.verdicts[at])
   }
 }
 

@@ -1,34 +1,29 @@
 // Why verdicts that follow the search's findings are right, and agree with each other.
 part of verdicts
 
-spec fn is_found(doubt: Doubt, days: [Day], findings: [Finding], at: Int) -> Bool {
+spec fn is_found(reason: ReviewReason, days: [Day], findings: [Finding], at: Int) -> Bool {
   finding = findings.get(at) else return false
   link = days.get(at)?.link else :first
   next_link = days.get(at + 1)?.link else :first
-  match doubt {
+  match reason {
     :unexplained => finding.is_set_aside
     :tie => not finding.is_set_aside
       and (finding.values.high.size != 1
         or finding.values.low.size != 1
         or finding.values.close.size != 1
         or finding.values.change.size != 1)
+    :beside_doubt(doubt) => link == :in_doubt(doubt) or next_link == :in_doubt(doubt)
     :beside_unexplained => (link.is_checked() and (findings.get(at - 1)?.is_set_aside else false))
       or (next_link.is_checked() and (findings.get(at + 1)?.is_set_aside else false))
-    :beside_gap => link is :after_undeclared_gap(_) or next_link is :after_undeclared_gap(_)
-    :beside_split => link is :after_split_rounding or next_link is :after_split_rounding
-    :beside_dividend => link is :after_dividend_rounding or next_link is :after_dividend_rounding
-    :beside_mark =>
-      link is :after_undeclared_dividend(_) or next_link is :after_undeclared_dividend(_)
-    :beside_blank => link is :blank_change or next_link is :blank_change
     :flawed(_) => false
   }
 }
 
-// Nothing in the findings casts doubt on the day, and they leave each cell just this reading.
+// The findings give no reason to review the day, and they leave each cell just this reading.
 spec fn is_only_repair(cells: Cells<Reading>, days: [Day], findings: [Finding], at: Int) -> Bool {
   0 <= at < days.size
     and days.size == findings.size
-    and (every doubt: Doubt { not is_found(doubt, days, findings, at) })
+    and (every reason: ReviewReason { not is_found(reason, days, findings, at) })
     and every column: Column {
       findings[at].values.get(column) == [cells.get(column).value]
         and days[at].cells.get(column).ranked.has(cells.get(column))
@@ -43,8 +38,8 @@ spec fn follows_findings(verdict: Verdict, days: [Day], findings: [Finding], at:
       and any cells: Cells<Reading> {
         is_only_repair(cells, days, findings, at) and has_flaws(days, at, cells, flaws)
       }
-    :review(doubt, values) =>
-      is_found(doubt, days, findings, at) and values.value == findings[at].values
+    :review(reason, values) =>
+      is_found(reason, days, findings, at) and values.value == findings[at].values
     :settled(cells) =>
       is_only_repair(cells, days, findings, at) and has_flaws(days, at, cells, no_flaws)
   }
@@ -72,12 +67,12 @@ proof fn ties_are_found(series: Series, finding: Finding, at: Int) {
   }
 }
 
-proof fn doubts_are_found(series: Series, findings: [Finding], at: Int, doubt: Doubt) {
+proof fn reasons_are_found(series: Series, findings: [Finding], at: Int, reason: ReviewReason) {
   require 0 <= at < series.days.size, findings.size == series.days.size
   require every day, finding in findings { finding.is_exact(series, day) }
   require any sequence: Sequence { series.is_cheapest(sequence) }
-  claim if doubt is not :flawed(_) and (doubt is not :tie or not findings[at].is_set_aside) {
-    is_found(doubt, series.days, findings, at) == doubt.applies(series, at)
+  claim if reason is not :flawed(_) and (reason is not :tie or not findings[at].is_set_aside) {
+    is_found(reason, series.days, findings, at) == reason.applies(series, at)
   }
 
   if not findings[at].is_set_aside { ties_are_found(series, findings[at], at) }
@@ -95,7 +90,7 @@ proof fn from_findings(series: Series, findings: [Finding], at: Int, verdict: Ve
     only_repair_is_read(series, findings, at, cells)
   }
 
-  if verdict is :review(doubt, _) { doubts_are_found(series, findings, at, doubt) }
+  if verdict is :review(reason, _) { reasons_are_found(series, findings, at, reason) }
 }
 
 proof fn only_repair_is_read(series: Series, findings: [Finding], at: Int, cells: Cells<Reading>) {
@@ -147,25 +142,20 @@ spec fn keeps_the_rules(series: Series, verdicts: [Verdict], at: Int) -> Bool {
     return false
   }
 
-  is_doubted = day.link is :after_split_rounding
-      | :after_dividend_rounding
-      | :after_undeclared_gap(_)
-      | :after_undeclared_dividend(_)
-      | :blank_change
+  needs_review = day.link is :in_doubt(_)
     or (day.link.is_checked()
       and (before is :review(:unexplained, _) or verdict is :review(:unexplained, _)))
-  if is_doubted { before is :review(_, _) and verdict is :review(_, _) } else { true }
+  if needs_review { before is :review(_, _) and verdict is :review(_, _) } else { true }
 }
 
-// The prover only tries the doubts that are named, so this names those that a neighbor can cause.
-pub proof fn doubted_is_in_review(series: Series, at: Int, verdict: Verdict) {
+// The prover only tries the reasons that are named, so this names those that a neighbor can cause.
+pub proof fn neighbors_go_to_review(series: Series, at: Int, verdict: Verdict) {
   require verdict.is_right(series, at)
-  claim if Doubt.beside_unexplained.applies(series, at)
-      or Doubt.beside_gap.applies(series, at)
-      or Doubt.beside_split.applies(series, at)
-      or Doubt.beside_dividend.applies(series, at)
-      or Doubt.beside_mark.applies(series, at)
-      or Doubt.beside_blank.applies(series, at) {
+  claim if ReviewReason.beside_unexplained.applies(series, at)
+      or (series.days.get(at)?.link is some(:in_doubt(doubt))
+        and ReviewReason.beside_doubt(doubt).applies(series, at))
+      or (series.days.get(at + 1)?.link is some(:in_doubt(next))
+        and ReviewReason.beside_doubt(next).applies(series, at)) {
     verdict is :review(_, _)
   }
 }
@@ -176,7 +166,7 @@ proof fn right_verdicts_agree(series: Series, verdicts: [Verdict], at: Int) {
   require any sequence: Sequence { series.is_cheapest(sequence) }
   claim keeps_the_rules(series, verdicts, at)
 
-  doubted_is_in_review(series, at, verdicts[at])
+  neighbors_go_to_review(series, at, verdicts[at])
 
   // Settled days are all part of any one cheapest sequence, which is consistent.
   prove every sequence: Sequence {
