@@ -8,8 +8,9 @@ import system
 import ./inputs { Mistake }
 import ./passages
 import ./readings { SwapLimit }
-import ./repair { History, Rules }
+import ./repair { History }
 import ./reports
+import ./rules { Rules, default_review_cost }
 import ./solver { ReviewCost }
 
 // No file that's already there is changed or removed: the only write is of a folder that's new.
@@ -74,7 +75,7 @@ fn run(options: Options) -> u8 {
   rules = load_rules(options)
 
   // One list of declarations may serve many tables, but a misspelled name shouldn't go unnoticed.
-  for name in repair.unquoted_shares(shares, rules) {
+  for name in rules.unquoted_shares(shares) {
     Log.line("stock-repair: warning: {name} is declared, but isn't in the table")
   }
 
@@ -93,7 +94,7 @@ fn load_rules(options: Options) -> Rules {
   claim if succeeds and options.review_cost is some(cost) { result.review_cost == cost }
 
   confusions = load(options.confusions.path(), text => inputs.confusions(text))
-  review_cost = options.review_cost else repair.default_review_cost(confusions)
+  review_cost = options.review_cost else default_review_cost(confusions)
   var rules = Rules { confusions, max_swaps: options.max_swaps, review_cost }
   if options.splits is some(file) {
     rules.splits = load(file.path(), text => inputs.splits_by_share(text))

@@ -9,8 +9,9 @@ import ./columns { Column }
 import ./figures
 import ./inputs
 import ./passages
-import ./repair { Rules }
+import ./repair
 import ./reports
+import ./rules { Rules }
 
 const header = "date,share,high,low,close,change\n"
 const confusions_file = "scanned,printed,cost\n3,5,1\n5,3,1\nl,1,2\n"

@@ -1,29 +1,19 @@
 // Takes each share's transcribed rows through to their verdicts.
 import time
 import ./adjustments { Adjustment }
-import ./calendar { Calendar, Gap }
-import ./candidates { Candidates }
+import ./calendar { Calendar }
 import ./columns { Cells, Column }
-import ./dividends { Dividend }
-import ./figures { Notation, Sixteenths }
+import ./figures { Sixteenths }
 import ./inputs { Row, Share }
+import ./known_cells { KnownCells, is_day_for }
 import ./links { Doubt, Link }
-import ./readings { Confusion, Reading, SwapLimit }
+import ./readings { Reading }
+import ./rules { Rules }
 import ./sequences { Sequence, Series }
-import ./solver { Day, ReviewCost }
-import ./splits { Split }
+import ./solver { Day }
 import ./verdicts { Verdict }
 
 part proofs/repair
-
-pub data Rules {
-  confusions: List<Confusion>,
-  max_swaps: SwapLimit,
-  review_cost: ReviewCost,
-  splits: Map<Text, List<Split>> = Map(),
-  dividends: Map<Text, List<Dividend>> = Map(),
-  gaps: List<Gap> = [],
-}
 
 // All that the reports are written from.
 pub type History {
@@ -188,19 +178,6 @@ spec fn History.adds_up_at(self, at: Int, issues: Set<time.Date>, rules: Rules) 
   adjustments.may_lead_to(before.close.value, due, :exact, day.close.value - day.change.value)
 }
 
-// Lets a repair cost as much as three of the dearest confusion.
-pub fn default_review_cost(confusions: [Confusion]) -> ReviewCost {
-  3 * (confusions.map(confusion => confusion.cost).max() else 0) + 1
-}
-
-// Returns the shares that the rules name and the table doesn't.
-pub fn unquoted_shares(shares: [Share], rules: Rules) -> List<Text> {
-  quoted = Set.of(shares.map(share => share.name))
-  named =
-    Set.of(rules.splits.keys() + rules.dividends.keys() + rules.gaps.filter_map(gap => gap.share))
-  named.keys().filter(name => not quoted.has(name))
-}
-
 pub fn of_shares(take shares: List<Share>, rules: Rules) -> List<History> {
   spec issues = issue_dates(old shares)
 
@@ -219,7 +196,7 @@ pub fn of_shares(take shares: List<Share>, rules: Rules) -> List<History> {
   }
 
   trading_days = Calendar(issue_dates(shares), rules.gaps)
-  var known = KnownCells { confusions: rules.confusions, max_swaps: rules.max_swaps }
+  var known = KnownCells(rules.confusions, rules.max_swaps)
   var histories = List<History>()
   for at, share in take shares {
     invariant histories.size == at
@@ -435,44 +412,4 @@ fn implied_dividend(previous: Row, link: Link, row: Row) -> Int? {
   previous_close = try readings.as_transcribed(previous.cells.close, :price)
   amount = previous_close - (try transcribed_base(row))
   if amount > 0 { amount } else { none }
-}
-
-// The same few texts come up again and again, so each one's readings are worked out once.
-type KnownCells {
-  confusions: [Confusion],
-  max_swaps: SwapLimit,
-  by_text: Map<(Notation, Text), Frozen<Candidates>> = Map(),
-}
-  claim every key, known in @by_text {
-    readings.are_of_cell(known.ranked, key.1, key.0, @confusions, @max_swaps)
-  }
-
-fn KnownCells.day(edit self, row: Row, link: Link) -> Day {
-  claim result.link == link and is_day_for(result, row, @confusions, @max_swaps)
-
-  Day {
-    link,
-    cells: columns.cells_by(column => @readings_of(row.cells.get(column), column.notation)),
-  }
-}
-
-// Each of the day's cells has the readings of that cell in the row.
-spec fn is_day_for(day: Day, row: Row, confusions: [Confusion], max_swaps: SwapLimit) -> Bool {
-  every column: Column {
-    readings.are_of_cell(
-      day.cells.get(column).ranked,
-      row.cells.get(column),
-      column.notation,
-      confusions,
-      max_swaps,
-    )
-  }
-}
-
-fn KnownCells.readings_of(edit self, text: Str, notation: Notation) -> Frozen<Candidates> {
-  claim readings.are_of_cell(result.ranked, text, notation, @confusions, @max_swaps)
-
-  copy @by_text.get_or_insert_by((notation, copy text), () => {
-    Frozen.of(Candidates(readings.of_cell(text, notation, @confusions, @max_swaps)))
-  })
 }

@@ -1,7 +1,9 @@
 import random
 import ./calendar { Gap }
 import ./columns { Cells, Column }
-import ./splits { Rounding }
+import ./dividends { Dividend }
+import ./readings { Confusion }
+import ./splits { Rounding, Split }
 
 type Step = Int where -3 <= it <= 3
 type Event = ordinary | reverse_split | lost_issue | holiday
