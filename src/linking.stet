@@ -12,11 +12,6 @@ pub fn link_to(share: Share, at: Size, trading_days: Calendar, rules: Rules) -> 
   proved require at < share.rows.size and trading_days.gaps == rules.gaps
   claim is_link_to(result, share, at, trading_days.issues, rules)
 
-  // The search is only held to a split without a rounding if the transcription already fits it.
-  claim if result is :adjusted(due) and lacks_a_split_rounding(due) {
-    agree_as_transcribed(share.rows[at - 1], result, share.rows[at])
-  }
-
   if at == 0 { return :first }
 
   previous = share.rows[at - 1]

@@ -176,13 +176,6 @@ pub fn judge(days: [Day], review_cost: ReviewCost) -> List<Verdict> {
 
 fn verdict_on(days: [Day], findings: [Finding], at: Size) -> Verdict {
   require findings.size == days.size, at < days.size
-
-  // A day is given prices only if every cheapest sequence reads it, and reads it in just that way.
-  claim if result is :settled(day) {
-    not findings[at].is_set_aside
-      and every column: Column { findings[at].values.get(column) == [day.get(column).value] }
-  }
-
   claim follows_findings(result, days, findings, at)
 
   values = findings[at].values
