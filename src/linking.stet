@@ -1,7 +1,7 @@
 // Chooses each line's link to the line before. The code comes first, and then its spec, which says
 // some of the same things again so that one slip can't change both.
 import time
-import ./adjustments { Adjustment }
+import ./adjustments { Adjustment, Blanks }
 import ./calendar { Calendar }
 import ./inputs { Row, Share }
 import ./links { Doubt, Link }
@@ -18,23 +18,40 @@ pub fn link_to(share: Share, at: Size, trading_days: Calendar, rules: Rules) -> 
   row = share.rows[at]
   share_dividends = rules.dividends.get(share.name) else []
   share_splits = rules.splits.get(share.name) else []
-  direct = links.direct(adjustments.between(previous.date, row.date, share_dividends, share_splits))
+  due = adjustments.between(previous.date, row.date, share_dividends, share_splits)
   doubt: Doubt = match trading_days.between(share.name, previous.date, row.date) {
     :missing(day) => return :after_missing(day)
     :undeclared(day) => :undeclared_gap(day)
-    :nothing if direct.lacks_a_split_rounding() => :split_rounding
-    :nothing if direct.lacks_a_dividend_rounding() => :dividend_rounding
-    :nothing if readings.is_marked(row.cells.change) and not direct.has_a_dividend() =>
-      :undeclared_dividend(implied_dividend(previous, direct, row))
-    :nothing if has_blank_change(row) => :blank_change
-    // Even whole eighths can leave an odd sixteenth, which the paper may have rounded.
-    :nothing if agree_if_rounded(previous, direct, row) => :dividend_rounding
-    :nothing => return direct
+    :nothing => possible_doubt(previous, due, row) else return links.direct(due)
   }
 
-  // A lost day, the paper's rounding, an unknown dividend and a lost change can't be told from a
-  // misreading, so they're only checked across if that needs no repair.
-  if agree_as_transcribed(previous, direct, row) { direct } else { :in_doubt(doubt) }
+  // What's doubted can't be told from a misreading, so the change is only checked if that needs no
+  // repair.
+  if figures_agree(previous, due, :exact, row) { links.direct(due) } else { :in_doubt(doubt) }
+}
+
+// Returns what could make true figures disagree, if no gap parts the two lines.
+fn possible_doubt(previous: Row, due: [Adjustment], row: Row) -> Doubt? {
+  if due.any(step => step is :split(split) and split.rounding is :undeclared) {
+    return :split_rounding
+  }
+
+  if due.any(step => step is :dividend(dividend) and dividend.lacks_a_rounding()) {
+    return :dividend_rounding
+  }
+
+  if readings.is_marked(row.cells.change) and not due.any(step => step is :dividend(_)) {
+    return :undeclared_dividend(implied_dividend(previous, due, row))
+  }
+
+  if has_blank_change(row) { return :blank_change }
+
+  // Even whole eighths can leave an odd sixteenth, which the paper may have rounded.
+  if not due.is_empty() and figures_agree(previous, due, :rounded, row) {
+    return :dividend_rounding
+  }
+
+  none
 }
 
 fn has_blank_change(row: Row) -> Bool {
@@ -43,22 +60,15 @@ fn has_blank_change(row: Row) -> Bool {
   readings.unmarked(row.cells.change).trim().is_empty()
 }
 
-fn agree_as_transcribed(previous: Row, link: Link, row: Row) -> Bool {
-  claim if link is :follows { result == agree_across(previous, [], row) }
-  claim if link is :adjusted(due) { result == agree_across(previous, due, row) }
+fn figures_agree(previous: Row, due: [Adjustment], blanks: Blanks, row: Row) -> Bool {
+  claim result == match blanks {
+    :exact => agree_across(previous, due, row)
+    :rounded => may_agree_across(previous, due, row)
+  }
 
   previous_close = readings.as_transcribed(previous.cells.close, :price) else return false
   base = transcribed_base(row) else return false
-  link.bases(previous_close).any(price => price == base)
-}
-
-fn agree_if_rounded(previous: Row, link: Link, row: Row) -> Bool {
-  claim result == (link is :adjusted(due) and may_agree_across(previous, due, row))
-
-  :adjusted(due) = link else return false
-  previous_close = readings.as_transcribed(previous.cells.close, :price) else return false
-  base = transcribed_base(row) else return false
-  adjustments.possible_bases(previous_close, due, :rounded).any(price => price == base)
+  adjustments.possible_bases(previous_close, due, blanks).any(price => price == base)
 }
 
 // Returns the price that the row's change seems to be measured from.
@@ -69,8 +79,8 @@ fn transcribed_base(row: Row) -> Int? {
 }
 
 // Returns the dividend, in sixteenths, that would make the figures agree as transcribed.
-fn implied_dividend(previous: Row, link: Link, row: Row) -> Int? {
-  if link is not :follows or has_blank_change(row) { return none }
+fn implied_dividend(previous: Row, due: [Adjustment], row: Row) -> Int? {
+  if not due.is_empty() or has_blank_change(row) { return none }
 
   previous_close = try readings.as_transcribed(previous.cells.close, :price)
   amount = previous_close - (try transcribed_base(row))

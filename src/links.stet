@@ -53,20 +53,6 @@ pub fn Link.doubt(self) -> Doubt? {
   if self is :in_doubt(doubt) { doubt } else { none }
 }
 
-pub fn Link.has_a_dividend(self) -> Bool {
-  self is :adjusted(due) and due.any(step => step is :dividend(_))
-}
-
-pub fn Link.lacks_a_split_rounding(self) -> Bool {
-  self is :adjusted(due)
-    and due.any(step => step is :split(split) and split.rounding is :undeclared)
-}
-
-pub fn Link.lacks_a_dividend_rounding(self) -> Bool {
-  self is :adjusted(due)
-    and due.any(step => step is :dividend(dividend) and dividend.lacks_a_rounding())
-}
-
 // The day's change may be measured from the base.
 pub spec fn Link.has_base(self, previous_close: Sixteenths, base: Int) -> Bool {
   match self {
