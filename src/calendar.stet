@@ -16,10 +16,11 @@ pub type Interval =
   | undeclared(Date)  // A day on which there may have been trades.
 
 pub spec fn is_declared(gaps: [Gap], share: Str, day: Date, reason: Reason) -> Bool {
-  has_gap(gaps, none, day, reason) or has_gap(gaps, share, day, reason)
+  has_declaration(gaps, none, day, reason) or has_declaration(gaps, share, day, reason)
 }
 
-spec fn has_gap(gaps: [Gap], share: Str?, day: Date, reason: Reason) -> Bool {
+// The day is declared for just this share, or for all shares if that's none.
+spec fn has_declaration(gaps: [Gap], share: Str?, day: Date, reason: Reason) -> Bool {
   any gap in gaps {
     gap.date == day and gap.share == share and gap.reason == reason
   }
@@ -61,8 +62,8 @@ type Declared { missing: List<Date> = [], no_trading: Set<Date> = Set() }
 spec fn lists(declared: Declared?, gaps: [Gap], share: Str?) -> Bool {
   days = declared else return every gap in gaps { gap.share != share }
   days.missing.is_sorted() and every day: Date {
-    days.missing.has(day) == has_gap(gaps, share, day, :missing)
-      and days.no_trading.has(day) == has_gap(gaps, share, day, :no_trading)
+    days.missing.has(day) == has_declaration(gaps, share, day, :missing)
+      and days.no_trading.has(day) == has_declaration(gaps, share, day, :no_trading)
   }
 }
 
