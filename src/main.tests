@@ -29,10 +29,42 @@ fn with_table(text: Str, scene: fn()) {
   scenarios.run(main, autostart: false, files: files, scene)
 }
 
+fn saved_text(name: Str) -> Text { read_file("out/{name}") else panic("{name} wasn't saved") }
+
 // Returns the lines of a saved CSV file, after its header.
-fn saved_rows(name: Str) -> List<Text> {
-  text = read_file("out/{name}") else panic("{name} wasn't saved")
-  text.lines()[1..].map(line => copy line)
+fn saved_rows(name: Str) -> List<Text> { saved_text(name).lines()[1..].map(line => copy line) }
+
+// Returns these columns of each row, without the ' that keeps a spreadsheet from altering a cell.
+fn saved_cells(name: Str, headings: [Str]) -> List<List<Text>> {
+  rows = csv.rows(saved_text(name), ',') catch _ { panic("{name} isn't CSV") }
+  expect rows.all(row => row.size == rows[0].size)
+  rows[1..].map(row => headings.map(heading => {
+    at = rows[0].find_where(cell => cell == heading) else panic("{name} has no {heading}")
+    copy row[at].trim_prefix("'")
+  }))
+}
+
+fn saved_column(name: Str, heading: Str) -> List<Text> {
+  saved_cells(name, [heading]).map(row => row[0])
+}
+
+fn saved_change_from() -> List<Text> { saved_column("prices.csv", "change_from") }
+
+// Returns the line of review.txt for each row that's in review.
+fn lines_in_review() -> List<Text> {
+  saved_text("review.txt").lines().filter(line => line.starts_with(">")).map(line => copy line)
+}
+
+// Returns what each of those lines says after the row's cells.
+fn remarks_in_review() -> List<Text> {
+  lines_in_review().filter_map(line => copy (try line.split_text("  ").last()).trim())
+}
+
+// Returns the dividend that review.txt says the figures imply.
+fn implied_amount() -> Text? {
+  review = saved_text("review.txt")
+  (_, amount) = review.cut_text("the figures imply a dividend of ")
+  copy (try amount).trim()
 }
 
 fn refused(message: Str) -> CommandResult {
@@ -45,7 +77,7 @@ test "prices are exact decimals, beside the cells that they came from" with scen
       stdout: "3 rows for 1 share: 2 as transcribed, 1 repaired, 0 for review\n",
     }
 
-    expect read_file("out/prices.csv") == """
+    expect saved_text("prices.csv") == """
       line,date,share,status,high,low,close,change,change_from,transcribed_high,transcribed_low,transcribed_close,transcribed_change
       2,1962-05-28,Acme,ok,21,19.9375,20,-0.0625,unchecked: first day,21,19 15/16,20,-1/16
       3,1962-05-29,Acme,repaired,21,20,20.625,0.625,previous close,2l,20,20 3/8,+5/8
@@ -66,8 +98,8 @@ test "a tie gets no prices, and the exit code says so" with scenarios {
 test "each repaired cell is listed with its cost" with scenarios {
   with_table(repairable, () => {
     _ = run_command(command)
-    expect read_file("out/review.txt") == ""
-    expect read_file("out/repairs.csv") == """
+    expect saved_text("review.txt") == ""
+    expect saved_text("repairs.csv") == """
       line,date,share,column,transcribed,proposed,decimal,cost
       3,1962-05-29,Acme,high,2l,21,21,2
       "3","1962-05-29","Acme","close","'20 3/8","'20 5/8","20.625","1"
@@ -90,7 +122,7 @@ test "each passage for review is shown between its settled neighbors" with scena
   with_table(text, () => {
     _ = run_command(command)
     expect saved_rows("repairs.csv") == ["7,1962-05-28,Acme,high,2l,21,21,2"]
-    expect read_file("out/review.txt") == """
+    expect saved_text("review.txt") == """
       Acme, 1962-05-23 to 1962-05-25
          line  date        high  low  close  change
             3  1962-05-22  21    20   20     0
@@ -186,7 +218,7 @@ test "the results say that the split has no declared rounding" with scenarios {
     _ = run_with_split("3,2,")
     expect saved_rows("prices.csv")[2]
       .starts_with("4,1962-05-23,Acme,review,,,,,unchecked: the split has no declared rounding,")
-    expect read_file("out/review.txt") == """
+    expect saved_text("review.txt") == """
       Acme, 1962-05-22 to 1962-05-23
          line  date        high    low     close   change
             2  1962-05-21  25 5/8  25      25 1/2  -3/8
@@ -267,7 +299,7 @@ test "a change isn't checked across a missing issue, but is across a holiday" wi
 test "an undeclared gap is never repaired away" with scenarios {
   with_table(around_a_gap, () => {
     expect run_command(command).exit_code == 1
-    expect read_file("out/review.txt") == """
+    expect saved_text("review.txt") == """
       Acme, 1962-05-29 to 1962-05-31
          line  date        high  low  close   change
       >     2  1962-05-29  21    20   20      0       doesn't agree across an undeclared gap
@@ -312,7 +344,7 @@ test "the results say that the change is blank" with scenarios {
     _ = run_with_threes_and_fives()
     expect saved_rows("prices.csv")[2]
       == "4,1962-05-23,Acme,review,,,,,unchecked: the change is blank,21,20 1/4,20 5/8,"
-    expect read_file("out/review.txt") == """
+    expect saved_text("review.txt") == """
       Acme, 1962-05-22 to 1962-05-23
          line  date        high    low     close   change
             2  1962-05-21  20 1/4  19 3/4  20      +1/4
@@ -368,7 +400,7 @@ test "a blank change that's unchecked for another reason keeps that reason" with
       stdout: "6 rows for 1 share: 4 as transcribed, 0 repaired, 2 for review\n",
     }
 
-    expect saved_cells("prices.csv").map(row => row[8]) == [
+    expect saved_change_from() == [
       "unchecked: first day",
       "previous close split 2-for-1",
       "unchecked: 1962-05-23 is missing",
@@ -386,7 +418,7 @@ test "a blank change at an undeclared gap or rounding is described as that" with
   )
   with_table(header + "1962-05-22,Acme,41,40,40,0\n{date},Acme,21,20,21,\n", () => {
     expect run_with_split("2,1,").exit_code == 1
-    expect saved_cells("prices.csv")[1][8] == "unchecked: {reason}"
+    expect saved_change_from()[1] == "unchecked: {reason}"
   })
 }
 
@@ -407,7 +439,7 @@ test "a lost Saturday is a gap if any share has a Saturday within 364 days" with
       stdout: "5 rows for 2 shares: 3 as transcribed, 0 repaired, 2 for review\n",
     }
 
-    expect saved_cells("prices.csv")[2][8] == "unchecked: nothing is declared for 1950-05-06"
+    expect saved_change_from()[2] == "unchecked: nothing is declared for 1950-05-06"
   })
 }
 
@@ -486,7 +518,7 @@ test "the results name the dividends and splits in the order that they apply" wi
       "date,share,new,old,rounding\n1962-05-26,Acme,2,1,\n1962-05-28,Acme,3,2,down 1/8\n",
     )
     expect run_with_dividends(declared, "--splits splits").exit_code == 0
-    expect saved_cells("prices.csv")[1][8] == "previous close {steps}"
+    expect saved_change_from()[1] == "previous close {steps}"
   })
 }
 
@@ -516,8 +548,8 @@ test "without a rounding, repairs go ahead only across a dividend of whole eight
       stdout: "8 rows for 2 shares: 5 as transcribed, 1 repaired, 2 for review\n",
     }
 
-    expect saved_cells("prices.csv")[2][8] == "unchecked: the dividend has no declared rounding"
-    expect read_file("out/review.txt") == """
+    expect saved_change_from()[2] == "unchecked: the dividend has no declared rounding"
+    expect saved_text("review.txt") == """
       Acme, 1962-05-22 to 1962-05-23
          line  date        high    low     close   change
             2  1962-05-21  20      19 1/2  19 3/4  +1/4
@@ -533,7 +565,7 @@ test "without a rounding, repairs go ahead only across a dividend of whole eight
 test "figures that agree exactly across a dividend need no rounding" with scenarios {
   with_table(ex_dividend.replace("+1/8", "+3/16"), () => {
     expect run_with_dividends("1962-05-23,Acme,5/16,").exit_code == 0
-    expect saved_cells("prices.csv")[2][8] == "previous close less 0.3125"
+    expect saved_change_from()[2] == "previous close less 0.3125"
   })
 }
 
@@ -551,7 +583,8 @@ test "misreadings are repaired across a dividend, and its mark is no repair" wit
         stdout: "5 rows for 2 shares: 3 as transcribed, 2 repaired, 0 for review\n",
       }
 
-    expect saved_cells("repairs.csv").map(row => row[2..].join(","))
+    headings = ["share", "column", "transcribed", "proposed", "decimal", "cost"]
+    expect saved_cells("repairs.csv", headings).map(row => row.join(","))
       == ["Acme,close,20 5/8,20 3/8,20.375,2", "Zinc,change,X +l/8,+1/8,0.125,1"]
   })
 }
@@ -610,7 +643,7 @@ test "a mark with no declared dividend goes to review, unless the figures agree"
     rows = saved_rows("prices.csv")
     expect rows[2].contains(",review,,,,,unchecked: no dividend is declared,")
     expect rows[6].contains(",ok,21,20.25,20.5,-0.125,previous close,")
-    expect read_file("out/review.txt") == """
+    expect saved_text("review.txt") == """
       Acme, 1962-05-22 to 1962-05-23
          line  date        high    low     close   change
             2  1962-05-21  20 1/4  19 3/4  20      +1/4
@@ -621,13 +654,6 @@ test "a mark with no declared dividend goes to review, unless the figures agree"
 
       """
   })
-}
-
-// Returns the amount that review.txt says the figures imply.
-fn implied_amount() -> Text? {
-  review = read_file("out/review.txt") else panic("review.txt wasn't saved")
-  (_, amount) = review.cut_text("the figures imply a dividend of ")
-  copy (try amount).trim()
 }
 
 test "no dividend is implied by a rise, a blank, an unreadable figure or a split" with scenarios {
@@ -644,7 +670,7 @@ test "no dividend is implied by a rise, a blank, an unreadable figure or a split
     write_file("splits", "date,share,new,old,rounding\n{split}")
     expect run_with_threes_and_fives("--splits splits").stdout
       == "2 rows for 1 share: 0 as transcribed, 0 repaired, 2 for review\n"
-    expect saved_cells("prices.csv")[1][8] == "unchecked: no dividend is declared"
+    expect saved_change_from()[1] == "unchecked: no dividend is declared"
     expect implied_amount() is none
   })
 }
@@ -666,7 +692,7 @@ test "of several reasons to leave a change unchecked, the first is given" with s
     write_file("splits", "date,share,new,old\n{splits.join("")}")
     declared = [14, 16, 21, 22].map(day => "1962-05-{day},Acme,0.3,\n").join("")
     _ = run_with_dividends("{declared}1962-05-24,Acme,1/4,", "--splits splits --gaps gaps")
-    expect saved_cells("prices.csv").map(row => row[8]) == [
+    expect saved_change_from() == [
       "unchecked: first day",
       "unchecked: 1962-05-15 is missing",
       "unchecked: nothing is declared for 1962-05-17",
@@ -719,7 +745,7 @@ test "an odd sixteenth that the paper may have rounded is never repaired away" w
       write_file("dividends", "date,share,amount\n1962-05-23,Acme,1/4\n")
       expect run_command("{command} --dividends dividends").stdout
         == "2 rows for 1 share: {counts} for review\n"
-      expect saved_cells("prices.csv")[1][8] == change_from
+      expect saved_change_from()[1] == change_from
     },
   )
 }
@@ -793,7 +819,7 @@ test "a dividend and a split are each rounded to the nearest by itself" with sce
         stdout: "2 rows for 1 share: 2 as transcribed, 0 repaired, 0 for review\n",
       }
 
-    expect saved_cells("prices.csv")[1][8] == "previous close less 0.3 and split 3-for-2"
+    expect saved_change_from()[1] == "previous close less 0.3 and split 3-for-2"
   })
 }
 
@@ -842,8 +868,7 @@ test "equally cheap repairs for the two sides of halfway go to review" with scen
   with_table(two_for_one.replace("22 7/8,+1/4", "22 7/8,+%"), () => {
     expect run_with_split("2,1,nearest 1/8", "scanned,printed,cost\n%,¼,1\n%,⅜,1\n").stdout
       == "4 rows for 1 share: 3 as transcribed, 0 repaired, 1 for review\n"
-    review = read_file("out/review.txt") else panic("review.txt wasn't saved")
-    expect review.contains("equally cheap repairs; change may be +1/4 or +3/8;")
+    expect saved_text("review.txt").contains("equally cheap repairs; change may be +1/4 or +3/8;")
   })
 }
 
@@ -861,13 +886,6 @@ test "either side of halfway agrees across a blank change or an undeclared gap" 
 fn run_with_confusions(confusions: [u8], flags: Str = "") -> CommandResult {
   write_file("confusions", confusions)
   run_command("{command} {flags}")
-}
-
-// Returns what review.txt says of each row that's in review.
-fn remarks_in_review() -> List<Text> {
-  review = read_file("out/review.txt") else panic("review.txt wasn't saved")
-  marked = review.lines().filter(line => line.starts_with(">"))
-  marked.filter_map(line => copy (try line.split_text("  ").last()).trim())
 }
 
 test "a high or low isn't repaired to a figure far from the close" with scenarios {
@@ -908,7 +926,7 @@ test "far is over a fifth of the close and over 1, and only a repair can be far"
   with_table(text, () => {
     expect run_with_confusions("scanned,printed,cost\nl,1,1\nO,0,1\n").stdout
       == "9 rows for 9 shares: 0 as transcribed, 4 repaired, 5 for review\n"
-    expect saved_cells("repairs.csv").map(row => row[2]) == ["A", "C", "E", "G"]
+    expect saved_column("repairs.csv", "share") == ["A", "C", "E", "G"]
     expect remarks_in_review() == [
       "high may be 60 1/16, far from the close",
       "low may be 39 15/16, far from the close",
@@ -962,8 +980,8 @@ test "any doubt guards the next change, but a first day or a missing issue doesn
       "--gaps gaps --splits splits --dividends dividends",
     )
 
-    last = saved_cells("prices.csv").last() else panic("prices.csv is empty")
-    expect last[3] == if is_in_doubt { "review" } else { "repaired" }
+    status = saved_column("prices.csv", "status").last() else panic("prices.csv is empty")
+    expect status == if is_in_doubt { "review" } else { "repaired" }
     expect remarks_in_review().count(remark => remark.contains("-1/4, to fit a close in review"))
       == Int(is_in_doubt)
   })
@@ -1054,8 +1072,8 @@ test "a gap for a share that isn't in the table gets a warning" with scenarios {
 test "a passage says that a change is from a split close" with scenarios {
   with_table(three_for_two.replace("17 3/8", "#"), () => {
     _ = run_with_split("3,2,up 1/8")
-    review = read_file("out/review.txt") else panic("review.txt wasn't saved")
-    expect review.contains("high isn't a figure; change is from the previous close split 3-for-2\n")
+    expect saved_text("review.txt")
+      .contains("high isn't a figure; change is from the previous close split 3-for-2\n")
   })
 }
 
@@ -1098,50 +1116,50 @@ fn worth(figure: Str) -> F64? {
   if figure.starts_with("-") { -total } else { total }
 }
 
-fn saved_cells(name: Str) -> List<List<Text>> {
-  rows = csv.rows(saved_rows(name).join("\n"), ',') catch _ { panic("{name} isn't CSV") }
-  rows.map(row => row.map(cell => copy cell.trim_prefix("'")))
-}
-
 test "the saved files agree with the table, and with each other" (seed: u64) with scenarios {
   var rng = random.new(seed)
   lines = random_lines(edit rng)
   with_table(header + lines.map(line => line.join(",")).join("\n"), () => {
     outcome = run_command(command)
-    prices = saved_cells("prices.csv")
+    places = saved_cells("prices.csv", ["line", "date", "share"])
+    statuses = saved_column("prices.csv", "status")
+    prices = saved_cells("prices.csv", ["high", "low", "close", "change"])
+    transcribed = saved_cells("prices.csv", [
+      "transcribed_high", "transcribed_low", "transcribed_close", "transcribed_change",
+    ])
 
     // Each line is there once, with its own number and cells.
-    expect prices.map(row => (row[..3] + row[9..]).join(",")).sorted()
+    expect List.filled_by(places.size, row => (places[row] + transcribed[row]).join(",")).sorted()
       == List.filled_by(lines.size, at => "{at + 2},{lines[at].join(",")}").sorted()
 
     var changed = List<Text>(), in_review = List<Text>()
-    for row in prices {
-      (status, decimals, cells) = (row[3], row[4..8], row[9..])
+    for row, status in statuses {
+      (place, decimals, cells) = (places[row], prices[row], transcribed[row])
       if status == "review" {
         expect decimals.all(decimal => decimal.is_empty())
-        in_review.push("> {row[0]} {row[1]} {cells.join(" ")} ")
+        in_review.push("> {place[0]} {place[1]} {cells.join(" ")} ")
         continue
       }
 
       differing = [0, 1, 2, 3].filter(at => worth(cells[at]) != decimals[at].to_float())
       expect status == if differing.is_empty() { "ok" } else { "repaired" }
       for at in differing {
-        changed.push("{row[..3].join(",")},{Column.all[at].name},{cells[at]},{decimals[at]}")
+        changed.push("{place.join(",")},{Column.all[at].name},{cells[at]},{decimals[at]}")
       }
     }
 
-    repairs = saved_cells("repairs.csv")
-    expect repairs.map(row => "{row[..5].join(",")},{row[6]}") == changed
-    expect repairs.all(row => worth(row[5]) == row[6].to_float())
+    headings = ["line", "date", "share", "column", "transcribed", "decimal"]
+    expect saved_cells("repairs.csv", headings).map(row => row.join(",")) == changed
+    expect saved_cells("repairs.csv", ["proposed", "decimal"])
+      .all(row => worth(row[0]) == row[1].to_float())
 
-    review = read_file("out/review.txt") else panic("review.txt wasn't saved")
-    marked = review.lines().filter(line => line.starts_with(">"))
-    expect marked.size == in_review.size
-    for at, line in marked {
+    shown = lines_in_review()
+    expect shown.size == in_review.size
+    for at, line in shown {
       expect line.words().list().join(" ").starts_with(in_review[at])
     }
 
-    repaired = prices.count(row => row[3] == "repaired")
+    repaired = statuses.count(status => status == "repaired")
     expect outcome == CommandResult {
       exit_code: if in_review.is_empty() { 0 } else { 1 },
       stdout: "{lines.size} rows for 2 shares: {lines.size - repaired - in_review.size} as transcribed, "
@@ -1153,8 +1171,7 @@ test "the saved files agree with the table, and with each other" (seed: u64) wit
 test "a line break in a cell or a name can't add a line to review.txt" with scenarios {
   with_table(header + "1962-05-28,\"A\n> B\",\"2\n> #\",20,20,0\n", () => {
     expect run_command(command).exit_code == 1
-    review = read_file("out/review.txt") else panic("review.txt wasn't saved")
-    expect review.lines().count(line => line.starts_with(">")) == 1
+    expect lines_in_review().size == 1
   })
 }
 
@@ -1165,7 +1182,7 @@ test "a paragraph that was scanned into a cell is cut short in review.txt only" 
   with_table(text, () => {
     _ = run_command(command)
     expect saved_rows("prices.csv")[0].contains(paragraph)
-    expect read_file("out/review.txt") == """
+    expect saved_text("review.txt") == """
       Acme, 1962-05-28 to 1962-05-29
          line  date        high                                               low  close  change
       >     2  1962-05-28  Steels led the market lower in heavy trading yes…  20   20     0       unexplained; high isn't a figure
@@ -1199,7 +1216,7 @@ test "the transcription is kept byte for byte, and is never written over" with s
     }
 
     expect read_file("table") == odd
-    expect read_file("out/transcription.csv") == odd
+    expect saved_text("transcription.csv") == odd
   })
 }
 
