@@ -14,8 +14,13 @@ import ./reports
 import ./rules { Rules }
 
 const header = "date,share,high,low,close,change\n"
-const confusions_file = "scanned,printed,cost\n3,5,1\n5,3,1\nl,1,2\n"
 const command = "table --confusions confusions --out out"
+
+// The first two differ only in which kind of slip is the cheaper.
+const cheap_digits = "scanned,printed,cost\n3,5,1\n5,3,1\nl,1,2\n"
+const cheap_letter = "scanned,printed,cost\nl,1,1\n3,5,2\n5,3,2\n"
+const more_digits = cheap_letter + "8,4,3\n4,8,3\n"
+const sample_confusions: [u8] = embed "../sample/confusions.csv"
 
 // Acme's second close is really 20 5/8.
 const repairable = header
@@ -23,10 +28,28 @@ const repairable = header
   + "1962-05-29,Acme,2l,20,20 3/8,+5/8\n"
   + "1962-05-30,Acme,21,20,20¾,+⅛\n"
 
-// Runs a test's commands on a machine that has this table, and the usual confusions.
-fn with_table(text: Str, scene: fn()) {
-  files = [("table", text.bytes), ("confusions", confusions_file.bytes)]
+// Runs a test's commands on a machine that has this table and these confusions.
+fn with_table(text: Str, confusions: [u8], scene: fn()) {
+  files = [("table", text.bytes), ("confusions", confusions)]
   scenarios.run(main, autostart: false, files: files, scene)
+}
+
+// Runs the command with a file for each kind of declaration that's given. Leave out the headers.
+fn run_declaring(splits: Str? = none, dividends: Str? = none, gaps: Str? = none) -> CommandResult {
+  kinds = [
+    ("splits", "date,share,new,old,rounding", splits),
+    ("dividends", "date,share,amount,rounding", dividends),
+    ("gaps", "date,reason,share", gaps),
+  ]
+
+  var arguments: Text = command
+  for (kind, headings, declared) in kinds {
+    rows = declared else continue
+    write_file(kind, "{headings}\n{rows}\n")
+    arguments.add(" --{kind} {kind}")
+  }
+
+  run_command(arguments)
 }
 
 fn saved_text(name: Str) -> Text { read_file("out/{name}") else panic("{name} wasn't saved") }
@@ -72,7 +95,7 @@ fn refused(message: Str) -> CommandResult {
 }
 
 test "prices are exact decimals, beside the cells that they came from" with scenarios {
-  with_table(repairable, () => {
+  with_table(repairable, cheap_digits, () => {
     expect run_command(command) == CommandResult {
       stdout: "3 rows for 1 share: 2 as transcribed, 1 repaired, 0 for review\n",
     }
@@ -88,7 +111,8 @@ test "prices are exact decimals, beside the cells that they came from" with scen
 }
 
 test "a tie gets no prices, and the exit code says so" with scenarios {
-  with_table(header + "1962-05-28,Acme,21,20,20,0\n1962-05-29,Acme,21,20,20 3/8,+5/8\n", () => {
+  text = header + "1962-05-28,Acme,21,20,20,0\n1962-05-29,Acme,21,20,20 3/8,+5/8\n"
+  with_table(text, cheap_digits, () => {
     expect run_command(command).exit_code == 1
     expect saved_rows("prices.csv")[1]
       == "3,1962-05-29,Acme,review,,,,,previous close,21,20,20 3/8,+5/8"
@@ -96,7 +120,7 @@ test "a tie gets no prices, and the exit code says so" with scenarios {
 }
 
 test "each repaired cell is listed with its cost" with scenarios {
-  with_table(repairable, () => {
+  with_table(repairable, cheap_digits, () => {
     _ = run_command(command)
     expect saved_text("review.txt") == ""
     expect saved_text("repairs.csv") == """
@@ -119,7 +143,7 @@ test "each passage for review is shown between its settled neighbors" with scena
     1962-05-29,Acme,21,20,20 3/8,+5/8
     1962-05-29,Zinc,8,9,8,0
     """
-  with_table(text, () => {
+  with_table(text, cheap_digits, () => {
     _ = run_command(command)
     expect saved_rows("repairs.csv") == ["7,1962-05-28,Acme,high,2l,21,21,2"]
     expect saved_text("review.txt") == """
@@ -155,18 +179,14 @@ test "a change is measured from the close as declared splits adjust it" with sce
     1962-05-25,Zinc,2,1,1 1/2,0
     1962-05-28,Zinc,11,10,10,0
     """
-  with_table(text, () => {
-    write_file(
-      "splits",
+  with_table(text, cheap_digits, () => {
+    splits = """
+      1962-05-25,Acme,2,1,up 1/8
+      1962-05-27,Zinc,3,2,
+      1962-05-26,Zinc,1,10,
+      1962-05-28,Acne,2,1,
       """
-        date,share,new,old,rounding
-        1962-05-25,Acme,2,1,up 1/8
-        1962-05-27,Zinc,3,2,
-        1962-05-26,Zinc,1,10,
-        1962-05-28,Acne,2,1,
-        """,
-    )
-    expect run_command("{command} --splits splits") == CommandResult {
+    expect run_declaring(splits: splits) == CommandResult {
       stdout: "7 rows for 2 shares: 6 as transcribed, 1 repaired, 0 for review\n",
       stderr: "stock-repair: warning: Acne is declared, but isn't in the table\n",
     }
@@ -175,16 +195,6 @@ test "a change is measured from the close as declared splits adjust it" with sce
     expect rows[1].contains(",repaired,23,22,22.625,-0.125,previous close split 2-for-1,")
     expect rows[6].contains(",ok,11,10,10,0,previous close split 1-for-10 and 3-for-2,")
   })
-}
-
-const sample_confusions: [u8] = embed "../sample/confusions.csv"
-const few_confusions = "scanned,printed,cost\nl,1,1\n3,5,2\n5,3,2\n8,4,3\n4,8,3\n"
-
-// Runs the command with a split of Acme on 1962-05-23. `terms` is "new,old,rounding".
-fn run_with_split(terms: Str, confusions: [u8] = few_confusions, flags: Str = "") -> CommandResult {
-  write_file("confusions", confusions)
-  write_file("splits", "date,share,new,old,rounding\n1962-05-23,Acme,{terms}\n")
-  run_command("{command} --splits splits {flags}")
 }
 
 // These are true transcriptions, from a paper that rounded the adjusted close up to an eighth.
@@ -203,8 +213,8 @@ const two_for_one = header + """
 
 test "a rounding that isn't declared is never repaired away" with scenarios {
   (text, terms) = each((three_for_two, "3,2,"), (two_for_one, "2,1,"))
-  with_table(text, () => {
-    expect run_with_split(terms, each(sample_confusions, few_confusions.bytes)) == CommandResult {
+  with_table(text, each(sample_confusions, more_digits.bytes), () => {
+    expect run_declaring(splits: "1962-05-23,Acme,{terms}") == CommandResult {
       exit_code: 1,
       stdout: "4 rows for 1 share: 2 as transcribed, 0 repaired, 2 for review\n",
     }
@@ -214,8 +224,8 @@ test "a rounding that isn't declared is never repaired away" with scenarios {
 }
 
 test "the results say that the split has no declared rounding" with scenarios {
-  with_table(three_for_two, () => {
-    _ = run_with_split("3,2,")
+  with_table(three_for_two, more_digits, () => {
+    _ = run_declaring(splits: "1962-05-23,Acme,3,2,")
     expect saved_rows("prices.csv")[2]
       .starts_with("4,1962-05-23,Acme,review,,,,,unchecked: the split has no declared rounding,")
     expect saved_text("review.txt") == """
@@ -234,8 +244,8 @@ test "the results say that the split has no declared rounding" with scenarios {
 test "a declared rounding settles true figures, and repairs misread ones" with scenarios {
   (change, counts) =
     each(("-5/8", "4 as transcribed, 0 repaired"), ("-3/8", "3 as transcribed, 1 repaired"))
-  with_table(three_for_two.replace("-5/8", change), () => {
-    expect run_with_split("3,2,up 1/8")
+  with_table(three_for_two.replace("-5/8", change), more_digits, () => {
+    expect run_declaring(splits: "1962-05-23,Acme,3,2,up 1/8")
       == CommandResult { stdout: "4 rows for 1 share: {counts}, 0 for review\n" }
     expect saved_rows("prices.csv")[2].contains(",16.875,-0.625,previous close split 3-for-2,")
   })
@@ -245,8 +255,8 @@ test "a declared rounding settles true figures, and repairs misread ones" with s
 const evenly_split = three_for_two.replace("26 1/8,+5/8", "26 1/4,+3/4")
 
 test "figures that agree exactly across a split need no rounding" with scenarios {
-  with_table(evenly_split.replace("17 3/8", "l7 3/8"), () => {
-    expect run_with_split("3,2,") == CommandResult {
+  with_table(evenly_split.replace("17 3/8", "l7 3/8"), more_digits, () => {
+    expect run_declaring(splits: "1962-05-23,Acme,3,2,") == CommandResult {
       stdout: "4 rows for 1 share: 3 as transcribed, 1 repaired, 0 for review\n",
     }
   })
@@ -255,8 +265,8 @@ test "figures that agree exactly across a split need no rounding" with scenarios
 test "without a rounding, misreadings are repaired only beyond the split's two days"
     with scenarios {
   text = evenly_split.replace("-5/8", "-3/8").replace("16 3/8", "16 5/8")
-  with_table(text + "\n1962-05-25,Acme,16 3/4,16 1/4,16 1/2,+1/8", () => {
-    expect run_with_split("3,2,") == CommandResult {
+  with_table(text + "\n1962-05-25,Acme,16 3/4,16 1/4,16 1/2,+1/8", more_digits, () => {
+    expect run_declaring(splits: "1962-05-23,Acme,3,2,") == CommandResult {
       exit_code: 1,
       stdout: "5 rows for 1 share: 2 as transcribed, 1 repaired, 2 for review\n",
     }
@@ -266,13 +276,12 @@ test "without a rounding, misreadings are repaired only beyond the split's two d
 }
 
 test "a gap at a split is still treated as a gap" with scenarios {
-  (flags, exit_code, counts, reason) = each(
-    ("--gaps gaps", 0, "4 as transcribed, 0 repaired, 0", "1962-05-23 is missing"),
-    ("", 1, "2 as transcribed, 0 repaired, 2", "nothing is declared for 1962-05-23"),
+  (gaps, exit_code, counts, reason) = each(
+    (some("1962-05-23,missing,"), 0, "4 as transcribed, 0 repaired, 0", "1962-05-23 is missing"),
+    (none, 1, "2 as transcribed, 0 repaired, 2", "nothing is declared for 1962-05-23"),
   )
-  with_table(three_for_two.replace("05-24", "05-25").replace("05-23", "05-24"), () => {
-    write_file("gaps", "date,reason,share\n1962-05-23,missing,\n")
-    expect run_with_split("3,2,", flags: flags)
+  with_table(three_for_two.replace("05-24", "05-25").replace("05-23", "05-24"), more_digits, () => {
+    expect run_declaring(splits: "1962-05-23,Acme,3,2,", gaps: gaps)
       == CommandResult { exit_code, stdout: "4 rows for 1 share: {counts} for review\n" }
     expect saved_rows("prices.csv")[2].contains(",unchecked: {reason},")
   })
@@ -289,15 +298,14 @@ test "a change isn't checked across a missing issue, but is across a holiday" wi
     ("missing", ",ok,21,20,20.625,0.375,unchecked: 1962-05-30 is missing,"),
     ("no trading", ",repaired,21,20,20.625,0.625,previous close,"),
   )
-  with_table(around_a_gap, () => {
-    write_file("gaps", "date,reason\n1962-05-30,{reason}\n")
-    expect run_command("{command} --gaps gaps").exit_code == 0
+  with_table(around_a_gap, cheap_digits, () => {
+    expect run_declaring(gaps: "1962-05-30,{reason},").exit_code == 0
     expect saved_rows("prices.csv")[1].contains(expected)
   })
 }
 
 test "an undeclared gap is never repaired away" with scenarios {
-  with_table(around_a_gap, () => {
+  with_table(around_a_gap, cheap_digits, () => {
     expect run_command(command).exit_code == 1
     expect saved_text("review.txt") == """
       Acme, 1962-05-29 to 1962-05-31
@@ -312,7 +320,7 @@ test "an undeclared gap is never repaired away" with scenarios {
 }
 
 test "figures that agree across an undeclared gap need no review" with scenarios {
-  with_table(around_a_gap.replace("+3/8", "+5/8"), () => {
+  with_table(around_a_gap.replace("+3/8", "+5/8"), cheap_digits, () => {
     expect run_command(command).exit_code == 0
   })
 }
@@ -325,14 +333,9 @@ const lost_change = header + """
   1962-05-24,Acme,21 1/4,20 1/2,21 1/8,+1/2
   """
 
-fn run_with_threes_and_fives(flags: Str = "") -> CommandResult {
-  write_file("confusions", "scanned,printed,cost\nl,1,1\n3,5,2\n5,3,2\n")
-  run_command("{command} {flags}")
-}
-
 test "no close is repaired to fit a change that the scanner lost" with scenarios {
-  with_table(lost_change.replace("20 5/8,", "20 5/8,{each("", "  ", "\t")}"), () => {
-    expect run_with_threes_and_fives() == CommandResult {
+  with_table(lost_change.replace("20 5/8,", "20 5/8,{each("", "  ", "\t")}"), cheap_letter, () => {
+    expect run_command(command) == CommandResult {
       exit_code: 1,
       stdout: "4 rows for 1 share: 2 as transcribed, 0 repaired, 2 for review\n",
     }
@@ -340,8 +343,8 @@ test "no close is repaired to fit a change that the scanner lost" with scenarios
 }
 
 test "the results say that the change is blank" with scenarios {
-  with_table(lost_change, () => {
-    _ = run_with_threes_and_fives()
+  with_table(lost_change, cheap_letter, () => {
+    _ = run_command(command)
     expect saved_rows("prices.csv")[2]
       == "4,1962-05-23,Acme,review,,,,,unchecked: the change is blank,21,20 1/4,20 5/8,"
     expect saved_text("review.txt") == """
@@ -358,8 +361,9 @@ test "the results say that the change is blank" with scenarios {
 }
 
 test "a close is repaired to fit a printed mark for no change" with scenarios {
-  with_table(lost_change.replace("20 5/8,", "20 5/8,{each("...", "0", "unch")}"), () => {
-    expect run_with_threes_and_fives() == CommandResult {
+  text = lost_change.replace("20 5/8,", "20 5/8,{each("...", "0", "unch")}")
+  with_table(text, cheap_letter, () => {
+    expect run_command(command) == CommandResult {
       stdout: "4 rows for 1 share: 3 as transcribed, 1 repaired, 0 for review\n",
     }
   })
@@ -371,8 +375,8 @@ test "a blank change between equal closes is checked as no change" with scenario
     1962-05-22,Acme,20 3/4,20,20 3/8,+5/8
     1962-05-23,Acme,20 3/4,20,20 3/8,
     """
-  with_table(text, () => {
-    expect run_with_threes_and_fives() == CommandResult {
+  with_table(text, cheap_letter, () => {
+    expect run_command(command) == CommandResult {
       stdout: "3 rows for 1 share: 2 as transcribed, 1 repaired, 0 for review\n",
     }
 
@@ -389,13 +393,9 @@ test "a blank change that's unchecked for another reason keeps that reason" with
     1962-05-28,Acme,22 1/2,22,22 1/4,+1/4
     1962-05-29,Acme,22 1/2,22,22 1/4,
     """
-  with_table(text + "  \n", () => {
-    write_file(
-      "splits",
-      "date,share,new,old,rounding\n1962-05-22,Acme,2,1,up 1/8\n1962-05-29,Acme,21,20,up 1/8\n",
-    )
-    write_file("gaps", "date,reason,share\n1962-05-23,missing,\n")
-    expect run_with_threes_and_fives("--splits splits --gaps gaps") == CommandResult {
+  with_table(text + "  \n", cheap_letter, () => {
+    splits = "1962-05-22,Acme,2,1,up 1/8\n1962-05-29,Acme,21,20,up 1/8"
+    expect run_declaring(splits: splits, gaps: "1962-05-23,missing,") == CommandResult {
       exit_code: 1,
       stdout: "6 rows for 1 share: 4 as transcribed, 0 repaired, 2 for review\n",
     }
@@ -416,8 +416,8 @@ test "a blank change at an undeclared gap or rounding is described as that" with
     ("1962-05-23", "the split has no declared rounding"),
     ("1962-05-24", "nothing is declared for 1962-05-23"),
   )
-  with_table(header + "1962-05-22,Acme,41,40,40,0\n{date},Acme,21,20,21,\n", () => {
-    expect run_with_split("2,1,").exit_code == 1
+  with_table(header + "1962-05-22,Acme,41,40,40,0\n{date},Acme,21,20,21,\n", more_digits, () => {
+    expect run_declaring(splits: "1962-05-23,Acme,2,1,").exit_code == 1
     expect saved_change_from()[1] == "unchecked: {reason}"
   })
 }
@@ -433,8 +433,8 @@ const lost_saturday = header + """
 fn with_brill_on(date: Str) -> Text { "{lost_saturday}\n{date},Brill,9 1/4,9,9,-1/4\n" }
 
 test "a lost Saturday is a gap if any share has a Saturday within 364 days" with scenarios {
-  with_table(with_brill_on(each("1950-04-22", "1951-05-05", "1949-05-07")), () => {
-    expect run_with_threes_and_fives() == CommandResult {
+  with_table(with_brill_on(each("1950-04-22", "1951-05-05", "1949-05-07")), cheap_letter, () => {
+    expect run_command(command) == CommandResult {
       exit_code: 1,
       stdout: "5 rows for 2 shares: 3 as transcribed, 0 repaired, 2 for review\n",
     }
@@ -444,8 +444,8 @@ test "a lost Saturday is a gap if any share has a Saturday within 364 days" with
 }
 
 test "a Saturday is no gap if the nearest one is further off" with scenarios {
-  with_table(with_brill_on(each("1949-04-30", "1951-05-12")), () => {
-    expect run_with_threes_and_fives() == CommandResult {
+  with_table(with_brill_on(each("1949-04-30", "1951-05-12")), cheap_letter, () => {
+    expect run_command(command) == CommandResult {
       stdout: "5 rows for 2 shares: 4 as transcribed, 1 repaired, 0 for review\n",
     }
   })
@@ -456,17 +456,10 @@ test "a Saturday can be declared like any other gap" with scenarios {
     ("no trading", "4 as transcribed, 1 repaired"),
     ("missing", "5 as transcribed, 0 repaired"),
   )
-  with_table(with_brill_on("1950-04-22"), () => {
-    write_file("gaps", "date,reason,share\n1950-05-06,{reason},\n")
-    expect run_with_threes_and_fives("--gaps gaps")
+  with_table(with_brill_on("1950-04-22"), cheap_letter, () => {
+    expect run_declaring(gaps: "1950-05-06,{reason},")
       == CommandResult { stdout: "5 rows for 2 shares: {counts}, 0 for review\n" }
   })
-}
-
-// Each row of `declared` is "date,share,amount,rounding".
-fn run_with_dividends(declared: Str, flags: Str = "") -> CommandResult {
-  write_file("dividends", "date,share,amount,rounding\n{declared}\n")
-  run_with_threes_and_fives("--dividends dividends {flags}")
 }
 
 // These are all true. Acme went ex-dividend by 1/4 on the 23rd.
@@ -478,8 +471,8 @@ const ex_dividend = header + """
   """
 
 test "a change is measured from the close less a declared dividend" with scenarios {
-  with_table(ex_dividend, () => {
-    expect run_with_dividends("1962-05-23,Acme,{each("0.25", "1/4")},") == CommandResult {
+  with_table(ex_dividend, cheap_letter, () => {
+    expect run_declaring(dividends: "1962-05-23,Acme,{each("0.25", "1/4")},") == CommandResult {
       stdout: "4 rows for 1 share: 4 as transcribed, 0 repaired, 0 for review\n",
     }
 
@@ -490,14 +483,14 @@ test "a change is measured from the close less a declared dividend" with scenari
 }
 
 test "a bad dividend refuses the run, and one for an unknown share gets a warning" with scenarios {
-  with_table(ex_dividend, () => {
-    expect run_with_dividends("1962-05-23,Acme,25c,") == refused(
+  with_table(ex_dividend, cheap_letter, () => {
+    expect run_declaring(dividends: "1962-05-23,Acme,25c,") == refused(
       "dividends, line 2: amount should be like 3/8 or 0.30, above zero, under a billion and to "
         + `at most six places, but it's "25c"`
     )
-    expect run_with_dividends("1962-05-23,Acme,0.25,\n1962-05-23,Acme,0.10,down 1/8")
+    expect run_declaring(dividends: "1962-05-23,Acme,0.25,\n1962-05-23,Acme,0.10,down 1/8")
       == refused("dividends, line 3: Acme already has a dividend on 1962-05-23")
-    expect run_with_dividends("1962-05-23,Acne,0.25,").stderr
+    expect run_declaring(dividends: "1962-05-23,Acne,0.25,").stderr
       == "stock-repair: warning: Acne is declared, but isn't in the table\n"
   })
 }
@@ -512,20 +505,19 @@ test "the results name the dividends and splits in the order that they apply" wi
       "split 2-for-1 and less 0.5 and 1 and split 3-for-2",
     ),
   )
-  with_table(header + "1962-05-25,Acme,64,64,64,0\n1962-05-28,Acme,22,14,{close},0\n", () => {
-    write_file(
-      "splits",
-      "date,share,new,old,rounding\n1962-05-26,Acme,2,1,\n1962-05-28,Acme,3,2,down 1/8\n",
-    )
-    expect run_with_dividends(declared, "--splits splits").exit_code == 0
+  text = header + "1962-05-25,Acme,64,64,64,0\n1962-05-28,Acme,22,14,{close},0\n"
+  with_table(text, cheap_letter, () => {
+    splits = "1962-05-26,Acme,2,1,\n1962-05-28,Acme,3,2,down 1/8"
+    expect run_declaring(splits: splits, dividends: declared).exit_code == 0
     expect saved_change_from()[1] == "previous close {steps}"
   })
 }
 
 test "a close that a dividend leaves at zero or less fits nothing" with scenarios {
   (terms, change) = each(("1,", "+1"), ("2,", "+2"), ("0.9,down 1/8", "+1"))
-  with_table(header + "1962-05-22,Acme,1,1,1,0\n1962-05-23,Acme,1,1,1,{change}\n", () => {
-    expect run_with_dividends("1962-05-23,Acme,{terms}").stdout
+  text = header + "1962-05-22,Acme,1,1,1,0\n1962-05-23,Acme,1,1,1,{change}\n"
+  with_table(text, cheap_letter, () => {
+    expect run_declaring(dividends: "1962-05-23,Acme,{terms}").stdout
       == "2 rows for 1 share: 0 as transcribed, 0 repaired, 2 for review\n"
   })
 }
@@ -541,9 +533,9 @@ test "without a rounding, repairs go ahead only across a dividend of whole eight
     1962-05-23,Zinc,20 3/4,19 3/4,20 5/8,+3/4
     1962-05-24,Zinc,21,20 1/4,20 7/8,+1/2
     """
-  with_table(text, () => {
+  with_table(text, cheap_letter, () => {
     declared = "1962-05-23,Acme,{each("0.30", "5/16")},\n1962-05-23,Zinc,3/8,"
-    expect run_with_dividends(declared) == CommandResult {
+    expect run_declaring(dividends: declared) == CommandResult {
       exit_code: 1,
       stdout: "8 rows for 2 shares: 5 as transcribed, 1 repaired, 2 for review\n",
     }
@@ -563,8 +555,8 @@ test "without a rounding, repairs go ahead only across a dividend of whole eight
 }
 
 test "figures that agree exactly across a dividend need no rounding" with scenarios {
-  with_table(ex_dividend.replace("+1/8", "+3/16"), () => {
-    expect run_with_dividends("1962-05-23,Acme,5/16,").exit_code == 0
+  with_table(ex_dividend.replace("+1/8", "+3/16"), cheap_letter, () => {
+    expect run_declaring(dividends: "1962-05-23,Acme,5/16,").exit_code == 0
     expect saved_change_from()[2] == "previous close less 0.3125"
   })
 }
@@ -577,11 +569,11 @@ test "misreadings are repaired across a dividend, and its mark is no repair" wit
     1962-05-22,Zinc,20 1/4,19 3/4,20,+1/4
     1962-05-23,Zinc,20,19 3/4,19 7/8,X +l/8
     """
-  with_table(text, () => {
-    expect run_with_dividends("1962-05-23,Acme,0.30,down 1/8\n1962-05-23,Zinc,.3,up 1/8")
-      == CommandResult {
-        stdout: "5 rows for 2 shares: 3 as transcribed, 2 repaired, 0 for review\n",
-      }
+  with_table(text, cheap_letter, () => {
+    dividends = "1962-05-23,Acme,0.30,down 1/8\n1962-05-23,Zinc,.3,up 1/8"
+    expect run_declaring(dividends: dividends) == CommandResult {
+      stdout: "5 rows for 2 shares: 3 as transcribed, 2 repaired, 0 for review\n",
+    }
 
     headings = ["share", "column", "transcribed", "proposed", "decimal", "cost"]
     expect saved_cells("repairs.csv", headings).map(row => row.join(","))
@@ -596,12 +588,12 @@ test "a dividend comes before a split on its date, and after an earlier one" wit
     1962-05-25,Zinc,41 1/2,40 1/2,41,+1/4
     1962-05-28,Zinc,20,19 1/2,19 3/4,x+1/4
     """
-  with_table(text, () => {
-    write_file("splits", "date,share,new,old\n1962-05-28,Acme,2,1\n1962-05-26,Zinc,2,1\n")
-    expect run_with_dividends("1962-05-28,Acme,1,\n1962-05-28,Zinc,1,", "--splits splits")
-      == CommandResult {
-        stdout: "4 rows for 2 shares: 4 as transcribed, 0 repaired, 0 for review\n",
-      }
+  with_table(text, cheap_letter, () => {
+    splits = "1962-05-28,Acme,2,1,\n1962-05-26,Zinc,2,1,"
+    dividends = "1962-05-28,Acme,1,\n1962-05-28,Zinc,1,"
+    expect run_declaring(splits: splits, dividends: dividends) == CommandResult {
+      stdout: "4 rows for 2 shares: 4 as transcribed, 0 repaired, 0 for review\n",
+    }
   })
 }
 
@@ -612,8 +604,9 @@ test "a mark alone is a blank change, and a dividend counts there and across a g
     1962-05-28,Zinc,20 1/4,19 3/4,19 7/8,+1/4
     1962-05-29,Zinc,19 3/4,19 1/4,19 5/8,x
     """
-  with_table(text, () => {
-    expect run_with_dividends("1962-05-30,Acme,0.50,\n1962-05-29,Zinc,0.50,") == CommandResult {
+  with_table(text, cheap_letter, () => {
+    dividends = "1962-05-30,Acme,0.50,\n1962-05-29,Zinc,0.50,"
+    expect run_declaring(dividends: dividends) == CommandResult {
       exit_code: 1,
       stdout: "4 rows for 2 shares: 2 as transcribed, 0 repaired, 2 for review\n",
     }
@@ -633,8 +626,7 @@ test "a mark with no declared dividend goes to review, unless the figures agree"
     1962-05-23,Zinc,21,20 1/4,20 1/2,x-1/8
     1962-05-24,Zinc,21 1/4,20 1/2,21,+1/2
     """
-  with_table(text, () => {
-    write_file("confusions", "scanned,printed,cost\n3,5,2\n5,3,2\nl,1,1\nx,,1\n")
+  with_table(text, "scanned,printed,cost\n3,5,2\n5,3,2\nl,1,1\nx,,1\n", () => {
     expect run_command(command) == CommandResult {
       exit_code: 1,
       stdout: "8 rows for 2 shares: 6 as transcribed, 0 repaired, 2 for review\n",
@@ -666,9 +658,8 @@ test "no dividend is implied by a rise, a blank, an unreadable figure or a split
     ("40", "20,x+1/4", "1962-05-23,Acme,2,1,up 1/8\n"),
   )
   text = "1962-05-22,Acme,40,19,{previous_close},0\n1962-05-23,Acme,21,19,{close_and_change}\n"
-  with_table(header + text, () => {
-    write_file("splits", "date,share,new,old,rounding\n{split}")
-    expect run_with_threes_and_fives("--splits splits").stdout
+  with_table(header + text, cheap_letter, () => {
+    expect run_declaring(splits: split).stdout
       == "2 rows for 1 share: 0 as transcribed, 0 repaired, 2 for review\n"
     expect saved_change_from()[1] == "unchecked: no dividend is declared"
     expect implied_amount() is none
@@ -678,7 +669,7 @@ test "no dividend is implied by a rise, a blank, an unreadable figure or a split
 test "one is implied by a printed sign for no change, and may be over a billion" with scenarios {
   (change, amount) = each(("x...", "999999998"), ("x+999999999 1/16", "1999999997 1/16"))
   text = "1962-05-22,Acme,999999999,1,999999999,0\n1962-05-23,Acme,1,1,1,{change}\n"
-  with_table(header + text, () => {
+  with_table(header + text, cheap_digits, () => {
     expect run_command(command).exit_code == 1
     expect implied_amount() == amount
   })
@@ -686,12 +677,14 @@ test "one is implied by a printed sign for no change, and may be over a billion"
 
 test "of several reasons to leave a change unchecked, the first is given" with scenarios {
   lines = [14, 16, 18, 21, 22, 23, 24].map(day => "1962-05-{day},Acme,30,10,{day},x\n")
-  with_table(header + lines.join(""), () => {
-    write_file("gaps", "date,reason\n1962-05-15,missing\n")
-    splits = [14, 16, 18, 21].map(day => "1962-05-{day},Acme,2,1\n")
-    write_file("splits", "date,share,new,old\n{splits.join("")}")
-    declared = [14, 16, 21, 22].map(day => "1962-05-{day},Acme,0.3,\n").join("")
-    _ = run_with_dividends("{declared}1962-05-24,Acme,1/4,", "--splits splits --gaps gaps")
+  with_table(header + lines.join(""), cheap_letter, () => {
+    _ = run_declaring(
+      splits: [14, 16, 18, 21].map(day => "1962-05-{day},Acme,2,1,\n").join(""),
+      dividends: [14, 16, 21, 22].map(day => "1962-05-{day},Acme,0.3,\n").join("")
+        + "1962-05-24,Acme,1/4,",
+      gaps: "1962-05-15,missing,",
+    )
+
     expect saved_change_from() == [
       "unchecked: first day",
       "unchecked: 1962-05-15 is missing",
@@ -723,8 +716,8 @@ test "a day between two changes in doubt is described by the first kind" with sc
     if has_dividend { dividends.add("1962-05-{day},Acme,0.3,\n") }
   }
 
-  with_table(text, () => {
-    _ = run_with_adjustments(splits, dividends)
+  with_table(text, cheap_letter, () => {
+    _ = run_declaring(splits: splits, dividends: dividends)
     expect remarks_in_review()[1].starts_with("doesn't agree across {kinds[min(own, next)].0};")
   })
 }
@@ -738,22 +731,12 @@ test "an odd sixteenth that the paper may have rounded is never repaired away" w
     ("+1/4", "0 as transcribed, 0 repaired, 2", "unchecked: the dividend has no declared rounding"),
     ("+1/8", "0 as transcribed, 0 repaired, 2", "unchecked: the dividend has no declared rounding"),
   )
-  with_table(
-    header + "1962-05-22,Acme,21,20,20 1/16,0\n1962-05-23,Acme,21,20,20,{change}\n",
-    () => {
-      write_file("confusions", "{confusions_file}1/4,3/16,1\n1/8,3/16,1\n")
-      write_file("dividends", "date,share,amount\n1962-05-23,Acme,1/4\n")
-      expect run_command("{command} --dividends dividends").stdout
-        == "2 rows for 1 share: {counts} for review\n"
-      expect saved_change_from()[1] == change_from
-    },
-  )
-}
-
-// Each row of `splits` is "date,share,new,old,rounding".
-fn run_with_adjustments(splits: Str, dividends: Str = "") -> CommandResult {
-  write_file("splits", "date,share,new,old,rounding\n{splits}\n")
-  run_with_dividends(dividends, "--splits splits")
+  text = header + "1962-05-22,Acme,21,20,20 1/16,0\n1962-05-23,Acme,21,20,20,{change}\n"
+  with_table(text, "{cheap_digits}1/4,3/16,1\n1/8,3/16,1\n", () => {
+    expect run_declaring(dividends: "1962-05-23,Acme,1/4,").stdout
+      == "2 rows for 1 share: {counts} for review\n"
+    expect saved_change_from()[1] == change_from
+  })
 }
 
 test "a split may be rounded to the nearest eighth, but not quarter" with scenarios {
@@ -764,12 +747,12 @@ test "a split may be rounded to the nearest eighth, but not quarter" with scenar
     1962-05-02,Zinc,33,32,32 3/4,+1/8
     """
   splits = "1962-05-02,Acme,3,2,nearest 1/8\n1962-05-02,Zinc,3,2,nearest"
-  with_table(text, () => {
-    expect run_with_adjustments("{splits} 1/4") == refused(
+  with_table(text, cheap_letter, () => {
+    expect run_declaring(splits: "{splits} 1/4") == refused(
       "splits, line 3: rounding should be blank, up 1/8, down 1/8, up 1/16, down 1/16, "
         + `nearest 1/8 or nearest 1/16, but it's "nearest 1/4"`
     )
-    expect run_with_adjustments("{splits} 1/8") == CommandResult {
+    expect run_declaring(splits: "{splits} 1/8") == CommandResult {
       stdout: "4 rows for 2 shares: 4 as transcribed, 0 repaired, 0 for review\n",
     }
   })
@@ -782,11 +765,11 @@ test "a dividend may be rounded to the nearest eighth" with scenarios {
     1962-05-01,Zinc,20 1/4,19 3/4,20,-1/4
     1962-05-02,Zinc,20,19 1/2,19 3/4,+1/8
     """
-  with_table(text, () => {
-    expect run_with_dividends("1962-05-02,Acme,0.30,nearest 1/8\n1962-05-02,Zinc,0.35,nearest 1/8")
-      == CommandResult {
-        stdout: "4 rows for 2 shares: 4 as transcribed, 0 repaired, 0 for review\n",
-      }
+  with_table(text, cheap_letter, () => {
+    dividends = "1962-05-02,Acme,0.30,nearest 1/8\n1962-05-02,Zinc,0.35,nearest 1/8"
+    expect run_declaring(dividends: dividends) == CommandResult {
+      stdout: "4 rows for 2 shares: 4 as transcribed, 0 repaired, 0 for review\n",
+    }
   })
 }
 
@@ -797,27 +780,23 @@ test "either may be rounded to the nearest sixteenth" with scenarios {
     1962-05-01,Zinc,50 1/2,49 1/2,50,-1/4
     1962-05-02,Zinc,17,16 1/2,16 9/16,-1/8
     """
-  with_table(text, () => {
-    expect run_with_adjustments(
-      "1962-05-02,Zinc,3,1,nearest 1/16",
-      "1962-05-02,Acme,0.30,nearest 1/16",
-    )
-      == CommandResult {
-        stdout: "4 rows for 2 shares: 4 as transcribed, 0 repaired, 0 for review\n",
-      }
+  with_table(text, cheap_letter, () => {
+    splits = "1962-05-02,Zinc,3,1,nearest 1/16"
+    dividends = "1962-05-02,Acme,0.30,nearest 1/16"
+    expect run_declaring(splits: splits, dividends: dividends) == CommandResult {
+      stdout: "4 rows for 2 shares: 4 as transcribed, 0 repaired, 0 for review\n",
+    }
   })
 }
 
 test "a dividend and a split are each rounded to the nearest by itself" with scenarios {
   text = "1962-05-01,Acme,50 1/2,50,50 1/4,+1/4\n1962-05-02,Acme,34,33,33 1/2,x+1/8\n"
-  with_table(header + text, () => {
-    expect run_with_adjustments(
-      "1962-05-02,Acme,3,2,nearest 1/8",
-      "1962-05-02,Acme,0.30,nearest 1/8",
-    )
-      == CommandResult {
-        stdout: "2 rows for 1 share: 2 as transcribed, 0 repaired, 0 for review\n",
-      }
+  with_table(header + text, cheap_letter, () => {
+    splits = "1962-05-02,Acme,3,2,nearest 1/8"
+    dividends = "1962-05-02,Acme,0.30,nearest 1/8"
+    expect run_declaring(splits: splits, dividends: dividends) == CommandResult {
+      stdout: "2 rows for 1 share: 2 as transcribed, 0 repaired, 0 for review\n",
+    }
 
     expect saved_change_from()[1] == "previous close less 0.3 and split 3-for-2"
   })
@@ -829,8 +808,8 @@ test "misreadings are repaired across a rounding to the nearest" with scenarios 
     1962-05-02,Acme,20,19 1/4,19 3/8,x-1/8
     1962-05-03,Acme,20,19 1/2,19 7/8,+1/4
     """
-  with_table(text, () => {
-    expect run_with_dividends("1962-05-02,Acme,0.30,nearest 1/8") == CommandResult {
+  with_table(text, cheap_letter, () => {
+    expect run_declaring(dividends: "1962-05-02,Acme,0.30,nearest 1/8") == CommandResult {
       stdout: "3 rows for 1 share: 2 as transcribed, 1 repaired, 0 for review\n",
     }
 
@@ -841,8 +820,8 @@ test "misreadings are repaired across a rounding to the nearest" with scenarios 
 test "the further eighth doesn't fit, and a blank rounding isn't the nearest" with scenarios {
   (close, terms, change) = each(("20", "0.30,nearest 1/8", "x+1/4"), ("20 1/16", "1/4,", "x+1/8"))
   text = "1962-05-01,Acme,20 1/4,19 3/4,{close},+1/4\n1962-05-02,Acme,20,19 1/2,19 7/8,{change}\n"
-  with_table(header + text, () => {
-    expect run_with_dividends("1962-05-02,Acme,{terms}") == CommandResult {
+  with_table(header + text, cheap_letter, () => {
+    expect run_declaring(dividends: "1962-05-02,Acme,{terms}") == CommandResult {
       exit_code: 1,
       stdout: "2 rows for 1 share: 0 as transcribed, 0 repaired, 2 for review\n",
     }
@@ -858,15 +837,16 @@ test "a change may be from either side of a close that's exactly halfway" with s
     ("+5/8", "repaired,23,22.5,22.875,0.375"),
     ("+5/16", "review,,,,"),
   )
-  with_table(two_for_one.replace("22 7/8,+1/4", "22 7/8,{change}"), () => {
-    _ = run_with_split("2,1,nearest 1/8")
+  with_table(two_for_one.replace("22 7/8,+1/4", "22 7/8,{change}"), more_digits, () => {
+    _ = run_declaring(splits: "1962-05-23,Acme,2,1,nearest 1/8")
     expect saved_rows("prices.csv")[2].contains(",{expected},previous close split 2-for-1,")
   })
 }
 
 test "equally cheap repairs for the two sides of halfway go to review" with scenarios {
-  with_table(two_for_one.replace("22 7/8,+1/4", "22 7/8,+%"), () => {
-    expect run_with_split("2,1,nearest 1/8", "scanned,printed,cost\n%,¼,1\n%,⅜,1\n").stdout
+  confusions = "scanned,printed,cost\n%,¼,1\n%,⅜,1\n"
+  with_table(two_for_one.replace("22 7/8,+1/4", "22 7/8,+%"), confusions, () => {
+    expect run_declaring(splits: "1962-05-23,Acme,2,1,nearest 1/8").stdout
       == "4 rows for 1 share: 3 as transcribed, 0 repaired, 1 for review\n"
     expect saved_text("review.txt").contains("equally cheap repairs; change may be +1/4 or +3/8;")
   })
@@ -875,17 +855,10 @@ test "equally cheap repairs for the two sides of halfway go to review" with scen
 test "either side of halfway agrees across a blank change or an undeclared gap" with scenarios {
   (date, change) = each(("1962-05-23", ""), ("1962-05-24", "0"))
   (close, exit_code) = each(("22 3/8", 1), ("22 1/2", 0), ("22 9/16", 1), ("22 5/8", 0))
-  with_table(
-    header + "1962-05-22,Acme,46,45,45 1/8,0\n{date},Acme,23,22,{close},{change}\n",
-    () => {
-      expect run_with_split("2,1,nearest 1/8").exit_code == exit_code
-    },
-  )
-}
-
-fn run_with_confusions(confusions: [u8], flags: Str = "") -> CommandResult {
-  write_file("confusions", confusions)
-  run_command("{command} {flags}")
+  text = header + "1962-05-22,Acme,46,45,45 1/8,0\n{date},Acme,23,22,{close},{change}\n"
+  with_table(text, more_digits, () => {
+    expect run_declaring(splits: "1962-05-23,Acme,2,1,nearest 1/8").exit_code == exit_code
+  })
 }
 
 test "a high or low isn't repaired to a figure far from the close" with scenarios {
@@ -898,8 +871,8 @@ test "a high or low isn't repaired to a figure far from the close" with scenario
     1962-05-08,Acme,{high_and_low},45 1/4,+1/4
     1962-05-09,Acme,46,44,45,-1/4
     """
-  with_table(text, () => {
-    expect run_with_confusions(confusions) == CommandResult {
+  with_table(text, confusions, () => {
+    expect run_command(command) == CommandResult {
       exit_code: 1,
       stdout: "3 rows for 1 share: 2 as transcribed, 0 repaired, 1 for review\n",
     }
@@ -923,8 +896,8 @@ test "far is over a fifth of the close and over 1, and only a repair can be far"
     1962-05-07,H,8O,l,3O,0
     1962-05-07,I,3l,l,30,0
     """
-  with_table(text, () => {
-    expect run_with_confusions("scanned,printed,cost\nl,1,1\nO,0,1\n").stdout
+  with_table(text, "scanned,printed,cost\nl,1,1\nO,0,1\n", () => {
+    expect run_command(command).stdout
       == "9 rows for 9 shares: 0 as transcribed, 4 repaired, 5 for review\n"
     expect saved_column("repairs.csv", "share") == ["A", "C", "E", "G"]
     expect remarks_in_review() == [
@@ -945,8 +918,8 @@ test "a change isn't repaired to fit a close whose own change is in doubt" with 
     1962-05-09,Acme,21,19,20 1/2,+1/4
     1962-05-10,Acme,21,19,20 5/8,+1/8
     """
-  with_table(text, () => {
-    expect run_with_confusions(sample_confusions) == CommandResult {
+  with_table(text, sample_confusions, () => {
+    expect run_command(command) == CommandResult {
       exit_code: 1,
       stdout: "4 rows for 1 share: 1 as transcribed, 0 repaired, 3 for review\n",
     }
@@ -971,13 +944,11 @@ test "any doubt guards the next change, but a first day or a missing issue doesn
   (close_and_change, next_dividend) =
     each(("20 1/2,+1/4", ""), ("20 1/2,0", ""), ("20,x+1/4", "1962-05-10,Acme,1/2,"))
   text = "{lead}1962-05-09,Acme,21,19,20 3/4,x0\n1962-05-10,Acme,21,19,{close_and_change}\n"
-  with_table(header + text, () => {
-    write_file("gaps", "date,reason\n1962-05-04,missing\n")
-    write_file("splits", "date,share,new,old,rounding\n{splits}")
-    write_file("dividends", "date,share,amount,rounding\n{dividends}\n{next_dividend}")
-    _ = run_with_confusions(
-      "scanned,printed,cost\n+,-,1\n0,-1/4,1\n",
-      "--gaps gaps --splits splits --dividends dividends",
+  with_table(header + text, "scanned,printed,cost\n+,-,1\n0,-1/4,1\n", () => {
+    _ = run_declaring(
+      splits: splits,
+      dividends: "{dividends}\n{next_dividend}",
+      gaps: "1962-05-04,missing,",
     )
 
     status = saved_column("prices.csv", "status").last() else panic("prices.csv is empty")
@@ -993,8 +964,8 @@ test "a row whose repair has two flaws is given both" with scenarios {
     1962-05-08,Acme,21,19,20 3/4,
     1962-05-09,Acme,B1,19,20 1/2,+1/4
     """
-  with_table(text, () => {
-    _ = run_with_confusions(sample_confusions)
+  with_table(text, sample_confusions, () => {
+    _ = run_command(command)
     expect remarks_in_review().last()
       == "high may be 81, far from the close; change may be -1/4, to fit a close in review"
   })
@@ -1010,14 +981,14 @@ test "after a change in doubt, a close or a change that's no figure is still rep
     1962-05-11,Acme,21,19,{each("20 7/8,+l/8", "20 l/8,+1/8")}
     1962-05-14,Acme,21,19,20 1/2,-5/8
     """
-  with_table(text, () => {
-    expect run_with_confusions("scanned,printed,cost\nl,1,1\nl,7,2\n3,5,2\n5,3,2\n").stdout
+  with_table(text, "scanned,printed,cost\nl,1,1\nl,7,2\n3,5,2\n5,3,2\n", () => {
+    expect run_command(command).stdout
       == "6 rows for 1 share: 1 as transcribed, 3 repaired, 2 for review\n"
   })
 }
 
 test "the options narrow what counts as a repair" with scenarios {
-  with_table(repairable, () => {
+  with_table(repairable, cheap_digits, () => {
     expect run_command("{command} {each("--max-swaps 0", "--review-cost 1")}").stdout
       == "3 rows for 1 share: 0 as transcribed, 0 repaired, 3 for review\n"
   })
@@ -1025,7 +996,7 @@ test "the options narrow what counts as a repair" with scenarios {
 
 test "an option that's given twice is refused, so no file goes unread" with scenarios {
   option = each("--confusions", "--splits", "--dividends", "--gaps")
-  with_table(around_a_gap, () => {
+  with_table(around_a_gap, cheap_digits, () => {
     write_file("lost", "date,reason\n1962-05-30,missing\n")
     write_file("splits", "date,share,new,old\n")
     write_file("paid", "date,share,amount\n")
@@ -1038,7 +1009,7 @@ test "an option that's given twice is refused, so no file goes unread" with scen
 
 test "by default a cell may have two confusions, but not three" with scenarios {
   (high, status) = each(("ll1", "repaired"), ("lll", "review"))
-  with_table(header + "1962-05-28,Acme,{high},110,110,0\n", () => {
+  with_table(header + "1962-05-28,Acme,{high},110,110,0\n", cheap_digits, () => {
     _ = run_command(command)
     expect saved_rows("prices.csv")[0].starts_with("2,1962-05-28,Acme,{status},")
   })
@@ -1047,31 +1018,30 @@ test "by default a cell may have two confusions, but not three" with scenarios {
 test "by default a repair may cost three times the dearest confusion, and no more" with scenarios {
   // Every digit of the high has to become a 9, which costs 9 or 10 in all.
   (high, status) = each(("3321", "repaired"), ("3322", "review"))
-  with_table(header + "1962-05-28,Acme,{high},9999,9999,0\n", () => {
-    write_file("confusions", "scanned,printed,cost\n1,9,1\n3,9,3\n2,9,2\n")
+  text = header + "1962-05-28,Acme,{high},9999,9999,0\n"
+  with_table(text, "scanned,printed,cost\n1,9,1\n3,9,3\n2,9,2\n", () => {
     _ = run_command("{command} --max-swaps 4")
     expect saved_rows("prices.csv")[0].starts_with("2,1962-05-28,Acme,{status},")
   })
 }
 
 test "a repair's cost is that of all its confusions" with scenarios {
-  with_table(header + "1962-05-28,Acme,l3,14,14,0\n", () => {
+  with_table(header + "1962-05-28,Acme,l3,14,14,0\n", cheap_digits, () => {
     _ = run_command(command)
     expect saved_rows("repairs.csv") == ["2,1962-05-28,Acme,high,l3,15,15,3"]
   })
 }
 
 test "a gap for a share that isn't in the table gets a warning" with scenarios {
-  with_table(repairable, () => {
-    write_file("gaps", "date,reason,share\n1962-05-31,missing,Acne\n")
-    expect run_command("{command} --gaps gaps").stderr
+  with_table(repairable, cheap_digits, () => {
+    expect run_declaring(gaps: "1962-05-31,missing,Acne").stderr
       == "stock-repair: warning: Acne is declared, but isn't in the table\n"
   })
 }
 
 test "a passage says that a change is from a split close" with scenarios {
-  with_table(three_for_two.replace("17 3/8", "#"), () => {
-    _ = run_with_split("3,2,up 1/8")
+  with_table(three_for_two.replace("17 3/8", "#"), more_digits, () => {
+    _ = run_declaring(splits: "1962-05-23,Acme,3,2,up 1/8")
     expect saved_text("review.txt")
       .contains("high isn't a figure; change is from the previous close split 3-for-2\n")
   })
@@ -1119,7 +1089,7 @@ fn worth(figure: Str) -> F64? {
 test "the saved files agree with the table, and with each other" (seed: u64) with scenarios {
   var rng = random.new(seed)
   lines = random_lines(edit rng)
-  with_table(header + lines.map(line => line.join(",")).join("\n"), () => {
+  with_table(header + lines.map(line => line.join(",")).join("\n"), cheap_digits, () => {
     outcome = run_command(command)
     places = saved_cells("prices.csv", ["line", "date", "share"])
     statuses = saved_column("prices.csv", "status")
@@ -1169,7 +1139,7 @@ test "the saved files agree with the table, and with each other" (seed: u64) wit
 }
 
 test "a line break in a cell or a name can't add a line to review.txt" with scenarios {
-  with_table(header + "1962-05-28,\"A\n> B\",\"2\n> #\",20,20,0\n", () => {
+  with_table(header + "1962-05-28,\"A\n> B\",\"2\n> #\",20,20,0\n", cheap_digits, () => {
     expect run_command(command).exit_code == 1
     expect lines_in_review().size == 1
   })
@@ -1179,7 +1149,7 @@ test "a paragraph that was scanned into a cell is cut short in review.txt only" 
   paragraph = "Steels led the market lower in heavy trading yesterday. ".repeat(20)
   padded = "21".pad_start(60)
   text = header + "1962-05-28,Acme,{paragraph},20,20,0\n1962-05-29,Acme,{padded},20,20,0\n"
-  with_table(text, () => {
+  with_table(text, cheap_digits, () => {
     _ = run_command(command)
     expect saved_rows("prices.csv")[0].contains(paragraph)
     expect saved_text("review.txt") == """
@@ -1198,7 +1168,7 @@ test "the reports grow in step with the table, wherever a long cell is" with sce
   cells[each(0..5)].add(each("x", "3", " ").repeat(2_000))
   blotted = List.filled_by(100, at => "{1801 + at}-05-28,Acme,#,20,20,0\n")
   text = header + blotted.join("") + "1901-05-28,{cells.join(",")}\n"
-  with_table(text, () => {
+  with_table(text, cheap_digits, () => {
     expect run_command(command).exit_code == 1
     for name in ["prices.csv", "repairs.csv", "review.txt"] {
       expect saved_rows(name).sum(line => line.size) < 10 * text.size
@@ -1208,7 +1178,7 @@ test "the reports grow in step with the table, wherever a long cell is" with sce
 
 test "the transcription is kept byte for byte, and is never written over" with scenarios {
   odd = "\u{feff}note,date,share,high,low,close,change\r\n\"a\r\nb\",1962-05-28,Acme, 2l ,20,20,\r\n\r\n"
-  with_table(odd, () => {
+  with_table(odd, cheap_digits, () => {
     expect run_command(command).exit_code == 0
     for taken in ["out", "table", "."] {
       expect run_command("table --confusions confusions --out {taken}")
@@ -1221,7 +1191,7 @@ test "the transcription is kept byte for byte, and is never written over" with s
 }
 
 test "a refused input is named, and nothing is saved" with scenarios {
-  with_table(header + "28 May,Acme,1,1,1,0\n", () => {
+  with_table(header + "28 May,Acme,1,1,1,0\n", cheap_digits, () => {
     expect run_command(command)
       == refused(`table, line 2: date should be a day such as 1962-05-28, but it's "28 May"`)
     write_file("table", [u8(0xff)])
@@ -1236,21 +1206,40 @@ test "a refused input is named, and nothing is saved" with scenarios {
 }
 
 test "confusions with spaces after their commas are refused" with scenarios {
-  with_table(header + "1962-05-07,Acme,25,23,24,0\n1962-05-08,Acme,25,23,23,+1\n", () => {
-    expect run_with_confusions("scanned, printed, cost\n, ,1\n3, 5, 1\n+, -, 3\n") == refused(
+  text = header + "1962-05-07,Acme,25,23,24,0\n1962-05-08,Acme,25,23,23,+1\n"
+  with_table(text, "scanned, printed, cost\n, ,1\n3, 5, 1\n+, -, 3\n", () => {
+    expect run_command(command) == refused(
       `confusions, line 3: printed should be written with no spaces around it, but it's " 5"`
     )
-    expect run_with_confusions("scanned, printed, cost\n, ,1\n3,5, 1\n+,-, 3\n").exit_code == 0
+    write_file("confusions", "scanned, printed, cost\n, ,1\n3,5, 1\n+,-, 3\n")
+    expect run_command(command).exit_code == 0
     expect saved_rows("prices.csv")[1].contains(",repaired,25,23,25,1,")
   })
 }
 
 test "a gap's reason and a rounding may have a run of spaces" with scenarios {
-  with_table(header + "1962-05-07,Acme,21,19,20,0\n1962-05-09,Acme,21,19,l9 3/4,x+1/8\n", () => {
-    write_file("gaps", "date,reason,share\n1962-05-08,no  trading,\n")
-    expect run_with_dividends("1962-05-09,Acme,0.30,down  1/8", "--gaps gaps") == CommandResult {
+  text = header + "1962-05-07,Acme,21,19,20,0\n1962-05-09,Acme,21,19,l9 3/4,x+1/8\n"
+  with_table(text, cheap_letter, () => {
+    gaps = "1962-05-08,no  trading,"
+    expect run_declaring(dividends: "1962-05-09,Acme,0.30,down  1/8", gaps: gaps) == CommandResult {
       stdout: "2 rows for 1 share: 1 as transcribed, 1 repaired, 0 for review\n",
     }
+  })
+}
+
+test "an optional column that's left out is blank" with scenarios {
+  lines = [14, 16, 17, 18].map(day => "1962-05-{day},Acme,30,10,{day},0\n")
+  with_table(header + lines.join(""), cheap_digits, () => {
+    write_file("gaps", "date,reason\n1962-05-15,missing\n")
+    write_file("splits", "date,share,new,old\n1962-05-17,Acme,2,1\n")
+    write_file("dividends", "date,share,amount\n1962-05-18,Acme,0.3\n")
+    _ = run_command("{command} --gaps gaps --splits splits --dividends dividends")
+    expect saved_change_from() == [
+      "unchecked: first day",
+      "unchecked: 1962-05-15 is missing",
+      "unchecked: the split has no declared rounding",
+      "unchecked: the dividend has no declared rounding",
+    ]
   })
 }
 
@@ -1261,20 +1250,22 @@ test "ditto marks can't hide a line of the table" with scenarios {
     1962-05-28,Brass,21,20,20,0,"
     1962-05-28,Zinc,21,20,20,0,"
     """
-  with_table(text, () => {
+  with_table(text, cheap_digits, () => {
     expect run_command(command)
       == refused(`table, line 3: a " joins this line to the next; write a ditto mark out in full`)
   })
 }
 
 test "whatever fails, the results are all there or not at all" with scenarios {
-  with_table(repairable, () => check_all_or_nothing(command))
+  with_table(repairable, cheap_digits, () => check_all_or_nothing(command))
 }
 
 test "two runs into one folder act as if one ran after the other" with scenarios {
-  with_table(repairable, () => check_concurrent(command, "{command} --max-swaps 0", busy: [
-    "it's busy",
-  ]))
+  with_table(
+    repairable,
+    cheap_digits,
+    () => check_concurrent(command, "{command} --max-swaps 0", busy: ["it's busy"]),
+  )
 }
 
 // Changes one byte of a valid table, or truncates the table there.
@@ -1282,7 +1273,7 @@ test "a damaged table is repaired or refused, and doesn't hang" (position: u16, 
   var input = copy repairable.bytes
   index = Int(position) % input.size
   if new_byte is some(byte) { input[index] = byte } else { input.truncate(index) }
-  rules = Rules { confusions: inputs.confusions(confusions_file), max_swaps: 2, review_cost: 7 }
+  rules = Rules { confusions: inputs.confusions(cheap_digits), max_swaps: 2, review_cost: 7 }
   _ = tasks.isolated(limits: tasks.Limits { cpu: :total(1s), memory: 1 << 28 }, () => {
     shares = inputs.shares(input.utf8_lossy()) catch _ { return 0 }
     repair.of_shares(shares, rules).sum(history => {
