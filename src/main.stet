@@ -153,7 +153,7 @@ fn report_error(exit_code: u8, message: Str) -> u8 {
   io.report(exit_code, "stock-repair: {system.unquoted_line(message)}")
 }
 
-fn main() -> u8 {
+pub fn main() -> u8 {
   options = cli.read<Options>("stock-repair", reject_repeats: true) catch e { return cli.report(e) }
   run(options) catch failure {
     match failure {

@@ -1,5 +1,4 @@
 // These tests run the real main on a simulated machine.
-import csv
 import random
 import tasks
 import server/scenarios {
@@ -7,80 +6,10 @@ import server/scenarios {
 }
 import ./columns { Column }
 import ./figures
-import ./inputs
-import ./passages
-import ./repair
-import ./reports
-import ./rules { Rules }
-
-const header = "date,share,high,low,close,change\n"
-const command = "table --confusions confusions --out out"
-
-// The first two differ only in which kind of slip is the cheaper.
-const cheap_digits = "scanned,printed,cost\n3,5,1\n5,3,1\nl,1,2\n"
-const cheap_letter = "scanned,printed,cost\nl,1,1\n3,5,2\n5,3,2\n"
-const more_digits = cheap_letter + "8,4,3\n4,8,3\n"
-const sample_confusions: [u8] = embed "../sample/confusions.csv"
-
-// Acme's second close is really 20 5/8.
-const repairable = header
-  + "1962-05-28,Acme,21,19 15/16,20,-1/16\n"
-  + "1962-05-29,Acme,2l,20,20 3/8,+5/8\n"
-  + "1962-05-30,Acme,21,20,20¾,+⅛\n"
-
-// Runs a test's commands on a machine that has this table and these confusions.
-fn with_table(text: Str, confusions: [u8], scene: fn()) {
-  files = [("table", text.bytes), ("confusions", confusions)]
-  scenarios.run(main, autostart: false, files: files, scene)
-}
-
-// Runs the command with a file for each kind of declaration that's given. Leave out the headers.
-fn run_declaring(splits: Str? = none, dividends: Str? = none, gaps: Str? = none) -> CommandResult {
-  kinds = [
-    ("splits", "date,share,new,old,rounding", splits),
-    ("dividends", "date,share,amount,rounding", dividends),
-    ("gaps", "date,reason,share", gaps),
-  ]
-
-  var arguments: Text = command
-  for (kind, headings, declared) in kinds {
-    rows = declared else continue
-    write_file(kind, "{headings}\n{rows}\n")
-    arguments.add(" --{kind} {kind}")
-  }
-
-  run_command(arguments)
-}
-
-fn saved_text(name: Str) -> Text { read_file("out/{name}") else panic("{name} wasn't saved") }
-
-// Returns the lines of a saved CSV file, after its header.
-fn saved_rows(name: Str) -> List<Text> { saved_text(name).lines()[1..].map(line => copy line) }
-
-// Returns these columns of each row, without the ' that keeps a spreadsheet from altering a cell.
-fn saved_cells(name: Str, headings: [Str]) -> List<List<Text>> {
-  rows = csv.rows(saved_text(name), ',') catch _ { panic("{name} isn't CSV") }
-  expect rows.all(row => row.size == rows[0].size)
-  rows[1..].map(row => headings.map(heading => {
-    at = rows[0].find_where(cell => cell == heading) else panic("{name} has no {heading}")
-    copy row[at].trim_prefix("'")
-  }))
-}
-
-fn saved_column(name: Str, heading: Str) -> List<Text> {
-  saved_cells(name, [heading]).map(row => row[0])
-}
-
-fn saved_change_from() -> List<Text> { saved_column("prices.csv", "change_from") }
-
-// Returns the line of review.txt for each row that's in review.
-fn lines_in_review() -> List<Text> {
-  saved_text("review.txt").lines().filter(line => line.starts_with(">")).map(line => copy line)
-}
-
-// Returns what each of those lines says after the row's cells.
-fn remarks_in_review() -> List<Text> {
-  lines_in_review().filter_map(line => copy (try line.split_text("  ").last()).trim())
+import ./scenes/harness {
+  cheap_digits, cheap_letter, command, header, lines_in_review, more_digits, refused,
+  remarks_in_review, repairable, run_declaring, sample_confusions, saved_cells, saved_change_from,
+  saved_column, saved_rows, saved_text, with_table,
 }
 
 // Returns the dividend that review.txt says the figures imply.
@@ -88,10 +17,6 @@ fn implied_amount() -> Text? {
   review = saved_text("review.txt")
   (_, amount) = review.cut_text("the figures imply a dividend of ")
   copy (try amount).trim()
-}
-
-fn refused(message: Str) -> CommandResult {
-  CommandResult { exit_code: 2, stderr: "stock-repair: {message}\n" }
 }
 
 test "prices are exact decimals, beside the cells that they came from" with scenarios {
