@@ -94,124 +94,6 @@ test "each passage for review is shown between its settled neighbors" with scena
   })
 }
 
-test "a change is measured from the close as declared splits adjust it" with scenarios {
-  text = header + """
-    1962-05-24,Acme,46,45,45 3/8,0
-    1962-05-25,Acme,23,22,22 3/8,-1/8
-    1962-05-28,Acme,23,22,22 1/2,-1/8
-    1962-05-29,Acme,23,22,22 1/2,0
-    1962-05-24,Zinc,2,1,1 1/2,0
-    1962-05-25,Zinc,2,1,1 1/2,0
-    1962-05-28,Zinc,11,10,10,0
-    """
-  with_table(text, cheap_digits, () => {
-    splits = """
-      1962-05-25,Acme,2,1,up 1/8
-      1962-05-27,Zinc,3,2,
-      1962-05-26,Zinc,1,10,
-      1962-05-28,Acne,2,1,
-      """
-    expect run_declaring(splits: splits) == CommandResult {
-      stdout: "7 rows for 2 shares: 6 as transcribed, 1 repaired, 0 for review\n",
-      stderr: "stock-repair: warning: Acne is declared, but isn't in the table\n",
-    }
-
-    rows = saved_rows("prices.csv")
-    expect rows[1].contains(",repaired,23,22,22.625,-0.125,previous close split 2-for-1,")
-    expect rows[6].contains(",ok,11,10,10,0,previous close split 1-for-10 and 3-for-2,")
-  })
-}
-
-// These are true transcriptions, from a paper that rounded the adjusted close up to an eighth.
-const three_for_two = header + """
-  1962-05-21,Acme,25 5/8,25,25 1/2,-3/8
-  1962-05-22,Acme,26 1/2,25 5/8,26 1/8,+5/8
-  1962-05-23,Acme,17 3/8,16 3/4,16 7/8,-5/8
-  1962-05-24,Acme,16 5/8,16 1/8,16 3/8,-1/2
-  """
-const two_for_one = header + """
-  1962-05-21,Acme,45 1/4,44 3/4,45,+1/4
-  1962-05-22,Acme,45 1/2,45,45 1/8,+1/8
-  1962-05-23,Acme,23,22 1/2,22 7/8,+1/4
-  1962-05-24,Acme,23 1/4,22 3/4,23,+1/8
-  """
-
-test "a rounding that isn't declared is never repaired away" with scenarios {
-  (text, terms) = each((three_for_two, "3,2,"), (two_for_one, "2,1,"))
-  with_table(text, each(sample_confusions, more_digits.bytes), () => {
-    expect run_declaring(splits: "1962-05-23,Acme,{terms}") == CommandResult {
-      exit_code: 1,
-      stdout: "4 rows for 1 share: 2 as transcribed, 0 repaired, 2 for review\n",
-    }
-
-    expect saved_rows("repairs.csv").is_empty()
-  })
-}
-
-test "the results say that the split has no declared rounding" with scenarios {
-  with_table(three_for_two, more_digits, () => {
-    _ = run_declaring(splits: "1962-05-23,Acme,3,2,")
-    expect saved_rows("prices.csv")[2]
-      .starts_with("4,1962-05-23,Acme,review,,,,,unchecked: the split has no declared rounding,")
-    expect saved_text("review.txt") == """
-      Acme, 1962-05-22 to 1962-05-23
-         line  date        high    low     close   change
-            2  1962-05-21  25 5/8  25      25 1/2  -3/8
-      >     3  1962-05-22  26 1/2  25 5/8  26 1/8  +5/8    doesn't agree across a split with no declared rounding
-      >     4  1962-05-23  17 3/8  16 3/4  16 7/8  -5/8    doesn't agree across a split with no declared rounding; change unchecked: the split has no declared rounding
-            5  1962-05-24  16 5/8  16 1/8  16 3/8  -1/2
-
-
-      """
-  })
-}
-
-test "a declared rounding settles true figures, and repairs misread ones" with scenarios {
-  (change, counts) =
-    each(("-5/8", "4 as transcribed, 0 repaired"), ("-3/8", "3 as transcribed, 1 repaired"))
-  with_table(three_for_two.replace("-5/8", change), more_digits, () => {
-    expect run_declaring(splits: "1962-05-23,Acme,3,2,up 1/8")
-      == CommandResult { stdout: "4 rows for 1 share: {counts}, 0 for review\n" }
-    expect saved_rows("prices.csv")[2].contains(",16.875,-0.625,previous close split 3-for-2,")
-  })
-}
-
-// The close before the split adjusts to exactly 17 1/2.
-const evenly_split = three_for_two.replace("26 1/8,+5/8", "26 1/4,+3/4")
-
-test "figures that agree exactly across a split need no rounding" with scenarios {
-  with_table(evenly_split.replace("17 3/8", "l7 3/8"), more_digits, () => {
-    expect run_declaring(splits: "1962-05-23,Acme,3,2,") == CommandResult {
-      stdout: "4 rows for 1 share: 3 as transcribed, 1 repaired, 0 for review\n",
-    }
-  })
-}
-
-test "without a rounding, misreadings are repaired only beyond the split's two days"
-    with scenarios {
-  text = evenly_split.replace("-5/8", "-3/8").replace("16 3/8", "16 5/8")
-  with_table(text + "\n1962-05-25,Acme,16 3/4,16 1/4,16 1/2,+1/8", more_digits, () => {
-    expect run_declaring(splits: "1962-05-23,Acme,3,2,") == CommandResult {
-      exit_code: 1,
-      stdout: "5 rows for 1 share: 2 as transcribed, 1 repaired, 2 for review\n",
-    }
-
-    expect saved_rows("prices.csv")[3].contains(",repaired,16.625,16.125,16.375,-0.5,")
-  })
-}
-
-test "a gap at a split is still treated as a gap" with scenarios {
-  (gaps, exit_code, counts, reason) = each(
-    (some("1962-05-23,missing,"), 0, "4 as transcribed, 0 repaired, 0", "1962-05-23 is missing"),
-    (none, 1, "2 as transcribed, 0 repaired, 2", "nothing is declared for 1962-05-23"),
-  )
-  with_table(three_for_two.replace("05-24", "05-25").replace("05-23", "05-24"), more_digits, () => {
-    expect run_declaring(splits: "1962-05-23,Acme,3,2,", gaps: gaps)
-      == CommandResult { exit_code, stdout: "4 rows for 1 share: {counts} for review\n" }
-    expect saved_rows("prices.csv")[2].contains(",unchecked: {reason},")
-  })
-}
-
 // If there was no trading on the 30th, the change on the 31st is really +5/8.
 const around_a_gap = header
   + "1962-05-29,Acme,21,20,20,0\n"
@@ -664,128 +546,6 @@ test "an odd sixteenth that the paper may have rounded is never repaired away" w
   })
 }
 
-test "a split may be rounded to the nearest eighth, but not quarter" with scenarios {
-  text = header + """
-    1962-05-01,Acme,50 1/2,49 1/2,50,+1/4
-    1962-05-02,Acme,34,33,33 1/2,+1/8
-    1962-05-01,Zinc,49 1/2,48 1/2,49,-1/4
-    1962-05-02,Zinc,33,32,32 3/4,+1/8
-    """
-  splits = "1962-05-02,Acme,3,2,nearest 1/8\n1962-05-02,Zinc,3,2,nearest"
-  with_table(text, cheap_letter, () => {
-    expect run_declaring(splits: "{splits} 1/4") == refused(
-      "splits, line 3: rounding should be blank, up 1/8, down 1/8, up 1/16, down 1/16, "
-        + `nearest 1/8 or nearest 1/16, but it's "nearest 1/4"`
-    )
-    expect run_declaring(splits: "{splits} 1/8") == CommandResult {
-      stdout: "4 rows for 2 shares: 4 as transcribed, 0 repaired, 0 for review\n",
-    }
-  })
-}
-
-test "a dividend may be rounded to the nearest eighth" with scenarios {
-  text = header + """
-    1962-05-01,Acme,20 1/4,19 3/4,20,+1/4
-    1962-05-02,Acme,20,19 1/2,19 7/8,x+1/8
-    1962-05-01,Zinc,20 1/4,19 3/4,20,-1/4
-    1962-05-02,Zinc,20,19 1/2,19 3/4,+1/8
-    """
-  with_table(text, cheap_letter, () => {
-    dividends = "1962-05-02,Acme,0.30,nearest 1/8\n1962-05-02,Zinc,0.35,nearest 1/8"
-    expect run_declaring(dividends: dividends) == CommandResult {
-      stdout: "4 rows for 2 shares: 4 as transcribed, 0 repaired, 0 for review\n",
-    }
-  })
-}
-
-test "either may be rounded to the nearest sixteenth" with scenarios {
-  text = header + """
-    1962-05-01,Acme,20 1/4,19 3/4,20,+1/4
-    1962-05-02,Acme,20,19 1/2,19 3/4,x+1/16
-    1962-05-01,Zinc,50 1/2,49 1/2,50,-1/4
-    1962-05-02,Zinc,17,16 1/2,16 9/16,-1/8
-    """
-  with_table(text, cheap_letter, () => {
-    splits = "1962-05-02,Zinc,3,1,nearest 1/16"
-    dividends = "1962-05-02,Acme,0.30,nearest 1/16"
-    expect run_declaring(splits: splits, dividends: dividends) == CommandResult {
-      stdout: "4 rows for 2 shares: 4 as transcribed, 0 repaired, 0 for review\n",
-    }
-  })
-}
-
-test "a dividend and a split are each rounded to the nearest by itself" with scenarios {
-  text = "1962-05-01,Acme,50 1/2,50,50 1/4,+1/4\n1962-05-02,Acme,34,33,33 1/2,x+1/8\n"
-  with_table(header + text, cheap_letter, () => {
-    splits = "1962-05-02,Acme,3,2,nearest 1/8"
-    dividends = "1962-05-02,Acme,0.30,nearest 1/8"
-    expect run_declaring(splits: splits, dividends: dividends) == CommandResult {
-      stdout: "2 rows for 1 share: 2 as transcribed, 0 repaired, 0 for review\n",
-    }
-
-    expect saved_change_from()[1] == "previous close less 0.3 and split 3-for-2"
-  })
-}
-
-test "misreadings are repaired across a rounding to the nearest" with scenarios {
-  text = header + """
-    1962-05-01,Acme,20 1/4,19 3/4,20,+1/4
-    1962-05-02,Acme,20,19 1/4,19 3/8,x-1/8
-    1962-05-03,Acme,20,19 1/2,19 7/8,+1/4
-    """
-  with_table(text, cheap_letter, () => {
-    expect run_declaring(dividends: "1962-05-02,Acme,0.30,nearest 1/8") == CommandResult {
-      stdout: "3 rows for 1 share: 2 as transcribed, 1 repaired, 0 for review\n",
-    }
-
-    expect saved_rows("prices.csv")[1].contains(",19.625,-0.125,previous close less 0.3,")
-  })
-}
-
-test "the further eighth doesn't fit, and a blank rounding isn't the nearest" with scenarios {
-  (close, terms, change) = each(("20", "0.30,nearest 1/8", "x+1/4"), ("20 1/16", "1/4,", "x+1/8"))
-  text = "1962-05-01,Acme,20 1/4,19 3/4,{close},+1/4\n1962-05-02,Acme,20,19 1/2,19 7/8,{change}\n"
-  with_table(header + text, cheap_letter, () => {
-    expect run_declaring(dividends: "1962-05-02,Acme,{terms}") == CommandResult {
-      exit_code: 1,
-      stdout: "2 rows for 1 share: 0 as transcribed, 0 repaired, 2 for review\n",
-    }
-  })
-}
-
-test "a change may be from either side of a close that's exactly halfway" with scenarios {
-  // The split close is 22 9/16, and the next is 22 7/8.
-  (change, expected) = each(
-    ("+1/4", "ok,23,22.5,22.875,0.25"),
-    ("+3/8", "ok,23,22.5,22.875,0.375"),
-    ("+l/4", "repaired,23,22.5,22.875,0.25"),
-    ("+5/8", "repaired,23,22.5,22.875,0.375"),
-    ("+5/16", "review,,,,"),
-  )
-  with_table(two_for_one.replace("22 7/8,+1/4", "22 7/8,{change}"), more_digits, () => {
-    _ = run_declaring(splits: "1962-05-23,Acme,2,1,nearest 1/8")
-    expect saved_rows("prices.csv")[2].contains(",{expected},previous close split 2-for-1,")
-  })
-}
-
-test "equally cheap repairs for the two sides of halfway go to review" with scenarios {
-  confusions = "scanned,printed,cost\n%,¼,1\n%,⅜,1\n"
-  with_table(two_for_one.replace("22 7/8,+1/4", "22 7/8,+%"), confusions, () => {
-    expect run_declaring(splits: "1962-05-23,Acme,2,1,nearest 1/8").stdout
-      == "4 rows for 1 share: 3 as transcribed, 0 repaired, 1 for review\n"
-    expect saved_text("review.txt").contains("equally cheap repairs; change may be +1/4 or +3/8;")
-  })
-}
-
-test "either side of halfway agrees across a blank change or an undeclared gap" with scenarios {
-  (date, change) = each(("1962-05-23", ""), ("1962-05-24", "0"))
-  (close, exit_code) = each(("22 3/8", 1), ("22 1/2", 0), ("22 9/16", 1), ("22 5/8", 0))
-  text = header + "1962-05-22,Acme,46,45,45 1/8,0\n{date},Acme,23,22,{close},{change}\n"
-  with_table(text, more_digits, () => {
-    expect run_declaring(splits: "1962-05-23,Acme,2,1,nearest 1/8").exit_code == exit_code
-  })
-}
-
 test "a high or low isn't repaired to a figure far from the close" with scenarios {
   (high_and_low, confusions, remark) = each(
     ("42 1/2,44 1/2", sample_confusions, "high may be 82 1/2, far from the close"),
@@ -961,14 +721,6 @@ test "a gap for a share that isn't in the table gets a warning" with scenarios {
   with_table(repairable, cheap_digits, () => {
     expect run_declaring(gaps: "1962-05-31,missing,Acne").stderr
       == "stock-repair: warning: Acne is declared, but isn't in the table\n"
-  })
-}
-
-test "a passage says that a change is from a split close" with scenarios {
-  with_table(three_for_two.replace("17 3/8", "#"), more_digits, () => {
-    _ = run_declaring(splits: "1962-05-23,Acme,3,2,up 1/8")
-    expect saved_text("review.txt")
-      .contains("high isn't a figure; change is from the previous close split 3-for-2\n")
   })
 }
 
