@@ -6,10 +6,11 @@ import server/scenarios {
 }
 import ./columns { Column }
 import ./figures
+import ./scenes/gaps { around_a_gap }
 import ./scenes/harness {
-  cheap_digits, cheap_letter, command, header, lines_in_review, more_digits, refused,
-  remarks_in_review, repairable, run_declaring, sample_confusions, saved_cells, saved_change_from,
-  saved_column, saved_rows, saved_text, with_table,
+  cheap_digits, cheap_letter, command, header, lines_in_review, refused, remarks_in_review,
+  repairable, run_declaring, sample_confusions, saved_cells, saved_change_from, saved_column,
+  saved_rows, saved_text, with_table,
 }
 
 test "prices are exact decimals, beside the cells that they came from" with scenarios {
@@ -84,228 +85,6 @@ test "each passage for review is shown between its settled neighbors" with scena
 
 
       """
-  })
-}
-
-// If there was no trading on the 30th, the change on the 31st is really +5/8.
-const around_a_gap = header
-  + "1962-05-29,Acme,21,20,20,0\n"
-  + "1962-05-31,Acme,21,20,20 5/8,+3/8\n"
-  + "1962-06-01,Acme,21,20,20 5/8,0\n"
-
-test "a change isn't checked across a missing issue, but is across a holiday" with scenarios {
-  (reason, expected) = each(
-    ("missing", ",ok,21,20,20.625,0.375,unchecked: 1962-05-30 is missing,"),
-    ("no trading", ",repaired,21,20,20.625,0.625,previous close,"),
-  )
-  with_table(around_a_gap, cheap_digits, () => {
-    expect run_declaring(gaps: "1962-05-30,{reason},").exit_code == 0
-    expect saved_rows("prices.csv")[1].contains(expected)
-  })
-}
-
-test "an undeclared gap is never repaired away" with scenarios {
-  with_table(around_a_gap, cheap_digits, () => {
-    expect run_command(command).exit_code == 1
-    expect saved_text("review.txt") == """
-      Acme, 1962-05-29 to 1962-05-31
-         line  date        high  low  close   change
-      >     2  1962-05-29  21    20   20      0       doesn't agree across an undeclared gap
-      >     3  1962-05-31  21    20   20 5/8  +3/8    doesn't agree across an undeclared gap; change unchecked: nothing is declared for 1962-05-30
-            4  1962-06-01  21    20   20 5/8  0
-
-
-      """
-  })
-}
-
-test "figures that agree across an undeclared gap need no review" with scenarios {
-  with_table(around_a_gap.replace("+3/8", "+5/8"), cheap_digits, () => {
-    expect run_command(command).exit_code == 0
-  })
-}
-
-// The scanner dropped +1/4 on the 23rd, and all else is true.
-const lost_change = header + """
-  1962-05-21,Acme,20 1/4,19 3/4,20,+1/4
-  1962-05-22,Acme,20 3/4,20,20 3/8,+3/8
-  1962-05-23,Acme,21,20 1/4,20 5/8,
-  1962-05-24,Acme,21 1/4,20 1/2,21 1/8,+1/2
-  """
-
-test "no close is repaired to fit a change that the scanner lost" with scenarios {
-  with_table(lost_change.replace("20 5/8,", "20 5/8,{each("", "  ", "\t")}"), cheap_letter, () => {
-    expect run_command(command) == CommandResult {
-      exit_code: 1,
-      stdout: "4 rows for 1 share: 2 as transcribed, 0 repaired, 2 for review\n",
-    }
-  })
-}
-
-test "the results say that the change is blank" with scenarios {
-  with_table(lost_change, cheap_letter, () => {
-    _ = run_command(command)
-    expect saved_rows("prices.csv")[2]
-      == "4,1962-05-23,Acme,review,,,,,unchecked: the change is blank,21,20 1/4,20 5/8,"
-    expect saved_text("review.txt") == """
-      Acme, 1962-05-22 to 1962-05-23
-         line  date        high    low     close   change
-            2  1962-05-21  20 1/4  19 3/4  20      +1/4
-      >     3  1962-05-22  20 3/4  20      20 3/8  +3/8    doesn't agree across a blank change
-      >     4  1962-05-23  21      20 1/4  20 5/8          doesn't agree across a blank change; change unchecked: the change is blank
-            5  1962-05-24  21 1/4  20 1/2  21 1/8  +1/2
-
-
-      """
-  })
-}
-
-test "a close is repaired to fit a printed mark for no change" with scenarios {
-  text = lost_change.replace("20 5/8,", "20 5/8,{each("...", "0", "unch")}")
-  with_table(text, cheap_letter, () => {
-    expect run_command(command) == CommandResult {
-      stdout: "4 rows for 1 share: 3 as transcribed, 1 repaired, 0 for review\n",
-    }
-  })
-}
-
-test "a blank change between equal closes is checked as no change" with scenarios {
-  text = header + """
-    1962-05-21,Acme,20 1/4,19 3/4,20,+1/4
-    1962-05-22,Acme,20 3/4,20,20 3/8,+5/8
-    1962-05-23,Acme,20 3/4,20,20 3/8,
-    """
-  with_table(text, cheap_letter, () => {
-    expect run_command(command) == CommandResult {
-      stdout: "3 rows for 1 share: 2 as transcribed, 1 repaired, 0 for review\n",
-    }
-
-    expect saved_rows("prices.csv")[2].contains(",ok,20.75,20,20.375,0,previous close,")
-  })
-}
-
-test "a blank change that's unchecked for another reason keeps that reason" with scenarios {
-  text = header + """
-    1962-05-21,Acme,41,40,40 1/8,
-    1962-05-22,Acme,20 1/2,20,20 1/8,
-    1962-05-24,Acme,21 1/4,20 1/2,21,
-    1962-05-25,Acme,22,21,22,+1
-    1962-05-28,Acme,22 1/2,22,22 1/4,+1/4
-    1962-05-29,Acme,22 1/2,22,22 1/4,
-    """
-  with_table(text + "  \n", cheap_letter, () => {
-    splits = "1962-05-22,Acme,2,1,up 1/8\n1962-05-29,Acme,21,20,up 1/8"
-    expect run_declaring(splits: splits, gaps: "1962-05-23,missing,") == CommandResult {
-      exit_code: 1,
-      stdout: "6 rows for 1 share: 4 as transcribed, 0 repaired, 2 for review\n",
-    }
-
-    expect saved_change_from() == [
-      "unchecked: first day",
-      "previous close split 2-for-1",
-      "unchecked: 1962-05-23 is missing",
-      "previous close",
-      "previous close",
-      "unchecked: the change is blank",
-    ]
-  })
-}
-
-test "a blank change at an undeclared gap or rounding is described as that" with scenarios {
-  (date, reason) = each(
-    ("1962-05-23", "the split has no declared rounding"),
-    ("1962-05-24", "nothing is declared for 1962-05-23"),
-  )
-  with_table(header + "1962-05-22,Acme,41,40,40,0\n{date},Acme,21,20,21,\n", more_digits, () => {
-    expect run_declaring(splits: "1962-05-23,Acme,2,1,").exit_code == 1
-    expect saved_change_from()[1] == "unchecked: {reason}"
-  })
-}
-
-// These are all true. Monday's change is from the close on Saturday the 6th, whose issue is lost.
-const lost_saturday = header + """
-  1950-05-04,Acme,20,19 1/2,19 3/4,-1/4
-  1950-05-05,Acme,20 1/4,19 3/4,20,+1/4
-  1950-05-08,Acme,20 3/4,20 1/4,20 5/8,+3/8
-  1950-05-09,Acme,21 1/4,20 1/2,21 1/8,+1/2
-  """
-
-fn with_brill_on(date: Str) -> Text { "{lost_saturday}\n{date},Brill,9 1/4,9,9,-1/4\n" }
-
-test "a lost Saturday is a gap if any share has a Saturday within 364 days" with scenarios {
-  with_table(with_brill_on(each("1950-04-22", "1951-05-05", "1949-05-07")), cheap_letter, () => {
-    expect run_command(command) == CommandResult {
-      exit_code: 1,
-      stdout: "5 rows for 2 shares: 3 as transcribed, 0 repaired, 2 for review\n",
-    }
-
-    expect saved_change_from()[2] == "unchecked: nothing is declared for 1950-05-06"
-  })
-}
-
-test "a Saturday is no gap if the nearest one is further off" with scenarios {
-  with_table(with_brill_on(each("1949-04-30", "1951-05-12")), cheap_letter, () => {
-    expect run_command(command) == CommandResult {
-      stdout: "5 rows for 2 shares: 4 as transcribed, 1 repaired, 0 for review\n",
-    }
-  })
-}
-
-test "a Saturday can be declared like any other gap" with scenarios {
-  (reason, counts) = each(
-    ("no trading", "4 as transcribed, 1 repaired"),
-    ("missing", "5 as transcribed, 0 repaired"),
-  )
-  with_table(with_brill_on("1950-04-22"), cheap_letter, () => {
-    expect run_declaring(gaps: "1950-05-06,{reason},")
-      == CommandResult { stdout: "5 rows for 2 shares: {counts}, 0 for review\n" }
-  })
-}
-
-test "of several reasons to leave a change unchecked, the first is given" with scenarios {
-  lines = [14, 16, 18, 21, 22, 23, 24].map(day => "1962-05-{day},Acme,30,10,{day},x\n")
-  with_table(header + lines.join(""), cheap_letter, () => {
-    _ = run_declaring(
-      splits: [14, 16, 18, 21].map(day => "1962-05-{day},Acme,2,1,\n").join(""),
-      dividends: [14, 16, 21, 22].map(day => "1962-05-{day},Acme,0.3,\n").join("")
-        + "1962-05-24,Acme,1/4,",
-      gaps: "1962-05-15,missing,",
-    )
-
-    expect saved_change_from() == [
-      "unchecked: first day",
-      "unchecked: 1962-05-15 is missing",
-      "unchecked: nothing is declared for 1962-05-17",
-      "unchecked: the split has no declared rounding",
-      "unchecked: the dividend has no declared rounding",
-      "unchecked: no dividend is declared",
-      "unchecked: the change is blank",
-    ]
-  })
-}
-
-test "a day between two changes in doubt is described by the first kind" with scenarios {
-  // These are in order of precedence.
-  kinds = [
-    ("an undeclared gap", 2, false, false, "0"),
-    ("a split with no declared rounding", 1, true, false, "0"),
-    ("a dividend with no declared rounding", 1, false, true, "0"),
-    ("an undeclared dividend", 1, false, false, "x0"),
-    ("a blank change", 1, false, false, ""),
-  ]
-
-  (own, next) = (each(0..kinds.size), each(0..kinds.size))
-  var day = 14, text = header + "1962-05-14,Acme,30,10,14,0\n", splits = "", dividends = ""
-  for (_, days, has_split, has_dividend, change) in [kinds[own], kinds[next]] {
-    day += days
-    text.add("1962-05-{day},Acme,30,10,{day},{change}\n")
-    if has_split { splits.add("1962-05-{day},Acme,2,1,\n") }
-    if has_dividend { dividends.add("1962-05-{day},Acme,0.3,\n") }
-  }
-
-  with_table(text, cheap_letter, () => {
-    _ = run_declaring(splits: splits, dividends: dividends)
-    expect remarks_in_review()[1].starts_with("doesn't agree across {kinds[min(own, next)].0};")
   })
 }
 
@@ -477,13 +256,6 @@ test "a repair's cost is that of all its confusions" with scenarios {
   with_table(header + "1962-05-28,Acme,l3,14,14,0\n", cheap_digits, () => {
     _ = run_command(command)
     expect saved_rows("repairs.csv") == ["2,1962-05-28,Acme,high,l3,15,15,3"]
-  })
-}
-
-test "a gap for a share that isn't in the table gets a warning" with scenarios {
-  with_table(repairable, cheap_digits, () => {
-    expect run_declaring(gaps: "1962-05-31,missing,Acne").stderr
-      == "stock-repair: warning: Acne is declared, but isn't in the table\n"
   })
 }
 
