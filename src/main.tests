@@ -1,4 +1,4 @@
-// The command's options, what it refuses and how it saves. Its other tests are in scenes/.
+// The command's options, what it accepts and how it saves. Its other tests are in scenes/.
 import tasks
 import server/scenarios {
   CommandResult, check_all_or_nothing, check_concurrent, read_file, run_command, write_file,
@@ -6,13 +6,28 @@ import server/scenarios {
 import ./scenes/gaps { around_a_gap }
 import ./scenes/harness {
   cheap_digits, cheap_letter, command, header, refused, repairable, run_declaring,
-  saved_change_from, saved_rows, saved_text, with_table,
+  saved_change_from, saved_column, saved_rows, saved_text, with_table,
 }
 
 test "the options narrow what counts as a repair" with scenarios {
   with_table(repairable, cheap_digits, () => {
     expect run_command("{command} {each("--max-swaps 0", "--review-cost 1")}").stdout
       == "3 rows for 1 share: 0 as transcribed, 0 repaired, 3 for review\n"
+  })
+}
+
+test "the review cost doesn't limit the cheapest way to make a cell a figure" with scenarios {
+  text = header + """
+    1962-05-07,A,20 3/8,20,20 1/2,0
+    1962-05-07,B,2l,l9,2l,+l
+    """
+  with_table(text, cheap_letter, () => {
+    expect run_command("{command} --review-cost 2") == CommandResult {
+      exit_code: 1,
+      stdout: "2 rows for 2 shares: 0 as transcribed, 1 repaired, 1 for review\n",
+    }
+
+    expect saved_column("prices.csv", "status") == ["review", "repaired"]
   })
 }
 
@@ -73,6 +88,50 @@ test "a refused input is named, and nothing is saved" with scenarios {
       == refused("table, line 1: there's no scanned column")
     expect run_command("table --confusions confusions --out no/out").exit_code == 3
     expect read_file("out/prices.csv") is none
+  })
+}
+
+test "two lines for one share and date are refused" with scenarios {
+  text = header + """
+    1962-05-07,Acme,21,20,20,0
+    1962-05-08,Acme,21,20,20,0
+    1962-05-07,Acme,21,20,20,0
+    """
+  with_table(text, cheap_letter, () => {
+    expect run_command(command)
+      == refused("table, line 4: Acme is already quoted for 1962-05-07, on line 2")
+  })
+}
+
+test "names have to match exactly, even in their spaces" with scenarios {
+  text = header + """
+    1962-05-07,Acme Steel,21,20,20,0
+    1962-05-07,Acme  Steel,31,30,30,0
+    1962-05-08,Acme Steel,21,20,20 1/4,+1/4
+    """
+  with_table(text, cheap_letter, () => {
+    expect run_command(command) == CommandResult {
+      stdout: "3 rows for 2 shares: 3 as transcribed, 0 repaired, 0 for review\n",
+    }
+
+    expect saved_column("prices.csv", "share") == ["Acme Steel", "Acme Steel", "Acme  Steel"]
+  })
+}
+
+test "rows may be in any order, and print their figures in any of the usual ways" with scenarios {
+  text = header + """
+    1962-05-11,Acme,46,45,45¼,…
+    1962-05-07,Acme,45⅞,44 15/16,45⅜,+⅛
+    1962-05-09,Acme,46,45,45 ¼,1/8
+    1962-05-08,Acme,45½,45,45 1\u{2044}8,−¼
+    1962-05-10,Acme,46,45,45  1/4,Unch.
+    """
+  with_table(text, cheap_letter, () => {
+    expect run_command(command) == CommandResult {
+      stdout: "5 rows for 1 share: 5 as transcribed, 0 repaired, 0 for review\n",
+    }
+
+    expect saved_column("prices.csv", "change") == ["0.125", "-0.25", "0.125", "0", "0"]
   })
 }
 

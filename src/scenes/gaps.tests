@@ -2,7 +2,7 @@
 import server/scenarios { CommandResult, run_command }
 import ./harness {
   cheap_digits, cheap_letter, command, header, repairable, run_declaring, saved_change_from,
-  saved_rows, saved_text, with_table,
+  saved_column, saved_rows, saved_text, with_table,
 }
 
 // If there was no trading on the 30th, the change on the 31st is really +5/8.
@@ -50,6 +50,49 @@ test "an undeclared gap is never repaired away" with scenarios {
 test "figures that agree across an undeclared gap need no review" with scenarios {
   with_table(around_a_gap.replace("+3/8", "+5/8"), cheap_digits, () => {
     expect run_command(command).exit_code == 0
+  })
+}
+
+test "a day that's declared both ways is missing, and only for its own share" with scenarios {
+  text = header + """
+    1962-05-07,A,21,20,20,0
+    1962-05-09,A,21,20,20 5/8,+5/8
+    1962-05-07,B,21,20,20,0
+    1962-05-09,B,21,20 1/2,20 5/8,+3/8
+    1962-05-07,C,21,20,20,0
+    1962-05-09,C,21,20 1/2,20 5/8,+3/8
+    """
+  with_table(text, cheap_letter, () => {
+    gaps = "1962-05-08,no trading,C\n1962-05-08,missing,C"
+    expect run_declaring(gaps: gaps) == CommandResult {
+      exit_code: 1,
+      stdout: "6 rows for 3 shares: 4 as transcribed, 0 repaired, 2 for review\n",
+    }
+
+    expect saved_column("prices.csv", "status") == ["ok", "ok", "review", "review", "ok", "ok"]
+  })
+}
+
+test "an unexplained day takes no neighbor into review across a missing issue" with scenarios {
+  text = header + """
+    1962-05-07,Acme,21,19,20,0
+    1962-05-08,Acme,21,19,20,0
+    1962-05-09,Acme,21,19,2#,0
+    1962-05-10,Acme,21,19,20,0
+    1962-05-11,Acme,21,19,20,0
+    1962-05-07,Zinc,21,19,20,0
+    1962-05-09,Zinc,#,19,20,0
+    1962-05-10,Zinc,21,19,20,0
+    1962-05-11,Zinc,21,19,20,0
+    """
+  with_table(text, cheap_letter, () => {
+    expect run_declaring(gaps: "1962-05-08,missing,Zinc") == CommandResult {
+      exit_code: 1,
+      stdout: "9 rows for 2 shares: 4 as transcribed, 0 repaired, 5 for review\n",
+    }
+
+    expect saved_column("prices.csv", "status")
+      == ["ok", "review", "review", "review", "ok", "ok", "review", "review", "ok"]
   })
 }
 

@@ -1,8 +1,8 @@
 // How the command checks a change from a close that was rounded to the nearest.
 import server/scenarios { CommandResult }
 import ./harness {
-  cheap_letter, header, more_digits, refused, run_declaring, saved_change_from, saved_rows,
-  saved_text, with_table,
+  cheap_letter, header, more_digits, refused, run_declaring, saved_change_from, saved_column,
+  saved_rows, saved_text, with_table,
 }
 import ./splits { two_for_one }
 
@@ -107,6 +107,26 @@ test "a change may be from either side of a close that's exactly halfway" with s
   with_table(two_for_one.replace("22 7/8,+1/4", "22 7/8,{change}"), more_digits, () => {
     _ = run_declaring(splits: "1962-05-23,Acme,2,1,nearest 1/8")
     expect saved_rows("prices.csv")[2].contains(",{expected},previous close split 2-for-1,")
+  })
+}
+
+test "a change can't be from halfway itself" with scenarios {
+  text = header + """
+    1962-05-07,A,46,45,45 1/8,0
+    1962-05-08,A,23,22,22 3/4,+1/4
+    1962-05-07,B,46,45,45 1/8,0
+    1962-05-08,B,23,22,22 3/4,+1/8
+    1962-05-07,C,46,45,45 1/8,0
+    1962-05-08,C,23,22,22 9/16,0
+    """
+  with_table(text, cheap_letter, () => {
+    splits = ["A", "B", "C"].map(share => "1962-05-08,{share},2,1,nearest 1/8\n").join("")
+    expect run_declaring(splits: splits) == CommandResult {
+      exit_code: 1,
+      stdout: "6 rows for 3 shares: 4 as transcribed, 0 repaired, 2 for review\n",
+    }
+
+    expect saved_column("prices.csv", "status") == ["ok", "ok", "ok", "ok", "review", "review"]
   })
 }
 

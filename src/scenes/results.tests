@@ -4,8 +4,8 @@ import server/scenarios { CommandResult, run_command }
 import ../columns { Column }
 import ../figures
 import ./harness {
-  cheap_digits, command, header, lines_in_review, repairable, saved_cells, saved_column, saved_rows,
-  saved_text, with_table,
+  cheap_digits, cheap_letter, command, header, lines_in_review, repairable, saved_cells,
+  saved_column, saved_rows, saved_text, with_table,
 }
 
 // Two shares' lines, in any order. Some are left out, and some cells are misread or blotted.
@@ -69,6 +69,23 @@ test "a tie gets no prices, and the exit code says so" with scenarios {
     expect run_command(command).exit_code == 1
     expect saved_rows("prices.csv")[1]
       == "3,1962-05-29,Acme,review,,,,,previous close,21,20,20 3/8,+5/8"
+  })
+}
+
+test "a high can rule out one of two equally cheap repairs" with scenarios {
+  text = header + """
+    1962-05-07,Acme,21,20,20,0
+    1962-05-08,Acme,21,20,20 3/8,+5/8
+    1962-05-07,Zinc,21,20,20,0
+    1962-05-08,Zinc,20 1/2,20,20 3/8,+5/8
+    """
+  with_table(text, cheap_letter, () => {
+    expect run_command(command) == CommandResult {
+      exit_code: 1,
+      stdout: "4 rows for 2 shares: 2 as transcribed, 1 repaired, 1 for review\n",
+    }
+
+    expect saved_column("prices.csv", "status") == ["ok", "review", "ok", "repaired"]
   })
 }
 
