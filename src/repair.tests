@@ -2,6 +2,7 @@ import random
 import ./calendar { Gap }
 import ./columns { Cells, Column }
 import ./dividends { Dividend }
+import ./links { Doubt }
 import ./readings { Confusion }
 import ./splits { Rounding, Split }
 
@@ -9,7 +10,7 @@ type Step = Int where -3 <= it <= 3
 type Event = ordinary | reverse_split | lost_issue | holiday
 
 // With these, nearly any figure has other readings that are only a little dearer.
-fn every_digit_confused() -> List<Confusion> {
+fn rules_confusing_every_digit() -> Rules {
   var confusions = List<Confusion>()
   for scanned in 0..10 {
     for printed in 0..10 {
@@ -17,48 +18,25 @@ fn every_digit_confused() -> List<Confusion> {
     }
   }
 
-  confusions
+  Rules { confusions, max_swaps: 1, review_cost: 4 }
 }
 
 fn transcribed(values: Cells<Int>) -> Cells<Text> {
   columns.cells_by(column => figures.printed(values.get(column), column.notation))
 }
 
-test "a true transcription is left alone, whatever happens to the share" (
-  days: [(Event, Step); 8],
-) {
-  var rules = Rules { confusions: every_digit_confused(), max_swaps: 1, review_cost: 4 }
-  var rows = List<Row>(), expected = List<Cells<Int>>(), close = 100
-  for at, (event, change) in days {
-    date = time.Date.from_day_number(at)
-    match event {
-      :ordinary => {}
-      :reverse_split => {
-        rules.splits.get_or_insert("A", [])
-          .push(Split { date, new_shares: 1, old_shares: 2, rounding: :undeclared })
-        close *= 2
-      }
-      :lost_issue => {
-        rules.gaps.push(Gap { date, share: none, reason: :missing })
-        close += change
-        continue
-      }
-      :holiday => continue
-    }
+fn row_on(day_number: Int, values: Cells<Int>) -> Row {
+  Row { line: 0, date: time.Date.from_day_number(day_number), cells: transcribed(values) }
+}
 
-    close += change
-    values = Cells<Int> { high: close + 1, low: close, close, change }
-    rows.push(Row { line: at, date, cells: transcribed(values) })
-    expected.push(values)
-  }
+// Returns the verdicts on a table whose only share is A.
+fn verdicts_on(rows: [Row], rules: Rules) -> List<Verdict> {
+  of_shares([Share { name: "A", rows }], rules)[0].verdicts
+}
 
-  history = of_shares([Share { name: "A", rows }], rules)[0]
-  expect history.verdicts == expected.map(values => {
-    verdicts.Verdict.settled(columns.cells_by(column => Reading {
-      value: values.get(column),
-      cost: 0,
-    }))
-  })
+fn prices_in(verdict: Verdict) -> Cells<Int>? {
+  :settled(day) = verdict else return none
+  columns.cells_by(column => Int(day.get(column).value))
 }
 
 // How a paper really adjusts a close, and the rounding that would declare it, if there's one.
@@ -93,6 +71,11 @@ fn Habit.adjust(self, close: Int, split: Split) -> Int {
   @divide(close * split.old_shares, split.new_shares)
 }
 
+// Takes millionths off a close in sixteenths.
+fn Habit.reduce(self, close: Int, millionths: Int) -> Int {
+  @divide(close * 62_500 - millionths, 62_500)
+}
+
 // Returns what a close may have become, going by the split's declaration.
 fn as_declared(close: Int, split: Split, habit: Habit) -> List<Int> {
   holding = close * split.old_shares
@@ -124,9 +107,70 @@ fn random_figures(edit rng: random.Rng, base: Int) -> Cells<Int> {
   Cells { high: close + rng.below(9), low: close - rng.below(9), close, change: close - base }
 }
 
+// In some cells, a digit is misread as a 5.
+fn misread_row_on(edit rng: random.Rng, day_number: Int, values: Cells<Int>) -> Row {
+  row = row_on(day_number, values)
+  cells = columns.cells_by(column => row.cells.get(column).replace("{rng.below(20)}", "5"))
+  Row { ..row, cells }
+}
+
+// There's a row once a week from day 0, and the fourth may have this doubt. Leaving the week before
+// it undeclared should change nothing but the reason.
+fn expect_judged_as_near_a_gap(rows: [Row], splits: [Split], doubt: Doubt) {
+  var rules = rules_confusing_every_digit()
+  rules.splits["A"] = splits
+  rules.gaps = List.filled_by(42, day_number => {
+    Gap { date: time.Date.from_day_number(day_number), share: none, reason: :no_trading }
+  })
+
+  near_doubt = verdicts_on(rows, rules)
+  rules.gaps.remove_range(14, 21)
+  expect near_doubt == verdicts_on(rows, rules).map(verdict => {
+    :review(:beside_doubt(:undeclared_gap(_)), values) = verdict else return verdict
+    Verdict.review(:beside_doubt(doubt), values)
+  })
+}
+
+test "a true transcription is left alone, whatever happens to the share" (
+  days: [(Event, Step); 8],
+) {
+  var rules = rules_confusing_every_digit()
+  var rows = List<Row>(), expected = List<Cells<Int>>(), close = 100
+  for at, (event, change) in days {
+    date = time.Date.from_day_number(at)
+    match event {
+      :ordinary => {}
+      :reverse_split => {
+        rules.splits.get_or_insert("A", [])
+          .push(Split { date, new_shares: 1, old_shares: 2, rounding: :undeclared })
+        close *= 2
+      }
+      :lost_issue => {
+        rules.gaps.push(Gap { date, share: none, reason: :missing })
+        close += change
+        continue
+      }
+      :holiday => continue
+    }
+
+    close += change
+    values = Cells<Int> { high: close + 1, low: close, close, change }
+    rows.push(Row { line: at, date, cells: transcribed(values) })
+    expected.push(values)
+  }
+
+  judged = verdicts_on(rows, rules)
+  expect judged == expected.map(values => {
+    verdicts.Verdict.settled(columns.cells_by(column => Reading {
+      value: values.get(column),
+      cost: 0,
+    }))
+  })
+}
+
 test "a true transcription is never repaired, however the paper rounded its splits" (seed: u64) {
   var rng = random.new(seed)
-  var rules = Rules { confusions: every_digit_confused(), max_swaps: 1, review_cost: 4 }
+  var rules = rules_confusing_every_digit()
   var rows = List<Row>(), expected = List<verdicts.Status>(), close = 100 + rng.below(900)
   habit = Habit.all[rng.below(Habit.all.size)]
 
@@ -158,50 +202,14 @@ test "a true transcription is never repaired, however the paper rounded its spli
     }
   }
 
-  history = of_shares([Share { name: "A", rows }], rules)[0]
-  expect history.verdicts.all(verdict => verdict.status() != :repaired)
-  expect history.verdicts.map(verdict => verdict.status()) == expected
-}
-
-test "misreadings near a split without a rounding are judged as near an undeclared gap" (
-  seed: u64,
-) {
-  var rng = random.new(seed)
-  split = random_split(edit rng, 21, :undeclared)
-  habit = Habit.all[rng.below(Habit.all.size)]
-
-  // There's a line once a week, and the split is on the fourth.
-  var rows = List<Row>(), close = 100 + rng.below(900)
-  for at in 0..7 {
-    date = time.Date.from_day_number(7 * at)
-    if date == split.date { close = habit.adjust(close, split) }
-    values = random_figures(edit rng, close)
-    close = values.close
-    printed = transcribed(values)
-    cells = columns.cells_by(column => printed.get(column).replace("{rng.below(20)}", "5"))
-    rows.push(Row { line: at, date, cells })
-  }
-
-  shares = [Share { name: "A", rows }]
-  var rules = Rules { confusions: every_digit_confused(), max_swaps: 1, review_cost: 4 }
-  rules.splits["A"] = [split]
-  rules.gaps = List.filled_by(42, day_number => {
-    Gap { date: time.Date.from_day_number(day_number), share: none, reason: :no_trading }
-  })
-
-  near_split = of_shares(shares, rules)[0].verdicts
-  rules.gaps.remove_range(14, 21)
-  near_gap = of_shares(shares, rules)[0].verdicts
-  expect near_split == near_gap.map(verdict => match verdict {
-    :review(:beside_doubt(:undeclared_gap(_)), values) =>
-      Verdict.review(:beside_doubt(:split_rounding), values)
-    else => verdict
-  })
+  judged = verdicts_on(rows, rules)
+  expect judged.all(verdict => verdict.status() != :repaired)
+  expect judged.map(verdict => verdict.status()) == expected
 }
 
 test "whichever changes are blanked, the prices that are given are the page's" (seed: u64) {
   var rng = random.new(seed)
-  var rules = Rules { confusions: every_digit_confused(), max_swaps: 1, review_cost: 4 }
+  var rules = rules_confusing_every_digit()
   rules.confusions.push(Confusion { scanned: "", printed: "1/8", cost: 1 })  // This fits a blank.
   var rows = List<Row>(), expected = List<Cells<Int>?>(), close = 100 + rng.below(900)
   for at in 0..10 {
@@ -227,49 +235,9 @@ test "whichever changes are blanked, the prices that are given are the page's" (
     }
   }
 
-  history = of_shares([Share { name: "A", rows }], rules)[0]
-  expect history.verdicts.all(verdict => verdict.status() != :repaired)
-  expect history.verdicts.map(verdict => prices_in(verdict)) == expected
-}
-
-fn prices_in(verdict: Verdict) -> Cells<Int>? {
-  :settled(day) = verdict else return none
-  columns.cells_by(column => Int(day.get(column).value))
-}
-
-test "misreadings near a blank change are judged as near an undeclared gap" (seed: u64) {
-  var rng = random.new(seed)
-
-  // There's a line once a week, and the fourth has no change. Half the time, that's true.
-  var rows = List<Row>(), close = 100 + rng.below(900)
-  for at in 0..7 {
-    values = if at == 3 and rng.below(2) == 0 {
-      Cells<Int> { high: close + 1, low: close - 1, close, change: 0 }
-    } else {
-      random_figures(edit rng, close)
-    }
-
-    close = values.close
-    printed = transcribed(values)
-    cells = columns.cells_by(column => printed.get(column).replace("{rng.below(20)}", "5"))
-    rows.push(Row { line: at, date: time.Date.from_day_number(7 * at), cells })
-  }
-
-  rows[3].cells.change = ""
-  shares = [Share { name: "A", rows }]
-  var rules = Rules { confusions: every_digit_confused(), max_swaps: 1, review_cost: 4 }
-  rules.gaps = List.filled_by(42, day_number => {
-    Gap { date: time.Date.from_day_number(day_number), share: none, reason: :no_trading }
-  })
-
-  near_blank = of_shares(shares, rules)[0].verdicts
-  rules.gaps.remove_range(14, 21)
-  near_gap = of_shares(shares, rules)[0].verdicts
-  expect near_blank == near_gap.map(verdict => match verdict {
-    :review(:beside_doubt(:undeclared_gap(_)), values) =>
-      Verdict.review(:beside_doubt(:blank_change), values)
-    else => verdict
-  })
+  judged = verdicts_on(rows, rules)
+  expect judged.all(verdict => verdict.status() != :repaired)
+  expect judged.map(verdict => prices_in(verdict)) == expected
 }
 
 test "a lost weekend issue is never repaired away, if that day has a line within a year" (
@@ -288,24 +256,15 @@ test "a lost weekend issue is never repaired away, if that day has a line within
     Share { name: "B", rows: [row_on(other_day, before)] },
   ]
 
-  rules = Rules { confusions: every_digit_confused(), max_swaps: 1, review_cost: 4 }
+  rules = rules_confusing_every_digit()
   expected = if lost.change == 0 { verdicts.Status.ok } else { :review }
   expect of_shares(shares, rules)[0].verdicts.map(verdict => verdict.status())
     == [expected, expected]
 }
 
-fn row_on(day_number: Int, values: Cells<Int>) -> Row {
-  Row { line: 0, date: time.Date.from_day_number(day_number), cells: transcribed(values) }
-}
-
-// Takes millionths off a close in sixteenths.
-fn Habit.reduce(self, close: Int, millionths: Int) -> Int {
-  @divide(close * 62_500 - millionths, 62_500)
-}
-
 test "true figures are never repaired across a dividend that's declared or marked" (seed: u64) {
   var rng = random.new(seed)
-  var rules = Rules { confusions: every_digit_confused(), max_swaps: 1, review_cost: 4 }
+  var rules = rules_confusing_every_digit()
   rules.confusions.push(Confusion { scanned: "x", printed: "", cost: 1 })
   var rows = List<Row>(), pages = List<Cells<Int>>(), close = 1000 + rng.below(9000)
   declarable = Habit.all.filter(habit => habit.rounding is not none)
@@ -346,7 +305,43 @@ test "true figures are never repaired across a dividend that's declared or marke
     if not is_declared or rng.below(2) == 0 { rows[at].cells.change.insert(0, "x") }
   }
 
-  for at, verdict in of_shares([Share { name: "A", rows }], rules)[0].verdicts {
+  for at, verdict in verdicts_on(rows, rules) {
     expect prices_in(verdict) == pages[at] or (verdict.status() is :review and not declares_all)
   }
+}
+
+test "misreadings near a split without a rounding are judged as near an undeclared gap" (
+  seed: u64,
+) {
+  var rng = random.new(seed)
+  split = random_split(edit rng, 21, :undeclared)
+  habit = Habit.all[rng.below(Habit.all.size)]
+  var rows = List<Row>(), close = 100 + rng.below(900)
+  for week in 0..7 {
+    if week == 3 { close = habit.adjust(close, split) }
+    values = random_figures(edit rng, close)
+    close = values.close
+    rows.push(misread_row_on(edit rng, 7 * week, values))
+  }
+
+  expect_judged_as_near_a_gap(rows, [split], :split_rounding)
+}
+
+test "misreadings near a blank change are judged as near an undeclared gap" (seed: u64) {
+  var rng = random.new(seed)
+  var rows = List<Row>(), close = 100 + rng.below(900)
+  for week in 0..7 {
+    // Half the time, the blank is true.
+    values = if week == 3 and rng.below(2) == 0 {
+      Cells<Int> { high: close + 1, low: close - 1, close, change: 0 }
+    } else {
+      random_figures(edit rng, close)
+    }
+
+    close = values.close
+    rows.push(misread_row_on(edit rng, 7 * week, values))
+  }
+
+  rows[3].cells.change = ""
+  expect_judged_as_near_a_gap(rows, [], :blank_change)
 }
