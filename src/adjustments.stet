@@ -2,7 +2,8 @@
 import time
 import ./dividends { Dividend }
 import ./figures { Sixteenths }
-import ./splits { Halfway, Rounding, Split }
+import ./roundings { Halfway, Rounding }
+import ./splits { Split }
 
 pub type Adjustment = dividend(Dividend) | split(Split)
 

@@ -1,7 +1,7 @@
 // Dividends, and what they do to the previous close.
 import time
 import ./figures { Sixteenths }
-import ./splits { Halfway, Rounding }
+import ./roundings { Halfway, Rounding }
 
 // A dividend needn't be a printable fraction, so it's counted in millionths.
 pub type Millionths = Decimal(6)

@@ -5,7 +5,8 @@ import ./calendar { Gap, Reason }
 import ./columns { Cells }
 import ./dividends { Dividend }
 import ./readings { Confusion }
-import ./splits { Rounding, Split }
+import ./roundings { Rounding }
+import ./splits { Split }
 
 // One line of the transcription. Its cells are just as they were transcribed.
 pub data Row { line: Size, date: time.Date, cells: Cells<Text> }

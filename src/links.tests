@@ -1,5 +1,6 @@
 import ./dividends { Amount, Dividend }
-import ./splits { Rounding, Split, Term }
+import ./roundings { Rounding }
+import ./splits { Split, Term }
 
 fn day(number: Int) -> time.Date { time.Date.from_day_number(number) }
 

@@ -4,7 +4,8 @@ import ./columns { Cells, Column }
 import ./dividends { Dividend }
 import ./links { Doubt }
 import ./readings { Confusion }
-import ./splits { Rounding, Split }
+import ./roundings { Rounding }
+import ./splits { Split }
 
 type Step = Int where -3 <= it <= 3
 type Event = ordinary | reverse_split | lost_issue | holiday
