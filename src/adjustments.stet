@@ -7,13 +7,6 @@ import ./splits { Split }
 
 pub type Adjustment = dividend(Dividend) | split(Split)
 
-pub fn Adjustment.date(self) -> time.Date {
-  match self {
-    :dividend(dividend) => dividend.date
-    :split(split) => split.date
-  }
-}
-
 spec fn Adjustment.rounding(self) -> Rounding {
   match self {
     :dividend(dividend) => dividend.rounding

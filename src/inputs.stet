@@ -75,7 +75,6 @@ fn confused_text_in(row: csv.Reader, name: Str) -> Str {
   fail expected(row, name, "written with no spaces around it")
 }
 
-// Returns each share's splits, in order of date.
 pub fn splits_by_share(text: Str) -> Map<Text, List<Split>> {
   claim if succeeds {
     every _, declared in result {
@@ -83,27 +82,10 @@ pub fn splits_by_share(text: Str) -> Map<Text, List<Split>> {
     }
   }
 
-  var found = Map<Text, List<Split>>()
-  each_row(text, ["date", "share", "new", "old"], row => {
-    date = date_in(row)
-    edit declared = found.get_or_insert(share_in(row), [])
-    if declared.any(split => split.date == date) {
-      fail Mistake { line: row.line, message: "{share_in(row)} already has a split on {date}" }
-    }
-
-    declared.push(Split {
-      date,
-      new_shares: count_in(row, "new"),
-      old_shares: count_in(row, "old"),
-      rounding: rounding_in(row),
-    })
-  })
-
-  for _, edit declared in found { declared.sort_by(split => split.date) }
-  found
+  names = ["date", "share", "new", "old"]
+  declared_by_share(text, "split", names, split_in, split => split.date)
 }
 
-// Returns each share's dividends, in order of date.
 pub fn dividends_by_share(text: Str) -> Map<Text, List<Dividend>> {
   claim if succeeds {
     every _, declared in result {
@@ -111,19 +93,44 @@ pub fn dividends_by_share(text: Str) -> Map<Text, List<Dividend>> {
     }
   }
 
-  var found = Map<Text, List<Dividend>>()
-  each_row(text, ["date", "share", "amount"], row => {
+  names = ["date", "share", "amount"]
+  declared_by_share(text, "dividend", names, dividend_in, dividend => dividend.date)
+}
+
+// Returns each share's declarations of one kind, in order of date. It may have one for each date.
+fn declared_by_share<T: Owned>(
+  text: Str,
+  kind: Str,
+  names: [Str],
+  parse: fn(csv.Reader) -> T fails Mistake,
+  date_of: fn(T) -> time.Date,
+) -> Map<Text, List<T>> {
+  var found = Map<Text, List<T>>()
+  each_row(text, names, row => {
     date = date_in(row)
     edit declared = found.get_or_insert(share_in(row), [])
-    if declared.any(dividend => dividend.date == date) {
-      fail Mistake { line: row.line, message: "{share_in(row)} already has a dividend on {date}" }
+    if declared.any(earlier => date_of(earlier) == date) {
+      fail Mistake { line: row.line, message: "{share_in(row)} already has a {kind} on {date}" }
     }
 
-    declared.push(Dividend { date, amount: amount_in(row), rounding: rounding_in(row) })
+    declared.push(parse(row))
   })
 
-  for _, edit declared in found { declared.sort_by(dividend => dividend.date) }
+  for _, edit declared in found { declared.sort_by(date_of) }
   found
+}
+
+fn split_in(row: csv.Reader) -> Split {
+  Split {
+    date: date_in(row),
+    new_shares: count_in(row, "new"),
+    old_shares: count_in(row, "old"),
+    rounding: rounding_in(row),
+  }
+}
+
+fn dividend_in(row: csv.Reader) -> Dividend {
+  Dividend { date: date_in(row), amount: amount_in(row), rounding: rounding_in(row) }
 }
 
 fn amount_in(row: csv.Reader) -> dividends.Amount {
@@ -133,9 +140,8 @@ fn amount_in(row: csv.Reader) -> dividends.Amount {
 
 fn rounding_in(row: csv.Reader) -> Rounding {
   text = readings.tidied(row.get("rounding") else "")
-  choices = "blank, up 1/8, down 1/8, up 1/16, down 1/16, nearest 1/8 or nearest 1/16"
   Rounding.all.first_where(rounding => rounding.text == text)
-    else fail expected(row, "rounding", choices)
+    else fail expected(row, "rounding", one_of(Rounding.all.map(rounding => rounding.text)))
 }
 
 pub fn gaps(text: Str) -> List<Gap> {
@@ -143,7 +149,7 @@ pub fn gaps(text: Str) -> List<Gap> {
   each_row(text, ["date", "reason"], row => {
     words = readings.tidied(cell(row, "reason"))
     reason = Reason.all.first_where(reason => reason.text == words)
-      else fail expected(row, "reason", "missing or no trading")
+      else fail expected(row, "reason", one_of(Reason.all.map(reason => reason.text)))
     share = (row.get("share") else "").trim()
     found.push(Gap {
       date: date_in(row),
@@ -209,4 +215,12 @@ fn date_in(row: csv.Reader) -> time.Date {
 
 fn expected(row: csv.Reader, name: Str, what: Str) -> Mistake {
   Mistake { line: row.line, message: "{name} should be {what}, but it's \"{cell(row, name)}\"" }
+}
+
+// Returns words such as "blank, up 1/8 or down 1/8".
+fn one_of(choices: [Str]) -> Text {
+  require choices.size >= 2
+
+  words = choices.map(choice => if choice.is_empty() { "blank" } else { choice })
+  "{words[..words.size - 1].join(", ")} or {words[words.size - 1]}"
 }
