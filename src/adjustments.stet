@@ -95,13 +95,18 @@ fn merged(due_dividends: [Dividend], due_splits: [Split]) -> List<Adjustment> {
 }
 
 // Whether a dividend with a blank rounding has to come out exactly, or may be rounded in any way.
-pub type Blanks = exact | rounded
+pub type UndeclaredRounding = exact | rounded
 
 // The step may take the close to the price.
-spec fn Adjustment.may_give(self, close: Sixteenths, blanks: Blanks, price: Sixteenths) -> Bool {
+spec fn Adjustment.may_give(
+  self,
+  close: Sixteenths,
+  undeclared: UndeclaredRounding,
+  price: Sixteenths,
+) -> Bool {
   match self {
     :dividend(dividend)
-      if dividend.rounding is :undeclared and blanks is :rounded => any rounding: Rounding {
+      if dividend.rounding is :undeclared and undeclared is :rounded => any rounding: Rounding {
         any halfway: Halfway {
           Dividend { ..dividend, rounding }.adjust(close, halfway) == price
         }
@@ -116,14 +121,16 @@ spec fn Adjustment.may_give(self, close: Sixteenths, blanks: Blanks, price: Sixt
 pub proof fn gives_just_the_nearest(
   step: Adjustment,
   close: Sixteenths,
-  blanks: Blanks,
+  undeclared: UndeclaredRounding,
   price: Sixteenths,
 ) {
   require step.rounding() is :nearest_eighth | :nearest_sixteenth
 
   spec unit = if step.rounding() is :nearest_eighth { 2 } else { 1 }
-  claim if step.may_give(close, blanks, price) { step.is_nearest(close, unit, price) }
-  claim if price > 0 and step.is_nearest(close, unit, price) { step.may_give(close, blanks, price) }
+  claim if step.may_give(close, undeclared, price) { step.is_nearest(close, unit, price) }
+  claim if price > 0 and step.is_nearest(close, unit, price) {
+    step.may_give(close, undeclared, price)
+  }
 
   // A price that's as near as both its neighbors is within half a unit.
   if price > 0 and step.is_nearest(close, unit, price) {
@@ -163,44 +170,57 @@ pub proof fn only_nearest_has_a_choice(step: Adjustment, close: Sixteenths, pric
 }
 
 // The steps may take the close to the base. Each adjusts and rounds what the one before it gave.
-pub spec fn may_lead_to(close: Sixteenths, due: [Adjustment], blanks: Blanks, base: Int) -> Bool {
+pub spec fn may_lead_to(
+  close: Sixteenths,
+  due: [Adjustment],
+  undeclared: UndeclaredRounding,
+  base: Int,
+) -> Bool {
   first = due.first() else return close == base
   any price: Sixteenths {
-    first.may_give(close, blanks, price) and may_lead_to(price, due[1..], blanks, base)
+    first.may_give(close, undeclared, price) and may_lead_to(price, due[1..], undeclared, base)
   }
 }
 
 // Returns each price that the paper may have reached.
-pub fn possible_bases(close: Sixteenths, due: [Adjustment], blanks: Blanks) -> List<Sixteenths> {
+pub fn possible_bases(
+  close: Sixteenths,
+  due: [Adjustment],
+  undeclared: UndeclaredRounding,
+) -> List<Sixteenths> {
   claim every base: Int {
-    (any price in result { price == base }) == may_lead_to(close, due, blanks, base)
+    (any price in result { price == base }) == may_lead_to(close, due, undeclared, base)
   }
 
   var prices: List<Sixteenths> = [close]
   for at, step in due {
     invariant every base: Int {
-      may_lead_to(close, due, blanks, base)
-        == any price in prices { may_lead_to(price, due[at..], blanks, base) }
+      may_lead_to(close, due, undeclared, base)
+        == any price in prices { may_lead_to(price, due[at..], undeclared, base) }
     }
 
-    prices = step.possible_results(prices, blanks)
+    prices = step.possible_results(prices, undeclared)
   }
 
   prices
 }
 
-fn Adjustment.possible_results(self, closes: [Sixteenths], blanks: Blanks) -> List<Sixteenths> {
+fn Adjustment.possible_results(
+  self,
+  closes: [Sixteenths],
+  undeclared: UndeclaredRounding,
+) -> List<Sixteenths> {
   claim every price: Sixteenths {
-    result.has(price) == any close in closes { @may_give(close, blanks, price) }
+    result.has(price) == any close in closes { @may_give(close, undeclared, price) }
   }
 
   var prices = List<Sixteenths>()
   for at, close in closes {
     invariant every price: Sixteenths {
-      prices.has(price) == any done in closes[..at] { @may_give(done, blanks, price) }
+      prices.has(price) == any done in closes[..at] { @may_give(done, undeclared, price) }
     }
 
-    prices.append(@results_for(close, blanks))
+    prices.append(@results_for(close, undeclared))
   }
 
   prices.sort()
@@ -208,10 +228,14 @@ fn Adjustment.possible_results(self, closes: [Sixteenths], blanks: Blanks) -> Li
   prices
 }
 
-fn Adjustment.results_for(self, close: Sixteenths, blanks: Blanks) -> List<Sixteenths> {
-  claim every price: Sixteenths { result.has(price) == @may_give(close, blanks, price) }
+fn Adjustment.results_for(
+  self,
+  close: Sixteenths,
+  undeclared: UndeclaredRounding,
+) -> List<Sixteenths> {
+  claim every price: Sixteenths { result.has(price) == @may_give(close, undeclared, price) }
 
-  if self is :dividend(dividend) and dividend.rounding is :undeclared and blanks is :rounded {
+  if self is :dividend(dividend) and dividend.rounding is :undeclared and undeclared is :rounded {
     return Rounding.all.flat_map(rounding => {
       Halfway.all.filter_map(halfway => Dividend { ..dividend, rounding }.adjust(close, halfway))
     })

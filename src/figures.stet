@@ -14,7 +14,7 @@ pub type Exact = Decimal(4)
 // Highs, lows and closes are printed as prices. A change may also have a sign, or be zero.
 pub type Notation = price | change
 
-const unchanged_marks: List<Text> = ["", "0", "unch", "unch.", "..", "...", "....", "…"]
+const no_change_texts: List<Text> = ["", "0", "unch", "unch.", "..", "...", "....", "…"]
 const minus_signs: List<Text> = ["-", "−", "–"]
 const fraction_glyphs: List<Text> = ["⅛", "¼", "⅜", "½", "⅝", "¾", "⅞"]
 
@@ -28,7 +28,7 @@ pub fn parse(text: Str, notation: Notation) -> Sixteenths? {
 }
 
 fn parse_change(text: Str) -> Sixteenths? {
-  if unchanged_marks.any(mark => text.equals_no_case_ascii(mark)) { return 0 }
+  if no_change_texts.any(known => text.equals_no_case_ascii(known)) { return 0 }
 
   for minus in minus_signs {
     if text.strip_prefix(minus) is some(rest) { return -(try parse_amount(rest.trim())) }

@@ -64,10 +64,10 @@ test "wherever two stray quotes fall, a file is refused or has a row for each li
   width = lines[0].size
   for last in 0..lines.size * width {
     for first in 0..=last {
-      var marked = copy lines
-      marked[first / width][first % width].insert(0, "\"")
-      marked[last / width][last % width].add("\"")
-      text = marked.map(line => line.join(",")).join("\n")
+      var quoted = copy lines
+      quoted[first / width][first % width].insert(0, "\"")
+      quoted[last / width][last % width].add("\"")
+      text = quoted.map(line => line.join(",")).join("\n")
       count = rows_read(kind, text) catch _ { continue }
       expect count == 3
     }

@@ -1,7 +1,7 @@
 // Chooses each line's link to the line before. The code comes first, and then its spec, which says
 // some of the same things again so that one slip can't change both.
 import time
-import ./adjustments { Adjustment, Blanks }
+import ./adjustments { Adjustment, UndeclaredRounding }
 import ./calendar { Calendar }
 import ./inputs { Row, Share }
 import ./links { Doubt, Link }
@@ -60,15 +60,20 @@ fn has_blank_change(row: Row) -> Bool {
   readings.unmarked(row.cells.change).trim().is_empty()
 }
 
-fn figures_agree(previous: Row, due: [Adjustment], blanks: Blanks, row: Row) -> Bool {
-  claim result == match blanks {
+fn figures_agree(
+  previous: Row,
+  due: [Adjustment],
+  undeclared: UndeclaredRounding,
+  row: Row,
+) -> Bool {
+  claim result == match undeclared {
     :exact => agree_across(previous, due, row)
     :rounded => may_agree_across(previous, due, row)
   }
 
   previous_close = readings.as_transcribed(previous.cells.close, :price) else return false
   base = transcribed_base(row) else return false
-  adjustments.possible_bases(previous_close, due, blanks).any(price => price == base)
+  adjustments.possible_bases(previous_close, due, undeclared).any(price => price == base)
 }
 
 // Returns the price that the row's change seems to be measured from.

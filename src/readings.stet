@@ -9,8 +9,8 @@ pub type Cost = Int where 1 <= it <= 1_000_000
 // The number of spellings grows exponentially with this.
 pub type SwapLimit = Int where 0 <= it <= 4
 
-// The scanner sometimes gives `scanned` where the page has `printed`. An empty `scanned` is a mark
-// that it dropped, and an empty `printed` is a speck that it took for one.
+// The scanner sometimes gives `scanned` where the page has `printed`. An empty `scanned` is a
+// character that it dropped, and an empty `printed` is a speck that it took for one.
 pub data Confusion { scanned: Text, printed: Text, cost: Cost }
 
 pub data Reading { value: Sixteenths, cost: Int }

@@ -24,7 +24,7 @@ test "a confusion goes one way, and isn't applied to its own result" {
   expect listed("43", :price, confusions, 2) == "43 at 0"
 }
 
-test "dropped marks, specks and whole fractions can be confusions" {
+test "dropped signs, specks and whole fractions can be confusions" {
   expect listed("453/8", :price, [confusion("", " ", 1)], 2) == "45 3/8 at 1"
   expect listed("1/8", :change, [confusion("", "-", 1)], 2) == "+1/8 at 0, -1/8 at 1"
   expect listed("4'5⅜", :price, [confusion("'", "", 1)], 2) == "45 3/8 at 1"
@@ -41,14 +41,14 @@ test "a long run of noise has no readings, and takes no time" {
   expect listed("1".repeat(10_000), :price, [confusion("1", "", 1), confusion("", "1", 1)], 2) == ""
 }
 
-table Mark | text: Str {
-  nothing  | ""
-  one      | "1"
-  three    | "3"
-  eighths  | "/8"
-  space    | " "
-  glyph    | "⅜"
-  minus    | "-"
+table Fragment | text: Str {
+  nothing      | ""
+  one          | "1"
+  three        | "3"
+  eighths      | "/8"
+  space        | " "
+  glyph        | "⅜"
+  minus        | "-"
 }
 
 // Lists every spelling with its cost, a character at a time and with no shortcuts.
@@ -73,12 +73,12 @@ fn spellings(text: Str, confusions: [Confusion], swaps: Int) -> List<(Text, Int)
 }
 
 test "the readings are those of every spelling" (
-  marks: [Mark; 4],
-  rules: [(Mark, Mark, Cost); 3],
+  fragments: [Fragment; 4],
+  rules: [(Fragment, Fragment, Cost); 3],
   notation: Notation,
   max_swaps: SwapLimit,
 ) {
-  cell = marks.map(mark => mark.text).join("").words().list().join(" ")
+  cell = fragments.map(fragment => fragment.text).join("").words().list().join(" ")
   confusions = rules.map(((from, to, cost)) => confusion(from.text, to.text, cost))
 
   var expected = List<Reading>()

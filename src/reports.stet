@@ -72,7 +72,7 @@ fn steps_of_one_kind(steps: [Adjustment]) -> Text {
 pub const repairs_header = "line,date,share,column,transcribed,proposed,decimal,cost\n"
 
 // Returns a share's rows of repairs.csv. It's for people, so cells that a spreadsheet would run as
-// a formula or turn into a date, such as 3/8, are marked with a '.
+// a formula or turn into a date, such as 3/8, begin with a '.
 pub fn repairs(history: History) -> Text {
   formats: List<csv.ColumnFormat> = [:general, :general, :words, :general, :words, :words]
   var out = csv.Writer.for_people(',', formats, line_ending: :lf)

@@ -99,14 +99,14 @@ proof fn signed_amount_fits(text: Str, sign_size: Int, rest: Str) {
   amount_is_skipped(text, rest.trim(), start + sign_size + indent(rest), amount)
 }
 
-proof fn unchanged_mark_fits(text: Str) {
-  require unchanged_marks.any(mark => text.trim().equals_no_case_ascii(mark))
+proof fn no_change_fits(text: Str) {
+  require no_change_texts.any(known => text.trim().equals_no_case_ascii(known))
   claim fitting_size(text) == text.size
 
-  spec mark = text.trim()
-  prove Piece.sign.covers(mark, 0, mark.size)
-    or Piece.whole.covers(mark, 0, mark.size)
-    or Piece.word.covers(mark, 0, mark.size)
+  spec figure = text.trim()
+  prove Piece.sign.covers(figure, 0, figure.size)
+    or Piece.whole.covers(figure, 0, figure.size)
+    or Piece.word.covers(figure, 0, figure.size)
 }
 
 proof fn figure_fits(text: Str, notation: Notation) {
@@ -116,8 +116,8 @@ proof fn figure_fits(text: Str, notation: Notation) {
   spec figure = text.trim()
   if notation is :price {
     signed_amount_fits(text, 0, figure)
-  } else if unchanged_marks.any(mark => figure.equals_no_case_ascii(mark)) {
-    unchanged_mark_fits(text)
+  } else if no_change_texts.any(known => figure.equals_no_case_ascii(known)) {
+    no_change_fits(text)
   } else {
     spec sign = minus_signs.first_where(minus => figure.starts_with(minus)) else "+"
     spec rest = figure.trim_prefix(sign)

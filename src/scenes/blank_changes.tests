@@ -37,7 +37,7 @@ test "the results say that the change is blank" with scenarios {
   })
 }
 
-test "a close is repaired to fit a printed mark for no change" with scenarios {
+test "a close is repaired to fit a printed sign for no change" with scenarios {
   text = lost_change.replace("20 5/8,", "20 5/8,{each("...", "0", "unch")}")
   with_table(text, cheap_letter, () => {
     expect run_command(command) == CommandResult {
