@@ -2,9 +2,11 @@
 
 part layout, proofs/layout
 
-// Amounts are counted in sixteenths, so all arithmetic on them is exact. They stay under a billion
-// whole units, which leaves room to multiply one by the terms of a split.
-const max_sixteenths = 16 * 1_000_000_000 - 1
+// Amounts are counted in sixteenths, so all arithmetic on them is exact.
+pub const sixteenths_per_whole = 16
+
+// They stay under a billion whole units, which leaves room to multiply one by the terms of a split.
+const max_sixteenths = sixteenths_per_whole * 1_000_000_000 - 1
 
 pub type Sixteenths = Int where -max_sixteenths <= it <= max_sixteenths
 
@@ -13,6 +15,10 @@ pub type Exact = Decimal(4)
 
 // Highs, lows and closes are printed as prices. A change may also have a sign, or be zero.
 pub type Notation = price | change
+
+// No text in a running program can be longer than this, but one in a proof can. So a claim has to
+// rule that out before it calls code such as `parse`. It has nothing to do with a figure's length.
+pub const max_text_bytes = 1 << 48
 
 const no_change_texts: List<Text> = ["", "0", "unch", "unch.", "..", "...", "....", "…"]
 const minus_signs: List<Text> = ["-", "−", "–"]
@@ -45,7 +51,7 @@ fn parse_amount(text: Str) -> Sixteenths? {
   whole = try parse_number(text[..digits_end])
   rest = text[digits_end..].trim()
   fraction = if rest.is_empty() { 0 } else { try parse_fraction(rest) }
-  Sixteenths.of(try (try whole.checked_mul(16)).checked_add(fraction))
+  Sixteenths.of(try (try whole.checked_mul(sixteenths_per_whole)).checked_add(fraction))
 }
 
 // Fractions were printed in lowest terms, so "6/8" can only be a misreading.
@@ -57,7 +63,7 @@ fn parse_fraction(text: Str) -> Sixteenths? {
   numerator = try parse_number(above)
   if denominator is not (2 | 4 | 8 | 16) { return none }
   if numerator >= denominator or numerator % 2 == 0 { return none }
-  numerator * (16 / denominator)
+  numerator * (sixteenths_per_whole / denominator)
 }
 
 const digits = ascii_set("0123456789")
@@ -82,11 +88,11 @@ pub fn printed(amount: Int, notation: Notation) -> Text {
   if amount == 0 { return "0" }
 
   sign = if amount < 0 { "-" } else if notation is :change { "+" } else { "" }
-  whole = amount.abs() / 16
-  part = amount.abs() % 16
+  whole = amount.abs() / sixteenths_per_whole
+  part = amount.abs() % sixteenths_per_whole
   if part == 0 { return "{sign}{whole}" }
 
-  common = part.gcd(16)
-  fraction = "{part / common}/{16 / common}"
+  common = part.gcd(sixteenths_per_whole)
+  fraction = "{part / common}/{sixteenths_per_whole / common}"
   if whole == 0 { "{sign}{fraction}" } else { "{sign}{whole} {fraction}" }
 }

@@ -19,7 +19,7 @@ pub type History {
   claim every verdict in @verdicts {
     if verdict is :settled(day) { day.low.value <= day.close.value <= day.high.value }
   }
-  // A high or low that's repaired is within a fifth of its close, or within 1.
+  // A high or low that's repaired is within a fifth of its close, or within 1 (16 sixteenths).
   claim every at, verdict in @verdicts {
     every column: Column {
       if verdict is :settled(day)

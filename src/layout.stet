@@ -4,13 +4,15 @@ part of figures
 // Any of these may be left out of a figure.
 table Piece | max_bytes: Int? {
   spaces    | none
-  sign      | 3
-  whole     | 9
+  sign      | 3  // A − or a … takes three bytes.
+  whole     | 9  // It's under a billion.
   term      | 2  // A numerator or a denominator.
   bar       | 3  // What's between those, or a whole fraction such as ⅜.
   word      | 5  // Such as "unch." or "...".
 }
 
+// In UTF-8, each byte of a character such as −, … or ⅜ is in 0x80..=0xff. Those of other characters
+// are too, which does no harm, since only `parse` decides that a text is a figure.
 inline fn Piece.has(self, byte: u8) -> Bool {
   match self {
     :spaces => byte.is_space()
@@ -57,7 +59,7 @@ fn Piece.skip(self, text: [u8], from: Int) -> Int {
 pub proof fn no_figure_goes_further(text: [u8], figure: Str, notation: Notation, size: Int) {
   require parse(figure, notation) is not none
   require 0 <= size <= min(text.size, figure.size),
-    text.size <= 1 << 48,
+    text.size <= max_text_bytes,
     text[..size] == figure.bytes[..size]
   claim size <= fitting_size(text)
 

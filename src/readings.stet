@@ -46,7 +46,11 @@ pub spec data Spelling { text: List<u8>, swaps: List<Swap>, rest: List<u8> }
 pub spec fn Spelling.cost(self) -> Int { @swaps.sum(swap => swap.confusion.cost) }
 
 pub spec fn Spelling.value(self, notation: Notation) -> Sixteenths? {
-  if is_utf8(@text) and @text.size <= 1 << 48 { figures.parse(@text, notation) } else { none }
+  if is_utf8(@text) and @text.size <= figures.max_text_bytes {
+    figures.parse(@text, notation)
+  } else {
+    none
+  }
 }
 
 // What follows `done` in the text is scanned as `cell`, by a few confusions from the table.

@@ -61,6 +61,7 @@ pub spec fn Flaw.applies(
   day = days.get(at) else return false
   distance = (cells.get(column).value - cells.close.value).abs()
   cells.get(column).cost > 0 and match self {
+    // It's off by more than a fifth of the close, and more than 1, which is 16 sixteenths.
     :far_from_close => column is :high | :low and distance > max(cells.close.value / 5, 16)
     :fits_doubted_close => column is :change
       and (days.get(at - 1)?.link else :first).is_in_doubt()
@@ -205,9 +206,10 @@ fn flaws_in(days: [Day], at: Size, cells: Cells<Reading>) -> Flaws {
 }
 
 // A repaired high or low is far if it's off by more than a fifth of the close, and more than 1.
+// Without the second test, a cheap share's ordinary range would be far.
 fn flaw_in_range(high_or_low: Reading, close: Sixteenths) -> Flaw? {
   distance = (high_or_low.value - close).abs()
-  if high_or_low.cost > 0 and 5 * distance > close and distance > 16 {
+  if high_or_low.cost > 0 and 5 * distance > close and distance > figures.sixteenths_per_whole {
     :far_from_close
   } else {
     none

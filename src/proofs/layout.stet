@@ -127,7 +127,7 @@ proof fn figure_fits(text: Str, notation: Notation) {
 
 proof fn same_start_fits(text: [u8], other: Str, size: Int) {
   require 0 <= size <= min(text.size, other.size),
-    text.size <= 1 << 48,
+    text.size <= max_text_bytes,
     text[..size] == other.bytes[..size]
   claim min(fitting_size(text), size) == min(fitting_size(other), size)
 }
