@@ -32,16 +32,14 @@
 - A fraction is in halves, quarters, eighths or sixteenths, in lowest terms, so `6/8` is a misreading.
   A price is above zero and under a billion, and has no leading zero.
 - A change with no sign is a rise. `0`, `unch`, `unch.`, `…` and two to four dots mean no change.
-- Spaces around a cell are ignored, and a run of spaces counts as one, except inside a share's name and
-  in a confusion's `scanned` and `printed`.
+- Spaces around a cell are ignored, and a run of spaces counts as one, except in a confusion's `scanned`
+  and `printed`, and inside a share's name. So `Acme  Steel`, with two, is a different share from `Acme Steel`.
 - Tabs and line breaks are ignored, or refused, wherever spaces are.
 - Confusions in a cell don't overlap, and one isn't applied to another's result. Two spellings of the
   same value aren't a tie.
-- A repair is proposed only if it's cheaper than setting the day aside for review. By default that
-  costs 3 times the dearest confusion, plus 1.
-- A cell's cheapest reading doesn't count toward the review cost, so `4S` for 45 is never too dear.
-- A day that's set aside takes the day before and the day after into review, unless the change
-  between them is unchecked. A tie takes only the days on which the repairs differ.
+- A tie takes into review only the days on which the repairs differ.
+- A repair that isn't trusted is left out of repairs.csv. It doesn't alter which repair is cheapest, any
+  `change_from`, or any other row. A high or low is measured from the close that its row would be given.
 - A row that's in review for another reason keeps that reason, even if its repair wouldn't be trusted.
 - On the day after a change in doubt, a blank change or a sign for no change reads as the figure 0, so
   it goes to review rather than be repaired to another.
@@ -49,17 +47,16 @@
   share that has a line for that day.
 - If a split or a dividend with no declared rounding leaves the close between sixteenths, the figures
   don't agree, even if a later one would bring it back.
+- A previous close that a dividend, once rounded, leaves at zero or less fits nothing.
 - With `nearest`, each dividend or split that leaves the close exactly halfway may have gone either way,
   whichever way the others went. Neither way costs anything.
 - A dividend's decimal amount has only digits and a point, and may have leading zeros.
 - `change_from` doesn't repeat a word for steps of one kind in a row: `previous close less 0.25 and 0.5`.
-- Only the `x` that begins a change is a mark. Any other `x` is a character like the rest, which a
-  confusion may replace.
+- A mark may have spaces around it, and costs nothing. Any `x` that doesn't begin a change is a character
+  like the rest, which a confusion may replace.
 - A repaired or suggested change is written without its mark, which stays in the transcribed cell.
-- A marked change on a first day or after a missing issue sends nothing to review. review.txt gives an
-  implied dividend only with `no dividend is declared`, so not across an undeclared gap.
-- Share names have to match exactly, so `Acme  Steel`, with two spaces, is a different share from
-  `Acme Steel`. A declaration for a share that isn't in the table gets a warning.
+- review.txt gives an implied dividend only with `no dividend is declared`, so not across an undeclared gap.
+- A gap for a share that isn't in the table gets a warning, as a split or a dividend does.
 - A bad date, a blank share, a row with the wrong number of cells, or two lines, two splits or two
   dividends for one share and date refuses the whole run, and the message gives the line.
 - An option that's given twice refuses the run, so each kind of declaration goes in one file.
