@@ -89,6 +89,7 @@ fn of_share(
   prove every at, verdict in judged {
     if verdict is :settled(cells) { costs_just_if_changed(share.rows[at], cells) }
   } by {
+    // A settled figure is one of its cell's readings, and only the transcribed one is free.
     if verdict is :settled(cells) { only_changes_cost(days[at], share.rows[at], cells, rules) }
   }
 
