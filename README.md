@@ -67,8 +67,8 @@ those with `1/16`, or blank if you don't know. So 20 less 0.30 is 19 5/8 with `d
 
 ## Why a row goes to review
 
-A row goes to review if its cheapest repairs tie, or if no repair is cheap enough for it or for a neighbor
-that it's checked against. There are two more reasons.
+A row goes to review if its cheapest repairs tie. If no repair is cheap enough, it's set aside as
+`unexplained`, and takes the neighbors that it's checked against into review too. There are two more reasons.
 
 ### A change in doubt
 
@@ -160,7 +160,9 @@ These hold for every table, from the rows and declarations that were read to eac
   No such spelling is overlooked, unless it's longer than 48 bytes.
 - A day's prices are the ones that every cheapest repair of its share gives it. A repair may set a day
   aside, for the review cost. src/sequences.stet has the exact definition.
-- A day goes to review for the reasons under "Why a row goes to review", and no others.
+- A day goes to review in these cases, and no others: the cheapest repairs differ on it; one of them sets
+  it aside, or sets aside a neighbor that it's checked against; its change or the next day's is in doubt;
+  or its repair isn't trusted.
 - A change is called unchecked just if it's on a share's first day, follows a declared missing issue, or is
   in doubt. The reason given is the first that applies, with the kinds of doubt in the order above, except
   that a blank change is put before the rounding of a dividend of whole eighths.
